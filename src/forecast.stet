@@ -1,0 +1,61 @@
+// The river forecast, which has a reading for every hour. The plan covers the hour that follows
+// each reading, and the other modules refer to an hour by the position of its reading.
+import csv
+import time
+import ./units { Level, Salt }
+
+pub data Reading { date: time.Date, hour: time.Hour, height: Level, salt: Salt }
+
+Reading is csv.Csv { height as "height_m", salt as "salt_g_per_l" }
+
+// The forecast's hours on one date are `first..end`. Its first and last days may be partial.
+pub data Day { date: time.Date, first: Size, end: Size }
+
+pub type Forecast { pub readonly readings: List<Reading>, pub readonly days: List<Day> }
+
+pub type ForecastError = empty | not_hourly(line: Int)
+
+ForecastError is Shown {
+  fn text(self) -> Text {
+    match self {
+      :empty => "there are no readings"
+      :not_hourly(line) => "line {line}: each reading must be one hour after the one before"
+    }
+  }
+}
+
+// Times are the cooperative's own. They're kept as if they were UTC, and never converted.
+fn Reading.moment(self) -> Moment { @date.start_of_day() + 1h * @hour }
+
+pub fn Forecast.start(self) -> Moment { @readings[0].moment() }
+
+pub fn Forecast.end(self) -> Moment { @start() + 1h * @readings.size }
+
+// A gap is refused and not filled in, since a guess at the salt could open the gate on salty water.
+pub fn Forecast.parse(text: Str) -> Forecast {
+  var rows = csv.named_reader(text, ','), readings = List<Reading>()
+  while rows.next() {
+    if rows.row.all(cell => cell.is_blank()) { continue }  // A spreadsheet's blank row is ",,,".
+    reading = rows.decode<Reading>(csv.RecordOptions { trim_cells: true })
+    if readings.last() is some(previous) and reading.moment() - previous.moment() != 1h {
+      fail ForecastError.not_hourly(line: rows.line)
+    }
+
+    readings.push(reading)
+  }
+
+  if readings.is_empty() { fail ForecastError.empty }
+  Forecast { days: split_into_days(readings), readings }
+}
+
+fn split_into_days(readings: [Reading]) -> List<Day> {
+  var days = List<Day>(), first = 0
+  for at, reading in readings {
+    if reading.hour == 23 or at == readings.size - 1 {
+      days.push(Day { date: reading.date, first, end: at + 1 })
+      first = at + 1
+    }
+  }
+
+  days
+}

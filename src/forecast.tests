@@ -1,0 +1,39 @@
+const header = "date,hour,height_m,salt_g_per_l\n"
+
+fn refusal(rows: Str) -> Text {
+  _ = Forecast.parse(header + rows) catch e { return "{e}" }
+  "accepted"
+}
+
+test "a forecast is split into days at midnight" {
+  forecast = Forecast.parse(header + "2027-02-28,22,1,0\n2027-02-28,23,1,0\n2027-03-01,0,-0.35,4.2")
+  expect forecast.days.map(day => "{day.date} {day.first}..{day.end}")
+    == ["2027-02-28 0..2", "2027-03-01 2..3"]
+  expect forecast.readings[2].height == -0.35 and forecast.readings[2].salt == 4.2
+  expect time.format(forecast.start()) == "2027-02-28T22:00:00.000Z"
+  expect forecast.end() - forecast.start() == 3h
+}
+
+test "a spreadsheet's export is read" {
+  text = "\u{feff}note,hour,date,salt_g_per_l,height_m\r\nhigh, 6, 2027-02-01, 0.5, 1.2\r\n,,,,\r\n"
+  expect Forecast.parse(text).readings.map(reading => reading.height.text()) == ["1.20"]
+}
+
+test "a gap, a repeat or a step back in time is refused" {
+  next = each("2027-02-01,8", "2027-02-01,6", "2027-02-01,5", "2027-02-02,7")
+  expect refusal("2027-02-01,6,1,0\n{next},1,0\n")
+    == "line 3: each reading must be one hour after the one before"
+}
+
+test "a forecast with no readings is refused" { expect refusal("") == "there are no readings" }
+
+test "a bad cell is refused with its line and column" {
+  (row, column) = each(
+    ("2027-02-01,6,1,", "salt_g_per_l"),
+    ("2027-02-01,6,1,-0.1", "salt_g_per_l"),
+    ("2027-02-01,6,120,0", "height_m"),
+    ("2027-02-01,24,1,0", "hour"),
+    ("2027-02-30,6,1,0", "date"),
+  )
+  expect refusal(row).contains("line 2") and refusal(row).contains(column)
+}

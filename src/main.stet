@@ -1,0 +1,48 @@
+// The command: it reads the manager's files and prints the plan. No other module uses a port.
+import cli
+import io
+import system
+import ./forecast { Forecast }
+import ./report { report }
+
+// Schedules the sluice gate and the pumps around tides and salty water.
+data Options {
+  river: cli.File,  // the hourly forecast of river height and salt, as CSV
+}
+
+Options is cli.Cli { river as "RIVER" }
+
+// The ways that a run can fail. Each one holds the message for the user.
+type Failure = invalid(Text) | read_failed(Text) | write_failed(Text)
+
+fn read_file(file: cli.File) -> Text {
+  io.read_text(file.path()) catch e { fail Failure.read_failed(e.unquoted()) }
+}
+
+fn run(options: Options) {
+  river_text = read_file(options.river)
+  forecast = Forecast.parse(river_text) catch e {
+    fail Failure.invalid("{options.river.text()}: {e}")
+  }
+
+  io.with_stdout(print => print(report(forecast))) catch e {
+    fail Failure.write_failed("the plan is incomplete: {e}")
+  }
+}
+
+fn report_error(exit_code: u8, message: Str) -> u8 {
+  io.report(exit_code, "water-turns: {system.unquoted_line(message)}")
+}
+
+fn main() -> u8 {
+  options = cli.read<Options>("water-turns") catch e { return cli.report(e) }
+  run(options) catch failure {
+    return match failure {
+      :invalid(message) => report_error(1, message)
+      :read_failed(message) => report_error(2, message)
+      :write_failed(message) => report_error(3, message)
+    }
+  }
+
+  0
+}
