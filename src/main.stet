@@ -2,15 +2,17 @@
 import cli
 import io
 import system
+import ./cooperative { Cooperative }
 import ./forecast { Forecast }
 import ./report { report }
 
 // Schedules the sluice gate and the pumps around tides and salty water.
 data Options {
-  river: cli.File,  // the hourly forecast of river height and salt, as CSV
+  cooperative: cli.File,  // the salt limit, canal, pumps and fields, as JSON
+  river: cli.File,        // the hourly forecast of river height and salt, as CSV
 }
 
-Options is cli.Cli { river as "RIVER" }
+Options is cli.Cli { cooperative as "COOPERATIVE", river as "RIVER" }
 
 // The ways that a run can fail. Each one holds the message for the user.
 type Failure = invalid(Text) | read_failed(Text) | write_failed(Text)
@@ -20,12 +22,17 @@ fn read_file(file: cli.File) -> Text {
 }
 
 fn run(options: Options) {
+  cooperative_text = read_file(options.cooperative)
+  cooperative = Cooperative.parse(cooperative_text) catch e {
+    fail Failure.invalid("{options.cooperative.text()}: {e}")
+  }
+
   river_text = read_file(options.river)
   forecast = Forecast.parse(river_text) catch e {
     fail Failure.invalid("{options.river.text()}: {e}")
   }
 
-  io.with_stdout(print => print(report(forecast))) catch e {
+  io.with_stdout(print => print(report(cooperative, forecast))) catch e {
     fail Failure.write_failed("the plan is incomplete: {e}")
   }
 }

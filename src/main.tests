@@ -1,29 +1,70 @@
 // These tests run the real main on a simulated machine.
 import server/scenarios { CommandResult, run_command, write_file }
 
-const river = """
-  date,hour,height_m,salt_g_per_l
-  2027-02-01,22,1.00,0.5
-  2027-02-01,23,1.20,0.5
-  """
+const two_fields = `
+  {
+    "salt_limit_g_per_l": 1,
+    "canal": {"capacity_liters": 100000, "empty_m": 0, "full_m": 1, "level_m": 0,
+              "gate_liters_per_minute": 500, "loss_liters_per_day": 2400},
+    "pumps": [{"name": "North", "liters_per_minute": 100}],
+    "fields": [
+      {"name": "Ông Sáu", "pump": "North", "stage": "tillering", "area_m2": 2400,
+       "depth_mm": 32, "min_mm": 30, "max_mm": 50, "loss_mm_per_day": 10},
+      {"name": "Bà Tư", "pump": "North", "stage": "flowering", "area_m2": 2400,
+       "depth_mm": 52, "min_mm": 50, "max_mm": 80, "loss_mm_per_day": 10}
+    ]
+  }
+  `
+
+// One fresh high tide in the evening, and then a day on which the river is higher still, but salty.
+fn river() -> Text {
+  var text = """
+    date,hour,height_m,salt_g_per_l
+    2027-02-01,20,0.00,0.2
+    2027-02-01,21,0.40,0.3
+    2027-02-01,22,0.60,0.5
+    2027-02-01,23,0.45,0.9
+
+    """
+  for hour in 0..24 { text.add("2027-02-02,{hour},0.90,1.0\n") }
+  text
+}
 
 fn with_tool(scene: fn()) {
-  scenarios.run(main, autostart: false, files: [("river.csv", river)], scene)
+  forecast = river()
+  files: [(Str, [u8])] = [("coop.json", two_fields), ("river.csv", forecast)]
+  scenarios.run(main, autostart: false, files: files, scene)
 }
+
+const plan = """
+  Water plan from 2027-02-01 20:00 to 2027-02-03 00:00
+
+  FIELD DEPTHS (mm)
+  Field    Stage      Wanted  Start
+  Ông Sáu  tillering   30-50     32
+  Bà Tư    flowering   50-80     52
+
+  """
 
 test "the plan is printed" with scenarios {
   with_tool(() => {
-    expect run_command("river.csv")
-      == CommandResult { stdout: "Water plan from 2027-02-01 22:00 to 2027-02-02 00:00\n" }
+    expect run_command("coop.json river.csv") == CommandResult { stdout: plan }
   })
 }
 
 test "a mistake in a file exits with 1, and a missing file with 2" with scenarios {
   with_tool(() => {
     write_file("empty.csv", "date,hour,height_m,salt_g_per_l\n")
-    expect run_command("empty.csv")
+    expect run_command("coop.json empty.csv")
       == CommandResult { exit_code: 1, stderr: "water-turns: empty.csv: there are no readings\n" }
-    expect run_command("x")
+
+    write_file("twice.json", two_fields.replace("Ông Sáu", "Bà Tư"))
+    expect run_command("twice.json river.csv") == CommandResult {
+      exit_code: 1,
+      stderr: "water-turns: twice.json: two fields are named \"Bà Tư\"\n",
+    }
+
+    expect run_command("coop.json x")
       == CommandResult { exit_code: 2, stderr: "water-turns: x: no such file or folder\n" }
   })
 }

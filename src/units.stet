@@ -8,3 +8,12 @@ pub type GramsPerLiter = Decimal(3)
 pub type Level = Meters where -100 <= it <= 100
 
 pub type Salt = GramsPerLiter where 0 <= it <= 100
+
+// All water is counted in whole liters. A millimeter of depth is one liter on each square meter.
+pub type Liters = Int where 0 <= it <= 1_000_000_000_000
+pub type Millimeters = Int where 0 <= it <= 1000
+pub type SquareMeters = Int where 1 <= it <= 10_000_000
+pub type LitersPerMinute = Int where 1 <= it <= 100_000_000
+
+pub type FineMillimeters = Decimal(1)
+pub type MillimetersPerDay = FineMillimeters where 0 <= it <= 1000

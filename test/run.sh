@@ -1,7 +1,7 @@
 #!/bin/sh
-# Runs the built program, $PROGRAM, in an empty folder.
+# Runs the built program, $PROGRAM, on the example's files.
 set -eu
+example=$(dirname "$0")/../example
 
-printf 'date,hour,height_m,salt_g_per_l\n2027-02-01,6,1.00,0.5\n' > river.csv
-"$PROGRAM" river.csv > plan
-grep -qF 'Water plan from 2027-02-01 06:00' plan
+"$PROGRAM" "$example/cooperative.json" "$example/river.csv" > plan
+grep -qF 'Water plan from 2027-02-01 00:00 to 2027-02-11 00:00' plan

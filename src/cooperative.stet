@@ -1,0 +1,87 @@
+// The cooperative's salt limit, canal, pumps and fields, as the water manager describes them.
+import json { Json }
+import unicode
+import ./canal { Canal }
+import ./field { Field }
+import ./units { LitersPerMinute, Salt }
+
+pub data Pump { name: Text, rate: LitersPerMinute }
+
+Pump is Json { rate as "liters_per_minute" }
+
+data CooperativeFile { salt_limit: Salt, canal: Canal, pumps: List<Pump>, fields: List<Field> }
+
+CooperativeFile is Json { salt_limit as "salt_limit_g_per_l" }
+
+// The other modules refer to a pump or a field by its position in these lists.
+pub type Cooperative {
+  pub readonly salt_limit: Salt,
+  pub readonly canal: Canal,
+  pub readonly pumps: List<Pump>,
+  pub readonly fields: List<Field>,
+  pub readonly pump_of_field: List<Size>,
+}
+
+pub type CooperativeError =
+  | blank_name(kind: Text)
+  | repeated_name(kind: Text, name: Text)
+  | unknown_pump(field: Text, pump: Text)
+  | narrow_range(field: Text, needed_mm: Int)
+
+CooperativeError is Shown {
+  fn text(self) -> Text {
+    match self {
+      :blank_name(kind) => "a {kind} has a blank name"
+      :repeated_name(kind, name) => "two {kind}s are named \"{name}\""
+      :unknown_pump(field, pump) => "field \"{field}\": there is no pump named \"{pump}\""
+      :narrow_range(field, needed_mm) =>
+        "field \"{field}\": max_mm must be at least {needed_mm} above min_mm, "
+          + "to hold a day's loss and a minute's pumping"
+    }
+  }
+}
+
+// A name that the file shouldn't have is refused, so that a misspelled one can't go unnoticed.
+pub fn Cooperative.parse(text: Str) -> Cooperative {
+  file = json.decode_strict<CooperativeFile>(text)
+  pump_positions = positions_by_name("pump", file.pumps.map(pump => pump.name))
+  _ = positions_by_name("field", file.fields.map(field => field.name))
+
+  var pump_of_field = List<Size>()
+  for field in file.fields {
+    pump = pump_positions.get(unicode.name_key(field.pump))
+      else fail CooperativeError.unknown_pump(field: field.name, pump: field.pump)
+    check_range(field, file.pumps[pump])
+    pump_of_field.push(pump)
+  }
+
+  CooperativeFile { salt_limit, canal, pumps, fields } = take file
+  Cooperative { salt_limit, canal, pumps, fields, pump_of_field }
+}
+
+// Returns the rate of the pump that serves this field.
+pub fn Cooperative.rate_for(self, field: Size) -> LitersPerMinute {
+  @pumps[@pump_of_field[field]].rate
+}
+
+// Fails unless every name is different. `kind` says what they're the names of.
+fn positions_by_name(kind: Str, names: [Text]) -> Map<Text, Size> {
+  var positions = Map<Text, Size>()
+  for at, name in names {
+    key = unicode.name_key(name)
+    if key.is_empty() { fail CooperativeError.blank_name(kind: kind) }
+    if positions.has(key) { fail CooperativeError.repeated_name(kind: kind, name: name) }
+    positions[key] = at
+  }
+
+  positions
+}
+
+// Turns last whole minutes, and a day's turn has to cover that day's loss without going over the
+// greatest depth. With a narrower range, a field could be short beside a full canal.
+fn check_range(field: Field, pump: Pump) {
+  needed_mm = (field.loss_in(24) + pump.rate).ceil_div(field.area)
+  if field.min_depth > 0 and field.max_depth - field.min_depth < needed_mm {
+    fail CooperativeError.narrow_range(field: field.name, needed_mm: needed_mm)
+  }
+}

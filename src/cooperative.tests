@@ -1,0 +1,59 @@
+const sample = `
+  {
+    "salt_limit_g_per_l": 1.5,
+    "canal": {"capacity_liters": 900000, "empty_m": -0.5, "full_m": 1.3, "level_m": 0.2,
+              "gate_liters_per_minute": 5000, "loss_liters_per_day": 100},
+    "pumps": [{"name": "North", "liters_per_minute": 900}, {"name": "South", "liters_per_minute": 500}],
+    "fields": [
+      {"name": "Bà Tư", "pump": "south", "stage": "flowering", "area_m2": 1001,
+       "depth_mm": 40, "min_mm": 30, "max_mm": 80, "loss_mm_per_day": 6.5},
+      {"name": "Ông Sáu", "pump": "North", "stage": "ripening", "area_m2": 2000,
+       "depth_mm": 10, "min_mm": 0, "max_mm": 0, "loss_mm_per_day": 5}
+    ]
+  }
+  `
+
+fn refusal(from: Str, to: Str) -> Text {
+  _ = Cooperative.parse(sample.replace(from, to)) catch e { return "{e}" }
+  "accepted"
+}
+
+test "each field is matched with its pump, whatever the capitals" {
+  cooperative = Cooperative.parse(sample)
+  expect cooperative.pump_of_field == [1, 0]
+  expect cooperative.rate_for(0) == 500
+}
+
+test "depths become liters, and a loss is rounded up" {
+  field = Cooperative.parse(sample).fields[0]
+  expect (field.start_liters(), field.min_liters(), field.max_liters()) == (40_040, 30_030, 80_080)
+  expect field.loss_in(24) == 6507 and field.loss_in(6) == 1627
+}
+
+test "names have to be there, and to differ" {
+  expect refusal("Ông Sáu", "bà tư ") == `two fields are named "bà tư "`
+  expect refusal(`"South"`, `"north"`) == `two pumps are named "north"`
+  expect refusal("Ông Sáu", " ") == "a field has a blank name"
+  expect refusal("south", "East") == `field "Bà Tư": there is no pump named "East"`
+}
+
+test "a wanted range has to hold a day's loss and a minute's pumping" {
+  expect refusal(`"max_mm": 80`, `"max_mm": 37`) == "accepted"
+  expect refusal(`"max_mm": 80`, `"max_mm": 36`)
+    .starts_with(`field "Bà Tư": max_mm must be at least 7 above min_mm`)
+}
+
+test "a value that makes no sense is refused by its name" {
+  (from, to, message) = each(
+    (`"max_mm": 80`, `"max_mm": 20`, "min_mm must not be above max_mm"),
+    (`"full_m": 1.3`, `"full_m": -0.5`, "empty_m must be below full_m"),
+    (`"level_m": 0.2`, `"level_m": 1.31`, "level_m must be between empty_m and full_m"),
+    ("900000", "0", "canal.capacity_liters"),
+    ("1001", "0", "fields[0].area_m2"),
+    ("6.5", "-1", "fields[0].loss_mm_per_day"),
+    ("flowering", "blooming", "fields[0].stage"),
+    (": 500}", ": 0}", "pumps[1].liters_per_minute"),
+    ("loss_liters_per_day", "loss_litres_per_day", "loss_lit"),
+  )
+  expect refusal(from, to).contains(message)
+}
