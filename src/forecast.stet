@@ -29,7 +29,9 @@ fn Reading.moment(self) -> Moment { @date.start_of_day() + 1h * @hour }
 
 pub fn Forecast.start(self) -> Moment { @readings[0].moment() }
 
-pub fn Forecast.end(self) -> Moment { @start() + 1h * @readings.size }
+pub fn Forecast.start_of(self, hour: Size) -> Moment { @start() + 1h * hour }
+
+pub fn Forecast.end(self) -> Moment { @start_of(@readings.size) }
 
 // A gap is refused and not filled in, since a guess at the salt could open the gate on salty water.
 pub fn Forecast.parse(text: Str) -> Forecast {

@@ -2,6 +2,7 @@
 import cli
 import io
 import system
+import ./canal_account { CanalAccount }
 import ./cooperative { Cooperative }
 import ./forecast { Forecast }
 import ./report { report }
@@ -32,7 +33,8 @@ fn run(options: Options) {
     fail Failure.invalid("{options.river.text()}: {e}")
   }
 
-  io.with_stdout(print => print(report(cooperative, forecast))) catch e {
+  canal = CanalAccount.of(cooperative, forecast, List.filled(forecast.readings.size, 0))
+  io.with_stdout(print => print(report(cooperative, forecast, canal))) catch e {
     fail Failure.write_failed("the plan is incomplete: {e}")
   }
 }

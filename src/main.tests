@@ -39,6 +39,10 @@ fn with_tool(scene: fn()) {
 const plan = """
   Water plan from 2027-02-01 20:00 to 2027-02-03 00:00
 
+  GATE TIMES
+  Open              Close             Liters  Canal at close
+  2027-02-01 21:00  2027-02-01 23:00  45,100          0.45 m
+
   FIELD DEPTHS (mm)
   Field    Stage      Wanted  Start
   Ông Sáu  tillering   30-50     32
