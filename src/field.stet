@@ -39,6 +39,7 @@ pub fn Field.max_liters(self) -> Liters { @max_depth * @area }
 // that rounding can't hide a shortage.
 pub fn Field.loss_in(self, hours: Int) -> Liters {
   require 0 <= hours <= 24
+  claim 0 <= result * 240 - @daily_loss.units * @area * hours < 240
 
   (@daily_loss.units * @area * hours).ceil_div(10 * 24)
 }

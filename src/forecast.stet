@@ -9,7 +9,9 @@ pub data Reading { date: time.Date, hour: time.Hour, height: Level, salt: Salt }
 Reading is csv.Csv { height as "height_m", salt as "salt_g_per_l" }
 
 // The forecast's hours on one date are `first..end`. Its first and last days may be partial.
-pub data Day { date: time.Date, first: Size, end: Size }
+pub data Day { date: time.Date, first: Size, end: Size } where first < end <= first + 24
+
+pub fn Day.hours(self) -> Int { @end - @first }
 
 pub type Forecast { pub readonly readings: List<Reading>, pub readonly days: List<Day> }
 

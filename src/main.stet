@@ -2,9 +2,9 @@
 import cli
 import io
 import system
-import ./canal_account { CanalAccount }
 import ./cooperative { Cooperative }
 import ./forecast { Forecast }
+import ./plan { Plan }
 import ./report { report }
 
 // Schedules the sluice gate and the pumps around tides and salty water.
@@ -33,8 +33,8 @@ fn run(options: Options) {
     fail Failure.invalid("{options.river.text()}: {e}")
   }
 
-  canal = CanalAccount.of(cooperative, forecast, List.filled(forecast.readings.size, 0))
-  io.with_stdout(print => print(report(cooperative, forecast, canal))) catch e {
+  plan = Plan.of(cooperative, forecast)
+  io.with_stdout(print => print(report(plan))) catch e {
     fail Failure.write_failed("the plan is incomplete: {e}")
   }
 }

@@ -36,23 +36,28 @@ fn with_tool(scene: fn()) {
   scenarios.run(main, autostart: false, files: files, scene)
 }
 
-const plan = """
+const printed_plan = """
   Water plan from 2027-02-01 20:00 to 2027-02-03 00:00
+
+  FIRST SHORTAGE: 2027-02-02
+  Field    Stage      Depth (mm)  Wanted
+  Ông Sáu  tillering        20.3   30-50
+  Bà Tư    flowering        40.3   50-80
 
   GATE TIMES
   Open              Close             Liters  Canal at close
   2027-02-01 21:00  2027-02-01 23:00  45,100          0.45 m
 
   FIELD DEPTHS (mm)
-  Field    Stage      Wanted  Start
-  Ông Sáu  tillering   30-50     32
-  Bà Tư    flowering   50-80     52
+  Field    Stage      Wanted  Start  Lowest   End  Days short  First short
+  Ông Sáu  tillering   30-50   32.0    20.3  20.3           1  2027-02-02
+  Bà Tư    flowering   50-80   52.0    40.3  40.3           1  2027-02-02
 
   """
 
 test "the plan is printed" with scenarios {
   with_tool(() => {
-    expect run_command("coop.json river.csv") == CommandResult { stdout: plan }
+    expect run_command("coop.json river.csv") == CommandResult { stdout: printed_plan }
   })
 }
 

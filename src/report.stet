@@ -1,28 +1,43 @@
 // Words the plan for the water manager.
 import unicode
 import zone
-import ./canal_account { CanalAccount }
-import ./cooperative { Cooperative }
-import ./forecast { Forecast }
+import ./field { Field }
+import ./plan { Plan }
+import ./units { FineMillimeters, Liters }
 
-pub fn report(cooperative: Cooperative, forecast: Forecast, canal: CanalAccount) -> Text {
+pub fn report(plan: Plan) -> Text {
+  forecast = plan.forecast
   sections: List<Text> = [
     "Water plan from {date_and_time(forecast.start())} to {date_and_time(forecast.end())}\n",
-    gate_times(cooperative, forecast, canal),
-    field_depths(cooperative),
+    first_shortage(plan),
+    gate_times(plan),
+    field_depths(plan),
   ]
   sections.join("\n")
 }
 
-fn gate_times(cooperative: Cooperative, forecast: Forecast, canal: CanalAccount) -> Text {
+fn first_shortage(plan: Plan) -> Text {
+  day = plan.first_shortage() else return "NO SHORTAGE: no field runs short in this forecast.\n"
+  var rows: List<List<Text>> = [["Field", "Stage", "Depth (mm)", "Wanted"]]
+  for at, field in plan.cooperative.fields {
+    if not plan.is_short(at, day) { continue }
+    liters = plan.fields[at].days[day].end
+    rows.push([field.name, field.stage.name, depth(field, liters), wanted(field)])
+  }
+
+  section("FIRST SHORTAGE: {plan.forecast.days[day].date}", rows, [:left, :left, :right, :right])
+}
+
+fn gate_times(plan: Plan) -> Text {
+  hours = plan.canal.hours
   var rows: List<List<Text>> = [["Open", "Close", "Liters", "Canal at close"]]
-  for opening in canal.openings() {
+  for opening in plan.canal.openings() {
     // The gate is shut in the forecast's last hour, so an hour follows every opening.
-    level = cooperative.canal.level_with(canal.hours[opening.end].stored)
+    level = plan.cooperative.canal.level_with(hours[opening.end].stored)
     rows.push([
-      date_and_time(forecast.start_of(opening.first)),
-      date_and_time(forecast.start_of(opening.end)),
-      canal.hours[opening.first..opening.end].sum(hour => hour.let_in).with_commas(),
+      date_and_time(plan.forecast.start_of(opening.first)),
+      date_and_time(plan.forecast.start_of(opening.end)),
+      hours[opening.first..opening.end].sum(hour => hour.let_in).with_commas(),
       "{level} m",
     ])
   }
@@ -30,18 +45,27 @@ fn gate_times(cooperative: Cooperative, forecast: Forecast, canal: CanalAccount)
   section("GATE TIMES", rows, [:left, :left, :right, :right])
 }
 
-fn field_depths(cooperative: Cooperative) -> Text {
-  var rows: List<List<Text>> = [["Field", "Stage", "Wanted", "Start"]]
-  for field in cooperative.fields {
+fn field_depths(plan: Plan) -> Text {
+  var rows: List<List<Text>> = [
+    ["Field", "Stage", "Wanted", "Start", "Lowest", "End", "Days short", "First short"],
+  ]
+  for at, field in plan.cooperative.fields {
+    account = plan.fields[at]
+    lowest = account.days.map(day => day.end).min() else panic("a forecast has a day")
+    short_days = plan.short_days(at)
     rows.push([
       field.name,
       field.stage.name,
-      "{field.min_depth}-{field.max_depth}",
-      "{field.start_depth}",
+      wanted(field),
+      depth(field, account.start),
+      depth(field, lowest),
+      depth(field, account.end),
+      "{short_days.size}",
+      if short_days.first() is some(day) { "{plan.forecast.days[day].date}" } else { "-" },
     ])
   }
 
-  section("FIELD DEPTHS (mm)", rows, [:left, :left, :right, :right])
+  section("FIELD DEPTHS (mm)", rows, [:left, :left, :right, :right, :right, :right, :right])
 }
 
 // The first row has the columns' headings.
@@ -49,5 +73,12 @@ fn section(title: Str, rows: [List<Text>], alignments: [unicode.Align]) -> Text 
   body = if rows.size > 1 { unicode.format_table(rows, alignments) } else { "None.\n" }
   "{title}\n{body}"
 }
+
+// This rounds down, so that a field that's short never appears to be at its least depth.
+fn depth(field: Field, liters: Liters) -> Text {
+  FineMillimeters.units(liters * 10 / field.area).text()
+}
+
+fn wanted(field: Field) -> Text { "{field.min_depth}-{field.max_depth}" }
 
 fn date_and_time(moment: Moment) -> Text { zone.format("%Y-%m-%d %H:%M", moment) }

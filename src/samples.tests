@@ -1,7 +1,19 @@
 // Builds cooperatives and forecasts for the tests.
 import time
 import ./cooperative { Cooperative }
+import ./field { Stage }
 import ./forecast { Forecast }
+
+// A field, with its depths in millimeters. At the usual area, a millimeter is 1,000 liters.
+pub data Plot {
+  stage: Stage = :tillering,
+  pump: Int = 0,
+  area: Int = 1000,
+  depth: Int = 30,
+  min: Int = 30,
+  max: Int = 80,
+  loss: Int = 10,
+}
 
 // The salt limit is 1 g/L. The canal is empty at 0 m and full at 1 m.
 pub data Setup {
@@ -9,17 +21,34 @@ pub data Setup {
   level_cm: Int = 0,
   gate_rate: Int = 1000,
   canal_loss: Int = 0,
+  pump_rates: List<Int> = [100],
+  plots: List<Plot> = [],
 }
 
 pub fn Setup.cooperative(self) -> Cooperative {
+  var pumps = List<Text>(), fields = List<Text>()
+  for at, rate in @pump_rates {
+    pumps.push("\{\"name\": \"P{at}\", \"liters_per_minute\": {rate}}")
+  }
+
+  for at, plot in @plots {
+    fields.push("""
+      \{"name": "F{at}", "pump": "P{plot.pump}", "stage": "{plot.stage.name}",
+       "area_m2": {plot.area}, "depth_mm": {plot.depth}, "min_mm": {plot.min},
+       "max_mm": {plot.max}, "loss_mm_per_day": {plot.loss}}
+      """)
+  }
+
   Cooperative.parse("""
     \{"salt_limit_g_per_l": 1,
      "canal": \{"capacity_liters": {@capacity}, "empty_m": 0, "full_m": 1,
        "level_m": {@level_cm}e-2, "gate_liters_per_minute": {@gate_rate},
        "loss_liters_per_day": {@canal_loss}},
-     "pumps": [], "fields": []}
+     "pumps": [{pumps.join(",")}], "fields": [{fields.join(",")}]}
     """)
 }
+
+pub fn salty(days: Size) -> List<(Int, Int)> { List.filled(24 * days, (150, 4000)) }
 
 // Each reading is a height in centimeters and salt in mg/L. The first is on 2027-02-01.
 pub fn river_of(readings: [(Int, Int)], first_hour: Int = 0) -> Forecast {
