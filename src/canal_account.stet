@@ -35,6 +35,8 @@ pub fn CanalAccount.of(cooperative: Cooperative, forecast: Forecast, draws: [Int
 
 pub fn CanalAccount.let_in(self) -> Int { @hours.sum(hour => hour.let_in) }
 
+pub fn CanalAccount.pumped(self) -> Int { @hours.sum(hour => hour.pumped) }
+
 pub fn CanalAccount.lost(self) -> Int { @hours.sum(hour => hour.lost) }
 
 pub spec fn CanalAccount.is_balanced(self) -> Bool {

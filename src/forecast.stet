@@ -35,6 +35,9 @@ pub fn Forecast.start_of(self, hour: Size) -> Moment { @start() + 1h * hour }
 
 pub fn Forecast.end(self) -> Moment { @start_of(@readings.size) }
 
+// Returns the position in `days` of the day that this hour is in.
+pub fn Forecast.day_of(self, hour: Size) -> Size { (@readings[0].hour + hour) / 24 }
+
 // A gap is refused and not filled in, since a guess at the salt could open the gate on salty water.
 pub fn Forecast.parse(text: Str) -> Forecast {
   var rows = csv.named_reader(text, ','), readings = List<Reading>()

@@ -9,6 +9,7 @@ test "a forecast is split into days at midnight" {
   forecast = Forecast.parse(header + "2027-02-28,22,1,0\n2027-02-28,23,1,0\n2027-03-01,0,-0.35,4.2")
   expect forecast.days.map(day => "{day.date} {day.first}..{day.end}")
     == ["2027-02-28 0..2", "2027-03-01 2..3"]
+  expect [0, 1, 2].map(hour => Int(forecast.day_of(hour))) == [0, 0, 1]
   expect forecast.readings[2].height == -0.35 and forecast.readings[2].salt == 4.2
   expect time.format(forecast.start()) == "2027-02-28T22:00:00.000Z"
   expect forecast.end() - forecast.start() == 3h

@@ -33,7 +33,7 @@ fn run(options: Options) {
     fail Failure.invalid("{options.river.text()}: {e}")
   }
 
-  plan = Plan.of(cooperative, forecast)
+  plan = Plan.of(cooperative, forecast, [])
   io.with_stdout(print => print(report(plan))) catch e {
     fail Failure.write_failed("the plan is incomplete: {e}")
   }

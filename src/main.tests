@@ -48,10 +48,20 @@ const printed_plan = """
   Open              Close             Liters  Canal at close
   2027-02-01 21:00  2027-02-01 23:00  45,100          0.45 m
 
+  PUMPING TURNS
+  None.
+
   FIELD DEPTHS (mm)
   Field    Stage      Wanted  Start  Lowest   End  Days short  First short
   Ông Sáu  tillering   30-50   32.0    20.3  20.3           1  2027-02-02
   Bà Tư    flowering   50-80   52.0    40.3  40.3           1  2027-02-02
+
+  WATER ACCOUNT (liters)
+                       Start      In  Pumped out    Lost      End
+  Canal                    0  45,100           0   2,700   42,400
+  Ông Sáu             76,800       0           0  28,000   48,800
+  Bà Tư              124,800       0           0  28,000   96,800
+  Whole cooperative  201,600  45,100           0  58,700  188,000
 
   """
 

@@ -3,10 +3,12 @@ import ./canal_account { CanalAccount }
 import ./cooperative { Cooperative }
 import ./field_account { FieldAccount }
 import ./forecast { Forecast }
+import ./turns { Turn, check_timetable, deliveries, draws, volume_to }
 
 pub type Plan {
   pub readonly cooperative: Cooperative,
   pub readonly forecast: Forecast,
+  pub readonly turns: List<Turn>,
   pub readonly canal: CanalAccount,
   pub readonly fields: List<FieldAccount>,
 }
@@ -15,14 +17,38 @@ pub type Plan {
     account.days.size == @forecast.days.size and account.follows(@cooperative.fields[at], @forecast)
   }
 
-pub fn Plan.of(take cooperative: Cooperative, take forecast: Forecast) -> Plan {
-  canal = CanalAccount.of(cooperative, forecast, List.filled(forecast.readings.size, 0))
-  var fields = List<FieldAccount>()
-  for field in cooperative.fields {
-    fields.push(FieldAccount.of(field, forecast, List.filled(forecast.days.size, 0)))
+  // Each field is credited with just what its turns pump.
+  claim every at, account in @fields {
+    account.days.sum(day => day.pumped) == volume_to(@cooperative, @turns, at)
   }
 
-  Plan { cooperative, forecast, canal, fields }
+  // Every liter is in the canal, in a field or in a stated loss.
+  claim @canal.start + @fields.sum(account => account.start) + @canal.hours.sum(hour => hour.let_in)
+    == @canal.end
+      + @fields.sum(account => account.end)
+      + @canal.hours.sum(hour => hour.lost)
+      + @fields.sum(account => account.days.sum(day => day.lost))
+
+// Works out what these turns do, without trusting whatever chose them. It panics if they can't be
+// carried out, so that a bug in the scheduler can't reach the fields.
+pub fn Plan.of(
+  take cooperative: Cooperative,
+  take forecast: Forecast,
+  take turns: List<Turn>,
+) -> Plan {
+  check_timetable(cooperative, forecast, turns)
+  canal = CanalAccount.of(cooperative, forecast, draws(cooperative, forecast, turns))
+  delivered = deliveries(cooperative, forecast, turns)
+  var fields = List<FieldAccount>()
+  for at, field in cooperative.fields {
+    invariant fields.sum(account => account.start) + delivered[..at].sum(by_day => by_day.sum())
+      == fields.sum(account => account.end)
+        + fields.sum(account => account.days.sum(day => day.lost))
+
+    fields.push(FieldAccount.of(field, forecast, delivered[at]))
+  }
+
+  Plan { cooperative, forecast, turns, canal, fields }
 }
 
 pub fn Plan.is_short(self, field: Size, day: Size) -> Bool {

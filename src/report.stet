@@ -11,7 +11,9 @@ pub fn report(plan: Plan) -> Text {
     "Water plan from {date_and_time(forecast.start())} to {date_and_time(forecast.end())}\n",
     first_shortage(plan),
     gate_times(plan),
+    pumping_turns(plan),
     field_depths(plan),
+    water_account(plan),
   ]
   sections.join("\n")
 }
@@ -45,6 +47,23 @@ fn gate_times(plan: Plan) -> Text {
   section("GATE TIMES", rows, [:left, :left, :right, :right])
 }
 
+fn pumping_turns(plan: Plan) -> Text {
+  cooperative = plan.cooperative
+  var rows: List<List<Text>> = [["Start", "Stop", "Pump", "Field", "Liters"]]
+  for turn in plan.turns {
+    stop = zone.format("%H:%M", plan.forecast.start() + 1m * turn.end)
+    rows.push([
+      date_and_time(plan.forecast.start() + 1m * turn.start),
+      if stop == "00:00" { "24:00" } else { stop },
+      cooperative.pumps[cooperative.pump_of_field[turn.field]].name,
+      cooperative.fields[turn.field].name,
+      turn.liters(cooperative).with_commas(),
+    ])
+  }
+
+  section("PUMPING TURNS", rows, [:left, :left, :left, :left, :right])
+}
+
 fn field_depths(plan: Plan) -> Text {
   var rows: List<List<Text>> = [
     ["Field", "Stage", "Wanted", "Start", "Lowest", "End", "Days short", "First short"],
@@ -66,6 +85,32 @@ fn field_depths(plan: Plan) -> Text {
   }
 
   section("FIELD DEPTHS (mm)", rows, [:left, :left, :right, :right, :right, :right, :right])
+}
+
+// In each row, Start + In = Pumped out + Lost + End.
+fn water_account(plan: Plan) -> Text {
+  canal = plan.canal
+  var rows: List<List<Text>> = [
+    ["", "Start", "In", "Pumped out", "Lost", "End"],
+    account_row("Canal", [canal.start, canal.let_in(), canal.pumped(), canal.lost(), canal.end]),
+  ]
+  for at, field in plan.fields {
+    name = plan.cooperative.fields[at].name
+    rows.push(account_row(name, [field.start, field.pumped(), 0, field.lost(), field.end]))
+  }
+
+  // What's pumped stays within the cooperative, so it's neither in nor out of the whole.
+  start = canal.start + plan.fields.sum(field => field.start)
+  lost = canal.lost() + plan.fields.sum(field => field.lost())
+  end = canal.end + plan.fields.sum(field => field.end)
+  rows.push(account_row("Whole cooperative", [start, canal.let_in(), 0, lost, end]))
+  section("WATER ACCOUNT (liters)", rows, [:left, :right, :right, :right, :right, :right])
+}
+
+fn account_row(name: Str, amounts: [Int]) -> List<Text> {
+  var row: List<Text> = [name]
+  for liters in amounts { row.push(liters.with_commas()) }
+  row
 }
 
 // The first row has the columns' headings.
