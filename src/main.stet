@@ -4,8 +4,8 @@ import io
 import system
 import ./cooperative { Cooperative }
 import ./forecast { Forecast }
-import ./plan { Plan }
 import ./report { report }
+import ./scheduler { schedule }
 
 // Schedules the sluice gate and the pumps around tides and salty water.
 data Options {
@@ -33,7 +33,7 @@ fn run(options: Options) {
     fail Failure.invalid("{options.river.text()}: {e}")
   }
 
-  plan = Plan.of(cooperative, forecast, [])
+  plan = schedule(cooperative, forecast)
   io.with_stdout(print => print(report(plan))) catch e {
     fail Failure.write_failed("the plan is incomplete: {e}")
   }

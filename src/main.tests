@@ -41,27 +41,28 @@ const printed_plan = """
 
   FIRST SHORTAGE: 2027-02-02
   Field    Stage      Depth (mm)  Wanted
-  Ông Sáu  tillering        20.3   30-50
-  Bà Tư    flowering        40.3   50-80
+  Ông Sáu  tillering        29.0   30-50
 
   GATE TIMES
   Open              Close             Liters  Canal at close
   2027-02-01 21:00  2027-02-01 23:00  45,100          0.45 m
 
   PUMPING TURNS
-  None.
+  Start             Stop   Pump   Field    Liters
+  2027-02-02 00:00  03:52  North  Bà Tư    23,200
+  2027-02-02 03:52  07:21  North  Ông Sáu  20,900
 
   FIELD DEPTHS (mm)
   Field    Stage      Wanted  Start  Lowest   End  Days short  First short
-  Ông Sáu  tillering   30-50   32.0    20.3  20.3           1  2027-02-02
-  Bà Tư    flowering   50-80   52.0    40.3  40.3           1  2027-02-02
+  Ông Sáu  tillering   30-50   32.0    29.0  29.0           1  2027-02-02
+  Bà Tư    flowering   50-80   52.0    50.0  50.0           0  -
 
   WATER ACCOUNT (liters)
                        Start      In  Pumped out    Lost      End
-  Canal                    0  45,100           0   2,700   42,400
-  Ông Sáu             76,800       0           0  28,000   48,800
-  Bà Tư              124,800       0           0  28,000   96,800
-  Whole cooperative  201,600  45,100           0  58,700  188,000
+  Canal                    0  45,100      44,100   1,000        0
+  Ông Sáu             76,800  20,900           0  28,000   69,700
+  Bà Tư              124,800  23,200           0  28,000  120,000
+  Whole cooperative  201,600  45,100           0  57,000  189,700
 
   """
 

@@ -48,6 +48,8 @@ pub fn Setup.cooperative(self) -> Cooperative {
     """)
 }
 
+pub fn fresh(days: Size) -> List<(Int, Int)> { List.filled(24 * days, (150, 200)) }
+
 pub fn salty(days: Size) -> List<(Int, Int)> { List.filled(24 * days, (150, 4000)) }
 
 // Each reading is a height in centimeters and salt in mg/L. The first is on 2027-02-01.

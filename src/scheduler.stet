@@ -1,0 +1,14 @@
+// Decides the order in which the fields book their water.
+import ./bookings { Bookings }
+import ./cooperative { Cooperative }
+import ./forecast { Forecast }
+import ./plan { Plan }
+import ./timetable { timetable }
+
+pub fn schedule(take cooperative: Cooperative, take forecast: Forecast) -> Plan {
+  var bookings = Bookings.new(cooperative, forecast)
+  bookings.meet_needs(:sensitive)
+  bookings.meet_needs(:others)
+  turns = timetable(bookings)
+  Plan.of(cooperative, forecast, turns)
+}

@@ -1,0 +1,61 @@
+import ./field { Stage }
+import ./samples { Plot, Setup, fresh, river_of, salty }
+
+fn run(setup: Setup, river: [(Int, Int)]) -> Plan { schedule(setup.cooperative(), river_of(river)) }
+
+// Returns what each field is given on each day, in thousands of liters.
+fn given(plan: Plan) -> List<List<Int>> {
+  plan.fields.map(account => account.days.map(day => day.pumped / 1000))
+}
+
+test "stored water is given out only as it's needed" {
+  plan = run(Setup { level_cm: 100, plots: [Plot { depth: 45 }] }, salty(3))
+  expect given(plan) == [[0, 5, 10]]
+  expect plan.first_shortage() is none
+}
+
+test "a sensitive field is served first, wherever it's listed" {
+  stage = each(Stage.seedling, Stage.booting, Stage.flowering)
+  other = each(Stage.tillering, Stage.ripening)
+  plan = run(Setup { level_cm: 14, plots: [Plot { stage: other }, Plot { stage }] }, salty(1))
+  expect given(plan) == [[4], [10]]
+  expect plan.turns.map(turn => (Int(turn.field), Int(turn.start))) == [(1, 0), (0, 100)]
+}
+
+test "water is held back for a sensitive field that won't need it for days" {
+  plots: List<Plot> = [Plot {}, Plot { stage: :flowering, depth: 60 }]
+  plan = run(Setup { level_cm: 30, plots }, salty(5))
+  expect given(plan) == [[10, 0, 0, 0, 0], [0, 0, 0, 10, 10]]
+  expect plan.first_shortage() == 1
+}
+
+test "water isn't held back for a day after the next fresh tide" {
+  plots: List<Plot> = [Plot {}, Plot { stage: :flowering, depth: 60 }]
+  expect run(Setup { level_cm: 20, plots }, salty(2) + fresh(3)).first_shortage() is none
+}
+
+test "a field stores what the canal can't hold through a salty spell" {
+  plan = run(Setup { capacity: 10_000, plots: [Plot {}] }, fresh(1) + salty(5))
+  expect plan.first_shortage() is none
+}
+
+test "a slow pump's time goes to the sensitive field" {
+  plots: List<Plot> = [Plot {}, Plot { stage: :booting }]
+  plan = run(Setup { level_cm: 100, pump_rates: [10], plots }, salty(2))
+  expect plan.short_days(0) == [0, 1] and plan.short_days(1).is_empty()
+}
+
+test "among equals, the field that's furthest below its least depth goes first" {
+  plots: List<Plot> = [Plot { area: 4000 }, Plot { depth: 25 }]
+  expect given(run(Setup { level_cm: 20, plots }, salty(1))) == [[5], [15]]
+}
+
+test "a dry field is refilled, and one that's too deep is left to drain" {
+  plots: List<Plot> = [Plot { depth: 0 }, Plot { depth: 120 }, Plot { min: 0, max: 0 }]
+  expect given(run(Setup { level_cm: 100, plots }, salty(2))) == [[40, 10], [0, 0], [0, 0]]
+}
+
+test "a cooperative with no fields only works its gate" {
+  plan = run(Setup { pump_rates: [] }, fresh(1))
+  expect plan.turns.is_empty() and plan.canal.end == 100_000
+}
