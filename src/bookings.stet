@@ -5,13 +5,18 @@ import ./field { Stage }
 import ./forecast { Forecast }
 import ./paddy { Paddy }
 import ./supply { Supply }
+import ./units { Liters }
 
-pub type Group = sensitive | others
+pub type Group = sensitive | others | everyone
 
 pub table Group.includes(self, stage: Stage) -> Bool {
   :sensitive | _ => stage.is_sensitive
   :others    | _ => not stage.is_sensitive
+  :everyone  | _ => true
 }
+
+// Whether a booking may take any water that's spare, or only what the gate would turn away.
+pub type Source = spare | surplus
 
 // A field books its water by the day, and its pump's minutes by the hour. Which of those minutes go
 // to which field is left to the timetable.
@@ -22,8 +27,8 @@ pub type Bookings {
   pub readonly pump_minutes: List<List<Int>>,
   supply: Supply,
 
-  // The days on which each pump was found to have no more time or water, to save asking again.
-  is_spent: List<List<Bool>>,
+  // The days on which a pump was found to have no more time or water, to save asking again.
+  spent: Set<(Size, Size, Source)> = Set(),
 }
 
 pub fn Bookings.new(cooperative: Cooperative, forecast: Forecast) -> Bookings {
@@ -34,62 +39,94 @@ pub fn Bookings.new(cooperative: Cooperative, forecast: Forecast) -> Bookings {
     paddies: cooperative.fields.map(field => Paddy.new(field, forecast)),
     pump_minutes: List.filled(pumps, List.filled(forecast.readings.size, 0)),
     supply: Supply.new(cooperative, forecast),
-    is_spent: List.filled(pumps, List.filled(forecast.days.size, false)),
   }
 }
 
-// Keeps the group's fields at their least depth for as long as the water lasts. On each day, the
-// field that's furthest below it goes first.
-pub fn Bookings.meet_needs(edit self, group: Group) {
+// Keeps the group's fields at their least depth for as long as the water lasts, trying the sources
+// in order.
+pub fn Bookings.meet_needs(edit self, group: Group, sources: [Source]) {
   members = @members(group)
   for day in 0..@forecast.days.size {
-    for field in @driest_first(members, day) { @meet_need(field, day) }
+    for source in sources {
+      for field in @neediest_first(members, day) { @meet_need(field, day, source) }
+    }
   }
 }
 
 // What can't be pumped on the day itself is pumped earlier, and waits in the field.
-fn Bookings.meet_need(edit self, field: Size, day: Size) {
-  pump = @cooperative.pump_of_field[field]
+fn Bookings.meet_need(edit self, field: Size, day: Size, source: Source) {
   for earlier in reverse 0..day + 1 {
     if @paddies[field].shortfall(day) == 0 { return }
-    if @is_spent[pump][earlier] { continue }
 
-    // A day that isn't spent has met the need or filled the field, so an earlier one can't help.
-    if @book(field, earlier, @paddies[field].lack(day)) { return }
-    @is_spent[pump][earlier] = true
+    // If the pump wasn't the limit, the need is met or the field is full, and earlier days can't
+    // help.
+    if @book(field, earlier, @paddies[field].lack(day), source) { return }
+  }
+}
+
+// Fills the fields with the surplus that's left, in case the forecast is wrong or a salty spell
+// follows it. This has to come last, since a field that's booked full has no room on earlier days.
+pub fn Bookings.top_up(edit self) {
+  members = @members(:everyone)
+  for day in 0..@forecast.days.size {
+    for field in @neediest_first(members, day) {
+      _ = @book(field, day, @paddies[field].room(day), :surplus)
+    }
   }
 }
 
 // Books the day's first free minutes, for this many liters or as many as the field has room for.
 // Returns false if the pump runs out of time or water first.
-fn Bookings.book(edit self, field: Size, day: Size, liters: Int) -> Bool {
+fn Bookings.book(edit self, field: Size, day: Size, liters: Int, source: Source) -> Bool {
   pump = @cooperative.pump_of_field[field]
+  if @spent.has((pump, day, source)) { return false }
+
   rate = @cooperative.rate_for(field)
   wanted = min(liters.ceil_div(rate), @paddies[field].room(day) / rate)
   var booked = 0
   for hour in @forecast.days[day].first..@forecast.days[day].end {
     if booked == wanted { break }
-    minutes = min(min(wanted - booked, 60 - @pump_minutes[pump][hour]), @supply.spare(hour) / rate)
+    free = 60 - @pump_minutes[pump][hour]
+    if free == 0 { continue }
+    minutes = min(min(wanted - booked, free), @available(source, hour) / rate)
     @supply.draw(hour, minutes * rate)
     @pump_minutes[pump][hour] += minutes
     booked += minutes
   }
 
   @paddies[field].add(day, booked * rate)
+  if booked < wanted { @spent.add((pump, day, source)) }
   booked == wanted
 }
 
+fn Bookings.available(self, source: Source, hour: Size) -> Liters {
+  match source {
+    :spare => @supply.spare(hour)
+
+    // Parts of the delta have just one high tide a day, so this looks a whole day to each side.
+    :surplus => {
+      days = @forecast.days
+      today = @forecast.day_of(hour)
+      @supply.surplus(hour, days[max(today - 1, 0)].first, days[min(today + 1, days.size - 1)].end)
+    }
+  }
+}
+
+// A field with no least depth is being drained, and isn't given water.
 fn Bookings.members(self, group: Group) -> List<Size> {
   var members = List<Size>()
   for at, field in @cooperative.fields {
-    if group.includes(field.stage) { members.push(at) }
+    if group.includes(field.stage) and field.min_depth > 0 { members.push(at) }
   }
 
   members
 }
 
-// This goes by depth and not by liters, so that a large field doesn't always come before a small
-// one.
-fn Bookings.driest_first(self, fields: [Size], day: Size) -> List<Size> {
-  fields.sorted_by(field => -F64(@paddies[field].lack(day)) / F64(@cooperative.fields[field].area))
+// Sensitive fields come first, and then the driest. That goes by depth and not by liters, so that a
+// large field doesn't always come before a small one.
+fn Bookings.neediest_first(self, members: [Size], day: Size) -> List<Size> {
+  members.sorted_by(at => {
+    field = @cooperative.fields[at]
+    (not field.stage.is_sensitive, -F64(@paddies[at].lack(day)) / F64(field.area))
+  })
 }

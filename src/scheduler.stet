@@ -7,8 +7,9 @@ import ./timetable { timetable }
 
 pub fn schedule(take cooperative: Cooperative, take forecast: Forecast) -> Plan {
   var bookings = Bookings.new(cooperative, forecast)
-  bookings.meet_needs(:sensitive)
-  bookings.meet_needs(:others)
+  bookings.meet_needs(:sensitive, [:surplus, :spare])
+  bookings.meet_needs(:others, [:surplus, :spare])
+  bookings.top_up()
   turns = timetable(bookings)
   Plan.of(cooperative, forecast, turns)
 }

@@ -39,6 +39,22 @@ test "a field stores what the canal can't hold through a salty spell" {
   expect plan.first_shortage() is none
 }
 
+test "a fresh tide's surplus tops the fields up, and leaves the canal full" {
+  plan = run(Setup { plots: [Plot {}, Plot { min: 0, max: 80 }] }, fresh(2))
+  expect given(plan) == [[50, 10], [0, 0]]
+  expect plan.canal.end == 100_000
+}
+
+test "a sensitive field is filled before a salty spell, which leaves the canal to the others" {
+  plots: List<Plot> = [Plot { max: 41 }, Plot { stage: :flowering }]
+  expect run(Setup { capacity: 40_000, plots }, fresh(2) + salty(4)).first_shortage() is none
+}
+
+test "the water that's stored for a salty spell isn't kept for topping up after it" {
+  plots: List<Plot> = [Plot {}, Plot { stage: :flowering }]
+  expect run(Setup { level_cm: 60, plots }, salty(3) + fresh(2)).first_shortage() is none
+}
+
 test "a slow pump's time goes to the sensitive field" {
   plots: List<Plot> = [Plot {}, Plot { stage: :booting }]
   plan = run(Setup { level_cm: 100, pump_rates: [10], plots }, salty(2))

@@ -63,6 +63,23 @@ pub fn Supply.spare(self, hour: Size) -> Liters {
   @hours[hour].spare(@canal, @stored[hour], @needed[hour + 1])
 }
 
+// Returns the part of what's spare that the gate would otherwise turn away, within the hours
+// `first..end`. Drawing it takes no water that was stored before those hours, and leaves the canal
+// no lower after them, so it can't use up what a salty spell on either side will need.
+pub fn Supply.surplus(self, hour: Size, first: Size, end: Size) -> Liters {
+  require first <= hour < end
+
+  var lowest_start = @needed[first], unchanged_end = @stored[end]
+  for at in first..hour { lowest_start = @hours[at].after(@canal, lowest_start) }
+  for at in reverse hour + 1..end {
+    unchanged_end = @hours[at].needed_before(@canal, unchanged_end)
+  }
+
+  just_let_in = @hours[hour].spare(@canal, lowest_start, @needed[hour + 1])
+  soon_replaced = @hours[hour].spare(@canal, @stored[hour], unchanged_end)
+  min(just_let_in, soon_replaced)
+}
+
 pub fn Supply.draw(edit self, hour: Size, liters: Liters) {
   require liters <= @spare(hour)
 

@@ -13,6 +13,15 @@ test "a booked draw holds its water back from earlier hours, but not across a ti
   expect spares(supply) == [20_000, 5000, 5000, 5000, 5000]
 }
 
+test "a surplus is only what one tide brings and another replaces" {
+  tide: List<(Int, Int)> = [(50, 0), (50, 0), (0, 0)]
+  supply = Supply.new(Setup { level_cm: 90 }.cooperative(), river_of([(0, 0)] + tide + tide))
+  expect supply.surplus(2, 0, 7) == 0  // No tide is as high as the canal, so none would replace it.
+
+  low = Supply.new(Setup { level_cm: 20 }.cooperative(), river_of([(0, 0)] + tide + tide))
+  expect List.filled_by(7, at => Int(low.surplus(at, 0, 7))) == [0, 0, 50_000, 50_000, 0, 0, 0]
+}
+
 type Small = Int where 0 <= it <= 100
 type Tide = low | middle | high | salty
 
