@@ -16,7 +16,15 @@ pub table Group.includes(self, stage: Stage) -> Bool {
 }
 
 // Whether a booking may take any water that's spare, or only what the gate would turn away.
-pub type Source = spare | surplus
+type Source = spare | surplus
+
+// The ways to serve a group. Pumping a tide's surplus early saves the canal's water for a salty
+// spell, but takes pump time that another field may need then, so none of these is always the best.
+pub table Approach | prefers_surplus: Bool | fills_daily: Bool {
+  keep_full        | true                  | true
+  store_ahead      | true                  | false
+  just_in_time     | false                 | false
+}
 
 // A field books its water by the day, and its pump's minutes by the hour. Which of those minutes go
 // to which field is left to the timetable.
@@ -42,15 +50,36 @@ pub fn Bookings.new(cooperative: Cooperative, forecast: Forecast) -> Bookings {
   }
 }
 
-// Keeps the group's fields at their least depth for as long as the water lasts, trying the sources
-// in order.
-pub fn Bookings.meet_needs(edit self, group: Group, sources: [Source]) {
+// Keeps the group's fields at their least depth for as long as the water lasts.
+pub fn Bookings.serve(edit self, group: Group, approach: Approach) {
   members = @members(group)
   for day in 0..@forecast.days.size {
-    for source in sources {
-      for field in @neediest_first(members, day) { @meet_need(field, day, source) }
-    }
+    if approach.prefers_surplus { @meet_needs(members, day, :surplus) }
+    @meet_needs(members, day, :spare)
+    if approach.fills_daily { @fill(members, day) }
   }
+}
+
+// Fills the fields with the surplus that's left, in case the forecast is wrong or a salty spell
+// follows it. This has to come last, since a field that's booked full has no room on earlier days.
+pub fn Bookings.top_up(edit self) {
+  members = @members(:everyone)
+  for day in 0..@forecast.days.size { @fill(members, day) }
+}
+
+// Adds up, over all the days, how many liters the group's fields are below their least depths.
+pub fn Bookings.shortfall(self, group: Group) -> Int {
+  @members(group).sum(field => @paddies[field].total_shortfall())
+}
+
+fn Bookings.fill(edit self, members: [Size], day: Size) {
+  for field in @neediest_first(members, day) {
+    _ = @book(field, day, @paddies[field].room(day), :surplus)
+  }
+}
+
+fn Bookings.meet_needs(edit self, members: [Size], day: Size, source: Source) {
+  for field in @neediest_first(members, day) { @meet_need(field, day, source) }
 }
 
 // What can't be pumped on the day itself is pumped earlier, and waits in the field.
@@ -61,17 +90,6 @@ fn Bookings.meet_need(edit self, field: Size, day: Size, source: Source) {
     // If the pump wasn't the limit, the need is met or the field is full, and earlier days can't
     // help.
     if @book(field, earlier, @paddies[field].lack(day), source) { return }
-  }
-}
-
-// Fills the fields with the surplus that's left, in case the forecast is wrong or a salty spell
-// follows it. This has to come last, since a field that's booked full has no room on earlier days.
-pub fn Bookings.top_up(edit self) {
-  members = @members(:everyone)
-  for day in 0..@forecast.days.size {
-    for field in @neediest_first(members, day) {
-      _ = @book(field, day, @paddies[field].room(day), :surplus)
-    }
   }
 }
 

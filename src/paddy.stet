@@ -42,6 +42,8 @@ pub fn Paddy.room(self, day: Size) -> Liters {
 // Returns how far the field ends this day below its least depth.
 pub fn Paddy.shortfall(self, day: Size) -> Liters { max(@min - @held[day + 1], 0) }
 
+pub fn Paddy.total_shortfall(self) -> Int { @held[1..].sum(held => max(@min - held, 0)) }
+
 // Returns what it would take to end this day at the least depth, which is negative if there's more
 // than that. For a field that would dry out, it's more than the shortfall.
 pub fn Paddy.lack(self, day: Size) -> Int { @min + @losses[day] - @held[day] - @booked[day] }

@@ -61,6 +61,12 @@ test "a slow pump's time goes to the sensitive field" {
   expect plan.short_days(0) == [0, 1] and plan.short_days(1).is_empty()
 }
 
+test "a sensitive field doesn't take a slow pump's time to store water that the canal can hold" {
+  plots: List<Plot> = [Plot {}, Plot { stage: :booting }]
+  plan = run(Setup { level_cm: 100, pump_rates: [15], plots }, fresh(3) + salty(3))
+  expect plan.first_shortage() is none
+}
+
 test "among equals, the field that's furthest below its least depth goes first" {
   plots: List<Plot> = [Plot { area: 4000 }, Plot { depth: 25 }]
   expect given(run(Setup { level_cm: 20, plots }, salty(1))) == [[5], [15]]
