@@ -29,8 +29,8 @@ pub table Approach | prefers_surplus: Bool | fills_daily: Bool {
 // A field books its water by the day, and its pump's minutes by the hour. Which of those minutes go
 // to which field is left to the timetable.
 pub type Bookings {
-  pub readonly cooperative: read Cooperative,
-  pub readonly forecast: read Forecast,
+  pub readonly cooperative: Cooperative,
+  pub readonly forecast: Forecast,
   pub readonly paddies: List<Paddy>,
   pub readonly pump_minutes: List<List<Int>>,
   supply: Supply,
@@ -52,8 +52,14 @@ pub fn Bookings.new(cooperative: Cooperative, forecast: Forecast) -> Bookings {
 
 // Keeps the group's fields at their least depth for as long as the water lasts.
 pub fn Bookings.serve(edit self, group: Group, approach: Approach) {
+  claim if group is :others {
+    @liter_days_short(:sensitive) == (old self).liter_days_short(:sensitive)
+  }
+
   members = @members(group)
   for day in 0..@forecast.days.size {
+    invariant changes_only(members, old @paddies, @paddies)
+
     if approach.prefers_surplus { @meet_needs(members, day, :surplus) }
     @meet_needs(members, day, :spare)
     if approach.fills_daily { @fill(members, day) }
@@ -69,21 +75,40 @@ pub fn Bookings.top_up(edit self) {
 
 // Adds up, over all the days, how many liters the group's fields are below their least depths.
 pub fn Bookings.shortfall(self, group: Group) -> Int {
-  @members(group).sum(field => @paddies[field].total_shortfall())
+  claim result == @liter_days_short(group)
+
+  @paddies.sum(paddy => if group.includes(paddy.stage) { paddy.total_shortfall() } else { 0 })
+}
+
+pub spec fn Bookings.liter_days_short(self, group: Group) -> Int {
+  @paddies.sum(paddy => if group.includes(paddy.stage) { paddy.liter_days_short() } else { 0 })
+}
+
+// Whether `before` and `after` differ only in these fields' water.
+spec fn changes_only(fields: [Size], before: [Paddy], after: [Paddy]) -> Bool {
+  after.size == before.size and every at, paddy in before {
+    after[at].stage == paddy.stage and (fields.has(at) or after[at] == paddy)
+  }
 }
 
 fn Bookings.fill(edit self, members: [Size], day: Size) {
+  claim changes_only(members, old @paddies, @paddies)
+
   for field in @neediest_first(members, day) {
     _ = @book(field, day, @paddies[field].room(day), :surplus)
   }
 }
 
 fn Bookings.meet_needs(edit self, members: [Size], day: Size, source: Source) {
+  claim changes_only(members, old @paddies, @paddies)
+
   for field in @neediest_first(members, day) { @meet_need(field, day, source) }
 }
 
 // What can't be pumped on the day itself is pumped earlier, and waits in the field.
 fn Bookings.meet_need(edit self, field: Size, day: Size, source: Source) {
+  claim changes_only([field], old @paddies, @paddies)
+
   for earlier in reverse 0..day + 1 {
     if @paddies[field].shortfall(day) == 0 { return }
 
@@ -96,6 +121,8 @@ fn Bookings.meet_need(edit self, field: Size, day: Size, source: Source) {
 // Books the day's first free minutes, for this many liters or as many as the field has room for.
 // Returns false if the pump runs out of time or water first.
 fn Bookings.book(edit self, field: Size, day: Size, liters: Int, source: Source) -> Bool {
+  claim changes_only([field], old @paddies, @paddies)
+
   pump = @cooperative.pump_of_field[field]
   if @spent.has((pump, day, source)) { return false }
 
@@ -132,9 +159,11 @@ fn Bookings.available(self, source: Source, hour: Size) -> Liters {
 
 // A field with no least depth is being drained, and isn't given water.
 fn Bookings.members(self, group: Group) -> List<Size> {
+  claim every at in result { at < @paddies.size and group.includes(@paddies[at].stage) }
+
   var members = List<Size>()
-  for at, field in @cooperative.fields {
-    if group.includes(field.stage) and field.min_depth > 0 { members.push(at) }
+  for at, paddy in @paddies {
+    if group.includes(paddy.stage) and @cooperative.fields[at].min_depth > 0 { members.push(at) }
   }
 
   members
@@ -143,6 +172,8 @@ fn Bookings.members(self, group: Group) -> List<Size> {
 // Sensitive fields come first, and then the driest. That goes by depth and not by liters, so that a
 // large field doesn't always come before a small one.
 fn Bookings.neediest_first(self, members: [Size], day: Size) -> List<Size> {
+  claim every at in result { members.has(at) }
+
   members.sorted_by(at => {
     field = @cooperative.fields[at]
     (not field.stage.is_sensitive, -F64(@paddies[at].lack(day)) / F64(field.area))

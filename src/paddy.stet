@@ -1,10 +1,11 @@
 // The scheduler's view of one field: the water that's booked for it, and how deep that leaves it.
-import ./field { Field }
+import ./field { Field, Stage }
 import ./forecast { Forecast }
 import ./units { Liters }
 
 // `held` is what the field will hold as each day starts, and then at the end of the forecast.
 pub type Paddy {
+  pub readonly stage: Stage,
   min: Liters,
   max: Liters,
   losses: List<Liters>,
@@ -14,6 +15,7 @@ pub type Paddy {
 
 pub fn Paddy.new(field: Field, forecast: Forecast) -> Paddy {
   var paddy = Paddy {
+    stage: field.stage,
     min: field.min_liters(),
     max: field.max_liters(),
     losses: forecast.days.map(day => field.loss_in(day.hours())),
@@ -42,7 +44,15 @@ pub fn Paddy.room(self, day: Size) -> Liters {
 // Returns how far the field ends this day below its least depth.
 pub fn Paddy.shortfall(self, day: Size) -> Liters { max(@min - @held[day + 1], 0) }
 
-pub fn Paddy.total_shortfall(self) -> Int { @held[1..].sum(held => max(@min - held, 0)) }
+pub fn Paddy.total_shortfall(self) -> Int {
+  claim result == @liter_days_short()
+
+  @held[1..].sum(held => max(@min - held, 0))
+}
+
+pub spec fn Paddy.liter_days_short(self) -> Int {
+  if @held.is_empty() { 0 } else { @held[1..].sum(held => max(@min - held, 0)) }
+}
 
 // Returns what it would take to end this day at the least depth, which is negative if there's more
 // than that. For a field that would dry out, it's more than the shortfall.
