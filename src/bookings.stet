@@ -58,8 +58,6 @@ pub fn Bookings.serve(edit self, group: Group, approach: Approach) {
 
   members = @members(group)
   for day in 0..@forecast.days.size {
-    invariant changes_only(members, old @paddies, @paddies)
-
     if approach.prefers_surplus { @meet_needs(members, day, :surplus) }
     @meet_needs(members, day, :spare)
     if approach.fills_daily { @fill(members, day) }

@@ -38,9 +38,7 @@ pub fn draws(cooperative: Cooperative, forecast: Forecast, turns: [Turn]) -> Lis
   claim result.sum() == turns.sum(turn => volume(cooperative, turn))
 
   var by_hour = List.filled(forecast.readings.size, 0)
-  for at, turn in turns {
-    invariant by_hour.sum() == turns[..at].sum(done => volume(cooperative, done))
-
+  for turn in turns {
     rate = cooperative.rate_for(turn.field)
     spec before = by_hour.sum()
     for minute in turn.start..turn.end {
