@@ -88,3 +88,49 @@ test "a mistake in a file exits with 1, and a missing file with 2" with scenario
       == CommandResult { exit_code: 2, stderr: "water-turns: x: no such file or folder\n" }
   })
 }
+
+test "the largest and smallest amounts are planned without overflow" {
+  (capacity, area, rate) = each(
+    ("1000000000000", "10000000", "100000000"),
+    ("1000000000000", "1", "1"),
+    ("1", "10000000", "100000000"),
+  )
+  text = two_fields
+    .replace(`"capacity_liters": 100000`, "\"capacity_liters\": {capacity}")
+    .replace(`"empty_m": 0, "full_m": 1`, `"empty_m": -100, "full_m": 100`)
+    .replace(`_per_day": 2400`, "_per_day\": {each("0", "1000000000000")}")
+    .replace(`"area_m2": 2400`, "\"area_m2\": {area}")
+    .replace(`_per_minute": 500`, "_per_minute\": {rate}")
+    .replace(`_per_minute": 100}`, "_per_minute\": {rate}}")
+    .replace(`"max_mm": 80, "loss_mm_per_day": 10`, `"max_mm": 1000, "loss_mm_per_day": 900`)
+  plan = schedule(Cooperative.parse(text), Forecast.parse(river().replace("0.60", "100")))
+  expect report(plan).contains("Whole cooperative")
+}
+
+// Changes one byte of a file, or cuts the file off there.
+fn damage(text: Str, position: u16, new_byte: u8?) -> List<u8> {
+  var bytes = copy text.bytes
+  at = Int(position) % bytes.size
+  if new_byte is some(byte) { bytes[at] = byte } else { bytes.truncate(at) }
+  bytes
+}
+
+test "a damaged file gives a whole plan or one line that names the file" (
+  is_river: Bool,
+  position: u16,
+  new_byte: u8?,
+) with scenarios {
+  (name, text) = if is_river { ("river.csv", river()) } else { ("coop.json", Text(two_fields)) }
+  damaged = damage(text, position, new_byte)
+  with_tool(() => {
+    write_file(name, damaged)
+    result = run_command("coop.json river.csv")
+    if result.exit_code == 0 {
+      expect result.stdout.contains("Whole cooperative") and result.stderr == ""
+    } else {
+      expect result.exit_code == if damaged.utf8() is none { 2 } else { 1 }
+      expect result.stdout == "" and result.stderr.lines().size == 1
+      expect result.stderr.starts_with("water-turns: {name}: ")
+    }
+  })
+}

@@ -1,7 +1,7 @@
 #!/bin/sh
-# Runs the built program, $PROGRAM, on the example's files.
+# Checks that the built program, $PROGRAM, prints the plan that's kept with the example.
 set -eu
 example=$(dirname "$0")/../example
 
 "$PROGRAM" "$example/cooperative.json" "$example/river.csv" > plan
-grep -qF 'Water plan from 2027-02-01 00:00 to 2027-02-11 00:00' plan
+diff "$example/plan.txt" plan

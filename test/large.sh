@@ -1,0 +1,41 @@
+#!/bin/sh
+# Plans a whole dry season, 180 days, for 300 fields and 30 pumps. Every two weeks, the river is too
+# salty for longer than the stored water lasts.
+set -eu
+
+awk 'BEGIN {
+  print "{\"salt_limit_g_per_l\": 1, \"canal\": {\"capacity_liters\": 60000000, \"empty_m\": -0.4,"
+  print "\"full_m\": 1.1, \"level_m\": 1, \"gate_liters_per_minute\": 300000,"
+  print "\"loss_liters_per_day\": 500000}, \"pumps\": ["
+  for (p = 0; p < 30; p++)
+    printf "%s{\"name\": \"P%d\", \"liters_per_minute\": %d}\n", (p ? "," : ""), p, 2000 + 50 * p
+  print "], \"fields\": ["
+  for (f = 0; f < 300; f++) {
+    printf "%s{\"name\": \"F%d\", \"pump\": \"P%d\", ", (f ? "," : ""), f, f % 30
+    printf "\"stage\": \"%s\", \"area_m2\": %d, ", (f % 7 ? "tillering" : "flowering"), 8000 + 17 * f
+    print "\"depth_mm\": 50, \"min_mm\": 30, \"max_mm\": 60, \"loss_mm_per_day\": 8}"
+  }
+  print "]}"
+}' > cooperative.json
+
+awk 'BEGIN {
+  print "date,hour,height_m,salt_g_per_l"
+  split("31 28 31 30 31 29", days)
+  for (month = 1; month <= 6; month++)
+    for (day = 1; day <= days[month]; day++)
+      for (hour = 0; hour < 24; hour++) {
+        height = 0.45 + cos(at * 6.2832 / 12.42)
+        printf "2027-%02d-%02d,%d,%.2f,%d\n", month, day, hour, height, (at % 336 < 144 ? 0 : 3)
+        at++
+      }
+}' > river.csv
+
+"$PROGRAM" cooperative.json river.csv > plan
+grep -q '^Water plan from 2027-01-01 00:00 to 2027-06-30 00:00$' plan
+grep -q '^FIRST SHORTAGE: 2027-01-1' plan
+
+# None of the 43 flowering fields has a first short day.
+[ "$(grep -c ' flowering .* -$' plan)" = 43 ]
+
+# Start + In = Lost + End.
+tail -n 1 plan | tr -d , | awk '{ exit !($1 == "Whole" && $3 + $4 == $6 + $7) }'
