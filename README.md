@@ -1,4 +1,80 @@
 # water-turns
 
-Schedules a rice cooperative's sluice gate and pumps around tides and salty water. SPEC.md has the
-brief, and NOTES.md the rules.
+Schedules a rice cooperative's sluice gate and pumps around tides and salty water. It fills the canal
+on fresh high tides, stores water in the fields ahead of salty spells, and rations what there is,
+with fields at sensitive stages first. It prints the first day that any field runs short, the gate
+times, the pumping turns, each field's depths and an account of every liter.
+
+    stet release -o out/water-turns
+    out/water-turns example/cooperative.json example/river.csv
+
+That prints [example/plan.txt](example/plan.txt), ten days with a salty spell in the middle:
+
+    FIRST SHORTAGE: 2027-02-06
+    Field    Stage      Depth (mm)  Wanted
+    Ông Sáu  tillering        23.5   30-50
+
+    GATE TIMES
+    Open              Close                Liters  Canal at close
+    2027-02-01 01:00  2027-02-01 06:00  1,075,000          1.10 m
+    ...
+    PUMPING TURNS
+    Start             Stop   Pump   Field     Liters
+    2027-02-01 00:15  00:55  North  Bà Tư     80,000
+    ...
+
+If the river is above the canal's full mark, the gate's keeper has to hold the canal at that mark.
+
+It exits with 0 when it prints a plan, even one with a shortage, with 1 for a mistake in a file, with
+2 for a wrong command line or a file that can't be read as UTF-8, and with 3 if output was lost.
+
+## The two files
+
+**The cooperative** is JSON, as in [example/cooperative.json](example/cooperative.json). Every name
+below is required. Numbers are whole unless it says otherwise.
+
+| Name | Meaning |
+|-|-|
+| `salt_limit_g_per_l` | The river has to be below this. Up to 3 decimal places |
+| `canal.capacity_liters` | What the canal holds between its empty and full levels |
+| `canal.empty_m`, `full_m`, `level_m` | The lowest level that the pumps reach, the full mark, and the level now. Up to 2 decimal places, from the same datum as the river |
+| `canal.gate_liters_per_minute` | What the open gate passes |
+| `canal.loss_liters_per_day` | The canal's seepage and evaporation |
+| `pumps[].name`, `liters_per_minute` | Each pump and its rate |
+| `fields[].name`, `pump`, `area_m2` | Each field, the pump that serves it, and its area |
+| `fields[].stage` | `seedling`, `booting` or `flowering`, which are sensitive, or `tillering` or `ripening` |
+| `fields[].depth_mm`, `min_mm`, `max_mm` | The depth now, and the least and greatest that are wanted |
+| `fields[].loss_mm_per_day` | Evaporation, transpiration and seepage together. Up to 1 decimal place |
+
+**The river forecast** is CSV, with a row for every hour, in order and in local time. It may start and
+end at any hour. Heights have up to 2 decimal places, and salt up to 3.
+
+    date,hour,height_m,salt_g_per_l
+    2027-02-01,0,0.14,0.2
+    2027-02-01,1,0.62,0.2
+
+## How sure it is
+
+The scheduler only proposes turns. src/plan.stet works out afresh what they do, and the report is
+printed from that.
+
+**Proved,** for any files that it accepts:
+
+- Water is let in only when the river, at both ends of the hour, is below the salt limit and higher
+  than the canal. It never lifts the canal above the river or the full mark, and the gate takes all
+  that those rules and its rate allow.
+- The water at the start and what's let in add up to the water at the end and the stated losses. Each
+  field is credited with just what its turns pump.
+- By the plan's account of the fields, one is short on the day that's named, and none before it.
+- In the scheduler's bookings, serving the other fields adds nothing to the sensitive fields' total
+  shortfall. Carrying that through the last top-up and into the turns is only tested.
+
+**Checked on every run,** which stops without a plan if one fails: a pump serves one field at a time,
+it takes only water that's in the canal, and no turn fills a field above its greatest depth.
+
+**Only tested:** reading the files, the canal's hourly loss, the printed text, and that no field is
+short while its pump stands idle beside spare water. The tests replay the printed plans of generated
+seasons on a separate model.
+
+The plan is the best of nine ways to book the water. It isn't always the best possible, so a narrow
+shortage might have been avoidable. A whole season for 300 fields takes about a second.
