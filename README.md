@@ -77,4 +77,4 @@ short while its pump stands idle beside spare water. The tests replay the printe
 seasons on a separate model.
 
 The plan is the best of nine ways to book the water. It isn't always the best possible, so a narrow
-shortage might have been avoidable. A whole season for 300 fields takes about a second.
+shortage might have been avoidable. A whole season for 300 fields takes under a second.

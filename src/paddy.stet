@@ -23,12 +23,16 @@ pub fn Paddy.new(field: Field, forecast: Forecast) -> Paddy {
     held: List.filled(forecast.days.size + 1, field.start_liters()),
   }
 
-  paddy.add(0, 0)
+  paddy.update_from(0)
   paddy
 }
 
 pub fn Paddy.add(edit self, day: Size, liters: Liters) {
   @booked[day] += liters
+  @update_from(day)
+}
+
+fn Paddy.update_from(edit self, day: Size) {
   for at in day..@booked.size {
     @held[at + 1] = max(@held[at] + @booked[at] - @losses[at], 0)
   }
