@@ -81,3 +81,52 @@ test "a cooperative with no fields only works its gate" {
   plan = run(Setup { pump_rates: [] }, fresh(1))
   expect plan.turns.is_empty() and plan.canal.end == 100_000
 }
+
+// The river is fresh, but lower than a full canal.
+fn weak_tide(hours: Size) -> List<(Int, Int)> { List.filled(hours, (60, 200)) }
+
+fn full_canal(plots: [Plot]) -> Setup {
+  Setup { capacity: 1_000_000, level_cm: 100, gate_rate: 10_000, pump_rates: [2000], plots }
+}
+
+// This has room for the whole canal, and loses a fifth of that in a day.
+const roomy = Plot { stage: :flowering, area: 20_000, depth: 50, min: 50, max: 100 }
+
+test "a field is filled early, so that a weak tide can get into the canal" {
+  plan = run(full_canal([roomy]), weak_tide(24) + salty(7))
+  expect plan.first_shortage() is none
+  expect given(plan) == [[1000, 0, 0, 0, 0, 200, 200, 200]]
+  expect plan.turns.map(turn => turn.start % 1440) == [0, 0, 0, 0]
+  expect plan.canal.let_in() == 600_000
+}
+
+test "a weak tide is used even if that only puts the shortage off" {
+  plan = run(full_canal([roomy]), weak_tide(24) + salty(8))
+  expect plan.first_shortage() == 8
+  expect given(plan) == [[1000, 0, 0, 0, 0, 200, 200, 200, 0]]
+}
+
+test "the canal is lowered for a weak tide on a later day" {
+  plan = run(full_canal([roomy]), salty(1) + weak_tide(2) + salty(7)[2..])
+  expect given(plan) == [[1000, 0, 0, 0, 0, 200, 200, 200]]
+  expect plan.canal.hours[24].let_in == 600_000
+}
+
+test "fields of both kinds are filled for a weak tide" {
+  plots: List<Plot> = [Plot { area: 10_000 }, Plot { ..roomy, area: 10_000 }]
+  plan = run(full_canal(plots), weak_tide(24) + salty(7))
+  expect given(plan) == [[500, 0, 0, 0, 0, 100, 100, 100], [500, 0, 0, 0, 0, 100, 100, 100]]
+  expect plan.turns[..2].map(turn => (Int(turn.field), Int(turn.start))) == [(1, 0), (0, 250)]
+}
+
+test "the canal isn't lowered for a tide that won't replace what a sensitive field needs" {
+  plots: List<Plot> = [Plot { area: 20_000 }, Plot { ..roomy, max: 61 }]
+  plan = run(full_canal(plots), weak_tide(24) + salty(4))
+  expect given(plan) == [[0, 0, 0, 0, 0], [200, 200, 200, 200, 200]]
+}
+
+test "a weak tide goes by if no field would gain from it" {
+  plan = run(full_canal([roomy]), weak_tide(24) + salty(4))
+  expect given(plan) == [[200, 200, 200, 200, 200]]
+  expect plan.canal.let_in() == 0
+}
