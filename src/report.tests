@@ -103,14 +103,24 @@ data FollowedCanal { row: List<Int>, inflows: List<Int> }
 
 // Returns none if a pump would run dry.
 fn follow_canal(season: Season, turns: [Printed]) -> FollowedCanal? {
-  setup = season.setup()
-  river = season.river()
+  rates = season.setup().pump_rates
+  follow_draws(season.setup(), season.first_hour, season.river(), hour => {
+    turns.sum(turn => turn.minutes_in(60 * hour, 60 * hour + 60) * rates[turn.pump])
+  })
+}
+
+// `drawn_in` says what the pumps take in an hour, which is counted from when February began.
+fn follow_draws(
+  setup: Setup,
+  first_hour: Int,
+  river: [(Int, Int)],
+  drawn_in: fn(Int) -> Int,
+) -> FollowedCanal? {
   start = setup.capacity * setup.level_cm / 100
   var stored = start, inflows = List.filled(river.size, 0), pumped = 0, lost = 0
   for at, (height, salt) in river {
-    hour = season.first_hour + at
-    drawn =
-      turns.sum(turn => turn.minutes_in(60 * hour, 60 * hour + 60) * setup.pump_rates[turn.pump])
+    hour = first_hour + at
+    drawn = drawn_in(hour)
     if drawn > stored { return none }
 
     if river.get(at + 1) is some((next_height, next_salt)) and salt < 1000 and next_salt < 1000 {
@@ -236,4 +246,121 @@ test "a field isn't short while its pump stands idle beside water that's spare" 
       expect follow_canal(season, turns + [one_more]) is none
     }
   }
+}
+
+// Returns the sensitive fields' total shortfall, and then the others'.
+fn shortfalls(season: Season, setup: Setup, turns: [Printed]) -> (Int, Int) {
+  var sensitive = 0, others = 0
+  for at, field in follow_fields(season, setup, turns) {
+    edit total = if is_sensitive(setup.plots[at]) { sensitive } else { others }
+    total += field.shortfalls.sum()
+  }
+
+  (sensitive, others)
+}
+
+// How a manager might fill the fields as early and as full as the rules allow. Sensitive fields
+// come first in each round, or if the manager looks ahead, for the whole forecast.
+type Habit { hourly_rounds: Bool, driest_first: Bool, looks_ahead: Bool }
+
+fn fill_by_hand(season: Season, habit: Habit) -> List<Printed> {
+  setup = season.setup()
+  river = season.river()
+  plots = setup.plots
+  end_hour = season.first_hour + river.size
+  watered = List.filled_by(plots.size, at => Int(at)).filter(at => plots[at].min > 0)
+  groups: List<List<Int>> = if habit.looks_ahead {
+    [
+      watered.filter(at => is_sensitive(plots[at])),
+      watered.filter(at => not is_sensitive(plots[at])),
+    ]
+  } else {
+    [watered]
+  }
+
+  var turns = List<Printed>(), held = plots.map(plot => plot.depth * plot.area)
+  var drawn = List.filled(end_hour, 0), busy = List.filled(end_hour, [0, 0])
+  for group in groups {
+    for day in 0..end_hour.ceil_div(24) {
+      hours =
+        List.filled_by(24, at => 24 * day + at).filter(hour => season.first_hour <= hour < end_hour)
+      losses = plots.map(plot => (plot.loss * plot.area * hours.size).ceil_div(24))
+      in_order = group.sorted_by(at => {
+        margin = F64(held[at] - losses[at] - plots[at].min * plots[at].area) / F64(plots[at].area)
+        (not is_sensitive(plots[at]), if habit.driest_first { margin } else { 0.0 })
+      })
+
+      for round in hours.chunks(if habit.hourly_rounds { 1 } else { 24 }) {
+        for field in in_order {
+          pump = plots[field].pump
+          rate = setup.pump_rates[pump]
+          for hour in round {
+            room = max(plots[field].max * plots[field].area - held[field], 0)
+            minutes = min(60 - busy[hour][pump], room / rate).partition_point(minute => {
+              follow_draws(setup, season.first_hour, river, at => {
+                drawn[at] + if at == hour { (minute + 1) * rate } else { 0 }
+              }) is not none
+            })
+
+            if minutes == 0 { continue }
+            liters = minutes * rate
+            from = 60 * hour + busy[hour][pump]
+            turns.push(Printed { from, to: from + minutes, liters, pump, field })
+            busy[hour][pump] += minutes
+            drawn[hour] += liters
+            held[field] += liters
+          }
+        }
+      }
+
+      for field in group { held[field] = max(held[field] - losses[field], 0) }
+    }
+  }
+
+  turns
+}
+
+// Makes a season in which weak tides decide the outcome: well-watered fields with room to spare, a
+// full canal that doesn't leak, fresh tides that are below it, and then a salty spell.
+fn Season.with_weak_tides(take self) -> Season {
+  for edit tide in @stretches[..4] {
+    tide = Stretch { ..tide, height: 2 + tide.height / 4, salt: 0 }
+  }
+
+  for edit spell in @stretches[4..] { spell = Stretch { length: 5, height: 0, salt: 5 } }
+  for edit grower in @growers {
+    grower = Grower {
+      ..grower,
+      depth: 100,
+      min: 5,
+      slack: 5 - grower.slack,
+      loss: 1 + grower.loss / 2,
+    }
+  }
+
+  Season {
+    ..self,
+    capacity: 3,
+    level_cm: 100,
+    gate: 5 - @gate,
+    leak: 0,
+    pumps: [5 - @pumps[0], 5 - @pumps[1]],
+  }
+}
+
+fn expect_no_worse_than_by_hand(season: Season, habit: Habit) {
+  setup = season.setup()
+  expect shortfalls(season, setup, turns_in(season.print(setup)))
+    <= shortfalls(season, setup, fill_by_hand(season, habit))
+}
+
+test "no plan is worse than simply filling the fields" (season: Season, habit: Habit) {
+  expect_no_worse_than_by_hand(season, habit)
+}
+
+test "no plan makes less of weak tides than simply filling the fields" (
+  season: Season,
+  habit: Habit,
+) {
+  expect_no_worse_than_by_hand(season.with_weak_tides(), habit)
 }
