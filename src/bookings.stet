@@ -15,15 +15,18 @@ pub table Group.includes(self, stage: Stage) -> Bool {
   :everyone  | _ => true
 }
 
-// Whether a booking may take any water that's spare, or only what the gate would turn away.
-type Source = spare | surplus
+// Whether a booking may take any water that's spare, only what's spare while a fresh tide is still
+// to come, or only what the gate would turn away.
+type Source = spare | before_last_tide | surplus
 
 // The ways to serve a group. Pumping a tide's surplus early saves the canal's water for a salty
 // spell, but takes pump time that another field may need then, so none of these is always the best.
-pub table Approach | prefers_surplus: Bool | fills_daily: Bool {
-  keep_full        | true                  | true
-  store_ahead      | true                  | false
-  just_in_time     | false                 | false
+// Pumping stored water early lowers the canal for a weak tide, but that may not replace it all.
+pub table Approach | prefers_surplus: Bool | pumps_early: Bool | fills_daily: Bool {
+  keep_full        | true                  | false             | true
+  store_ahead      | true                  | false             | false
+  just_in_time     | false                 | false             | false
+  make_room        | false                 | true              | false
 }
 
 // A field books its water by the day, and its pump's minutes by the hour. Which of those minutes go
@@ -59,6 +62,7 @@ pub fn Bookings.serve(edit self, group: Group, approach: Approach) {
   members = @members(group)
   for day in 0..@forecast.days.size {
     if approach.prefers_surplus { @meet_needs(members, day, :surplus) }
+    if approach.pumps_early { @meet_needs_early(members, day) }
     @meet_needs(members, day, :spare)
     if approach.fills_daily { @fill(members, day) }
   }
@@ -116,6 +120,19 @@ fn Bookings.meet_need(edit self, field: Size, day: Size, source: Source) {
   }
 }
 
+// Pumps what the fields will need on this day as early as they have room for it. That keeps the
+// canal low for the tides, and gives no field water that it won't use.
+fn Bookings.meet_needs_early(edit self, members: [Size], day: Size) {
+  claim changes_only(members, old @paddies, @paddies)
+
+  for field in @neediest_first(members, day) {
+    for earlier in @paddies[field].first_day_with_room(@cooperative.rate_for(field))..day + 1 {
+      if @paddies[field].shortfall(day) == 0 { break }
+      _ = @book(field, earlier, @paddies[field].lack(day), :before_last_tide)
+    }
+  }
+}
+
 // Books the day's first free minutes, for this many liters or as many as the field has room for.
 // Returns false if the pump runs out of time or water first.
 fn Bookings.book(edit self, field: Size, day: Size, liters: Int, source: Source) -> Bool {
@@ -145,6 +162,7 @@ fn Bookings.book(edit self, field: Size, day: Size, liters: Int, source: Source)
 fn Bookings.available(self, source: Source, hour: Size) -> Liters {
   match source {
     :spare => @supply.spare(hour)
+    :before_last_tide => if hour < @supply.last_tide { @supply.spare(hour) } else { 0 }
 
     // Parts of the delta have just one high tide a day, so this looks a whole day to each side.
     :surplus => {

@@ -45,6 +45,15 @@ pub fn Paddy.room(self, day: Size) -> Liters {
   max(@max - highest, 0)
 }
 
+// Returns the first day that has room for this many liters, or the number of days if none has.
+pub fn Paddy.first_day_with_room(self, liters: Liters) -> Size {
+  for day in reverse 0..@booked.size {
+    if @held[day] + @booked[day] + liters > @max { return day + 1 }
+  }
+
+  0
+}
+
 // Returns how far the field ends this day below its least depth.
 pub fn Paddy.shortfall(self, day: Size) -> Liters { max(@min - @held[day + 1], 0) }
 

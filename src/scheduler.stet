@@ -5,6 +5,29 @@ import ./forecast { Forecast }
 import ./plan { Plan }
 import ./timetable { timetable }
 
+// A way to book all the fields' water.
+type Strategy =
+  // Sensitive fields book the whole forecast first.
+  | in_turn(sensitive: Approach, others: Approach)
+  | together(Approach)  // Sensitive fields book first on each day.
+
+// A tie goes to the earlier strategy. So stored water is pumped early only where that gains
+// something, and otherwise the fields are kept as full as the tides' surplus allows.
+const strategies: List<Strategy> = list_strategies()
+
+fn list_strategies() -> List<Strategy> {
+  as_needed: List<Approach> = [:keep_full, :store_ahead, :just_in_time]
+  var list = List<Strategy>()
+  for sensitive in as_needed {
+    for others in as_needed { list.push(:in_turn(sensitive, others)) }
+  }
+
+  for others in Approach.all { list.push(:in_turn(:make_room, others)) }
+  for sensitive in as_needed { list.push(:in_turn(sensitive, :make_room)) }
+  list.push(:together(:make_room))
+  list
+}
+
 pub fn schedule(take cooperative: Cooperative, take forecast: Forecast) -> Plan {
   var bookings = best_bookings(Bookings.new(cooperative, forecast))
   bookings.top_up()
@@ -12,26 +35,34 @@ pub fn schedule(take cooperative: Cooperative, take forecast: Forecast) -> Plan 
   Plan.of(cooperative, forecast, turns)
 }
 
-// The sensitive fields book the whole forecast before the others book anything, and no gain for the
-// others makes up for a loss to them. In a tie the earlier approach wins, as it keeps fields
-// fuller.
 fn best_bookings(unbooked: Bookings) -> Bookings {
+  claim every strategy in strategies { not is_better(booked(unbooked, strategy), result) }
   claim every approach in Approach.all {
     result.liter_days_short(:sensitive)
       <= served(unbooked, :sensitive, approach).liter_days_short(:sensitive)
   }
 
-  starts = Approach.all.map(approach => served(unbooked, :sensitive, approach))
-  outcomes = starts.map(start => serve_others(start))
-  outcomes.min_by(outcome => (outcome.shortfall(:sensitive), outcome.shortfall(:others)))
-    else panic("there's at least one approach")
+  var best = booked(unbooked, strategies[0])
+  for strategy in strategies[1..] {
+    if best.shortfall(:sensitive) == 0 and best.shortfall(:others) == 0 { break }
+    outcome = booked(unbooked, strategy)
+    if is_better(outcome, best) { best = outcome }
+  }
+
+  best
 }
 
-fn serve_others(bookings: Bookings) -> Bookings {
-  claim result.liter_days_short(:sensitive) == bookings.liter_days_short(:sensitive)
+// No gain for the others makes up for a loss to the sensitive fields.
+fn is_better(one: Bookings, other: Bookings) -> Bool {
+  (one.shortfall(:sensitive), one.shortfall(:others))
+    < (other.shortfall(:sensitive), other.shortfall(:others))
+}
 
-  outcomes = Approach.all.map(approach => served(bookings, :others, approach))
-  outcomes.min_by(outcome => outcome.shortfall(:others)) else panic("there's at least one approach")
+fn booked(take bookings: Bookings, strategy: Strategy) -> Bookings {
+  match strategy {
+    :in_turn(sensitive, others) => served(served(bookings, :sensitive, sensitive), :others, others)
+    :together(approach) => served(bookings, :everyone, approach)
+  }
 }
 
 fn served(take bookings: Bookings, group: Group, approach: Approach) -> Bookings {

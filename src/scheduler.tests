@@ -130,3 +130,15 @@ test "a weak tide goes by if no field would gain from it" {
   expect given(plan) == [[200, 200, 200, 200, 200]]
   expect plan.canal.let_in() == 0
 }
+
+test "a sensitive field is filled early so that another field gains" {
+  plots: List<Plot> = [Plot { area: 4000, max: 41 }, roomy]
+  plan = run(full_canal(plots), weak_tide(24) + salty(4))
+  expect given(plan) == [[44, 36, 40, 40, 40], [1000, 0, 0, 0, 0]]
+}
+
+test "a roomy field isn't kept full through a salty spell while a shallow one needs the water" {
+  plots: List<Plot> = [Plot { ..roomy, area: 10_000 }, Plot { area: 10_000, max: 41 }]
+  plan = run(full_canal(plots), weak_tide(24) + salty(5) + fresh(2))
+  expect plan.first_shortage() is none
+}

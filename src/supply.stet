@@ -41,7 +41,16 @@ fn Hour.spare(self, canal: Canal, stored: Liters, keep: Liters) -> Int {
 
 // `stored` is what the canal will hold as each hour starts, and `needed` is the least that it has
 // to hold then for the booked draws. Both have one more item, for the end of the forecast.
-pub type Supply { canal: Canal, hours: List<Hour>, stored: List<Liters>, needed: List<Liters> }
+pub type Supply {
+  canal: Canal,
+  hours: List<Hour>,
+  stored: List<Liters>,
+  needed: List<Liters>,
+
+  // The last hour in which fresh water could get into an empty canal, or 0 if there's none. Only a
+  // draw before this hour can let more in.
+  pub readonly last_tide: Size,
+}
 
 pub fn Supply.new(cooperative: Cooperative, forecast: Forecast) -> Supply {
   canal = cooperative.canal
@@ -56,7 +65,8 @@ pub fn Supply.new(cooperative: Cooperative, forecast: Forecast) -> Supply {
     hours.push(hour)
   }
 
-  Supply { canal, needed: List.filled(stored.size, 0), hours, stored }
+  last_tide = hours.find_last_where(hour => hour.limit > 0) else 0
+  Supply { canal, needed: List.filled(stored.size, 0), hours, stored, last_tide }
 }
 
 pub fn Supply.spare(self, hour: Size) -> Liters {
