@@ -2,7 +2,7 @@
 // book first can't be harmed by those that come later.
 import ./cooperative { Cooperative }
 import ./field { Stage }
-import ./forecast { Forecast }
+import ./forecast { Day, Forecast }
 import ./paddy { Paddy }
 import ./supply { Supply }
 import ./units { Liters }
@@ -17,7 +17,7 @@ pub table Group.includes(self, stage: Stage) -> Bool {
 
 // Whether a booking may take any water that's spare, only what's spare while a fresh tide is still
 // to come, or only what the gate would turn away.
-type Source = spare | before_last_tide | surplus
+pub type Source = spare | before_last_tide | surplus
 
 // The ways to serve a group. Pumping a tide's surplus early saves the canal's water for a salty
 // spell, but takes pump time that another field may need then, so none of these is always the best.
@@ -28,6 +28,19 @@ pub table Approach | prefers_surplus: Bool | pumps_early: Bool | fills_daily: Bo
   just_in_time     | false                 | false             | false
   make_room        | false                 | true              | false
 }
+
+// A way to simply fill the fields, whatever they'll need. They take their water in rounds, of a day
+// or of an hour, with sensitive fields first.
+pub data Filling { round: Round, order: Order, source: Source }
+
+pub table Round | hours: Size {
+  day           | 24
+  hour          | 1
+}
+
+pub type Order = neediest_first | as_listed
+
+const with_surplus = Filling { round: :day, order: :neediest_first, source: :surplus }
 
 // A field books its water by the day, and its pump's minutes by the hour. Which of those minutes go
 // to which field is left to the timetable.
@@ -64,16 +77,23 @@ pub fn Bookings.serve(edit self, group: Group, approach: Approach) {
     if approach.prefers_surplus { @meet_needs(members, day, :surplus) }
     if approach.pumps_early { @meet_needs_early(members, day) }
     @meet_needs(members, day, :spare)
-    if approach.fills_daily { @fill(members, day) }
+    if approach.fills_daily { @fill(members, day, with_surplus) }
   }
+}
+
+// Fills the group's fields as early and as full as the source allows.
+pub fn Bookings.fill_early(edit self, group: Group, filling: Filling) {
+  claim if group is :others {
+    @liter_days_short(:sensitive) == (old self).liter_days_short(:sensitive)
+  }
+
+  members = @members(group)
+  for day in 0..@forecast.days.size { @fill(members, day, filling) }
 }
 
 // Fills the fields with the surplus that's left, in case the forecast is wrong or a salty spell
 // follows it. This has to come last, since a field that's booked full has no room on earlier days.
-pub fn Bookings.top_up(edit self) {
-  members = @members(:everyone)
-  for day in 0..@forecast.days.size { @fill(members, day) }
-}
+pub fn Bookings.top_up(edit self) { @fill_early(:everyone, with_surplus) }
 
 // Adds up, over all the days, how many liters the group's fields are below their least depths.
 pub fn Bookings.shortfall(self, group: Group) -> Int {
@@ -93,11 +113,24 @@ spec fn changes_only(fields: [Size], before: [Paddy], after: [Paddy]) -> Bool {
   }
 }
 
-fn Bookings.fill(edit self, members: [Size], day: Size) {
+fn Bookings.fill(edit self, members: [Size], day: Size, filling: Filling) {
   claim changes_only(members, old @paddies, @paddies)
 
-  for field in @neediest_first(members, day) {
-    _ = @book(field, day, @paddies[field].room(day), :surplus)
+  in_order = match filling.order {
+    :neediest_first => @neediest_first(members, day)
+    :as_listed => members.sorted_by(at => not @paddies[at].stage.is_sensitive)
+  }
+
+  whole_day = @forecast.days[day]
+  var rooms = in_order.map(field => Int(@paddies[field].room(day)))
+  for first in whole_day.first..whole_day.end by filling.round.hours {
+    hours = Day { ..whole_day, first, end: min(first + filling.round.hours, whole_day.end) }
+    for at, field in in_order {
+      rate = @cooperative.rate_for(field)
+      if rooms[at] >= rate {
+        rooms[at] -= rate * @book_minutes(field, hours, rooms[at] / rate, filling.source)
+      }
+    }
   }
 }
 
@@ -138,13 +171,24 @@ fn Bookings.meet_needs_early(edit self, members: [Size], day: Size) {
 fn Bookings.book(edit self, field: Size, day: Size, liters: Int, source: Source) -> Bool {
   claim changes_only([field], old @paddies, @paddies)
 
-  pump = @cooperative.pump_of_field[field]
-  if @spent.has((pump, day, source)) { return false }
+  if @spent.has((@cooperative.pump_of_field[field], day, source)) { return false }
 
   rate = @cooperative.rate_for(field)
   wanted = min(liters.ceil_div(rate), @paddies[field].room(day) / rate)
+  @book_minutes(field, @forecast.days[day], wanted, source) == wanted
+}
+
+// Books the first free minutes in these hours of a day, and returns how many it found.
+fn Bookings.book_minutes(edit self, field: Size, hours: Day, wanted: Int, source: Source) -> Int {
+  claim changes_only([field], old @paddies, @paddies)
+
+  pump = @cooperative.pump_of_field[field]
+  day = @forecast.day_of(hours.first)
+  if @spent.has((pump, day, source)) { return 0 }
+
+  rate = @cooperative.rate_for(field)
   var booked = 0
-  for hour in @forecast.days[day].first..@forecast.days[day].end {
+  for hour in hours.first..hours.end {
     if booked == wanted { break }
     free = 60 - @pump_minutes[pump][hour]
     if free == 0 { continue }
@@ -154,9 +198,9 @@ fn Bookings.book(edit self, field: Size, day: Size, liters: Int, source: Source)
     booked += minutes
   }
 
-  @paddies[field].add(day, booked * rate)
-  if booked < wanted { @spent.add((pump, day, source)) }
-  booked == wanted
+  if booked > 0 { @paddies[field].add(day, booked * rate) }
+  if booked < wanted and hours == @forecast.days[day] { @spent.add((pump, day, source)) }
+  booked
 }
 
 fn Bookings.available(self, source: Source, hour: Size) -> Liters {

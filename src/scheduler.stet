@@ -1,5 +1,5 @@
 // Decides the order in which the fields book their water, and picks the best outcome.
-import ./bookings { Approach, Bookings, Group }
+import ./bookings { Approach, Bookings, Filling, Group, Order, Round, Source }
 import ./cooperative { Cooperative }
 import ./forecast { Forecast }
 import ./plan { Plan }
@@ -10,6 +10,8 @@ type Strategy =
   // Sensitive fields book the whole forecast first.
   | in_turn(sensitive: Approach, others: Approach)
   | together(Approach)  // Sensitive fields book first on each day.
+  | fill_in_turn(Filling)
+  | fill_together(Filling)
 
 // A tie goes to the earlier strategy. So stored water is pumped early only where that gains
 // something, and otherwise the fields are kept as full as the tides' surplus allows.
@@ -25,6 +27,18 @@ fn list_strategies() -> List<Strategy> {
   for others in Approach.all { list.push(:in_turn(:make_room, others)) }
   for sensitive in as_needed { list.push(:in_turn(sensitive, :make_room)) }
   list.push(:together(:make_room))
+
+  // Rationing can lose to simply filling the fields, since an empty canal or a dry field loses no
+  // water. Filling them even after the last fresh tide comes last of all.
+  for source in [Source.before_last_tide, :spare] {
+    for round in Round.all {
+      for order in Order.all {
+        list.push(:fill_in_turn(Filling { round, order, source }))
+        list.push(:fill_together(Filling { round, order, source }))
+      }
+    }
+  }
+
   list
 }
 
@@ -62,6 +76,18 @@ fn booked(take bookings: Bookings, strategy: Strategy) -> Bookings {
   match strategy {
     :in_turn(sensitive, others) => served(served(bookings, :sensitive, sensitive), :others, others)
     :together(approach) => served(bookings, :everyone, approach)
+    :fill_in_turn(filling) => {
+      for group in [Group.sensitive, :others] {
+        bookings.fill_early(group, filling)
+        bookings.serve(group, :just_in_time)
+      }
+
+      bookings
+    }
+    :fill_together(filling) => {
+      bookings.fill_early(:everyone, filling)
+      served(served(bookings, :sensitive, :just_in_time), :others, :just_in_time)
+    }
   }
 }
 

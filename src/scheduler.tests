@@ -142,3 +142,9 @@ test "a roomy field isn't kept full through a salty spell while a shallow one ne
   plan = run(full_canal(plots), weak_tide(24) + salty(5) + fresh(2))
   expect plan.first_shortage() is none
 }
+
+test "after the last fresh tide, a field is filled early only if simply filling it does better" {
+  leaky = Setup { level_cm: 50, canal_loss: 12_000, pump_rates: [1000], plots: [Plot {}] }
+  expect given(run(leaky, salty(4))) == [[50, 0, 0, 0]]
+  expect given(run(Setup { ..leaky, canal_loss: 1200 }, salty(4))) == [[10, 10, 10, 10]]
+}
