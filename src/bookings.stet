@@ -103,6 +103,8 @@ pub fn Bookings.shortfall(self, group: Group) -> Int {
 }
 
 pub spec fn Bookings.liter_days_short(self, group: Group) -> Int {
+  claim result >= 0
+
   @paddies.sum(paddy => if group.includes(paddy.stage) { paddy.liter_days_short() } else { 0 })
 }
 

@@ -64,6 +64,8 @@ pub fn Paddy.total_shortfall(self) -> Int {
 }
 
 pub spec fn Paddy.liter_days_short(self) -> Int {
+  claim result >= 0
+
   if @held.is_empty() { 0 } else { @held[1..].sum(held => max(@min - held, 0)) }
 }
 

@@ -1,4 +1,5 @@
 // Decides the order in which the fields book their water, and picks the best outcome.
+import parallel
 import ./bookings { Approach, Bookings, Filling, Group, Order, Round, Source }
 import ./cooperative { Cooperative }
 import ./forecast { Forecast }
@@ -16,6 +17,14 @@ type Strategy =
 // A tie goes to the earlier strategy. So stored water is pumped early only where that gains
 // something, and otherwise the fields are kept as full as the tides' surplus allows.
 const strategies: List<Strategy> = list_strategies()
+
+claim every sensitive: Approach, others: Approach { strategies.has(:in_turn(sensitive, others)) }
+
+claim every filling: Filling {
+  if filling.source is :spare {
+    strategies.has(:fill_in_turn(filling)) and strategies.has(:fill_together(filling))
+  }
+}
 
 fn list_strategies() -> List<Strategy> {
   as_needed: List<Approach> = [:keep_full, :store_ahead, :just_in_time]
@@ -50,29 +59,32 @@ pub fn schedule(take cooperative: Cooperative, take forecast: Forecast) -> Plan 
 }
 
 fn best_bookings(unbooked: Bookings) -> Bookings {
-  claim every strategy in strategies { not is_better(booked(unbooked, strategy), result) }
-  claim every approach in Approach.all {
-    result.liter_days_short(:sensitive)
-      <= served(unbooked, :sensitive, approach).liter_days_short(:sensitive)
+  claim every strategy in strategies {
+    if booked(unbooked, strategy) returns outcome { is_no_worse(result, outcome) }
   }
 
-  var best = booked(unbooked, strategies[0])
-  for strategy in strategies[1..] {
-    if best.shortfall(:sensitive) == 0 and best.shortfall(:others) == 0 { break }
-    outcome = booked(unbooked, strategy)
-    if is_better(outcome, best) { best = outcome }
-  }
+  first = booked(unbooked, strategies[0])
+  if first.shortfall(:sensitive) == 0 and first.shortfall(:others) == 0 { return first }
 
-  best
+  var outcomes = parallel.map(strategies[1..], strategy => booked(unbooked, strategy))
+  outcomes.insert(0, first)
+  outcomes.min_by(outcome => (outcome.shortfall(:sensitive), outcome.shortfall(:others)))
+    else panic("there's at least one strategy")
 }
 
 // No gain for the others makes up for a loss to the sensitive fields.
-fn is_better(one: Bookings, other: Bookings) -> Bool {
-  (one.shortfall(:sensitive), one.shortfall(:others))
-    < (other.shortfall(:sensitive), other.shortfall(:others))
+spec fn is_no_worse(one: Bookings, other: Bookings) -> Bool {
+  one.liter_days_short(:sensitive) < other.liter_days_short(:sensitive)
+    or (one.liter_days_short(:sensitive) == other.liter_days_short(:sensitive)
+      and one.liter_days_short(:others) <= other.liter_days_short(:others))
 }
 
 fn booked(take bookings: Bookings, strategy: Strategy) -> Bookings {
+  claim if strategy is :in_turn(sensitive, _) {
+    result.liter_days_short(:sensitive)
+      == served(old bookings, :sensitive, sensitive).liter_days_short(:sensitive)
+  }
+
   match strategy {
     :in_turn(sensitive, others) => served(served(bookings, :sensitive, sensitive), :others, others)
     :together(approach) => served(bookings, :everyone, approach)
