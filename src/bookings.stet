@@ -1,4 +1,4 @@
-// Books pump time and canal water for the fields. A booking is never taken back, so the fields that
+// Books pump time and canal water for the fields. No booking displaces another, so the fields that
 // book first can't be harmed by those that come later.
 import ./cooperative { Cooperative }
 import ./field { Stage }
@@ -49,6 +49,7 @@ pub type Bookings {
   pub readonly forecast: Forecast,
   pub readonly paddies: List<Paddy>,
   pub readonly pump_minutes: List<List<Int>>,
+  sensitive_minutes: List<List<Int>>,  // The part of `pump_minutes` that sensitive fields booked.
   supply: Supply,
 
   // The days on which a pump was found to have no more time or water, to save asking again.
@@ -62,8 +63,22 @@ pub fn Bookings.new(cooperative: Cooperative, forecast: Forecast) -> Bookings {
     forecast,
     paddies: cooperative.fields.map(field => Paddy.new(field, forecast)),
     pump_minutes: List.filled(pumps, List.filled(forecast.readings.size, 0)),
+    sensitive_minutes: List.filled(pumps, List.filled(forecast.readings.size, 0)),
     supply: Supply.new(cooperative, forecast),
   }
+}
+
+// Returns new bookings that have just the sensitive fields' part of these.
+pub fn Bookings.only_sensitive(self) -> Bookings {
+  var kept = Bookings.new(@cooperative, @forecast)
+  for field in @members(:sensitive) { kept.paddies[field] = @paddies[field] }
+  for pump, by_hour in @sensitive_minutes {
+    for hour, minutes in by_hour {
+      kept.supply.draw(hour, minutes * @cooperative.pumps[pump].rate)
+    }
+  }
+
+  Bookings { ..kept, pump_minutes: @sensitive_minutes, sensitive_minutes: @sensitive_minutes }
 }
 
 // Keeps the group's fields at their least depth for as long as the water lasts.
@@ -197,6 +212,7 @@ fn Bookings.book_minutes(edit self, field: Size, hours: Day, wanted: Int, source
     minutes = min(min(wanted - booked, free), @available(source, hour) / rate)
     @supply.draw(hour, minutes * rate)
     @pump_minutes[pump][hour] += minutes
+    if @paddies[field].stage.is_sensitive { @sensitive_minutes[pump][hour] += minutes }
     booked += minutes
   }
 

@@ -212,16 +212,8 @@ fn is_sensitive(plot: Plot) -> Bool { plot.stage is :seedling | :booting | :flow
 test "sensitive fields go no shorter than if they had the canal to themselves" (season: Season) {
   shared = season.setup()
   alone = Setup { ..shared, plots: shared.plots.filter(plot => is_sensitive(plot)) }
-  totals = [shared, alone].map(setup => {
-    var total = 0
-    for at, field in follow_fields(season, setup, turns_in(season.print(setup))) {
-      if is_sensitive(setup.plots[at]) { total += field.shortfalls.sum() }
-    }
-
-    total
-  })
-
-  expect totals[0] == totals[1]
+  totals = [shared, alone].map(setup => shortfalls(season, setup, turns_in(season.print(setup))).0)
+  expect totals[0] <= totals[1]
 }
 
 test "a field isn't short while its pump stands idle beside water that's spare" (season: Season) {

@@ -52,7 +52,7 @@ fn list_strategies() -> List<Strategy> {
 }
 
 pub fn schedule(take cooperative: Cooperative, take forecast: Forecast) -> Plan {
-  var bookings = best_bookings(Bookings.new(cooperative, forecast))
+  var bookings = put_sensitive_first(best_bookings(Bookings.new(cooperative, forecast)))
   bookings.top_up()
   turns = timetable(bookings)
   Plan.of(cooperative, forecast, turns)
@@ -70,6 +70,19 @@ fn best_bookings(unbooked: Bookings) -> Bookings {
   outcomes.insert(0, first)
   outcomes.min_by(outcome => (outcome.shortfall(:sensitive), outcome.shortfall(:others)))
     else panic("there's at least one strategy")
+}
+
+// When all the fields book together, the others may take water that a sensitive field will lack on
+// a later day. If they did, it gets that water, and they book again.
+fn put_sensitive_first(take bookings: Bookings) -> Bookings {
+  claim is_no_worse(result, old bookings)
+
+  if bookings.shortfall(:sensitive) == 0 { return bookings }
+  alone = served(bookings.only_sensitive(), :sensitive, :just_in_time)
+  if alone.shortfall(:sensitive) >= bookings.shortfall(:sensitive) { return bookings }
+
+  outcomes = Approach.all.map(approach => served(alone, :others, approach))
+  outcomes.min_by(outcome => outcome.shortfall(:others)) else panic("there's at least one approach")
 }
 
 // No gain for the others makes up for a loss to the sensitive fields.

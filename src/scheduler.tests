@@ -148,3 +148,32 @@ test "after the last fresh tide, a field is filled early only if simply filling 
   expect given(run(leaky, salty(4))) == [[50, 0, 0, 0]]
   expect given(run(Setup { ..leaky, canal_loss: 1200 }, salty(4))) == [[10, 10, 10, 10]]
 }
+
+test "when booking together does best, the others give back what a sensitive field lacks" {
+  dry = Plot { stage: :flowering, depth: 0 }
+  plots: List<Plot> = [
+    Plot { pump: 1, area: 2000, max: 50, loss: 2 },
+    Plot { ..dry, area: 2000 },
+    dry,
+  ]
+  setup = Setup { capacity: 20_000, level_cm: 100, pump_rates: [20, 700], plots }
+  plan = run(setup, salty(2) + weak_tide(6) + salty(2)[6..])
+  expect given(plan)[0][..2] == [0, 0]
+  expect plan.short_days(0) == [0, 1]
+}
+
+// The tillering field's draws happen to change how the sensitive ones share their pump.
+test "sensitive fields may do better beside another field than alone" {
+  plots: List<Plot> = [
+    Plot { stage: :seedling, pump: 1, area: 500, depth: 0, min: 20, max: 27, loss: 6 },
+    Plot { stage: :booting, pump: 1, area: 1166, depth: 2, min: 30, max: 31, loss: 0 },
+    Plot { area: 500, depth: 0, min: 10, max: 11, loss: 0 },
+  ]
+  river = river_of(fresh(1)[..6] + salty(1)[..13] + fresh(1)[..23])
+  shortfalls = [3, 2].map(count => {
+    setup = Setup { capacity: 5003, gate_rate: 17, pump_rates: [3, 3], plots: plots[..count] }
+    best_bookings(Bookings.new(setup.cooperative(), river)).shortfall(:sensitive)
+  })
+
+  expect shortfalls == [75_456, 76_026]
+}
