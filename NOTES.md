@@ -2,17 +2,12 @@
 
 ## Open questions
 
-SPEC.md is a short brief, so these were decided without the owner.
-
-- **Which stages are sensitive?** Seedling, booting and flowering are. Tillering and ripening aren't.
-- **Does "served first" look ahead?** Yes. A tillering field may go short today, with water in the
-  canal, because a flowering field will need that water before the next fresh tide.
-- **Can a field's stage, wanted depth or loss change during a forecast?** No. The manager runs the
-  command again when they do.
-- **Can any pump reach any field?** No. Each field names its pump, and several may share one.
-- **May the pumps run at night?** Yes, at any hour. A day's turns start as early as there's water.
-- **When is a field short?** When it ends a day below its least wanted depth. Losses are given by the
-  day, so a dip that's made up later on the same day doesn't count.
+- **May water be pumped ahead of need after the last fresh tide?** The owner asks that it be given
+  out as it's needed, but also that no plan be worse than simply filling the fields. Those can clash,
+  since an emptied canal stops leaking and a dry field loses nothing. Rule 8 then wins, but only where
+  filling has less shortfall than every other plan that's tried.
+- **Should a later first shortage count for anything?** It doesn't. A plan with less shortfall wins
+  even if one of its fields runs short sooner, or dries out.
 
 ## Rules that must always hold
 
@@ -25,9 +20,17 @@ SPEC.md is a short brief, so these were decided without the owner.
 5. No turn fills a field above its greatest wanted depth.
 6. Fields at sensitive stages, taken together, never go shorter because the others were given water.
 7. The first day that a field runs short is reported, and no earlier one is hidden.
+8. No plan's shortfall is worse than from giving stored water out only as it's needed, or than from
+   simply filling the fields as early and as full as the rules allow, sensitive fields first.
 
 ## Other rules
 
+- "Served first" looks ahead. A tillering field may go short today, with water in the canal, because a
+  flowering field will need that water before the next fresh tide.
+- A field's stage, wanted depth and loss stay the same for the whole forecast.
+- A field is served only by the pump that it names, and several fields may share one.
+- Pumps may run at any hour. A day's turns start as early as there's water.
+- A field is short when it ends a day below `min_mm`. A dip that's made up that day doesn't count.
 - The gate opens for whole hours, and stays shut in the forecast's last hour, whose end is unknown.
 - Salt exactly at the limit keeps the gate shut. The water already in the canal counts as fresh.
 - The canal's level rises evenly with the water in it. There's no rain.
@@ -44,6 +47,11 @@ SPEC.md is a short brief, so these were decided without the owner.
   field that's furthest below `min_mm` goes first. A tie goes to the one that's listed first.
 - Plans are compared by shortfall: the liters below `min_mm`, added up over fields and days. The
   sensitive fields' is compared first, and then the others'.
+- Stored water is pumped into the fields early, to lower the canal for a fresh tide, only in a plan
+  that has less shortfall for it.
+- The last fresh tide is the last hour in which the gate could open if the canal were empty.
+- "Simply filling" in rule 8 covers rounds of an hour or a day, fields as listed or driest first, and
+  sensitive fields first in each round or for the whole forecast.
 - Water that the gate would otherwise turn away is used to top fields up toward `max_mm`.
 - Two names are the same if they differ only in capitals or in spaces at their ends.
 - A gap in the forecast is refused, and so is an unknown name in the cooperative's file. Extra columns

@@ -2,8 +2,9 @@
 
 Schedules a rice cooperative's sluice gate and pumps around tides and salty water. It fills the canal
 on fresh high tides, stores water in the fields ahead of salty spells, and rations what there is,
-with fields at sensitive stages first. It prints the first day that any field runs short, the gate
-times, the pumping turns, each field's depths and an account of every liter.
+with fields at sensitive stages first. Where it lessens a shortage, it pumps early to lower the canal,
+so that a weak tide can get in. It prints the first day that any field runs short, the gate times, the
+pumping turns, each field's depths and an account of every liter.
 
     stet release -o out/water-turns
     out/water-turns example/cooperative.json example/river.csv
@@ -66,15 +67,20 @@ printed from that.
 - The water at the start and what's let in add up to the water at the end and the stated losses. Each
   field is credited with just what its turns pump.
 - By the plan's account of the fields, one is short on the day that's named, and none before it.
-- In the scheduler's bookings, serving the other fields adds nothing to the sensitive fields' total
-  shortfall. Carrying that through the last top-up and into the turns is only tested.
+- The scheduler keeps bookings whose shortfall, sensitive fields first, is no worse than that of any
+  of its 33 ways to book. The sensitive fields' total is no more than if it had rationed the water
+  among them alone. Carrying both through the last top-up and into the turns is only tested.
 
 **Checked on every run,** which stops without a plan if one fails: a pump serves one field at a time,
 it takes only water that's in the canal, and no turn fills a field above its greatest depth.
 
 **Only tested:** reading the files, the canal's hourly loss, the printed text, and that no field is
 short while its pump stands idle beside spare water. The tests replay the printed plans of generated
-seasons on a separate model.
+seasons on a separate model. They also check that no plan is worse than simply filling the fields as
+early and as full as the rules allow, or leaves the sensitive fields shorter than a plan for them alone.
 
-The plan is the best of nine ways to book the water. It isn't always the best possible, so a narrow
-shortage might have been avoidable. A whole season for 300 fields takes under a second.
+**The plan isn't always the best possible.** It's the best of 33 ways to book the water, each of which
+is used for the whole forecast. A shortage that it reports may have been avoidable, even a deep one or
+one in a sensitive field, and there's no known limit on how much better another plan could be.
+
+A whole season for 300 fields takes under a second on four cores.

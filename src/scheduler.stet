@@ -6,11 +6,11 @@ import ./forecast { Forecast }
 import ./plan { Plan }
 import ./timetable { timetable }
 
-// A way to book all the fields' water.
+// A way to book all the fields' water. In turn, the sensitive fields book the whole forecast before
+// the others book anything. Together, they only go first on each day, or in each round.
 type Strategy =
-  // Sensitive fields book the whole forecast first.
   | in_turn(sensitive: Approach, others: Approach)
-  | together(Approach)  // Sensitive fields book first on each day.
+  | together(Approach)
   | fill_in_turn(Filling)
   | fill_together(Filling)
 
