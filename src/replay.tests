@@ -1,0 +1,134 @@
+// Reads a printed plan as a doubtful grower would, and follows its water with none of the program's
+// code.
+import ./samples { Plot, Setup }
+import ./seasons { Season }
+
+// Returns the words in each row of a section.
+pub fn rows_of(printed: Str, title: Str) -> List<List<Text>> {
+  part = printed.split_text("\n\n").first_where(part => part.starts_with(title)) else return []
+  part.lines()
+    .filter(line => line != "None.")[1..]
+    .map(line => line.words().map(word => Text(word)))
+}
+
+pub fn number(word: Str) -> Int {
+  word.replace(",", "").to_int() else panic("{word} isn't a number")
+}
+
+// Returns the minutes since February began.
+fn minute_of(date: Str, clock: Str) -> Int {
+  (number(date[8..]) - 1) * 1440 + number(clock[..2]) * 60 + number(clock[3..])
+}
+
+// `from..to` is in minutes since February began.
+pub data Printed { from: Int, to: Int, liters: Int, pump: Int = 0, field: Int = 0 }
+
+fn body_of(printed: Str, title: Str) -> List<List<Text>> {
+  rows_of(printed, title).filter(row => row[0].starts_with("2027"))
+}
+
+pub fn gate_times_in(printed: Str) -> List<Printed> {
+  body_of(printed, "GATE TIMES").map(row => Printed {
+    from: minute_of(row[0], row[1]),
+    to: minute_of(row[2], row[3]),
+    liters: number(row[4]),
+  })
+}
+
+pub fn turns_in(printed: Str) -> List<Printed> {
+  body_of(printed, "PUMPING TURNS").map(row => Printed {
+    from: minute_of(row[0], row[1]),
+    to: minute_of(row[0], row[2]),
+    pump: number(row[3][1..]),
+    field: number(row[4][1..]),
+    liters: number(row[5]),
+  })
+}
+
+pub fn Printed.minutes_in(self, from: Int, to: Int) -> Int {
+  max(min(@to, to) - max(@from, from), 0)
+}
+
+// `row` is the canal's row of the water account, and `inflows` has an item for each hour.
+pub data FollowedCanal { row: List<Int>, inflows: List<Int> }
+
+// Returns none if a pump would run dry.
+pub fn follow_canal(season: Season, turns: [Printed]) -> FollowedCanal? {
+  rates = season.setup().pump_rates
+  follow_draws(season.setup(), season.first_hour, season.river(), hour => {
+    turns.sum(turn => turn.minutes_in(60 * hour, 60 * hour + 60) * rates[turn.pump])
+  })
+}
+
+// `drawn_in` says what the pumps take in an hour, which is counted from when February began.
+pub fn follow_draws(
+  setup: Setup,
+  first_hour: Int,
+  river: [(Int, Int)],
+  drawn_in: fn(Int) -> Int,
+) -> FollowedCanal? {
+  start = setup.capacity * setup.level_cm / 100
+  var stored = start, inflows = List.filled(river.size, 0), pumped = 0, lost = 0
+  for at, (height, salt) in river {
+    hour = first_hour + at
+    drawn = drawn_in(hour)
+    if drawn > stored { return none }
+
+    if river.get(at + 1) is some((next_height, next_salt)) and salt < 1000 and next_salt < 1000 {
+      level = min(min(height, next_height), 100)
+      inflows[at] = (level * setup.capacity / 100 - stored).clamp(0, 60 * setup.gate_rate)
+      stored += inflows[at]
+    }
+
+    leak = setup.canal_loss * (hour % 24 + 1) / 24 - setup.canal_loss * (hour % 24) / 24
+    lost += min(leak, stored - drawn)
+    stored = max(stored - drawn - leak, 0)
+    pumped += drawn
+  }
+
+  FollowedCanal { row: [start, inflows.sum(), pumped, lost, stored], inflows }
+}
+
+// `row` is the field's row of the water account, and `shortfalls` has an item for each day.
+pub data FollowedField { row: List<Int>, shortfalls: List<Int> }
+
+fn follow_field(season: Season, plot: Plot, turns: [Printed]) -> FollowedField {
+  end_hour = season.first_hour + season.river().size
+  var held = plot.depth * plot.area, lost = 0, shortfalls = List<Int>()
+  for day in 0..end_hour.ceil_div(24) {
+    for turn in turns.filter(turn => turn.from / 1440 == day) {
+      held += turn.liters
+      expect held <= plot.max * plot.area
+    }
+
+    hours = min(end_hour, 24 * day + 24) - max(season.first_hour, 24 * day)
+    loss = min((plot.loss * plot.area * hours).ceil_div(24), held)
+    held -= loss
+    lost += loss
+    shortfalls.push(max(plot.min * plot.area - held, 0))
+  }
+
+  FollowedField {
+    row: [plot.depth * plot.area, turns.sum(turn => turn.liters), 0, lost, held],
+    shortfalls,
+  }
+}
+
+pub fn follow_fields(season: Season, setup: Setup, turns: [Printed]) -> List<FollowedField> {
+  List.filled_by(setup.plots.size, at => {
+    follow_field(season, setup.plots[at], turns.filter(turn => turn.field == at))
+  })
+}
+
+pub fn is_sensitive(plot: Plot) -> Bool { plot.stage is :seedling | :booting | :flowering }
+
+// Returns the sensitive fields' total shortfall, and then the others'.
+pub fn shortfalls(season: Season, setup: Setup, turns: [Printed]) -> (Int, Int) {
+  var sensitive = 0, others = 0
+  for at, field in follow_fields(season, setup, turns) {
+    edit total = if is_sensitive(setup.plots[at]) { sensitive } else { others }
+    total += field.shortfalls.sum()
+  }
+
+  (sensitive, others)
+}
