@@ -1,5 +1,5 @@
 // Holds the printed plans of generated seasons against what a manager could do by hand.
-import ./replay { Printed, follow_draws, is_sensitive, shortfalls, turns_in }
+import ./replay { Printed, follow_draws, is_sensitive, loss_of, shortfalls, turns_in }
 import ./seasons { Season }
 
 // How a manager might fill the fields as early and as full as the rules allow. Sensitive fields
@@ -27,7 +27,7 @@ fn fill_by_hand(season: Season, habit: Habit) -> List<Printed> {
     for day in 0..end_hour.ceil_div(24) {
       hours =
         List.filled_by(24, at => 24 * day + at).filter(hour => season.first_hour <= hour < end_hour)
-      losses = plots.map(plot => (plot.loss * plot.area * hours.size).ceil_div(24))
+      losses = plots.map(plot => loss_of(plot, hours.size))
       in_order = group.sorted_by(at => {
         margin = F64(held[at] - losses[at] - plots[at].min * plots[at].area) / F64(plots[at].area)
         (not is_sensitive(plots[at]), if habit.driest_first { margin } else { 0.0 })
@@ -65,7 +65,7 @@ fn fill_by_hand(season: Season, habit: Habit) -> List<Printed> {
 
 fn expect_no_worse_than_by_hand(season: Season, habit: Habit) {
   setup = season.setup()
-  expect shortfalls(season, setup, turns_in(season.print(setup)))
+  expect shortfalls(season, setup, turns_in(season, season.print(setup)))
     <= shortfalls(season, setup, fill_by_hand(season, habit))
 }
 

@@ -1,10 +1,10 @@
 // Reads a printed plan as a doubtful grower would, and follows its water with none of the program's
 // code.
-import ./samples { Plot, Setup }
+import ./samples { Plot, Setup, date_of }
 import ./seasons { Season }
 
 // Returns the words in each row of a section.
-pub fn rows_of(printed: Str, title: Str) -> List<List<Text>> {
+fn rows_of(printed: Str, title: Str) -> List<List<Text>> {
   part = printed.split_text("\n\n").first_where(part => part.starts_with(title)) else return []
   part.lines()
     .filter(line => line != "None.")[1..]
@@ -15,30 +15,33 @@ pub fn number(word: Str) -> Int {
   word.replace(",", "").to_int() else panic("{word} isn't a number")
 }
 
-// Returns the minutes since February began.
-fn minute_of(date: Str, clock: Str) -> Int {
-  (number(date[8..]) - 1) * 1440 + number(clock[..2]) * 60 + number(clock[3..])
+// Returns the minutes since the midnight that began the season's first day.
+fn minute_of(season: Season, date: Str, clock: Str) -> Int {
+  days = date_of(date).day_number() - season.first_day().day_number()
+  days * 1440 + number(clock[..2]) * 60 + number(clock[3..])
 }
 
-// `from..to` is in minutes since February began.
+// `from..to` is in minutes since the first day began.
 pub data Printed { from: Int, to: Int, liters: Int, pump: Int = 0, field: Int = 0 }
 
-fn body_of(printed: Str, title: Str) -> List<List<Text>> {
-  rows_of(printed, title).filter(row => row[0].starts_with("2027"))
+// Returns a section's rows without their headings.
+pub fn body_of(printed: Str, title: Str) -> List<List<Text>> {
+  rows = rows_of(printed, title)
+  if rows.is_empty() { [] } else { rows[1..] }
 }
 
-pub fn gate_times_in(printed: Str) -> List<Printed> {
+pub fn gate_times_in(season: Season, printed: Str) -> List<Printed> {
   body_of(printed, "GATE TIMES").map(row => Printed {
-    from: minute_of(row[0], row[1]),
-    to: minute_of(row[2], row[3]),
+    from: minute_of(season, row[0], row[1]),
+    to: minute_of(season, row[2], row[3]),
     liters: number(row[4]),
   })
 }
 
-pub fn turns_in(printed: Str) -> List<Printed> {
+pub fn turns_in(season: Season, printed: Str) -> List<Printed> {
   body_of(printed, "PUMPING TURNS").map(row => Printed {
-    from: minute_of(row[0], row[1]),
-    to: minute_of(row[0], row[2]),
+    from: minute_of(season, row[0], row[1]),
+    to: minute_of(season, row[0], row[2]),
     pump: number(row[3][1..]),
     field: number(row[4][1..]),
     liters: number(row[5]),
@@ -60,23 +63,30 @@ pub fn follow_canal(season: Season, turns: [Printed]) -> FollowedCanal? {
   })
 }
 
-// `drawn_in` says what the pumps take in an hour, which is counted from when February began.
+// This is negative for a level below the canal's empty one.
+fn liters_up_to(setup: Setup, level_cm: Int) -> Int {
+  setup.capacity * (level_cm - setup.empty_cm) / (setup.full_cm - setup.empty_cm)
+}
+
+// `drawn_in` says what the pumps take in an hour, which is counted from when the first day began.
 pub fn follow_draws(
   setup: Setup,
   first_hour: Int,
   river: [(Int, Int)],
   drawn_in: fn(Int) -> Int,
 ) -> FollowedCanal? {
-  start = setup.capacity * setup.level_cm / 100
+  start = liters_up_to(setup, setup.level_cm)
   var stored = start, inflows = List.filled(river.size, 0), pumped = 0, lost = 0
   for at, (height, salt) in river {
     hour = first_hour + at
     drawn = drawn_in(hour)
     if drawn > stored { return none }
 
-    if river.get(at + 1) is some((next_height, next_salt)) and salt < 1000 and next_salt < 1000 {
-      level = min(min(height, next_height), 100)
-      inflows[at] = (level * setup.capacity / 100 - stored).clamp(0, 60 * setup.gate_rate)
+    if river.get(at + 1) is some((next_height, next_salt))
+        and salt < setup.salt_limit_mg
+        and next_salt < setup.salt_limit_mg {
+      level = min(min(height, next_height), setup.full_cm)
+      inflows[at] = (liters_up_to(setup, level) - stored).clamp(0, 60 * setup.gate_rate)
       stored += inflows[at]
     }
 
@@ -87,6 +97,10 @@ pub fn follow_draws(
   }
 
   FollowedCanal { row: [start, inflows.sum(), pumped, lost, stored], inflows }
+}
+
+pub fn loss_of(plot: Plot, hours: Int) -> Int {
+  (plot.loss.units * plot.area * hours).ceil_div(240)
 }
 
 // `row` is the field's row of the water account, and `shortfalls` has an item for each day.
@@ -102,7 +116,7 @@ fn follow_field(season: Season, plot: Plot, turns: [Printed]) -> FollowedField {
     }
 
     hours = min(end_hour, 24 * day + 24) - max(season.first_hour, 24 * day)
-    loss = min((plot.loss * plot.area * hours).ceil_div(24), held)
+    loss = min(loss_of(plot, hours), held)
     held -= loss
     lost += loss
     shortfalls.push(max(plot.min * plot.area - held, 0))

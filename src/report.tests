@@ -1,6 +1,6 @@
 // These tests generate seasons, and check each printed plan against a replay of its turns.
 import ./replay {
-  Printed, follow_canal, follow_fields, gate_times_in, is_sensitive, number, rows_of, shortfalls,
+  Printed, body_of, follow_canal, follow_fields, gate_times_in, is_sensitive, number, shortfalls,
   turns_in,
 }
 import ./samples { Setup }
@@ -9,8 +9,8 @@ import ./seasons { Season }
 test "the printed plan can be carried out, and does what it says" (season: Season) {
   setup = season.setup()
   printed = season.print(setup)
-  gates = gate_times_in(printed)
-  turns = turns_in(printed)
+  gates = gate_times_in(season, printed)
+  turns = turns_in(season, printed)
   for at, turn in turns {
     expect turn.pump == setup.plots[turn.field].pump
     expect turn.liters == (turn.to - turn.from) * setup.pump_rates[turn.pump]
@@ -24,7 +24,7 @@ test "the printed plan can be carried out, and does what it says" (season: Seaso
 
   fields = follow_fields(season, setup, turns)
   account =
-    rows_of(printed, "WATER ACCOUNT")[1..].map(row => row.last_items(5).map(word => number(word)))
+    body_of(printed, "WATER ACCOUNT").map(row => row.last_items(5).map(word => number(word)))
   expect account[0] == canal.row and canal.row[1] == gates.sum(gate => gate.liters)
   expect account[1..5] == fields.map(field => field.row)
 
@@ -34,26 +34,27 @@ test "the printed plan can be carried out, and does what it says" (season: Seaso
 
   first = fields.filter_map(field => field.shortfalls.find_where(liters => liters > 0)).min()
   headline = if first is some(day) {
-    "FIRST SHORTAGE: 2027-02-{(day + 1).zero_pad(2)}"
+    "FIRST SHORTAGE: {season.date_of_day(day)}"
   } else {
     "NO SHORTAGE"
   }
 
   expect printed.lines()[2].starts_with(headline)
-  expect rows_of(printed, "FIELD DEPTHS")[1..].map(row => number(row[6]))
+  expect body_of(printed, "FIELD DEPTHS").map(row => number(row[6]))
     == fields.map(field => Int(field.shortfalls.count(liters => liters > 0)))
 }
 
 test "sensitive fields go no shorter than if they had the canal to themselves" (season: Season) {
   shared = season.setup()
   alone = Setup { ..shared, plots: shared.plots.filter(plot => is_sensitive(plot)) }
-  totals = [shared, alone].map(setup => shortfalls(season, setup, turns_in(season.print(setup))).0)
+  totals =
+    [shared, alone].map(setup => shortfalls(season, setup, turns_in(season, season.print(setup))).0)
   expect totals[0] <= totals[1]
 }
 
 test "a field isn't short while its pump stands idle beside water that's spare" (season: Season) {
   setup = season.setup()
-  turns = turns_in(season.print(setup))
+  turns = turns_in(season, season.print(setup))
   for at, field in follow_fields(season, setup, turns) {
     plot = setup.plots[at]
     for hour in season.first_hour..season.first_hour + season.river().size {

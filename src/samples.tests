@@ -3,6 +3,7 @@ import time
 import ./cooperative { Cooperative }
 import ./field { Stage }
 import ./forecast { Forecast }
+import ./units { FineMillimeters }
 
 // A field, with its depths in millimeters. At the usual area, a millimeter is 1,000 liters.
 pub data Plot {
@@ -12,12 +13,15 @@ pub data Plot {
   depth: Int = 30,
   min: Int = 30,
   max: Int = 80,
-  loss: Int = 10,
+  loss: FineMillimeters = 10,
 }
 
-// The salt limit is 1 g/L. The canal is empty at 0 m and full at 1 m.
+// Unless a test says otherwise, the salt limit is 1 g/L, and the canal runs from 0 to 1 m.
 pub data Setup {
+  salt_limit_mg: Int = 1000,
   capacity: Int = 100_000,
+  empty_cm: Int = 0,
+  full_cm: Int = 100,
   level_cm: Int = 0,
   gate_rate: Int = 1000,
   canal_loss: Int = 0,
@@ -40,10 +44,10 @@ pub fn Setup.cooperative(self) -> Cooperative {
   }
 
   Cooperative.parse("""
-    \{"salt_limit_g_per_l": 1,
-     "canal": \{"capacity_liters": {@capacity}, "empty_m": 0, "full_m": 1,
-       "level_m": {@level_cm}e-2, "gate_liters_per_minute": {@gate_rate},
-       "loss_liters_per_day": {@canal_loss}},
+    \{"salt_limit_g_per_l": {@salt_limit_mg}e-3,
+     "canal": \{"capacity_liters": {@capacity}, "empty_m": {@empty_cm}e-2,
+       "full_m": {@full_cm}e-2, "level_m": {@level_cm}e-2,
+       "gate_liters_per_minute": {@gate_rate}, "loss_liters_per_day": {@canal_loss}},
      "pumps": [{pumps.join(",")}], "fields": [{fields.join(",")}]}
     """)
 }
@@ -52,9 +56,16 @@ pub fn fresh(days: Size) -> List<(Int, Int)> { List.filled(24 * days, (150, 200)
 
 pub fn salty(days: Size) -> List<(Int, Int)> { List.filled(24 * days, (150, 4000)) }
 
-// Each reading is a height in centimeters and salt in mg/L. The first is on 2027-02-01.
-pub fn river_of(readings: [(Int, Int)], first_hour: Int = 0) -> Forecast {
-  first_day = time.Date.of(2027, 2, 1) else panic("that's a date")
+pub fn date_of(text: Str) -> time.Date { time.Date.parse(text) else panic("{text} isn't a date") }
+
+const february_1 = date_of("2027-02-01")
+
+// Each reading is a height in centimeters and salt in mg/L.
+pub fn river_of(
+  readings: [(Int, Int)],
+  first_hour: Int = 0,
+  first_day: time.Date = february_1,
+) -> Forecast {
   var text = "date,hour,height_m,salt_g_per_l\n"
   for at, reading in readings {
     hour = first_hour + at

@@ -2,8 +2,9 @@
 import time
 import ./field { Stage }
 import ./report { report }
-import ./samples { Plot, Setup, river_of }
+import ./samples { Plot, Setup, date_of, river_of }
 import ./scheduler { schedule }
+import ./units { FineMillimeters }
 
 pub type Few = Int where 0 <= it <= 5
 pub type Percent = Int where 0 <= it <= 100
@@ -16,15 +17,20 @@ pub type Grower {
   min: Few,
   slack: Few,
   loss: Few,
+  loss_tenths: Few,
 }
 
 // The river stays the same for one to sixteen hours.
 pub type Stretch { length: Few, height: Few, salt: Few }
 
 pub data Season {
+  date: Few,
   first_hour: time.Hour,
+  salt_limit: Few,
   capacity: Few,
-  level_cm: Percent,
+  empty: Few,
+  depth: Few,
+  level: Percent,
   gate: Few,
   leak: Few,
   pumps: [Few; 2],
@@ -32,35 +38,61 @@ pub data Season {
   stretches: [Stretch; 12],
 }
 
+// A season may run into a new month, a leap day or a new year.
+pub fn Season.first_day(self) -> time.Date {
+  date_of(
+    ["2027-02-01", "2027-01-31", "2027-02-27", "2027-04-29", "2028-02-28", "2027-12-30"][@date]
+  )
+}
+
+pub fn Season.date_of_day(self, day: Int) -> time.Date {
+  @first_day().plus_days(day) else panic("a season is short")
+}
+
+// The canal may lie above the datum, across it or wholly below it.
 pub fn Season.setup(self) -> Setup {
+  empty_cm = [0, -40, -1, 35, -125, -310][@empty]
+  depth_cm = [100, 150, 7, 64, 233, 99][@depth]
   Setup {
+    salt_limit_mg: [1000, 2000, 1, 750, 4000, 1501][@salt_limit],
     capacity: [977, 5003, 20_000, 61_001, 150_000, 900_000][@capacity],
-    level_cm: @level_cm,
+    empty_cm,
+    full_cm: empty_cm + depth_cm,
+    level_cm: empty_cm + depth_cm * @level / 100,
     gate_rate: [3, 17, 60, 200, 1000, 9000][@gate],
     canal_loss: [0, 1, 100, 999, 5000, 40_000][@leak],
     pump_rates: @pumps.map(pump => [3, 11, 30, 70, 200, 500][pump]),
-    plots: @growers.map(grower => Plot {
-      stage: grower.stage,
-      pump: if grower.pump { 1 } else { 0 },
-      area: 500 + 333 * grower.size,
-      depth: grower.depth / 2,
-      min: 10 * grower.min,
-      max: 10 * grower.min + 3 * grower.loss + 1 + 9 * grower.slack,
-      loss: 3 * grower.loss,
-    }),
+    plots: @growers.map(grower => grower.plot()),
   }
 }
 
+fn Grower.plot(self) -> Plot {
+  loss = FineMillimeters.units(30 * @loss + [0, 5, 1, 3, 7, 9][@loss_tenths])
+  Plot {
+    stage: @stage,
+    pump: if @pump { 1 } else { 0 },
+    area: 500 + 333 * @size,
+    depth: @depth / 2,
+    min: 10 * @min,
+    max: 10 * @min + loss.units.ceil_div(10) + 1 + 9 * @slack,
+    loss,
+  }
+}
+
+// The heights are spread over and beyond the canal's, and the salt lies around the limit.
 pub fn Season.river(self) -> List<(Int, Int)> {
+  setup = @setup()
+  limit = setup.salt_limit_mg
   @stretches.flat_map(stretch => {
-    reading =
-      ([120, 100, 70, 33, 0, -20][stretch.height], [0, 500, 999, 999, 1000, 4000][stretch.salt])
-    List.filled(1 + 3 * stretch.length, reading)
+    percent = [120, 100, 70, 33, 0, -20][stretch.height]
+    height = setup.empty_cm + (setup.full_cm - setup.empty_cm) * percent / 100
+    salt = [0, limit / 2, limit - 1, limit - 1, limit, 4 * limit][stretch.salt]
+    List.filled(1 + 3 * stretch.length, (height, salt))
   })
 }
 
 pub fn Season.print(self, setup: Setup) -> Text {
-  report(schedule(setup.cooperative(), river_of(@river(), @first_hour)))
+  report(schedule(setup.cooperative(), river_of(@river(), @first_hour, @first_day())))
 }
 
 // Makes a season in which weak tides decide the outcome: well-watered fields with room to spare, a
@@ -84,7 +116,7 @@ pub fn Season.with_weak_tides(take self) -> Season {
   Season {
     ..self,
     capacity: 3,
-    level_cm: 100,
+    level: 100,
     gate: 5 - @gate,
     leak: 0,
     pumps: [5 - @pumps[0], 5 - @pumps[1]],
