@@ -52,8 +52,8 @@ pub fn Printed.minutes_in(self, from: Int, to: Int) -> Int {
   max(min(@to, to) - max(@from, from), 0)
 }
 
-// `row` is the canal's row of the water account, and `inflows` has an item for each hour.
-pub data FollowedCanal { row: List<Int>, inflows: List<Int> }
+// `row` is the canal's row of the water account. `inflows` and `ends` have an item for each hour.
+pub data FollowedCanal { row: List<Int>, inflows: List<Int>, ends: List<Int> }
 
 // Returns none if a pump would run dry.
 pub fn follow_canal(season: Season, turns: [Printed]) -> FollowedCanal? {
@@ -77,6 +77,7 @@ pub fn follow_draws(
 ) -> FollowedCanal? {
   start = liters_up_to(setup, setup.level_cm)
   var stored = start, inflows = List.filled(river.size, 0), pumped = 0, lost = 0
+  var ends = List<Int>()
   for at, (height, salt) in river {
     hour = first_hour + at
     drawn = drawn_in(hour)
@@ -94,21 +95,22 @@ pub fn follow_draws(
     lost += min(leak, stored - drawn)
     stored = max(stored - drawn - leak, 0)
     pumped += drawn
+    ends.push(stored)
   }
 
-  FollowedCanal { row: [start, inflows.sum(), pumped, lost, stored], inflows }
+  FollowedCanal { row: [start, inflows.sum(), pumped, lost, stored], inflows, ends }
 }
 
 pub fn loss_of(plot: Plot, hours: Int) -> Int {
   (plot.loss.units * plot.area * hours).ceil_div(240)
 }
 
-// `row` is the field's row of the water account, and `shortfalls` has an item for each day.
-pub data FollowedField { row: List<Int>, shortfalls: List<Int> }
+// `row` is the field's row of the water account. `ends` and `shortfalls` have an item for each day.
+pub data FollowedField { row: List<Int>, ends: List<Int>, shortfalls: List<Int> }
 
 fn follow_field(season: Season, plot: Plot, turns: [Printed]) -> FollowedField {
   end_hour = season.first_hour + season.river().size
-  var held = plot.depth * plot.area, lost = 0, shortfalls = List<Int>()
+  var held = plot.depth * plot.area, lost = 0, ends = List<Int>()
   for day in 0..end_hour.ceil_div(24) {
     for turn in turns.filter(turn => turn.from / 1440 == day) {
       held += turn.liters
@@ -119,12 +121,13 @@ fn follow_field(season: Season, plot: Plot, turns: [Printed]) -> FollowedField {
     loss = min(loss_of(plot, hours), held)
     held -= loss
     lost += loss
-    shortfalls.push(max(plot.min * plot.area - held, 0))
+    ends.push(held)
   }
 
   FollowedField {
     row: [plot.depth * plot.area, turns.sum(turn => turn.liters), 0, lost, held],
-    shortfalls,
+    shortfalls: ends.map(end => max(plot.min * plot.area - end, 0)),
+    ends,
   }
 }
 

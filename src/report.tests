@@ -1,47 +1,138 @@
 // These tests generate seasons, and check each printed plan against a replay of its turns.
 import ./replay {
-  Printed, body_of, follow_canal, follow_fields, gate_times_in, is_sensitive, number, shortfalls,
-  turns_in,
+  FollowedCanal, FollowedField, Printed, body_of, follow_canal, follow_fields, gate_times_in,
+  is_sensitive, number, shortfalls, turns_in,
 }
-import ./samples { Setup }
+import ./samples { Plot, Setup, river_of, salty }
 import ./seasons { Season }
 
 test "the printed plan can be carried out, and does what it says" (season: Season) {
   setup = season.setup()
   printed = season.print(setup)
-  gates = gate_times_in(season, printed)
   turns = turns_in(season, printed)
-  for at, turn in turns {
-    expect turn.pump == setup.plots[turn.field].pump
-    expect turn.liters == (turn.to - turn.from) * setup.pump_rates[turn.pump]
-    expect turns[..at].all(earlier => earlier.pump != turn.pump or earlier.to <= turn.from)
+  canal = follow_canal(season, turns) else panic("a pump ran dry")
+  fields = follow_fields(season, setup, turns)
+
+  expect_title(season, printed)
+  expect_first_shortage(season, printed, fields)
+  expect_gate_times(season, printed, canal)
+  expect_possible_turns(season, turns)
+  expect_field_depths(season, printed, fields)
+  expect_water_account(printed, canal, fields)
+}
+
+fn expect_title(season: Season, printed: Str) {
+  times = [season.first_hour, season.first_hour + season.river().size].map(hour => {
+    "{season.date_of_day(hour / 24)} {(hour % 24).zero_pad(2)}:00"
+  })
+
+  expect printed.lines()[0] == "Water plan from {times[0]} to {times[1]}"
+}
+
+fn FollowedField.first_short(self) -> Size? { @shortfalls.find_where(liters => liters > 0) }
+
+fn millimeters(plot: Plot, liters: Int) -> Text {
+  "{liters / plot.area}.{liters % plot.area * 10 / plot.area}"
+}
+
+fn expect_first_shortage(season: Season, printed: Str, fields: [FollowedField]) {
+  day = fields.filter_map(field => field.first_short()).min() else {
+    expect printed.lines()[2] == "NO SHORTAGE: no field runs short in this forecast."
+    return
   }
 
-  canal = follow_canal(season, turns) else panic("a pump ran dry")
+  var rows = List<Text>()
+  for at, plot in season.setup().plots {
+    if fields[at].shortfalls[day] == 0 { continue }
+    depth = millimeters(plot, fields[at].ends[day])
+    rows.push("F{at} {plot.stage.name} {depth} {plot.min}-{plot.max}")
+  }
+
+  expect printed.lines()[2] == "FIRST SHORTAGE: {season.date_of_day(day)}"
+  expect body_of(printed, "FIRST SHORTAGE").map(row => row.join(" ")) == rows
+}
+
+fn expect_gate_times(season: Season, printed: Str, canal: FollowedCanal) {
+  setup = season.setup()
+  gates = gate_times_in(season, printed)
   for at, inflow in canal.inflows {
     expect gates.any(gate => gate.from <= 60 * (season.first_hour + at) < gate.to) == (inflow > 0)
   }
 
-  fields = follow_fields(season, setup, turns)
-  account =
-    body_of(printed, "WATER ACCOUNT").map(row => row.last_items(5).map(word => number(word)))
-  expect account[0] == canal.row and canal.row[1] == gates.sum(gate => gate.liters)
+  levels_cm = body_of(printed, "GATE TIMES").map(row => number(row[5].replace(".", "")))
+  for at, gate in gates {
+    (first, end) = (gate.from / 60 - season.first_hour, gate.to / 60 - season.first_hour)
+    expect gate.from % 60 == 0 and gate.to % 60 == 0
+    expect gates[..at].all(earlier => earlier.to < gate.from)
+    expect gate.liters == canal.inflows[first..end].sum()
+
+    // The level at closing is right to within half a centimeter.
+    error = (levels_cm[at] - setup.empty_cm) * setup.capacity
+      - canal.ends[end - 1] * (setup.full_cm - setup.empty_cm)
+    expect 2 * error.abs() <= setup.capacity
+  }
+}
+
+fn expect_possible_turns(season: Season, turns: [Printed]) {
+  setup = season.setup()
+  for at, turn in turns {
+    plot = setup.plots[turn.field]
+    expect turn.pump == plot.pump and plot.min > 0
+    expect turn.liters == (turn.to - turn.from) * setup.pump_rates[turn.pump]
+    expect 60 * season.first_hour <= turn.from < turn.to
+    expect turn.to <= 60 * (season.first_hour + season.river().size)
+    for earlier in turns[..at].filter(other => other.pump == turn.pump) {
+      expect earlier.to <= turn.from
+      if is_sensitive(plot) and earlier.from / 1440 == turn.from / 1440 {
+        expect is_sensitive(setup.plots[earlier.field])
+      }
+    }
+  }
+}
+
+fn expect_field_depths(season: Season, printed: Str, fields: [FollowedField]) {
+  var rows = List<Text>()
+  for at, plot in season.setup().plots {
+    field = fields[at]
+    depths =
+      [field.row[0], field.ends.sorted()[0], field.row[4]].map(liters => millimeters(plot, liters))
+    days = field.shortfalls.count(liters => liters > 0)
+    first = field.first_short().map(day => "{season.date_of_day(day)}") else "-"
+    rows.push("F{at} {plot.stage.name} {plot.min}-{plot.max} {depths.join(" ")} {days} {first}")
+  }
+
+  expect body_of(printed, "FIELD DEPTHS").map(row => row.join(" ")) == rows
+}
+
+fn expect_water_account(printed: Str, canal: FollowedCanal, fields: [FollowedField]) {
+  rows = body_of(printed, "WATER ACCOUNT")
+  expect rows.map(row => row[0]).join(" ") == "Canal F0 F1 F2 F3 Whole"
+
+  account = rows.map(row => row.last_items(5).map(word => number(word)))
+  expect account[0] == canal.row
   expect account[1..5] == fields.map(field => field.row)
 
   whole = account[5]
-  expect whole[0] + whole[1] == whole[3] + whole[4]
+  expect whole[0] + whole[1] == whole[3] + whole[4] and whole[2] == 0
   expect [0, 3, 4].all(column => whole[column] == account[..5].sum(row => row[column]))
+}
 
-  first = fields.filter_map(field => field.shortfalls.find_where(liters => liters > 0)).min()
-  headline = if first is some(day) {
-    "FIRST SHORTAGE: {season.date_of_day(day)}"
-  } else {
-    "NO SHORTAGE"
-  }
+test "every field that's short on the first short day is listed, and no other" {
+  plots: List<Plot> = [
+    Plot { depth: 45 },
+    Plot { depth: 50 },
+    Plot { stage: :flowering, depth: 40 },
+    Plot { depth: 31, loss: 0.6 },
+  ]
+  plan = Plan.of(Setup { plots }.cooperative(), river_of(salty(3)), [])
+  expect first_shortage(plan) == """
+    FIRST SHORTAGE: 2027-02-02
+    Field  Stage      Depth (mm)  Wanted
+    F0     tillering        25.0   30-80
+    F2     flowering        20.0   30-80
+    F3     tillering        29.8   30-80
 
-  expect printed.lines()[2].starts_with(headline)
-  expect body_of(printed, "FIELD DEPTHS").map(row => number(row[6]))
-    == fields.map(field => Int(field.shortfalls.count(liters => liters > 0)))
+    """
 }
 
 test "sensitive fields go no shorter than if they had the canal to themselves" (season: Season) {
