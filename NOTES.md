@@ -5,9 +5,13 @@
 - **May water be pumped ahead of need after the last fresh tide?** The owner asks that it be given
   out as it's needed, but also that no plan be worse than simply filling the fields. Those can clash,
   since an emptied canal stops leaking and a dry field loses nothing. Rule 8 then wins, but only where
-  filling has less shortfall than every other plan that's tried.
+  filling has less shortfall than the usual rationing, and than pumping early for a tide.
 - **Should a later first shortage count for anything?** It doesn't. A plan with less shortfall wins
   even if one of its fields runs short sooner, or dries out.
+- **Does "as it's needed" in rule 8 cover rationing in the order that the fields are listed?** It's
+  taken not to, since the driest field goes first. Going by the list has less total shortfall in
+  about 1 in 14 small drawn seasons, but in none of 12,000 did it spare every field, or every
+  sensitive one, where the plan didn't.
 
 ## Rules that must always hold
 
@@ -48,8 +52,11 @@
 - Plans are compared by shortfall: the liters below `min_mm`, added up over fields and days. The
   sensitive fields' is compared first, and then the others'.
 - Stored water is pumped into the fields early, to lower the canal for a fresh tide, only in a plan
-  that has less shortfall for it.
+  that has less shortfall than the usual rationing, which looks ahead and pumps on an earlier day what
+  can't be pumped on the day itself.
 - The last fresh tide is the last hour in which the gate could open if the canal were empty.
+- "As it's needed" in rule 8 covers holding water back for the sensitive fields or only serving them
+  first each day, and pumping only on the day of need or on earlier days too.
 - "Simply filling" in rule 8 covers rounds of an hour or a day, fields as listed or driest first, and
   sensitive fields first in each round or for the whole forecast.
 - Water that the gate would otherwise turn away is used to top fields up toward `max_mm`.

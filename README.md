@@ -68,7 +68,7 @@ printed from that.
   field is credited with just what its turns pump.
 - By the plan's account of the fields, one is short on the day that's named, and none before it.
 - The scheduler keeps bookings whose shortfall, sensitive fields first, is no worse than that of any
-  of its 33 ways to book. The sensitive fields' total is no more than if it had rationed the water
+  of its 36 ways to book. The sensitive fields' total is no more than if it had rationed the water
   among them alone. Carrying both through the last top-up and into the turns is only tested.
 
 **Checked on every run,** which stops without a plan if one fails: a pump serves one field at a time,
@@ -79,7 +79,7 @@ short while its pump stands idle beside spare water. The tests replay the printe
 seasons on a separate model. They also check that no plan is worse than simply filling the fields as
 early and as full as the rules allow, or leaves the sensitive fields shorter than a plan for them alone.
 
-**The plan isn't always the best possible.** It's the best of 33 ways to book the water, each of which
+**The plan isn't always the best possible.** It's the best of 36 ways to book the water, each of which
 is used for the whole forecast. A shortage that it reports may have been avoidable, even a deep one or
 one in a sensitive field, and there's no known limit on how much better another plan could be.
 

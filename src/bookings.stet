@@ -29,6 +29,9 @@ pub table Approach | prefers_surplus: Bool | pumps_early: Bool | fills_daily: Bo
   make_room        | false                 | true              | false
 }
 
+// A way to serve a group a day at a time, without going back to pump on an earlier day.
+pub type Routine = daily_needs | fill(Filling)
+
 // A way to simply fill the fields, whatever they'll need. They take their water in rounds, of a day
 // or of an hour, with sensitive fields first.
 pub data Filling { round: Round, order: Order, source: Source }
@@ -96,19 +99,23 @@ pub fn Bookings.serve(edit self, group: Group, approach: Approach) {
   }
 }
 
-// Fills the group's fields as early and as full as the source allows.
-pub fn Bookings.fill_early(edit self, group: Group, filling: Filling) {
+pub fn Bookings.follow(edit self, group: Group, routine: Routine) {
   claim if group is :others {
     @liter_days_short(:sensitive) == (old self).liter_days_short(:sensitive)
   }
 
   members = @members(group)
-  for day in 0..@forecast.days.size { @fill(members, day, filling) }
+  for day in 0..@forecast.days.size {
+    match routine {
+      :daily_needs => @meet_daily_needs(members, day)
+      :fill(filling) => @fill(members, day, filling)
+    }
+  }
 }
 
 // Fills the fields with the surplus that's left, in case the forecast is wrong or a salty spell
 // follows it. This has to come last, since a field that's booked full has no room on earlier days.
-pub fn Bookings.top_up(edit self) { @fill_early(:everyone, with_surplus) }
+pub fn Bookings.top_up(edit self) { @follow(:everyone, :fill(with_surplus)) }
 
 // Adds up, over all the days, how many liters the group's fields are below their least depths.
 pub fn Bookings.shortfall(self, group: Group) -> Int {
@@ -147,6 +154,16 @@ fn Bookings.fill(edit self, members: [Size], day: Size, filling: Filling) {
       if rooms[at] >= rate {
         rooms[at] -= rate * @book_minutes(field, hours, rooms[at] / rate, filling.source)
       }
+    }
+  }
+}
+
+fn Bookings.meet_daily_needs(edit self, members: [Size], day: Size) {
+  claim changes_only(members, old @paddies, @paddies)
+
+  for field in @neediest_first(members, day) {
+    if @paddies[field].shortfall(day) > 0 {
+      _ = @book(field, day, @paddies[field].lack(day), :spare)
     }
   }
 }

@@ -166,7 +166,12 @@ test "no plan makes less of weak tides than simply filling the fields" (
   expect_no_worse_than(weak, fill_by_hand(weak, habit, hourly_rounds))
 }
 
-test "no plan is worse than giving water out only as it's needed" (season: Season) {
-  habit = Habit { driest_first: true, looks_ahead: true }
-  expect_no_worse_than(season, ration_by_hand(season, habit, starts_early: true))
+// In rationing, the driest field goes first, as NOTES.md says.
+test "no plan is worse than giving water out only as it's needed" (
+  season: Season,
+  looks_ahead: Bool,
+  starts_early: Bool,
+) {
+  habit = Habit { driest_first: true, looks_ahead }
+  expect_no_worse_than(season, ration_by_hand(season, habit, starts_early))
 }

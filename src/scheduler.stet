@@ -1,6 +1,6 @@
 // Decides the order in which the fields book their water, and picks the best outcome.
 import parallel
-import ./bookings { Approach, Bookings, Filling, Group, Order, Round, Source }
+import ./bookings { Approach, Bookings, Filling, Group, Order, Round, Routine, Source }
 import ./cooperative { Cooperative }
 import ./forecast { Forecast }
 import ./plan { Plan }
@@ -11,18 +11,24 @@ import ./timetable { timetable }
 type Strategy =
   | in_turn(sensitive: Approach, others: Approach)
   | together(Approach)
-  | fill_in_turn(Filling)
-  | fill_together(Filling)
+  | routine_in_turn(Routine)
+  | routine_together(Routine)
 
-// A tie goes to the earlier strategy. So stored water is pumped early only where that gains
-// something, and otherwise the fields are kept as full as the tides' surplus allows.
+// A tie goes to the earlier strategy. So stored water is pumped early only where that beats the
+// first nine, and otherwise the fields are kept as full as the tides' surplus allows.
 const strategies: List<Strategy> = list_strategies()
 
 claim every sensitive: Approach, others: Approach { strategies.has(:in_turn(sensitive, others)) }
 
+claim strategies.has(:together(:just_in_time))
+
+claim strategies.has(:routine_in_turn(:daily_needs))
+  and strategies.has(:routine_together(:daily_needs))
+
 claim every filling: Filling {
   if filling.source is :spare {
-    strategies.has(:fill_in_turn(filling)) and strategies.has(:fill_together(filling))
+    strategies.has(:routine_in_turn(:fill(filling)))
+      and strategies.has(:routine_together(:fill(filling)))
   }
 }
 
@@ -38,16 +44,21 @@ fn list_strategies() -> List<Strategy> {
   list.push(:together(:make_room))
 
   // Rationing can lose to simply filling the fields, since an empty canal or a dry field loses no
-  // water. Filling them even after the last fresh tide comes last of all.
+  // water. Filling them even after the last fresh tide comes second.
   for source in [Source.before_last_tide, :spare] {
     for round in Round.all {
       for order in Order.all {
-        list.push(:fill_in_turn(Filling { round, order, source }))
-        list.push(:fill_together(Filling { round, order, source }))
+        routine = Routine.fill(Filling { round, order, source })
+        list.push(:routine_in_turn(routine))
+        list.push(:routine_together(routine))
       }
     }
   }
 
+  // Holding water back, or pumping a day ahead, can lose to just meeting the needs as they come.
+  list.push(:together(:just_in_time))
+  list.push(:routine_in_turn(:daily_needs))
+  list.push(:routine_together(:daily_needs))
   list
 }
 
@@ -68,8 +79,19 @@ fn best_bookings(unbooked: Bookings) -> Bookings {
 
   var outcomes = parallel.map(strategies[1..], strategy => booked(unbooked, strategy))
   outcomes.insert(0, first)
+  prove every at, strategy in strategies {
+    if booked(unbooked, strategy) returns outcome { is_no_worse(outcomes[at], outcome) }
+  }
+
+  best_of(outcomes)
+}
+
+// A tie goes to the earlier outcome.
+fn best_of(outcomes: [Bookings]) -> Bookings {
+  claim every outcome in outcomes { is_no_worse(result, outcome) }
+
   outcomes.min_by(outcome => (outcome.shortfall(:sensitive), outcome.shortfall(:others)))
-    else panic("there's at least one strategy")
+    else panic("there's at least one outcome")
 }
 
 // When all the fields book together, the others may take water that a sensitive field will lack on
@@ -101,22 +123,38 @@ fn booked(take bookings: Bookings, strategy: Strategy) -> Bookings {
   match strategy {
     :in_turn(sensitive, others) => served(served(bookings, :sensitive, sensitive), :others, others)
     :together(approach) => served(bookings, :everyone, approach)
-    :fill_in_turn(filling) => {
-      for group in [Group.sensitive, :others] {
-        bookings.fill_early(group, filling)
-        bookings.serve(group, :just_in_time)
-      }
+    :routine_in_turn(routine) => {
+      first = completed(followed(bookings, :sensitive, routine), :sensitive, routine)
+      completed(followed(first, :others, routine), :others, routine)
+    }
+    :routine_together(routine) => {
+      all = followed(bookings, :everyone, routine)
+      completed(completed(all, :sensitive, routine), :others, routine)
+    }
+  }
+}
 
-      bookings
+// Meets what needs it can of those that the routine left.
+fn completed(take bookings: Bookings, group: Group, routine: Routine) -> Bookings {
+  match routine {
+    // Pumping ahead is wasted on a field that dries out anyway, and the others may need that water.
+    :daily_needs => {
+      ahead = served(bookings, group, :just_in_time)
+      if ahead.shortfall(group) < bookings.shortfall(group) { ahead } else { bookings }
     }
-    :fill_together(filling) => {
-      bookings.fill_early(:everyone, filling)
-      served(served(bookings, :sensitive, :just_in_time), :others, :just_in_time)
-    }
+
+    // On every day, each field is already full or its pump has no more time or water.
+    :fill(filling) if filling.source is :spare => bookings
+    :fill(_) => served(bookings, group, :just_in_time)
   }
 }
 
 fn served(take bookings: Bookings, group: Group, approach: Approach) -> Bookings {
   bookings.serve(group, approach)
+  bookings
+}
+
+fn followed(take bookings: Bookings, group: Group, routine: Routine) -> Bookings {
+  bookings.follow(group, routine)
   bookings
 }

@@ -177,3 +177,66 @@ test "sensitive fields may do better beside another field than alone" {
 
   expect shortfalls == [75_456, 76_026]
 }
+
+// Returns the liters below the least depth, over all the days, for the sensitive fields and the
+// rest.
+fn shortfalls_in(plan: Plan) -> (Int, Int) {
+  var sensitive = 0, others = 0
+  for at, field in plan.cooperative.fields {
+    edit total = if field.stage.is_sensitive { sensitive } else { others }
+    total += plan.fields[at].days.sum(day => max(field.min_liters() - day.end, 0))
+  }
+
+  (sensitive, others)
+}
+
+// In each of the next three seasons, one way to give water out as it's needed beats all the rest.
+test "no plan is worse than meeting everyone's needs a day at a time, pumping ahead if need be" {
+  plots: List<Plot> = [
+    Plot { stage: :flowering, pump: 1, area: 2000, depth: 50, loss: 20 },
+    Plot {},
+  ]
+  plan = run(Setup { capacity: 10_000, pump_rates: [20, 100], plots }, fresh(1) + salty(2))
+  expect shortfalls_in(plan) == (10_000, 4800)
+}
+
+test "no plan is worse than pumping only on the day of need, with water held for sensitive fields" {
+  plots: List<Plot> = [
+    Plot { pump: 1, depth: 20, loss: 0 },
+    Plot { stage: :flowering, pump: 1, depth: 40, loss: 20 },
+    Plot { stage: :flowering, area: 2000, depth: 20, loss: 0 },
+  ]
+  setup = Setup { capacity: 20_000, level_cm: 50, pump_rates: [10, 10], plots }
+  expect shortfalls_in(run(setup, fresh(1) + salty(3))) == (64_000, 40_000)
+}
+
+test "no plan is worse than pumping only on the day of need, with no water held back" {
+  plots: List<Plot> = [
+    Plot { area: 2000, depth: 50, loss: 20 },
+    Plot { stage: :flowering, depth: 50 },
+  ]
+  setup = Setup { capacity: 20_000, pump_rates: [10], plots }
+  expect shortfalls_in(run(setup, fresh(1) + weak_tide(24) + salty(2))) == (0, 141_800)
+}
+
+// The seedlings lose more in a day than their least depth.
+test "pumping ahead for a field that dries out anyway isn't kept at the others' cost" {
+  plots: List<Plot> = [
+    Plot { stage: :booting, area: 500, depth: 12, min: 20, max: 67, loss: 0.7 },
+    Plot { stage: :seedling, area: 1499, depth: 1, min: 10, max: 54, loss: 15.5 },
+    Plot { pump: 1, area: 1832, depth: 17, min: 20, max: 64, loss: 15.3 },
+  ]
+  setup = Setup {
+    capacity: 150_000,
+    full_cm: 233,
+    level_cm: 205,
+    gate_rate: 3,
+    canal_loss: 5000,
+    pump_rates: [500, 11],
+    plots,
+  }
+
+  hours_and_heights = [(16, 0), (7, 233), (13, 0), (26, 163), (26, 233), (33, 0), (7, 233), (4, 76)]
+  river = hours_and_heights.flat_map(((hours, height)) => List.filled(hours, (height, 0)))
+  expect shortfalls_in(schedule(setup.cooperative(), river_of(river, 15))) == (29_980, 233_076)
+}
