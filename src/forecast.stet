@@ -14,6 +14,24 @@ pub data Day { date: time.Date, first: Size, end: Size } where first < end <= fi
 pub fn Day.hours(self) -> Int { @end - @first }
 
 pub type Forecast { pub readonly readings: List<Reading>, pub readonly days: List<Day> }
+  claim is_hourly(@readings) and are_days_of(@days, @readings)
+
+// Each reading is one hour after the one before.
+spec fn is_hourly(readings: [Reading]) -> Bool {
+  every at, reading in readings { reading.hour_number() == readings[0].hour_number() + at }
+}
+
+spec fn Reading.hour_number(self) -> Int { 24 * @date.day_number() + @hour }
+
+// The days cover all the readings, are split at midnight, and have their readings' dates.
+spec fn are_days_of(days: [Day], readings: [Reading]) -> Bool {
+  start = readings.first() else return false
+  days.size == (start.hour + readings.size + 23) / 24 and every at, day in days {
+    day.first == max(24 * at - start.hour, 0)
+      and day.end == min(24 * (at + 1) - start.hour, readings.size)
+      and day.date.day_number() == start.date.day_number() + at
+  }
+}
 
 pub type ForecastError = empty | not_hourly(line: Int)
 
@@ -42,6 +60,8 @@ pub fn Forecast.day_of(self, hour: Size) -> Size { (@readings[0].hour + hour) / 
 pub fn Forecast.parse(text: Str) -> Forecast {
   var rows = csv.named_reader(text, ','), readings = List<Reading>()
   while rows.next() {
+    invariant is_hourly(readings)
+
     if rows.row.all(cell => cell.is_blank()) { continue }  // A spreadsheet's blank row is ",,,".
     reading = rows.decode<Reading>(csv.RecordOptions { trim_cells: true })
     if readings.last() is some(previous) and reading.moment() - previous.moment() != 1h {
@@ -56,8 +76,22 @@ pub fn Forecast.parse(text: Str) -> Forecast {
 }
 
 fn split_into_days(readings: [Reading]) -> List<Day> {
+  proved require readings.size > 0 and is_hourly(readings)
+  claim are_days_of(result, readings)
+
   var days = List<Day>(), first = 0
+  spec start = readings[0]
   for at, reading in readings {
+    invariant days.size == (start.hour + at + if at == readings.size { 23 } else { 0 }) / 24
+    invariant at == readings.size or first == max(24 * days.size - start.hour, 0)
+    invariant every number, day in days {
+      day.first == max(24 * number - start.hour, 0)
+        and day.end == min(24 * (number + 1) - start.hour, readings.size)
+        and day.date.day_number() == start.date.day_number() + number
+    }
+
+    prove reading.hour_number() == start.hour_number() + at
+    prove reading.hour == (start.hour + at) % 24
     if reading.hour == 23 or at == readings.size - 1 {
       days.push(Day { date: reading.date, first, end: at + 1 })
       first = at + 1
