@@ -61,5 +61,16 @@ pub fn Canal.inflow(self, stored: Liters, limit: Liters) -> Liters {
 
 // Returns what the canal loses in this hour of a day, if it has the water.
 pub fn Canal.loss_in(self, hour: time.Hour) -> Liters {
+  claim -24 < 24 * result - @daily_loss < 24
+
   @daily_loss * (hour + 1) / 24 - @daily_loss * hour / 24
 }
+
+// What the canal loses in the first hours of a day, if it has the water.
+spec fn Canal.loss_in_first(self, hours: Int) -> Int {
+  claim if 0 <= hours <= 24 { result == @daily_loss * hours / 24 }
+
+  if 0 < hours <= 24 { @loss_in_first(hours - 1) + @loss_in(hours - 1) } else { 0 }
+}
+
+claim every canal: Canal { canal.loss_in_first(24) == canal.daily_loss }

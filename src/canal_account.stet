@@ -17,6 +17,7 @@ pub fn CanalAccount.of(cooperative: Cooperative, forecast: Forecast, draws: [Int
   claim result.hours.map(hour => Int(hour.pumped)) == draws
   claim result.is_balanced() and result.is_continuous()
   claim result.keeps_gate_rule(cooperative, forecast)
+  claim result.takes_its_losses(cooperative, forecast)
 
   canal = cooperative.canal
   start = canal.liters_at(canal.start)
@@ -64,6 +65,20 @@ pub spec fn CanalAccount.keeps_gate_rule(
   every at, hour in @hours {
     (hour.let_in == 0 or gate.may_let_in(cooperative, forecast, at, hour.stored, hour.let_in))
       and not gate.may_let_in(cooperative, forecast, at, hour.stored, hour.let_in + 1)
+  }
+}
+
+// Each hour takes its whole loss, unless the canal runs empty.
+pub spec fn CanalAccount.takes_its_losses(
+  self,
+  cooperative: Cooperative,
+  forecast: Forecast,
+) -> Bool {
+  @hours.size == forecast.readings.size and every at, hour in @hours {
+    hour.lost == min(
+      cooperative.canal.loss_in(forecast.readings[at].hour),
+      hour.stored + hour.let_in - hour.pumped,
+    )
   }
 }
 

@@ -3,7 +3,9 @@ import ./canal_account { CanalAccount }
 import ./cooperative { Cooperative }
 import ./field_account { FieldAccount }
 import ./forecast { Forecast }
-import ./turns { Turn, check_timetable, deliveries, draws, volume_to }
+import ./turns {
+  Turn, check_timetable, deliveries, draws, is_timetable, volume_in, volume_on, volume_to,
+}
 
 pub type Plan {
   pub readonly cooperative: Cooperative,
@@ -13,6 +15,9 @@ pub type Plan {
   pub readonly fields: List<FieldAccount>,
 }
   claim @canal.is_continuous() and @canal.keeps_gate_rule(@cooperative, @forecast)
+  claim @canal.start == @cooperative.canal.liters_at(@cooperative.canal.start)
+  claim @canal.takes_its_losses(@cooperative, @forecast)
+  claim is_timetable(@cooperative, @forecast, @turns)
   claim @fields.size == @cooperative.fields.size and every at, account in @fields {
     account.days.size == @forecast.days.size and account.follows(@cooperative.fields[at], @forecast)
   }
@@ -20,6 +25,14 @@ pub type Plan {
   // Each field is credited with just what its turns pump.
   claim every at, account in @fields {
     account.days.sum(day => day.pumped) == volume_to(@cooperative, @turns, at)
+  }
+
+  // A turn's water leaves the canal in the hours that it runs, and reaches its field on that day.
+  claim every at, hour in @canal.hours { hour.pumped == volume_in(@cooperative, @turns, at) }
+  claim every field, account in @fields {
+    every at, day in @forecast.days {
+      account.days[at].pumped == volume_on(@cooperative, @turns, field, day)
+    }
   }
 
   // Every liter is in the canal, in a field or in a stated loss.
@@ -36,6 +49,9 @@ pub fn Plan.of(
   take forecast: Forecast,
   take turns: List<Turn>,
 ) -> Plan {
+  claim result.cooperative == old cooperative and result.forecast == old forecast
+  claim result.turns == old turns
+
   check_timetable(cooperative, forecast, turns)
   canal = CanalAccount.of(cooperative, forecast, draws(cooperative, forecast, turns))
   delivered = deliveries(cooperative, forecast, turns)
@@ -56,6 +72,8 @@ pub fn Plan.is_short(self, field: Size, day: Size) -> Bool {
 }
 
 pub fn Plan.short_days(self, field: Size) -> List<Size> {
+  claim every day in 0..@forecast.days.size { result.has(day) == @is_short(field, day) }
+
   var days = List<Size>()
   for day in 0..@forecast.days.size {
     if @is_short(field, day) { days.push(day) }
