@@ -5,6 +5,7 @@ import ./field { Stage }
 import ./forecast { Day, Forecast }
 import ./paddy { Paddy }
 import ./supply { Supply }
+import ./turns { flow_to }
 import ./units { Liters }
 
 pub type Group = sensitive | others | everyone
@@ -58,6 +59,16 @@ pub type Bookings {
   // The days on which a pump was found to have no more time or water, to save asking again.
   spent: Set<(Size, Size, Source)> = Set(),
 }
+  claim @paddies.size == @cooperative.fields.size
+    and every field, paddy in @paddies { paddy.is_for(@cooperative.fields[field], @forecast) }
+
+  claim every field, paddy in @paddies {
+    are_whole_minutes(paddy.booked, flow_to(@cooperative, field))
+  }
+
+pub spec fn are_whole_minutes(booked: [Liters], rate: Int) -> Bool {
+  every liters in booked { liters == 0 or (rate > 0 and liters % rate == 0) }
+}
 
 pub fn Bookings.new(cooperative: Cooperative, forecast: Forecast) -> Bookings {
   pumps = cooperative.pumps.size
@@ -100,6 +111,7 @@ pub fn Bookings.serve(edit self, group: Group, approach: Approach) {
 }
 
 pub fn Bookings.follow(edit self, group: Group, routine: Routine) {
+  claim leaves_none_shorter(old @paddies, @paddies)
   claim if group is :others {
     @liter_days_short(:sensitive) == (old self).liter_days_short(:sensitive)
   }
@@ -115,7 +127,13 @@ pub fn Bookings.follow(edit self, group: Group, routine: Routine) {
 
 // Fills the fields with the surplus that's left, in case the forecast is wrong or a salty spell
 // follows it. This has to come last, since a field that's booked full has no room on earlier days.
-pub fn Bookings.top_up(edit self) { @follow(:everyone, :fill(with_surplus)) }
+pub fn Bookings.top_up(edit self) {
+  claim every group: Group {
+    @liter_days_short(group) <= (old self).liter_days_short(group)
+  }
+
+  @follow(:everyone, :fill(with_surplus))
+}
 
 // Adds up, over all the days, how many liters the group's fields are below their least depths.
 pub fn Bookings.shortfall(self, group: Group) -> Int {
@@ -130,11 +148,16 @@ pub spec fn Bookings.liter_days_short(self, group: Group) -> Int {
   @paddies.sum(paddy => if group.includes(paddy.stage) { paddy.liter_days_short() } else { 0 })
 }
 
-// Whether `before` and `after` differ only in these fields' water.
-spec fn changes_only(fields: [Size], before: [Paddy], after: [Paddy]) -> Bool {
+spec fn leaves_none_shorter(before: [Paddy], after: [Paddy]) -> Bool {
   after.size == before.size and every at, paddy in before {
-    after[at].stage == paddy.stage and (fields.has(at) or after[at] == paddy)
+    after[at].stage == paddy.stage and after[at].liter_days_short() <= paddy.liter_days_short()
   }
+}
+
+// Whether `before` and `after` differ only in these fields' water, and only for the better.
+spec fn changes_only(fields: [Size], before: [Paddy], after: [Paddy]) -> Bool {
+  leaves_none_shorter(before, after)
+    and every at, paddy in before { fields.has(at) or after[at] == paddy }
 }
 
 fn Bookings.fill(edit self, members: [Size], day: Size, filling: Filling) {

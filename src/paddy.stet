@@ -12,30 +12,62 @@ pub type Paddy {
   pub readonly booked: List<Liters>,
   held: List<Liters>,
 }
+  claim is_projection(@held, @booked, @losses, @booked.size)
+
+// Whether `held` follows from the bookings and the losses, for this many days.
+spec fn is_projection(held: [Liters], booked: [Liters], losses: [Liters], days: Int) -> Bool {
+  days <= booked.size
+    and losses.size == booked.size
+    and held.size == booked.size + 1
+    and every day in 0..days {
+      held[day + 1] == max(held[day] + booked[day] - losses[day], 0)
+    }
+}
+
+pub spec fn Paddy.is_for(self, field: Field, forecast: Forecast) -> Bool {
+  @stage == field.stage
+    and @min == field.min_depth * field.area
+    and @held[0] == field.start_depth * field.area
+    and @booked.size == forecast.days.size
+    and every at, day in forecast.days { @losses[at] == field.loss_in(day.hours()) }
+}
 
 pub fn Paddy.new(field: Field, forecast: Forecast) -> Paddy {
-  var paddy = Paddy {
+  claim result.is_for(field, forecast) and every liters in result.booked { liters == 0 }
+
+  losses = forecast.days.map(day => field.loss_in(day.hours()))
+  booked: List<Liters> = List.filled(forecast.days.size, 0)
+  var held: List<Liters> = List.filled(forecast.days.size + 1, field.start_liters())
+  project_from(0, edit held, booked, losses)
+  Paddy {
     stage: field.stage,
     min: field.min_liters(),
     max: field.max_liters(),
-    losses: forecast.days.map(day => field.loss_in(day.hours())),
-    booked: List.filled(forecast.days.size, 0),
-    held: List.filled(forecast.days.size + 1, field.start_liters()),
+    losses,
+    booked,
+    held,
   }
-
-  paddy.update_from(0)
-  paddy
 }
 
 pub fn Paddy.add(edit self, day: Size, liters: Liters) {
+  claim self == Paddy { ..old self, booked: @booked, held: @held } and @held[0] == (old @held)[0]
+  claim every at, before in old @booked {
+    @booked[at] == before + if at == day { liters } else { 0 }
+  }
+
+  // More water never leaves a field shorter.
+  claim @liter_days_short() <= (old self).liter_days_short()
+
   @booked[day] += liters
-  @update_from(day)
+  project_from(day, edit @held, @booked, @losses)
+  prove every at in 0..@held.size { @held[at] >= (old @held)[at] }
 }
 
-fn Paddy.update_from(edit self, day: Size) {
-  for at in day..@booked.size {
-    @held[at + 1] = max(@held[at] + @booked[at] - @losses[at], 0)
-  }
+fn project_from(day: Size, edit held: [Liters], booked: [Liters], losses: [Liters]) {
+  proved require is_projection(held, booked, losses, day)
+  claim is_projection(held, booked, losses, booked.size) and held[0] == (old held)[0]
+
+  for at in day..booked.size { held[at + 1] = max(held[at] + booked[at] - losses[at], 0) }
 }
 
 // Returns the most that can be added on this day without overfilling the field, then or later.
@@ -66,7 +98,7 @@ pub fn Paddy.total_shortfall(self) -> Int {
 pub spec fn Paddy.liter_days_short(self) -> Int {
   claim result >= 0
 
-  if @held.is_empty() { 0 } else { @held[1..].sum(held => max(@min - held, 0)) }
+  @held[1..].sum(held => max(@min - held, 0))
 }
 
 // Returns what it would take to end this day at the least depth, which is negative if there's more
