@@ -46,14 +46,16 @@ pub type Order = neediest_first | as_listed
 
 const with_surplus = Filling { round: :day, order: :neediest_first, source: :surplus }
 
+pub type MinutesInHour = Int where 0 <= it <= 60
+
 // A field books its water by the day, and its pump's minutes by the hour. Which of those minutes go
 // to which field is left to the timetable.
 pub type Bookings {
   pub readonly cooperative: Cooperative,
   pub readonly forecast: Forecast,
   pub readonly paddies: List<Paddy>,
-  pub readonly pump_minutes: List<List<Int>>,
-  sensitive_minutes: List<List<Int>>,  // The part of `pump_minutes` that sensitive fields booked.
+  pub readonly pump_minutes: List<List<MinutesInHour>>,
+  sensitive_minutes: List<List<MinutesInHour>>,  // The sensitive fields' part of `pump_minutes`.
   supply: Supply,
 
   // The days on which a pump was found to have no more time or water, to save asking again.

@@ -1,42 +1,132 @@
 // Lays the bookings out as pumping turns.
 import time
-import ./bookings { Bookings }
+import ./bookings { Bookings, MinutesInHour }
+import ./cooperative { Cooperative }
 import ./forecast { Day }
-import ./turns { Turn }
+import ./turns { Turn, flow_to, volume_on, volume_to }
 
 // Each day, a pump serves its sensitive fields first, and finishes one field before the next.
 pub fn timetable(bookings: Bookings) -> List<Turn> {
-  cooperative = bookings.cooperative
-  in_order = List
-    .filled_by(cooperative.fields.size, field => Size(field))
-    .sorted_by(field => not cooperative.fields[field].stage.is_sensitive)
+  // On every day, each field's turns pump just what it booked.
+  claim every field, paddy in bookings.paddies {
+    every at, day in bookings.forecast.days {
+      volume_on(bookings.cooperative, result, field, day) == paddy.booked[at]
+    }
+  }
 
+  cooperative = bookings.cooperative
+  in_order = sensitive_first(cooperative)
   var turns = List<Turn>()
-  for at, day in bookings.forecast.days {
-    var spells = bookings.pump_minutes.map(minutes => running_spells(minutes, day))
-    for field in in_order {
-      edit free = spells[cooperative.pump_of_field[field]]
-      var minutes = bookings.paddies[field].booked[at] / cooperative.rate_for(field)
-      while minutes > 0 {
-        spell = free.pop_front() else panic("a pump is booked for as long as its fields are")
-        end = min(spell.start + minutes, spell.end)
-        turns.push(Turn { field, start: spell.start, end })
-        minutes -= end - spell.start
-        if end < spell.end { free.push_front(Spell { start: end, end: spell.end }) }
+  for today in 0..bookings.forecast.days.size {
+    invariant every field, paddy in bookings.paddies {
+      every at, day in bookings.forecast.days {
+        volume_on(cooperative, turns, field, day) == if at < today { paddy.booked[at] } else { 0 }
       }
     }
+
+    more = turns_on(bookings, today, in_order)
+    prove every field, paddy in bookings.paddies {
+      every at, day in bookings.forecast.days {
+        volume_on(cooperative, more, field, day) == if at == today { paddy.booked[at] } else { 0 }
+      }
+    }
+
+    turns.append(more)
   }
 
   turns.sort_by(turn => (turn.start, cooperative.pump_of_field[turn.field]))
   turns
 }
 
+fn sensitive_first(cooperative: Cooperative) -> List<Size> {
+  claim every field in 0..cooperative.fields.size { result.count(each => each == field) == 1 }
+
+  fields = List.filled_by(cooperative.fields.size, field => Size(field))
+  prove every field in 0..cooperative.fields.size { fields.count(each => each == field) == 1 }
+  fields.sorted_by(field => not cooperative.fields[field].stage.is_sensitive)
+}
+
+fn turns_on(bookings: Bookings, today: Size, in_order: [Size]) -> List<Turn> {
+  proved require today < bookings.forecast.days.size
+  proved require every field in 0..bookings.paddies.size {
+    in_order.count(each => each == field) == 1
+  }
+
+  claim every turn in result {
+    is_within(bookings.forecast.days[today], turn.start, turn.end)
+  }
+
+  claim every field, paddy in bookings.paddies {
+    volume_to(bookings.cooperative, result, field) == paddy.booked[today]
+  }
+
+  cooperative = bookings.cooperative
+  day = bookings.forecast.days[today]
+  var turns = List<Turn>()
+  var spells = bookings.pump_minutes.map(minutes => running_spells(minutes, day))
+  for at, field in in_order {
+    invariant every free in spells { are_within(day, free) }
+    invariant every turn in turns { is_within(day, turn.start, turn.end) }
+    invariant every other, paddy in bookings.paddies {
+      volume_to(cooperative, turns, other)
+        == in_order[..at].count(each => each == other) * paddy.booked[today]
+    }
+
+    minutes = bookings.paddies[field].booked[today] / cooperative.rate_for(field)
+    more = take_turns(edit spells[cooperative.pump_of_field[field]], day, field, minutes)
+    prove minutes * flow_to(cooperative, field) == bookings.paddies[field].booked[today]
+    proof volume_of_one_field(cooperative, more, field)
+    turns.append(more)
+  }
+
+  turns
+}
+
+proof fn volume_of_one_field(cooperative: Cooperative, turns: [Turn], field: Size) {
+  require every turn in turns { turn.field == field }
+  claim volume_to(cooperative, turns, field)
+    == turns.sum(turn => turn.end - turn.start) * flow_to(cooperative, field)
+  claim every other: Size { other == field or volume_to(cooperative, turns, other) == 0 }
+}
+
+// Gives the field the first of its pump's free minutes on this day.
+fn take_turns(edit free: Deque<Spell>, day: Day, field: Size, minutes: Size) -> List<Turn> {
+  proved require are_within(day, free)
+  claim are_within(day, free)
+  claim every turn in result { turn.field == field and is_within(day, turn.start, turn.end) }
+  claim result.sum(turn => turn.end - turn.start) == minutes
+
+  var turns = List<Turn>(), left = minutes
+  while left > 0 {
+    invariant are_within(day, free)
+    invariant turns.sum(turn => turn.end - turn.start) + left == minutes
+
+    spell = free.pop_front() else panic("a pump is booked for as long as its fields are")
+    end = min(spell.start + left, spell.end)
+    turns.push(Turn { field, start: spell.start, end })
+    left -= end - spell.start
+    if end < spell.end { free.push_front(Spell { start: end, end: spell.end }) }
+  }
+
+  turns
+}
+
 // A pump runs without a break for the minutes `start..end`.
 data Spell { start: Size, end: Size }
 
+spec fn is_within(day: Day, start: Int, end: Int) -> Bool {
+  60 * day.first <= start and end <= 60 * day.end
+}
+
+spec fn are_within(day: Day, spells: Deque<Spell>) -> Bool {
+  every spell in spells.items() { is_within(day, spell.start, spell.end) }
+}
+
 // Minutes that begin a spell are put at the end of their hour if the next hour has some too, which
 // saves stopping the pump.
-fn running_spells(minutes: [Int], day: Day) -> Deque<Spell> {
+fn running_spells(minutes: [MinutesInHour], day: Day) -> Deque<Spell> {
+  claim are_within(day, result)
+
   var spells = Deque<Spell>()
   for hour in day.first..day.end {
     if minutes[hour] == 0 { continue }
