@@ -84,6 +84,10 @@ pub fn Bookings.new(cooperative: Cooperative, forecast: Forecast) -> Bookings {
   }
 }
 
+pub spec fn Bookings.has_files_of(self, other: Bookings) -> Bool {
+  @cooperative == other.cooperative and @forecast == other.forecast
+}
+
 // Returns new bookings that have just the sensitive fields' part of these.
 pub fn Bookings.only_sensitive(self) -> Bookings {
   var kept = Bookings.new(@cooperative, @forecast)
@@ -99,6 +103,7 @@ pub fn Bookings.only_sensitive(self) -> Bookings {
 
 // Keeps the group's fields at their least depth for as long as the water lasts.
 pub fn Bookings.serve(edit self, group: Group, approach: Approach) {
+  claim every at, paddy in old @paddies { group.includes(paddy.stage) or @paddies[at] == paddy }
   claim if group is :others {
     @liter_days_short(:sensitive) == (old self).liter_days_short(:sensitive)
   }
@@ -114,6 +119,7 @@ pub fn Bookings.serve(edit self, group: Group, approach: Approach) {
 
 pub fn Bookings.follow(edit self, group: Group, routine: Routine) {
   claim leaves_none_shorter(old @paddies, @paddies)
+  claim every at, paddy in old @paddies { group.includes(paddy.stage) or @paddies[at] == paddy }
   claim if group is :others {
     @liter_days_short(:sensitive) == (old self).liter_days_short(:sensitive)
   }

@@ -39,6 +39,11 @@ pub fn FieldAccount.is_short(self, field: Field, day: Size) -> Bool {
   @days[day].end < field.min_liters()
 }
 
+// The liters by which the field ends its days below its least depth, added up.
+pub spec fn FieldAccount.liter_days_short(self, field: Field) -> Int {
+  @days.sum(day => max(field.min_depth * field.area - day.end, 0))
+}
+
 pub spec fn FieldAccount.is_balanced(self) -> Bool {
   @start + @days.sum(day => day.pumped) == @end + @days.sum(day => day.lost)
 }

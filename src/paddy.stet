@@ -1,5 +1,6 @@
 // The scheduler's view of one field: the water that's booked for it, and how deep that leaves it.
 import ./field { Field, Stage }
+import ./field_account { FieldAccount }
 import ./forecast { Forecast }
 import ./units { Liters }
 
@@ -99,6 +100,21 @@ pub spec fn Paddy.liter_days_short(self) -> Int {
   claim result >= 0
 
   @held[1..].sum(held => max(@min - held, 0))
+}
+
+// A field that's given what it booked goes just as short as the scheduler expected.
+pub proof fn matches_account(
+  paddy: Paddy,
+  account: FieldAccount,
+  field: Field,
+  forecast: Forecast,
+) {
+  require paddy.is_for(field, forecast) and account.follows(field, forecast)
+  require account.days.size == paddy.booked.size
+  require every at, day in account.days { day.pumped == paddy.booked[at] }
+  claim account.liter_days_short(field) == paddy.liter_days_short()
+
+  prove every at in 0..account.days.size { account.days[at].end == paddy.held[at + 1] }
 }
 
 // Returns what it would take to end this day at the least depth, which is negative if there's more

@@ -67,6 +67,14 @@ pub fn Plan.of(
   Plan { cooperative, forecast, turns, canal, fields }
 }
 
+// The shortfall of the sensitive fields, or of the others.
+pub spec fn Plan.liter_days_short(self, sensitive: Bool) -> Int {
+  range_list(0, @fields.size).sum(at => {
+    field = @cooperative.fields[at]
+    if field.stage.is_sensitive == sensitive { @fields[at].liter_days_short(field) } else { 0 }
+  })
+}
+
 pub fn Plan.is_short(self, field: Size, day: Size) -> Bool {
   @fields[field].is_short(@cooperative.fields[field], day)
 }

@@ -3,6 +3,7 @@ import parallel
 import ./bookings { Approach, Bookings, Filling, Group, Order, Round, Routine, Source }
 import ./cooperative { Cooperative }
 import ./forecast { Forecast }
+import ./paddy { matches_account }
 import ./plan { Plan }
 import ./timetable { timetable }
 
@@ -26,7 +27,7 @@ claim strategies.has(:routine_in_turn(:daily_needs))
   and strategies.has(:routine_together(:daily_needs))
 
 claim every filling: Filling {
-  if filling.source is :spare {
+  if filling.source is :spare | :before_last_tide {
     strategies.has(:routine_in_turn(:fill(filling)))
       and strategies.has(:routine_together(:fill(filling)))
   }
@@ -62,14 +63,46 @@ fn list_strategies() -> List<Strategy> {
   list
 }
 
-pub fn schedule(take cooperative: Cooperative, take forecast: Forecast) -> Plan {
+pub fn schedule(cooperative: Cooperative, forecast: Forecast) -> Plan {
+  claim result.cooperative == cooperative and result.forecast == forecast
+
+  // Rule 6: the sensitive fields go no shorter than if they had booked, and nobody else.
+  claim every approach: Approach {
+    if served(Bookings.new(cooperative, forecast), :sensitive, approach) returns alone {
+      result.liter_days_short(sensitive: true) <= alone.liter_days_short(:sensitive)
+    }
+  }
+
+  // Rule 8: the plan is no worse than any of the ways to book.
+  claim every strategy in strategies {
+    if booked(Bookings.new(cooperative, forecast), strategy) returns outcome {
+      (result.liter_days_short(sensitive: true), result.liter_days_short(sensitive: false))
+        <= (outcome.liter_days_short(:sensitive), outcome.liter_days_short(:others))
+    }
+  }
+
   var bookings = put_sensitive_first(best_bookings(Bookings.new(cooperative, forecast)))
   bookings.top_up()
-  turns = timetable(bookings)
-  Plan.of(cooperative, forecast, turns)
+  plan_of(bookings)
+}
+
+fn plan_of(bookings: Bookings) -> Plan {
+  claim result.cooperative == bookings.cooperative and result.forecast == bookings.forecast
+  claim result.liter_days_short(sensitive: true) == bookings.liter_days_short(:sensitive)
+  claim result.liter_days_short(sensitive: false) == bookings.liter_days_short(:others)
+
+  plan = Plan.of(bookings.cooperative, bookings.forecast, timetable(bookings))
+  prove every at, field in bookings.cooperative.fields {
+    plan.fields[at].liter_days_short(field) == bookings.paddies[at].liter_days_short()
+  } by {
+    matches_account(bookings.paddies[at], plan.fields[at], field, bookings.forecast)
+  }
+
+  plan
 }
 
 fn best_bookings(unbooked: Bookings) -> Bookings {
+  claim result.has_files_of(unbooked)
   claim every strategy in strategies {
     if booked(unbooked, strategy) returns outcome { is_no_worse(result, outcome) }
   }
@@ -88,6 +121,7 @@ fn best_bookings(unbooked: Bookings) -> Bookings {
 
 // A tie goes to the earlier outcome.
 fn best_of(outcomes: [Bookings]) -> Bookings {
+  claim outcomes.has(result)
   claim every outcome in outcomes { is_no_worse(result, outcome) }
 
   outcomes.min_by(outcome => (outcome.shortfall(:sensitive), outcome.shortfall(:others)))
@@ -97,7 +131,7 @@ fn best_of(outcomes: [Bookings]) -> Bookings {
 // When all the fields book together, the others may take water that a sensitive field will lack on
 // a later day. If they did, it gets that water, and they book again.
 fn put_sensitive_first(take bookings: Bookings) -> Bookings {
-  claim is_no_worse(result, old bookings)
+  claim result.has_files_of(old bookings) and is_no_worse(result, old bookings)
 
   if bookings.shortfall(:sensitive) == 0 { return bookings }
   alone = served(bookings.only_sensitive(), :sensitive, :just_in_time)
@@ -115,6 +149,7 @@ spec fn is_no_worse(one: Bookings, other: Bookings) -> Bool {
 }
 
 fn booked(take bookings: Bookings, strategy: Strategy) -> Bookings {
+  claim result.has_files_of(old bookings)
   claim if strategy is :in_turn(sensitive, _) {
     result.liter_days_short(:sensitive)
       == served(old bookings, :sensitive, sensitive).liter_days_short(:sensitive)
