@@ -103,6 +103,7 @@ pub fn Bookings.only_sensitive(self) -> Bookings {
 
 // Keeps the group's fields at their least depth for as long as the water lasts.
 pub fn Bookings.serve(edit self, group: Group, approach: Approach) {
+  claim leaves_none_shorter(old @paddies, @paddies)
   claim every at, paddy in old @paddies { group.includes(paddy.stage) or @paddies[at] == paddy }
   claim if group is :others {
     @liter_days_short(:sensitive) == (old self).liter_days_short(:sensitive)

@@ -73,6 +73,14 @@ pub fn schedule(cooperative: Cooperative, forecast: Forecast) -> Plan {
     }
   }
 
+  claim every strategy in strategies {
+    if strategy is :routine_in_turn(routine) {
+      if followed(Bookings.new(cooperative, forecast), :sensitive, routine) returns alone {
+        result.liter_days_short(sensitive: true) <= alone.liter_days_short(:sensitive)
+      }
+    }
+  }
+
   // Rule 8: the plan is no worse than any of the ways to book.
   claim every strategy in strategies {
     if booked(Bookings.new(cooperative, forecast), strategy) returns outcome {
@@ -107,13 +115,21 @@ fn best_bookings(unbooked: Bookings) -> Bookings {
     if booked(unbooked, strategy) returns outcome { is_no_worse(result, outcome) }
   }
 
+  claim every strategy in strategies {
+    if strategy is :routine_in_turn(routine) {
+      if followed(unbooked, :sensitive, routine) returns alone {
+        result.liter_days_short(:sensitive) <= alone.liter_days_short(:sensitive)
+      }
+    }
+  }
+
   first = booked(unbooked, strategies[0])
   if first.shortfall(:sensitive) == 0 and first.shortfall(:others) == 0 { return first }
 
   var outcomes = parallel.map(strategies[1..], strategy => booked(unbooked, strategy))
   outcomes.insert(0, first)
   prove every at, strategy in strategies {
-    if booked(unbooked, strategy) returns outcome { is_no_worse(outcomes[at], outcome) }
+    booked(unbooked, strategy) returns _ and outcomes[at] == booked(unbooked, strategy)
   }
 
   best_of(outcomes)
@@ -155,6 +171,23 @@ fn booked(take bookings: Bookings, strategy: Strategy) -> Bookings {
       == served(old bookings, :sensitive, sensitive).liter_days_short(:sensitive)
   }
 
+  claim if strategy is :routine_in_turn(routine) {
+    result.liter_days_short(:sensitive)
+      <= followed(old bookings, :sensitive, routine).liter_days_short(:sensitive)
+  }
+
+  // Completing one of rule 8's routines never makes it worse.
+  claim if strategy is :routine_in_turn(routine)
+      and routine is :daily_needs | :fill(Filling { source: :spare, .. }) {
+    if followed(followed(old bookings, :sensitive, routine), :others, routine) returns plain {
+      is_no_worse(result, plain)
+    }
+  }
+
+  claim if strategy is :routine_together(routine) {
+    is_no_worse(result, followed(old bookings, :everyone, routine))
+  }
+
   match strategy {
     :in_turn(sensitive, others) => served(served(bookings, :sensitive, sensitive), :others, others)
     :together(approach) => served(bookings, :everyone, approach)
@@ -171,6 +204,11 @@ fn booked(take bookings: Bookings, strategy: Strategy) -> Bookings {
 
 // Meets what needs it can of those that the routine left.
 fn completed(take bookings: Bookings, group: Group, routine: Routine) -> Bookings {
+  claim result.has_files_of(old bookings)
+  claim every any_group: Group {
+    result.liter_days_short(any_group) <= (old bookings).liter_days_short(any_group)
+  }
+
   match routine {
     // Pumping ahead is wasted on a field that dries out anyway, and the others may need that water.
     :daily_needs => {
