@@ -27,7 +27,8 @@ That prints [example/plan.txt](example/plan.txt), ten days with a salty spell in
 If the river is above the canal's full mark, the gate's keeper has to hold the canal at that mark.
 
 It exits with 0 when it prints a plan, even one with a shortage, with 1 for a mistake in a file, with
-2 for a wrong command line or a file that can't be read as UTF-8, and with 3 if output was lost.
+2 for a wrong command line or a file that can't be read as UTF-8, and with 3 if output was lost. A
+closed pipe, as after `| head`, ends it with the usual 141.
 
 ## The two files
 

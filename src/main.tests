@@ -89,6 +89,16 @@ test "a mistake in a file exits with 1, and a missing file with 2" with scenario
   })
 }
 
+test "a wrong command line exits with 2" with scenarios {
+  (arguments, count) = each(("", "few"), ("coop.json", "few"), ("coop.json river.csv x", "many"))
+  with_tool(() => {
+    expect run_command(arguments) == CommandResult {
+      exit_code: 2,
+      stderr: "water-turns: too {count} arguments for COOPERATIVE RIVER: expected 2 (see --help)\n",
+    }
+  })
+}
+
 test "the largest and smallest amounts are planned without overflow" {
   (capacity, area, rate) = each(
     ("1000000000000", "10000000", "100000000"),
