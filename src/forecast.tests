@@ -38,3 +38,30 @@ test "a bad cell is refused with its line and column" {
   )
   expect refusal(row).contains("line 2") and refusal(row).contains(column)
 }
+
+test "a row that lacks only some of its cells isn't skipped as blank" {
+  (row, column) = each((",7,1,0", "date"), (",,,0", "date"), ("2027-02-01,,,", "hour"))
+  message = refusal("2027-02-01,6,1,0\n{row}\n")
+  expect message.contains("line 3") and message.contains(column)
+}
+
+type Row { height: Level, salt: Salt, follows_blank: Bool }
+type Rows = List<Row> where it.size > 0
+
+// A forecast that was cut short would hide a shortage on its last days.
+test "every reading is kept as written, wherever there are blank rows" (
+  first_hour: time.Hour,
+  rows: Rows,
+) {
+  new_years_eve = time.Date.parse("2027-12-31") else panic("that's a date")
+  var text = Text(header), written = List<Reading>()
+  for at, row in rows {
+    date = new_years_eve.plus_days((first_hour + at) / 24) else panic("a forecast is short")
+    hour = (first_hour + at) % 24
+    if row.follows_blank { text.add([",,,\n", "\n", " , , , \n"][at % 3]) }
+    text.add("{date},{hour},{row.height},{row.salt}\n")
+    written.push(Reading { date, hour, height: row.height, salt: row.salt })
+  }
+
+  expect Forecast.parse(text).readings == written
+}
