@@ -43,6 +43,14 @@ CooperativeError is Shown {
 
 // A name that the file shouldn't have is refused, so that a misspelled one can't go unnoticed.
 pub fn Cooperative.parse(text: Str) -> Cooperative {
+  claim if succeeds {
+    result.pump_of_field.size == result.fields.size and every at, field in result.fields {
+      result.pumps.get(result.pump_of_field[at]) is some(pump)
+        and unicode.name_key(pump.name) == unicode.name_key(field.pump)
+        and can_be_kept_in_range(field, pump)
+    }
+  }
+
   file = json.decode_strict<CooperativeFile>(text)
   pump_positions = positions_by_name("pump", file.pumps.map(pump => pump.name))
   _ = positions_by_name("field", file.fields.map(field => field.name))
@@ -66,6 +74,10 @@ pub fn Cooperative.rate_for(self, field: Size) -> LitersPerMinute {
 
 // Fails unless every name is different. `kind` says what they're the names of.
 fn positions_by_name(kind: Str, names: [Text]) -> Map<Text, Size> {
+  claim if succeeds {
+    every key, at in result { at < names.size and unicode.name_key(names[at]) == key }
+  }
+
   var positions = Map<Text, Size>()
   for at, name in names {
     key = unicode.name_key(name)
@@ -77,9 +89,18 @@ fn positions_by_name(kind: Str, names: [Text]) -> Map<Text, Size> {
   positions
 }
 
+// Unless it's being drained, the field's range holds a day's loss and a minute's pumping.
+spec fn can_be_kept_in_range(field: Field, pump: Pump) -> Bool {
+  field.min_depth == 0
+    or 10 * (field.max_depth - field.min_depth) * field.area
+      >= field.daily_loss.units * field.area + 10 * pump.rate
+}
+
 // Turns last whole minutes, and a day's turn has to cover that day's loss without going over the
 // greatest depth. With a narrower range, a field could be short beside a full canal.
 fn check_range(field: Field, pump: Pump) {
+  claim succeeds == can_be_kept_in_range(field, pump)
+
   needed_mm = (field.loss_in(24) + pump.rate).ceil_div(field.area)
   if field.min_depth > 0 and field.max_depth - field.min_depth < needed_mm {
     fail CooperativeError.narrow_range(field: field.name, needed_mm: needed_mm)

@@ -41,6 +41,21 @@ test "a wanted range has to hold a day's loss and a minute's pumping" {
   expect refusal(`"max_mm": 80`, `"max_mm": 37`) == "accepted"
   expect refusal(`"max_mm": 80`, `"max_mm": 36`)
     .starts_with(`field "Bà Tư": max_mm must be at least 7 above min_mm`)
+
+  // The day's loss alone would still fit in 7 mm.
+  expect refusal(`"max_mm": 80, "loss_mm_per_day": 6.5`, `"max_mm": 37, "loss_mm_per_day": 6.6`)
+    .starts_with(`field "Bà Tư": max_mm must be at least 8 above min_mm`)
+}
+
+test "a name that the file shouldn't have is refused, even if none is missing" {
+  (beside, line, column) = each(
+    (`"empty_m"`, `"canal": line 3`, 40),
+    (`"pumps"`, "line 5", 3),
+    (`"liters_per_minute": 900`, `"pumps[0]": line 5`, 31),
+    (`"depth_mm": 10`, `"fields[1]": line 10`, 6),
+  )
+  expect refusal(beside, `"rain_mm": 3, ` + beside)
+    == "{line}: the name at column {column} isn't allowed here"
 }
 
 test "a value that makes no sense is refused by its name" {
