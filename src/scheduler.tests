@@ -45,6 +45,23 @@ test "a fresh tide's surplus tops the fields up, and leaves the canal full" {
   expect plan.canal.end == 100_000
 }
 
+test "a field is topped up even if it has room for just one minute" {
+  plots: List<Plot> = [Plot { depth: 79, loss: 0 }]
+  expect given(run(Setup { pump_rates: [1000], plots }, fresh(1))) == [[1]]
+}
+
+test "a slow pump tops up the driest field first" {
+  plots: List<Plot> = [Plot { depth: 50, loss: 0 }, Plot { depth: 40, loss: 0 }]
+  expect given(run(Setup { pump_rates: [10], plots }, fresh(1))) == [[0], [12]]
+}
+
+test "with one fresh tide a day, the evening's surplus tops a field up the next morning" {
+  day = salty(1)[..22] + fresh(1)[..2]
+  plan = run(Setup { capacity: 20_000, plots: [Plot { loss: 0 }] }, day + day)
+  expect given(plan) == [[6, 14]]
+  expect plan.canal.end == 20_000
+}
+
 test "a sensitive field is filled before a salty spell, which leaves the canal to the others" {
   plots: List<Plot> = [Plot { max: 41 }, Plot { stage: :flowering }]
   expect run(Setup { capacity: 40_000, plots }, fresh(2) + salty(4)).first_shortage() is none
@@ -70,6 +87,17 @@ test "a sensitive field doesn't take a slow pump's time to store water that the 
 test "among equals, the field that's furthest below its least depth goes first" {
   plots: List<Plot> = [Plot { area: 4000 }, Plot { depth: 25 }]
   expect given(run(Setup { level_cm: 20, plots }, salty(1))) == [[5], [15]]
+}
+
+test "of two fields that are just as dry, the one that's listed first goes first" {
+  stage = each(Stage.tillering, Stage.flowering)
+  plots: List<Plot> = [Plot { stage }, Plot { stage }]
+  expect given(run(Setup { level_cm: 14, plots }, salty(1))) == [[10], [4]]
+}
+
+test "a field that wants just one millimeter isn't being drained" {
+  plots: List<Plot> = [Plot { depth: 0, min: 1 }]
+  expect given(run(Setup { level_cm: 100, plots }, salty(1))) == [[11]]
 }
 
 test "a dry field is refilled, and one that's too deep is left to drain" {
@@ -98,6 +126,11 @@ test "a field is filled early, so that a weak tide can get into the canal" {
   expect given(plan) == [[1000, 0, 0, 0, 0, 200, 200, 200]]
   expect plan.turns.map(turn => turn.start % 1440) == [0, 0, 0, 0]
   expect plan.canal.let_in() == 600_000
+}
+
+test "a plan that made room for a weak tide still tops the field up when there's a surplus" {
+  plan = run(full_canal([roomy]), weak_tide(24) + salty(7) + fresh(1))
+  expect given(plan) == [[1000, 200, 200, 200, 0, 0, 0, 0, 1000]]
 }
 
 test "a weak tide is used even if that only puts the shortage off" {
@@ -147,6 +180,13 @@ test "after the last fresh tide, a field is filled early only if simply filling 
   leaky = Setup { level_cm: 50, canal_loss: 12_000, pump_rates: [1000], plots: [Plot {}] }
   expect given(run(leaky, salty(4))) == [[50, 0, 0, 0]]
   expect given(run(Setup { ..leaky, canal_loss: 1200 }, salty(4))) == [[10, 10, 10, 10]]
+}
+
+test "simple filling stops at the last fresh tide if going on would spare no field" {
+  plots: List<Plot> = [Plot { depth: 0 }, Plot { depth: 0, loss: 20 }]
+  plan = run(Setup { capacity: 50_000, level_cm: 50, plots }, salty(1) + weak_tide(24))
+  expect given(plan) == [[25, 65], [0, 61]]
+  expect plan.canal.end == 30_000
 }
 
 test "when booking together does best, the others give back what a sensitive field lacks" {
