@@ -287,6 +287,9 @@ fn Bookings.available(self, source: Source, hour: Size) -> Liters {
 // A field with no least depth is being drained, and isn't given water.
 fn Bookings.members(self, group: Group) -> List<Size> {
   claim every at in result { at < @paddies.size and group.includes(@paddies[at].stage) }
+  claim every at, field in @cooperative.fields {
+    result.has(at) == (group.includes(field.stage) and field.min_depth > 0)
+  }
 
   var members = List<Size>()
   for at, paddy in @paddies {

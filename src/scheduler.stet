@@ -116,6 +116,14 @@ fn best_bookings(unbooked: Bookings) -> Bookings {
   }
 
   claim every strategy in strategies {
+    if strategy is :in_turn(approach, _) {
+      if served(unbooked, :sensitive, approach) returns alone {
+        result.liter_days_short(:sensitive) <= alone.liter_days_short(:sensitive)
+      }
+    }
+  }
+
+  claim every strategy in strategies {
     if strategy is :routine_in_turn(routine) {
       if followed(unbooked, :sensitive, routine) returns alone {
         result.liter_days_short(:sensitive) <= alone.liter_days_short(:sensitive)
@@ -153,8 +161,7 @@ fn put_sensitive_first(take bookings: Bookings) -> Bookings {
   alone = served(bookings.only_sensitive(), :sensitive, :just_in_time)
   if alone.shortfall(:sensitive) >= bookings.shortfall(:sensitive) { return bookings }
 
-  outcomes = Approach.all.map(approach => served(alone, :others, approach))
-  outcomes.min_by(outcome => outcome.shortfall(:others)) else panic("there's at least one approach")
+  best_of(Approach.all.map(approach => served(alone, :others, approach)))
 }
 
 // No gain for the others makes up for a loss to the sensitive fields.
