@@ -75,7 +75,10 @@ pub spec fn Plan.liter_days_short(self, sensitive: Bool) -> Int {
   })
 }
 
-pub fn Plan.is_short(self, field: Size, day: Size) -> Bool {
+fn Plan.is_short(self, field: Size, day: Size) -> Bool {
+  claim @cooperative.fields.get(field) is some(crop)
+    and result == (@fields[field].days[day].end < crop.min_depth * crop.area)
+
   @fields[field].is_short(@cooperative.fields[field], day)
 }
 
@@ -88,6 +91,17 @@ pub fn Plan.short_days(self, field: Size) -> List<Size> {
   }
 
   days
+}
+
+pub fn Plan.short_fields(self, day: Size) -> List<Size> {
+  claim every field in 0..@fields.size { result.has(field) == @is_short(field, day) }
+
+  var fields = List<Size>()
+  for field in 0..@fields.size {
+    if @is_short(field, day) { fields.push(field) }
+  }
+
+  fields
 }
 
 // Returns the first day on which any field is short.

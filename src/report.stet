@@ -21,8 +21,8 @@ pub fn report(plan: Plan) -> Text {
 fn first_shortage(plan: Plan) -> Text {
   day = plan.first_shortage() else return "NO SHORTAGE: no field runs short in this forecast.\n"
   var rows: List<List<Text>> = [["Field", "Stage", "Depth (mm)", "Wanted"]]
-  for at, field in plan.cooperative.fields {
-    if not plan.is_short(at, day) { continue }
+  for at in plan.short_fields(day) {
+    field = plan.cooperative.fields[at]
     liters = plan.fields[at].days[day].end
     rows.push([field.name, field.stage.name, depth(field, liters), wanted(field)])
   }
