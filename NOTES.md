@@ -62,5 +62,5 @@
 - Water that the gate would otherwise turn away is used to top fields up toward `max_mm`.
 - Two names are the same if they differ only in capitals or in spaces at their ends.
 - A gap in the forecast is refused, and so is an unknown name in the cooperative's file. Extra columns
-  in the forecast are ignored.
+  in the forecast are ignored, and so are rows that are wholly blank.
 - Numbers far beyond any real cooperative's are refused, by the ranges in src/units.stet.

@@ -60,25 +60,42 @@ end at any hour. Heights have up to 2 decimal places, and salt up to 3.
 The scheduler only proposes turns. src/plan.stet works out afresh what they do, and the report is
 printed from that.
 
-**Proved,** for any files that it accepts:
+**Proved,** for any run that ends in a plan:
 
 - Water is let in only when the river, at both ends of the hour, is below the salt limit and higher
   than the canal. It never lifts the canal above the river or the full mark, and the gate takes all
   that those rules and its rate allow.
-- The water at the start and what's let in add up to the water at the end and the stated losses. Each
-  field is credited with just what its turns pump.
-- By the plan's account of the fields, one is short on the day that's named, and none before it.
-- The scheduler keeps bookings whose shortfall, sensitive fields first, is no worse than that of any
-  of its 36 ways to book. The sensitive fields' total is no more than if it had rationed the water
-  among them alone. Carrying both through the last top-up and into the turns is only tested.
+- The water at the start and what's let in add up to the water at the end and the stated losses. A
+  turn's water leaves the canal in the hours that it runs, and reaches its field on that day. The canal
+  and each field take their whole losses, unless they run dry.
+- The first short day is the earliest that any field ends below its least depth, and the fields that
+  are picked out for it are just those that are short on that day.
+- The plan's shortfall, sensitive fields first, is no worse than that of any of the scheduler's ways to
+  book the water. The sensitive fields' total is no more than if it had rationed the water among them
+  alone, or simply filled them alone. Both hold of the final turns, after the last top-up.
+- A forecast that's accepted has no gaps, and is split into days at midnight. In a cooperative that's
+  accepted, each field has the pump that it names. Unless it's being drained, its wanted range holds a
+  day's loss and a minute's pumping.
+
+**Where the proofs stop.** They begin with the values that were read from the files, and end with the
+plan, before it's put into words. They compare the plan with the scheduler's own ways to book, and don't
+show that those ration or fill as they should: if none of them pumped anything, the proofs would hold.
 
 **Checked on every run,** which stops without a plan if one fails: a pump serves one field at a time,
-it takes only water that's in the canal, and no turn fills a field above its greatest depth.
+it takes only water that's in the canal, a turn ends by midnight, and no turn fills a field above its
+greatest depth. That the scheduler's turns always pass these checks is only tested.
 
-**Only tested:** reading the files, the canal's hourly loss, the printed text, and that no field is
-short while its pump stands idle beside spare water. The tests replay the printed plans of generated
-seasons on a separate model. They also check that no plan is worse than simply filling the fields as
-early and as full as the rules allow, or leaves the sensitive fields shorter than a plan for them alone.
+**Only tested,** on small generated seasons whose printed plans are replayed on a separate model:
+
+- Every figure and date that's printed. The seasons' canals lie above, across and below the datum, and
+  they vary in salt limit, losses and starting date.
+- No plan is worse than a separately written one that gives water out only as it's needed, or that
+  simply fills the fields as early and as full as the rules allow.
+- No plan leaves the sensitive fields shorter than the plan for a file that lists only them.
+- No field is short while its pump stands idle beside spare water.
+
+Reading the files, the exit codes, which stages are sensitive, the order among fields of the same
+priority and the top-up are only tested too, mostly by examples.
 
 **The plan isn't always the best possible.** It's the best of 36 ways to book the water, each of which
 is used for the whole forecast. A shortage that it reports may have been avoidable, even a deep one or
