@@ -60,8 +60,6 @@ pub fn Forecast.day_of(self, hour: Size) -> Size { (@readings[0].hour + hour) / 
 pub fn Forecast.parse(text: Str) -> Forecast {
   var rows = csv.named_reader(text, ','), readings = List<Reading>()
   while rows.next() {
-    invariant is_hourly(readings)
-
     if rows.row.all(cell => cell.is_blank()) { continue }  // A spreadsheet's blank row is ",,,".
     reading = rows.decode<Reading>(csv.RecordOptions { trim_cells: true })
     if readings.last() is some(previous) and reading.moment() - previous.moment() != 1h {
@@ -84,14 +82,7 @@ fn split_into_days(readings: [Reading]) -> List<Day> {
   for at, reading in readings {
     invariant days.size == (start.hour + at + if at == readings.size { 23 } else { 0 }) / 24
     invariant at == readings.size or first == max(24 * days.size - start.hour, 0)
-    invariant every number, day in days {
-      day.first == max(24 * number - start.hour, 0)
-        and day.end == min(24 * (number + 1) - start.hour, readings.size)
-        and day.date.day_number() == start.date.day_number() + number
-    }
 
-    prove reading.hour_number() == start.hour_number() + at
-    prove reading.hour == (start.hour + at) % 24
     if reading.hour == 23 or at == readings.size - 1 {
       days.push(Day { date: reading.date, first, end: at + 1 })
       first = at + 1

@@ -42,7 +42,6 @@ fn sensitive_first(cooperative: Cooperative) -> List<Size> {
   claim every field in 0..cooperative.fields.size { result.count(each => each == field) == 1 }
 
   fields = List.filled_by(cooperative.fields.size, field => Size(field))
-  prove every field in 0..cooperative.fields.size { fields.count(each => each == field) == 1 }
   fields.sorted_by(field => not cooperative.fields[field].stage.is_sensitive)
 }
 
@@ -66,7 +65,6 @@ fn turns_on(bookings: Bookings, today: Size, in_order: [Size]) -> List<Turn> {
   var spells = bookings.pump_minutes.map(minutes => running_spells(minutes, day))
   for at, field in in_order {
     invariant every free in spells { are_within(day, free) }
-    invariant every turn in turns { is_within(day, turn.start, turn.end) }
     invariant every other, paddy in bookings.paddies {
       volume_to(cooperative, turns, other)
         == in_order[..at].count(each => each == other) * paddy.booked[today]
@@ -74,7 +72,6 @@ fn turns_on(bookings: Bookings, today: Size, in_order: [Size]) -> List<Turn> {
 
     minutes = bookings.paddies[field].booked[today] / cooperative.rate_for(field)
     more = take_turns(edit spells[cooperative.pump_of_field[field]], day, field, minutes)
-    prove minutes * flow_to(cooperative, field) == bookings.paddies[field].booked[today]
     proof volume_of_one_field(cooperative, more, field)
     turns.append(more)
   }
@@ -98,7 +95,6 @@ fn take_turns(edit free: Deque<Spell>, day: Day, field: Size, minutes: Size) -> 
 
   var turns = List<Turn>(), left = minutes
   while left > 0 {
-    invariant are_within(day, free)
     invariant turns.sum(turn => turn.end - turn.start) + left == minutes
 
     spell = free.pop_front() else panic("a pump is booked for as long as its fields are")

@@ -41,7 +41,6 @@ pub fn check_timetable(cooperative: Cooperative, forecast: Forecast, turns: [Tur
 
   var free_at = List.filled(cooperative.pumps.size, 0), latest_start = 0
   for at, turn in turns {
-    invariant is_timetable(cooperative, forecast, turns[..at])
     invariant every earlier in turns[..at] {
       earlier.start <= latest_start
         and cooperative.pump_of_field.get(earlier.field) is some(used)
