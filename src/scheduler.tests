@@ -280,3 +280,17 @@ test "pumping ahead for a field that dries out anyway isn't kept at the others' 
   river = hours_and_heights.flat_map(((hours, height)) => List.filled(hours, (height, 0)))
   expect shortfalls_in(schedule(setup.cooperative(), river_of(river, 15))) == (29_980, 233_076)
 }
+
+// The river is low until a fresh tide comes in at 19:00.
+const evening_tide: List<(Int, Int)> = List.filled(19, (0, 0)) + fresh(1)[..3] + [(0, 0), (0, 0)]
+
+test "a dry field doesn't wait for the evening's tide while the canal has water for it" {
+  plots: List<Plot> = [Plot { stage: :seedling, area: 20_000, depth: 0, min: 10, max: 30 }]
+  salty_days = each(0, 9)
+  plan = run(
+    Setup { ..full_canal(plots), level_cm: 90 },
+    evening_tide + evening_tide + salty(salty_days),
+  )
+  expect plan.first_shortage() == if salty_days == 0 { none } else { 8 }
+  expect plan.turns[0].start == 0
+}
