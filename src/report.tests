@@ -166,3 +166,32 @@ test "a field isn't short while its pump stands idle beside water that's spare" 
     }
   }
 }
+
+// Takes out the fields that run short, one at a time, until the plan has no shortage.
+fn without_shortage(season: Season) -> Setup {
+  var setup = season.setup()
+  loop {
+    fields = follow_fields(season, setup, turns_in(season, season.print(setup)))
+    short = fields.find_where(field => field.first_short() is not none) else return setup
+    _ = setup.plots.remove(short)
+  }
+}
+
+// A shortage can make a turn wait, as NOTES.md says.
+test "with no shortage, no minute of pumping could come in an earlier hour of its day" (
+  season: Season,
+) {
+  setup = without_shortage(season)
+  turns = turns_in(season, season.print(setup))
+  for turn in turns {
+    on_pump = turns.filter(other => other.pump == turn.pump)
+    shortened =
+      turns.map(other => if other == turn { Printed { ..turn, to: turn.to - 1 } } else { other })
+    for hour in max(24 * (turn.from / 1440), season.first_hour)..(turn.to - 1) / 60 {
+      if on_pump.sum(other => other.minutes_in(60 * hour, 60 * hour + 60)) == 60 { continue }
+
+      earlier = Printed { ..turn, from: 60 * hour, to: 60 * hour + 1 }
+      expect follow_canal(season, shortened + [earlier]) is none
+    }
+  }
+}
