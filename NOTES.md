@@ -33,7 +33,10 @@
   flowering field will need that water before the next fresh tide.
 - A field's stage, wanted depth and loss stay the same for the whole forecast.
 - A field is served only by the pump that it names, and several fields may share one.
-- Pumps may run at any hour. A day's turns start as early as there's water.
+- Pumps may run at any hour. A day's turns start in the first hours that have water for them, and
+  pumps with a sensitive field have the first call on it. A start is put off within its hour where
+  that lets the pump run on into the next. In a shortage, a day's turns may wait for the tide, if
+  starting sooner would leave water unused beside a short field.
 - A field is short when it ends a day below `min_mm`. A dip that's made up that day doesn't count.
 - The gate opens for whole hours, and stays shut in the forecast's last hour, whose end is unknown.
 - Salt exactly at the limit keeps the gate shut. The water already in the canal counts as fresh.

@@ -21,7 +21,7 @@ That prints [example/plan.txt](example/plan.txt), ten days with a salty spell in
     ...
     PUMPING TURNS
     Start             Stop   Pump   Field     Liters
-    2027-02-01 00:15  00:55  North  Bà Tư     80,000
+    2027-02-01 00:00  00:40  North  Bà Tư     80,000
     ...
 
 If the river is above the canal's full mark, the gate's keeper has to hold the canal at that mark.

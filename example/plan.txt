@@ -16,8 +16,8 @@ Open              Close                Liters  Canal at close
 
 PUMPING TURNS
 Start             Stop   Pump   Field     Liters
-2027-02-01 00:15  00:55  North  Bà Tư     80,000
-2027-02-01 00:55  01:40  North  Ông Sáu   90,000
+2027-02-01 00:00  00:40  North  Bà Tư     80,000
+2027-02-01 00:40  01:25  North  Ông Sáu   90,000
 2027-02-02 00:00  05:00  North  Bà Tư    600,000
 2027-02-02 00:00  02:45  South  Chị Hai  198,000
 2027-02-02 05:00  09:00  North  Ông Sáu  480,000

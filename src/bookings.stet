@@ -135,13 +135,103 @@ pub fn Bookings.follow(edit self, group: Group, routine: Routine) {
 }
 
 // Fills the fields with the surplus that's left, in case the forecast is wrong or a salty spell
-// follows it. This has to come last, since a field that's booked full has no room on earlier days.
+// follows it. It's the last booking, since a field that's booked full has no room on earlier days.
 pub fn Bookings.top_up(edit self) {
   claim every group: Group {
     @liter_days_short(group) <= (old self).liter_days_short(group)
   }
 
   @follow(:everyone, :fill(with_surplus))
+}
+
+// Moves each day's pumping into the first hours that have water for it. A surplus is booked for
+// after its tide, to leave the stored water to the fields that book later, so this has to follow
+// them all.
+pub fn Bookings.start_early(edit self) {
+  claim @has_files_of(old self) and @paddies == old @paddies
+  claim every group: Group {
+    @liter_days_short(group) == (old self).liter_days_short(group)
+  }
+
+  for day in copy @forecast.days {
+    if not @pump_minutes.any(by_hour => waits_on(by_hour, day)) { continue }
+
+    // Pumping before a tide can let more in. Giving that out now could break rule 6, since the
+    // other fields have already booked. So where a short field could use it, the day is left as it
+    // was.
+    var early = copy self
+    if early.bring_forward(day) and not early.leaves_water_unused() { self = early }
+  }
+}
+
+// Returns whether any pumping moved. The pumps that serve a sensitive field on this day go first.
+fn Bookings.bring_forward(edit self, day: Day) -> Bool {
+  claim @paddies == old @paddies
+
+  pumps = List
+    .filled_by(@pump_minutes.size, pump => Size(pump))
+    .sorted_by(pump => minutes_on(@sensitive_minutes[pump], day) == 0)
+  var has_moved = false
+  loop {
+    // One pump's move can let in water that another was waiting for.
+    var moves = 0
+    for pump in pumps {
+      if waits_on(@pump_minutes[pump], day) and @book_again(pump, day) { moves += 1 }
+    }
+
+    if moves == 0 { return has_moved }
+    has_moved = true
+    @spent.clear()
+  }
+}
+
+// Books the pump's minutes on this day afresh, from any spare water. Returns whether they moved.
+fn Bookings.book_again(edit self, pump: Size, day: Day) -> Bool {
+  claim @paddies == old @paddies
+
+  before = copy @pump_minutes[pump][day.first..day.end]
+  sensitive = minutes_on(@sensitive_minutes[pump], day)
+  others = minutes_on(@pump_minutes[pump], day) - sensitive
+  for hour in day.first..day.end {
+    @supply.cancel(hour, @pump_minutes[pump][hour] * @cooperative.pumps[pump].rate)
+    @pump_minutes[pump][hour] = 0
+    @sensitive_minutes[pump][hour] = 0
+  }
+
+  for (minutes, is_sensitive) in [(sensitive, true), (others, false)] {
+    if @book_pump(pump, day, minutes, :spare, is_sensitive) < minutes {
+      panic("drawing water sooner never leaves the canal with less afterward")
+    }
+  }
+
+  @pump_minutes[pump][day.first..day.end] != before
+}
+
+// Whether a field ends a day short, though its pump stood idle beside spare water.
+fn Bookings.leaves_water_unused(self) -> Bool {
+  for field, paddy in @paddies {
+    by_hour = @pump_minutes[@cooperative.pump_of_field[field]]
+    rate = @cooperative.rate_for(field)
+    for at, day in @forecast.days {
+      if paddy.shortfall(at) == 0 { continue }
+      for hour in day.first..day.end {
+        if by_hour[hour] < 60 and @supply.spare(hour) >= rate { return true }
+      }
+    }
+  }
+
+  false
+}
+
+fn minutes_on(by_hour: [MinutesInHour], day: Day) -> Int {
+  by_hour[day.first..day.end].sum(minutes => Int(minutes))
+}
+
+// Whether the pump runs on this day after an hour in which it had time free.
+fn waits_on(by_hour: [MinutesInHour], day: Day) -> Bool {
+  today = by_hour[day.first..day.end]
+  first_free = today.find_where(minutes => minutes < 60) else return false
+  today[first_free + 1..].any(minutes => minutes > 0)
 }
 
 // Adds up, over all the days, how many liters the group's fields are below their least depths.
@@ -252,7 +342,25 @@ fn Bookings.book_minutes(edit self, field: Size, hours: Day, wanted: Int, source
   day = @forecast.day_of(hours.first)
   if @spent.has((pump, day, source)) { return 0 }
 
-  rate = @cooperative.rate_for(field)
+  booked = @book_pump(pump, hours, wanted, source, @paddies[field].stage.is_sensitive)
+  if booked > 0 {
+    @paddies[field].add(day, booked * @cooperative.rate_for(field))
+  }
+
+  if booked < wanted and hours == @forecast.days[day] { @spent.add((pump, day, source)) }
+  booked
+}
+
+// Books just the pump's time and the canal's water for those minutes.
+fn Bookings.book_pump(
+  edit self,
+  pump: Size,
+  hours: Day,
+  wanted: Int,
+  source: Source,
+  is_sensitive: Bool,
+) -> Int {
+  rate = @cooperative.pumps[pump].rate
   var booked = 0
   for hour in hours.first..hours.end {
     if booked == wanted { break }
@@ -261,12 +369,10 @@ fn Bookings.book_minutes(edit self, field: Size, hours: Day, wanted: Int, source
     minutes = min(min(wanted - booked, free), @available(source, hour) / rate)
     @supply.draw(hour, minutes * rate)
     @pump_minutes[pump][hour] += minutes
-    if @paddies[field].stage.is_sensitive { @sensitive_minutes[pump][hour] += minutes }
+    if is_sensitive { @sensitive_minutes[pump][hour] += minutes }
     booked += minutes
   }
 
-  if booked > 0 { @paddies[field].add(day, booked * rate) }
-  if booked < wanted and hours == @forecast.days[day] { @spent.add((pump, day, source)) }
   booked
 }
 

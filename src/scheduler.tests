@@ -1,5 +1,6 @@
 import ./field { Stage }
 import ./samples { Plot, Setup, fresh, river_of, salty }
+import ./turns { Turn }
 
 fn run(setup: Setup, river: [(Int, Int)]) -> Plan { schedule(setup.cooperative(), river_of(river)) }
 
@@ -293,4 +294,19 @@ test "a dry field doesn't wait for the evening's tide while the canal has water 
   )
   expect plan.first_shortage() == if salty_days == 0 { none } else { 8 }
   expect plan.turns[0].start == 0
+}
+
+test "if the morning's water will start just one pump, that's the one with a sensitive field" {
+  plots: List<Plot> = [Plot {}, Plot { stage: :flowering, pump: 1 }]
+  plan = run(Setup { level_cm: 6, pump_rates: [100, 100], plots }, evening_tide + evening_tide)
+  expect plan.turns.filter(turn => turn.start < 19 * 60) == [Turn { field: 1, start: 0, end: 60 }]
+}
+
+// Nine minutes could move to 00:00, but the water that this lets in would then stand in the canal.
+test "a turn isn't brought forward if that would leave water unused beside a short field" {
+  plots: List<Plot> = [Plot { area: 100_000, depth: 0 }]
+  setup = Setup { empty_cm: -40, gate_rate: 10_000, pump_rates: [3000], plots }
+  plan = run(setup, weak_tide(5))
+  expect plan.turns.map(turn => (Int(turn.start), Int(turn.end))) == [(60, 83), (180, 203)]
+  expect plan.canal.end < 3000
 }

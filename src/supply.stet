@@ -94,8 +94,16 @@ pub fn Supply.draw(edit self, hour: Size, liters: Liters) {
   require liters <= @spare(hour)
 
   @hours[hour].drawn += liters
+  @spread_change(hour)
+}
 
-  // The change spreads both ways, until a tide makes up for it.
+pub fn Supply.cancel(edit self, hour: Size, liters: Liters) {
+  @hours[hour].drawn -= liters
+  @spread_change(hour)
+}
+
+// A change in this hour's draw spreads both ways, until a tide makes up for it.
+fn Supply.spread_change(edit self, hour: Size) {
   for at in hour..@hours.size {
     stored = @hours[at].after(@canal, @stored[at])
     if stored == @stored[at + 1] { break }
