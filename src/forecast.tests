@@ -65,3 +65,13 @@ test "every reading is kept as written, wherever there are blank rows" (
 
   expect Forecast.parse(text).readings == written
 }
+
+test "a blank row is ignored above the header, and however many cells it has" {
+  (above, below) = each((",,,\n", ""), ("", "  \n"), ("", ",\n"), ("", ",,,,,,\n"))
+  expect Forecast.parse(above + header + "2027-02-01,6,1,0\n" + below).readings.size == 1
+}
+
+test "extra columns are ignored, even if two have the same name" {
+  text = "date,hour,height_m,quality,salt_g_per_l,quality\n2027-02-01,6,1.2,good,0.5,poor\n"
+  expect Forecast.parse(text).readings.map(reading => reading.salt.text()) == ["0.500"]
+}
