@@ -75,3 +75,28 @@ test "extra columns are ignored, even if two have the same name" {
   text = "date,hour,height_m,quality,salt_g_per_l,quality\n2027-02-01,6,1.2,good,0.5,poor\n"
   expect Forecast.parse(text).readings.map(reading => reading.salt.text()) == ["0.500"]
 }
+
+type Few = Int where 0 <= it <= 5
+type Clutter = blank_row(above: Few, commas: Few, cell: Few) | column(before: Few, name: Few)
+
+test "no blank rows or extra columns change what's read" (clutter: List<Clutter>) {
+  plain = header + "2027-02-01,23,1.2,0.5\n2027-02-02,0,-0.3,4\n"
+  var rows = csv.rows(plain, ',')
+  for extra in clutter {
+    :column(before, name) = extra else continue
+    at = min(before, rows[0].size)
+    rows[0].insert(at, ["note", "quality", " note", "", " ", "salt"][name])
+    rows[1].insert(at, "7")
+    rows[2].insert(at, "\"two,\n,,,\nlines\"")
+  }
+
+  var lines = rows.map(row => row.join(","))
+  for extra in clutter {
+    :blank_row(above, commas, cell) = extra else continue
+    blank = Text(["", " ", "\t", "\u{a0}", `""`, `" "`][cell])
+    lines.insert(min(above, lines.size), List.filled(commas + 1, blank).join(","))
+  }
+
+  text = each("", "\u{feff}") + lines.join(each("\n", "\r\n"))
+  expect Forecast.parse(text).readings == Forecast.parse(plain).readings
+}
