@@ -65,5 +65,6 @@
 - Water that the gate would otherwise turn away is used to top fields up toward `max_mm`.
 - Two names are the same if they differ only in capitals or in spaces at their ends.
 - A gap in the forecast is refused, and so is an unknown name in the cooperative's file. Extra columns
-  in the forecast are ignored, and so are rows that are wholly blank.
+  in the forecast are ignored, and so are rows that are wholly blank. Any other row needs a cell for
+  each column, and the four columns that are read may each appear just once.
 - Numbers far beyond any real cooperative's are refused, by the ranges in src/units.stet.

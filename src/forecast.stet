@@ -33,13 +33,14 @@ spec fn are_days_of(days: [Day], readings: [Reading]) -> Bool {
   }
 }
 
-pub type ForecastError = empty | not_hourly(line: Int)
+pub type ForecastError = empty | not_hourly(line: Int) | repeated_column(name: Text)
 
 ForecastError is Shown {
   fn text(self) -> Text {
     match self {
       :empty => "there are no readings"
       :not_hourly(line) => "line {line}: each reading must be one hour after the one before"
+      :repeated_column(name) => "two columns are named {name}"
     }
   }
 }
@@ -58,9 +59,15 @@ pub fn Forecast.day_of(self, hour: Size) -> Size { (@readings[0].hour + hour) / 
 
 // A gap is refused and not filled in, since a guess at the salt could open the gate on salty water.
 pub fn Forecast.parse(text: Str) -> Forecast {
-  var rows = csv.named_reader(text, ','), readings = List<Reading>()
-  while rows.next() {
-    if rows.row.all(cell => cell.is_blank()) { continue }  // A spreadsheet's blank row is ",,,".
+  header_rules = csv.HeaderRules { duplicate_names: :first }  // Extra columns may share a name.
+  var rows = csv.named_line_reader_with(csv.Options { header_rules }), readings = List<Reading>()
+  for line in text.lines() {
+    // The reader skips an empty line, but still counts it.
+    outcome = rows.add_line(if not rows.is_mid_row() and is_blank_row(line) { "" } else { line })
+    check_outcome(outcome, rows.error_line())
+    if outcome is not :row { continue }
+
+    if readings.is_empty() { check_columns(rows.names) }
     reading = rows.decode<Reading>(csv.RecordOptions { trim_cells: true })
     if readings.last() is some(previous) and reading.moment() - previous.moment() != 1h {
       fail ForecastError.not_hourly(line: rows.line)
@@ -69,8 +76,29 @@ pub fn Forecast.parse(text: Str) -> Forecast {
     readings.push(reading)
   }
 
+  last_outcome = rows.end()
+  check_outcome(last_outcome, rows.error_line())
   if readings.is_empty() { fail ForecastError.empty }
   Forecast { days: split_into_days(readings), readings }
+}
+
+// A spreadsheet's blank row is ",,,".
+fn is_blank_row(line: Str) -> Bool {
+  rows = csv.rows(line, ',') catch csv.ParseError(_) { return false }
+  rows.all(row => row.all(cell => cell.is_blank()))
+}
+
+fn check_outcome(outcome: csv.LineResult, line: Int) {
+  if outcome is :invalid(kind) { fail csv.ParseError { line, kind } }
+}
+
+// With two columns of salt, there'd be no telling which to believe.
+fn check_columns(names: [Text]) {
+  for needed in csv.column_names<Reading>() {
+    if names.count(name => name.trim() == needed) > 1 {
+      fail ForecastError.repeated_column(name: needed)
+    }
+  }
 }
 
 fn split_into_days(readings: [Reading]) -> List<Day> {

@@ -100,3 +100,19 @@ test "no blank rows or extra columns change what's read" (clutter: List<Clutter>
   text = each("", "\u{feff}") + lines.join(each("\n", "\r\n"))
   expect Forecast.parse(text).readings == Forecast.parse(plain).readings
 }
+
+test "a column that's read can't appear twice" {
+  name = each("date", "hour", "height_m", "salt_g_per_l")
+  text = "date,hour,height_m,salt_g_per_l,{each("", " ")}{name}\n2027-02-01,6,1,0,4\n"
+  expect Forecast.parse(text) fails ForecastError.repeated_column(name: name)
+}
+
+// A decimal comma adds a cell, and would otherwise have a salt of 0,9 read as 0.
+test "a row that isn't sound CSV is refused with its line, counting blank ones" {
+  (row, problem) = each(
+    ("2027-02-01,7,1,0,9", "a row has a different number of cells than the header"),
+    ("2027-02-01,7,1", "a row has a different number of cells than the header"),
+    ("2027-02-01,7,1,\"0", "a quote isn't closed"),
+  )
+  expect refusal(" \n2027-02-01,6,1,0\n,,,,,\n{row}\n") == "{problem}, on line 5"
+}
