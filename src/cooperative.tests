@@ -72,3 +72,8 @@ test "a value that makes no sense is refused by its name" {
   )
   expect refusal(from, to).contains(message)
 }
+
+test "a depth may be up to a meter" {
+  expect refusal(`"max_mm": 80`, `"max_mm": 1000`) == "accepted"
+  expect refusal(`"max_mm": 80`, `"max_mm": 1001`).contains("fields[0].max_mm")
+}
