@@ -2,12 +2,23 @@
 
 ## Open questions
 
+- **Should the plan tell the keeper when to throttle the gate?** It doesn't. It prints whole hours,
+  and takes it that the keeper holds the canal at the full mark. On the example's first day, the canal
+  is full by 04:00 and the river is up to 44 cm above that mark, but the gate is listed as open until
+  06:00. A gate that's just left open would overflow the canal. Closing times in minutes, or a mark
+  on such rows, would change the printed form.
+- **Should a field get water on a day that it ends dry anyway?** It may, since a sensitive or drier
+  field comes first even if there's too little to cover its day's loss. That happens in about 1 in 5
+  drawn tidal seasons. The water wets the soil, but might have kept another field in its range.
+- **Should `Lowest` count the starting depth?** It doesn't. It's the lowest at the end of a day, which
+  is what decides a shortage. So a field that starts dry can show `Start 0.0` and `Lowest 14.0`.
 - **May water be pumped ahead of need after the last fresh tide?** The owner asks that it be given
   out as it's needed, but also that no plan be worse than simply filling the fields. Those can clash,
   since an emptied canal stops leaking and a dry field loses nothing. Rule 8 then wins, but only where
   filling has less shortfall than the usual rationing, and than pumping early for a tide.
 - **Should a later first shortage count for anything?** It doesn't. A plan with less shortfall wins
-  even if one of its fields runs short sooner, or dries out.
+  even if one of its fields runs short sooner, or dries out. In about 1 in 11 drawn tidal seasons with
+  a shortage, another plan put the first one off, at no cost to the sensitive fields.
 - **Does "as it's needed" in rule 8 cover rationing in the order that the fields are listed?** It's
   taken not to, since the driest field goes first. Going by the list has less total shortfall in
   about 1 in 14 small drawn seasons, but in none of 12,000 did it spare every field, or every

@@ -24,7 +24,8 @@ That prints [example/plan.txt](example/plan.txt), ten days with a salty spell in
     2027-02-01 00:00  00:40  North  Bà Tư     80,000
     ...
 
-If the river is above the canal's full mark, the gate's keeper has to hold the canal at that mark.
+**Don't just leave the gate open for the printed hours.** If the river is above the canal's full mark,
+the gate's keeper has to hold the canal at that mark, and the plan doesn't say when that's needed.
 
 It exits with 0 when it prints a plan, even one with a shortage, with 1 for a mistake in a file, with
 2 for a wrong command line or a file that can't be read as UTF-8, and with 3 if output was lost. A
@@ -72,7 +73,7 @@ printed from that.
   are picked out for it are just those that are short on that day.
 - The plan's shortfall, sensitive fields first, is no worse than that of any of the scheduler's ways to
   book the water. The sensitive fields' total is no more than if it had rationed the water among them
-  alone, or simply filled them alone. Both hold of the final turns, after the last top-up.
+  alone, or simply filled them alone. Both hold of the final turns.
 - A forecast that's accepted has no gaps, and is split into days at midnight. In a cooperative that's
   accepted, each field has the pump that it names. Unless it's being drained, its wanted range holds a
   day's loss and a minute's pumping.
@@ -80,6 +81,7 @@ printed from that.
 **Where the proofs stop.** They begin with the values that were read from the files, and end with the
 plan, before it's put into words. They compare the plan with the scheduler's own ways to book, and don't
 show that those ration or fill as they should: if none of them pumped anything, the proofs would hold.
+What's proved of the gate is the liters that the plan lets in, and not what an unattended gate would pass.
 
 **Checked on every run,** which stops without a plan if one fails: a pump serves one field at a time,
 it takes only water that's in the canal, a turn ends by midnight, and no turn fills a field above its
@@ -93,6 +95,7 @@ greatest depth. That the scheduler's turns always pass these checks is only test
   simply fills the fields as early and as full as the rules allow.
 - No plan leaves the sensitive fields shorter than the plan for a file that lists only them.
 - No field is short while its pump stands idle beside spare water.
+- In a plan with no shortage, no turn waits for a later hour of its day while there's water for it.
 
 Reading the files, the exit codes, which stages are sensitive, the order among fields of the same
 priority and the top-up are only tested too, mostly by examples.
@@ -101,4 +104,5 @@ priority and the top-up are only tested too, mostly by examples.
 is used for the whole forecast. A shortage that it reports may have been avoidable, even a deep one or
 one in a sensitive field, and there's no known limit on how much better another plan could be.
 
-A whole season for 300 fields takes under a second on four cores.
+On four cores, 180 days for 300 fields and 30 pumps take about a second if fresh tides come every two
+weeks. With a pump for each field and months of salty water, they can take 15 seconds and 1 GB.
