@@ -7,22 +7,6 @@
   is full by 04:00 and the river is up to 44 cm above that mark, but the gate is listed as open until
   06:00. A gate that's just left open would overflow the canal. Closing times in minutes, or a mark
   on such rows, would change the printed form.
-- **Should a field get water on a day that it ends dry anyway?** It may, since a sensitive or drier
-  field comes first even if there's too little to cover its day's loss. That happens in about 1 in 5
-  drawn tidal seasons. The water wets the soil, but might have kept another field in its range.
-- **Should `Lowest` count the starting depth?** It doesn't. It's the lowest at the end of a day, which
-  is what decides a shortage. So a field that starts dry can show `Start 0.0` and `Lowest 14.0`.
-- **May water be pumped ahead of need after the last fresh tide?** The owner asks that it be given
-  out as it's needed, but also that no plan be worse than simply filling the fields. Those can clash,
-  since an emptied canal stops leaking and a dry field loses nothing. Rule 8 then wins, but only where
-  filling has less shortfall than the usual rationing, and than pumping early for a tide.
-- **Should a later first shortage count for anything?** It doesn't. A plan with less shortfall wins
-  even if one of its fields runs short sooner, or dries out. In about 1 in 11 drawn tidal seasons with
-  a shortage, another plan put the first one off, at no cost to the sensitive fields.
-- **Does "as it's needed" in rule 8 cover rationing in the order that the fields are listed?** It's
-  taken not to, since the driest field goes first. Going by the list has less total shortfall in
-  about 1 in 14 small drawn seasons, but in none of 12,000 did it spare every field, or every
-  sensitive one, where the plan didn't.
 
 ## Rules that must always hold
 
@@ -49,6 +33,7 @@
   that lets the pump run on into the next. In a shortage, a day's turns may wait for the tide, if
   starting sooner would leave water unused beside a short field.
 - A field is short when it ends a day below `min_mm`. A dip that's made up that day doesn't count.
+- `Lowest` is the lowest depth at the end of a day, so it may be above `Start`.
 - The gate opens for whole hours, and stays shut in the forecast's last hour, whose end is unknown.
 - Salt exactly at the limit keeps the gate shut. The water already in the canal counts as fresh.
 - The canal's level rises evenly with the water in it. There's no rain.
@@ -61,16 +46,20 @@
 - A field that starts above `max_mm` is left to sink by its losses, and one that starts below `min_mm`
   is short only if it's still below at the end of the day.
 - A part of a day has its share of the day's loss. A dry field or an empty canal loses nothing.
+- A field may get water on a day that it ends dry anyway.
 - Among fields of the same priority, earlier days are served before later ones, and on each day the
   field that's furthest below `min_mm` goes first. A tie goes to the one that's listed first.
-- Plans are compared by shortfall: the liters below `min_mm`, added up over fields and days. The
-  sensitive fields' is compared first, and then the others'.
+- Plans are compared by shortfall alone: the liters below `min_mm`, added up over fields and days. The
+  sensitive fields' is compared first, and then the others'. A later first shortage counts for nothing.
 - Stored water is pumped into the fields early, to lower the canal for a fresh tide, only in a plan
   that has less shortfall than the usual rationing, which looks ahead and pumps on an earlier day what
   can't be pumped on the day itself.
 - The last fresh tide is the last hour in which the gate could open if the canal were empty.
+- After the last fresh tide, water is pumped ahead of need only where that has strictly less shortfall
+  than the usual rationing, and than pumping early for a tide.
 - "As it's needed" in rule 8 covers holding water back for the sensitive fields or only serving them
-  first each day, and pumping only on the day of need or on earlier days too.
+  first each day, and pumping only on the day of need or on earlier days too. It doesn't cover
+  rationing in the order of the list, since the driest field goes first.
 - "Simply filling" in rule 8 covers rounds of an hour or a day, fields as listed or driest first, and
   sensitive fields first in each round or for the whole forecast.
 - Water that the gate would otherwise turn away is used to top fields up toward `max_mm`.
