@@ -1,0 +1,74 @@
+// Checks when the printed plan calls for the gate's keeper.
+import ./report { report }
+import ./samples { Plot, Setup, river_of }
+import ./scheduler { schedule }
+
+const half_full = Setup { capacity: 1_000_000, level_cm: 50, gate_rate: 10_000, canal_loss: 24_000 }
+
+// Returns all that's printed between the gate times and the pumping turns.
+fn holds_for(setup: Setup, heights_cm: [Int], first_hour: Int = 0, salt_mg: Int = 200) -> Text {
+  river = river_of(heights_cm.map(height => (height, salt_mg)), first_hour)
+  sections = report(schedule(setup.cooperative(), river)).split_text("\n\n").list()
+  expect sections[2].starts_with("GATE TIMES\n")
+  expect sections[sections.size - 3].starts_with("PUMPING TURNS\n")
+  sections[3..sections.size - 3].join("\n\n")
+}
+
+const high_tide: List<Int> = [140, 140, 140, 140, 140, 20]
+
+test "the keeper is called from when the open gate has filled the canal" {
+  expect holds_for(half_full, high_tide) == """
+    HOLD THE CANAL AT 1.00 m
+    From              Until
+    2027-02-01 00:50  2027-02-01 04:00
+    """
+}
+
+test "a river that's exactly at the full mark needs no keeper" {
+  expect holds_for(half_full, [100, 100, 100, 100, 100, 20]) == ""
+}
+
+test "a gate that exactly fills the canal as it closes needs no keeper" {
+  setup = Setup { ..half_full, level_cm: 40, gate_rate: 2500, canal_loss: 0 }
+  expect holds_for(setup, high_tide) == ""
+}
+
+test "a gate that never opens needs no keeper" {
+  expect holds_for(half_full, high_tide, salt_mg: 3000) == ""
+}
+
+test "a hold takes in the minute in which the canal fills, and may cross midnight" {
+  expect holds_for(Setup { ..half_full, gate_rate: 7000 }, high_tide, first_hour: 22) == """
+    HOLD THE CANAL AT 1.00 m
+    From              Until
+    2027-02-01 23:11  2027-02-02 02:00
+    """
+}
+
+test "one opening has a hold for each time that the river tops the mark" {
+  expect holds_for(half_full, [80, 90, 100, 101, 100, 100, 100, 120, 130, 100, 100, 20]) == """
+    HOLD THE CANAL AT 1.00 m
+    From              Until
+    2027-02-01 02:00  2027-02-01 04:00
+    2027-02-01 06:00  2027-02-01 09:00
+    """
+}
+
+test "each opening counts from its own room, and doesn't rely on a pump" {
+  setup = Setup {
+    ..half_full,
+    empty_cm: -120,
+    full_cm: -20,
+    level_cm: -70,
+    canal_loss: 0,
+    pump_rates: [2000],
+    plots: [Plot { stage: :flowering, area: 20_000, depth: 50, min: 50, max: 62 }],
+  }
+
+  expect holds_for(setup, List.filled_by(24, hour => if hour % 12 < 2 { 30 } else { -150 })) == """
+    HOLD THE CANAL AT -0.20 m
+    From              Until
+    2027-02-01 00:50  2027-02-01 01:00
+    2027-02-01 12:24  2027-02-01 13:00
+    """
+}
