@@ -1,7 +1,9 @@
 // Checks when the printed plan calls for the gate's keeper.
+import ./replay { Printed, follow_canal, gate_times_in, holds_in, liters_up_to, turns_in }
 import ./report { report }
 import ./samples { Plot, Setup, river_of }
 import ./scheduler { schedule }
+import ./seasons { Season }
 
 const half_full = Setup { capacity: 1_000_000, level_cm: 50, gate_rate: 10_000, canal_loss: 24_000 }
 
@@ -71,4 +73,62 @@ test "each opening counts from its own room, and doesn't rely on a pump" {
     2027-02-01 00:50  2027-02-01 01:00
     2027-02-01 12:24  2027-02-01 13:00
     """
+}
+
+// Returns each row of the gate times, with what the canal holds at its Open if the plan is
+// followed.
+fn openings_in(season: Season, printed: Str) -> List<(Printed, Int)> {
+  canal = follow_canal(season, turns_in(season, printed)) else panic("a pump ran dry")
+  gate_times_in(season, printed).map(gate => {
+    at = gate.from / 60 - season.first_hour
+    (gate, if at == 0 { canal.row[0] } else { canal.ends[at - 1] })
+  })
+}
+
+// At worst, no pump starts, nothing seeps away, and the river is at its highest all through the
+// hour.
+test "a gate that's left wide open outside the holds never overflows the canal" (season: Season) {
+  setup = season.setup()
+  river = season.river()
+  printed = season.print(setup)
+  held = holds_in(season, printed)
+  for (gate, at_open) in openings_in(season, printed) {
+    var stored = at_open
+    for minute in gate.from..gate.to {
+      at = minute / 60 - season.first_hour
+      river_liters = liters_up_to(setup, max(river[at].0, river[at + 1].0))
+      stored = max(stored, min(stored + setup.gate_rate, river_liters))
+      if held.any(((from, until)) => from <= minute < until) {
+        stored = min(stored, setup.capacity)
+      }
+
+      expect stored <= setup.capacity
+    }
+  }
+}
+
+test "the holds are just the unbroken runs of minutes that need the keeper" (season: Season) {
+  setup = season.setup()
+  river = season.river()
+  printed = season.print(setup)
+  var needed = Set<Int>()
+  for (gate, at_open) in openings_in(season, printed) {
+    var passed = 0
+    for minute in gate.from..gate.to {
+      at = minute / 60 - season.first_hour
+      passed += setup.gate_rate
+      if (river[at].0 > setup.full_cm or river[at + 1].0 > setup.full_cm)
+          and passed > setup.capacity - at_open {
+        needed.add(minute)
+      }
+    }
+  }
+
+  firsts = needed.keys().sorted().filter(minute => not needed.has(minute - 1))
+  lasts = needed.keys().sorted().filter(minute => not needed.has(minute + 1))
+  expect holds_in(season, printed) == List.filled_by(firsts.size, at => (firsts[at], lasts[at] + 1))
+
+  title = "\nHOLD THE CANAL AT {(F64(setup.full_cm) / 100.0).to_fixed(2)} m\n"
+  expect printed.count(title) == min(needed.size, 1)
+  expect printed.count("HOLD") == min(needed.size, 1)
 }

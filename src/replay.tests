@@ -38,6 +38,12 @@ pub fn gate_times_in(season: Season, printed: Str) -> List<Printed> {
   })
 }
 
+pub fn holds_in(season: Season, printed: Str) -> List<(Int, Int)> {
+  body_of(printed, "HOLD THE CANAL").map(row => {
+    (minute_of(season, row[0], row[1]), minute_of(season, row[2], row[3]))
+  })
+}
+
 pub fn turns_in(season: Season, printed: Str) -> List<Printed> {
   body_of(printed, "PUMPING TURNS").map(row => Printed {
     from: minute_of(season, row[0], row[1]),
@@ -64,7 +70,7 @@ pub fn follow_canal(season: Season, turns: [Printed]) -> FollowedCanal? {
 }
 
 // This is negative for a level below the canal's empty one.
-fn liters_up_to(setup: Setup, level_cm: Int) -> Int {
+pub fn liters_up_to(setup: Setup, level_cm: Int) -> Int {
   setup.capacity * (level_cm - setup.empty_cm) / (setup.full_cm - setup.empty_cm)
 }
 
