@@ -2,17 +2,20 @@
 
 ## Open questions
 
-- **Should the plan tell the keeper when to throttle the gate?** It doesn't. It prints whole hours,
-  and takes it that the keeper holds the canal at the full mark. On the example's first day, the canal
-  is full by 04:00 and the river is up to 44 cm above that mark, but the gate is listed as open until
-  06:00. A gate that's just left open would overflow the canal. Closing times in minutes, or a mark
-  on such rows, would change the printed form.
+- **Should the keeper also stop at each row's `Liters`, or be told the planned level at Open?** The
+  plan says neither, as the owner wants the rest of it unchanged. But a wide-open gate often lets in
+  more than the row's liters, so the canal is fuller than planned at the next Open, and overflows
+  before its hold begins. In one of the owner's cases, the first opening passes 600,000 liters and not
+  500,000, so the canal is full at 12:14 and the hold starts at 12:24. Followed to the letter for 3 to
+  10 days, 825 of 1,500 drawn tidal plans overflowed, typically for 13 minutes in all. None did when
+  the gate was also shut once the row's liters were in.
 
 ## Rules that must always hold
 
 1. Salty water is never let in: the gate is open only while the river is below the salt limit.
 2. The canal never drains into the river or overflows: the gate is open only while the river is
-   higher than the canal, and it stops at the full mark.
+   higher than the canal, and it stops at the full mark. From the planned level at Open, a gate that's
+   wide open can't lift the canal above that mark in any minute that HOLD THE CANAL leaves out.
 3. Every liter is in the canal, in a field or in a stated loss.
 4. The turns can be carried out: a pump serves one field at a time, and only with water that's in
    the canal.
@@ -21,6 +24,7 @@
 7. The first day that a field runs short is reported, and no earlier one is hidden.
 8. No plan's shortfall is worse than from giving stored water out only as it's needed, or than from
    simply filling the fields as early and as full as the rules allow, sensitive fields first.
+9. HOLD THE CANAL lists no minute that doesn't need the keeper, by the three conditions in README.md.
 
 ## Other rules
 
@@ -35,6 +39,9 @@
 - A field is short when it ends a day below `min_mm`. A dip that's made up that day doesn't count.
 - `Lowest` is the lowest depth at the end of a day, so it may be above `Start`.
 - The gate opens for whole hours, and stays shut in the forecast's last hour, whose end is unknown.
+- Each unbroken run of minutes that need the keeper is one row of HOLD THE CANAL, in order of time. An
+  opening may have several rows. A row may cross midnight, which is written as 00:00, as in GATE TIMES.
+- A river that's exactly at the full mark needs no keeper, and nor does exactly filling the canal.
 - Salt exactly at the limit keeps the gate shut. The water already in the canal counts as fresh.
 - The canal's level rises evenly with the water in it. There's no rain.
 - In any hour, the pumps take only water that was in the canal as that hour started.

@@ -3,8 +3,8 @@
 Schedules a rice cooperative's sluice gate and pumps around tides and salty water. It fills the canal
 on fresh high tides, stores water in the fields ahead of salty spells, and rations what there is,
 with fields at sensitive stages first. Where it lessens a shortage, it pumps early to lower the canal,
-so that a weak tide can get in. It prints the first day that any field runs short, the gate times, the
-pumping turns, each field's depths and an account of every liter.
+so that a weak tide can get in. It prints the first day that any field runs short, the gate times,
+when the gate needs its keeper, the pumping turns, each field's depths and an account of every liter.
 
     stet release -o out/water-turns
     out/water-turns example/cooperative.json example/river.csv
@@ -19,17 +19,33 @@ That prints [example/plan.txt](example/plan.txt), ten days with a salty spell in
     Open              Close                Liters  Canal at close
     2027-02-01 01:00  2027-02-01 06:00  1,075,000          1.10 m
     ...
+    HOLD THE CANAL AT 1.10 m
+    From              Until
+    2027-02-01 03:50  2027-02-01 06:00
+    ...
     PUMPING TURNS
     Start             Stop   Pump   Field     Liters
     2027-02-01 00:00  00:40  North  Bà Tư     80,000
     ...
 
-**Don't just leave the gate open for the printed hours.** If the river is above the canal's full mark,
-the gate's keeper has to hold the canal at that mark, and the plan doesn't say when that's needed.
-
 It exits with 0 when it prints a plan, even one with a shortage, with 1 for a mistake in a file, with
 2 for a wrong command line or a file that can't be read as UTF-8, and with 3 if output was lost. A
 closed pipe, as after `| head`, ends it with the usual 141.
+
+## Keeping the gate
+
+**In the times under HOLD THE CANAL, the keeper has to be at the gate, and let in only what keeps the
+canal at or below the full mark.** A plan that never needs the keeper has no such section. A minute is
+listed when all of these are true:
+
+1. It lies within a row of GATE TIMES.
+2. The river is above the full mark at either end of that minute's hour.
+3. By the end of that minute, the gate, at its whole rate since Open, would have passed more than the
+   room that the canal had at Open. Neither the pumps nor the losses count, as a pump may fail to start.
+
+**The times go by the forecast and the planned level at Open. A higher river or a fuller canal needs the
+keeper sooner.** Expect a fuller canal if a pump has missed a turn, or if an earlier opening let in more
+than its `Liters`, as a wide-open gate often does.
 
 ## The two files
 
@@ -94,6 +110,8 @@ greatest depth. That the scheduler's turns always pass these checks is only test
 - No plan is worse than a separately written one that gives water out only as it's needed, or that
   simply fills the fields as early and as full as the rules allow.
 - No plan leaves the sensitive fields shorter than the plan for a file that lists only them.
+- The keeper is called for just the minutes that need one. From the planned level at Open, a gate that's
+  wide open in the other minutes never overflows the canal.
 - No field is short while its pump stands idle beside spare water.
 - In a plan with no shortage, no turn waits for a later hour of its day while there's water for it.
 

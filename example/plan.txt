@@ -14,6 +14,13 @@ Open              Close                Liters  Canal at close
 2027-02-09 19:00  2027-02-10 01:00  2,030,000          0.79 m
 2027-02-10 07:00  2027-02-10 12:00  1,384,000          1.10 m
 
+HOLD THE CANAL AT 1.10 m
+From              Until
+2027-02-01 03:50  2027-02-01 06:00
+2027-02-02 03:07  2027-02-02 07:00
+2027-02-09 23:10  2027-02-10 01:00
+2027-02-10 10:00  2027-02-10 12:00
+
 PUMPING TURNS
 Start             Stop   Pump   Field     Liters
 2027-02-01 00:00  00:40  North  Bà Tư     80,000

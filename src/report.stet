@@ -2,20 +2,22 @@
 import unicode
 import zone
 import ./field { Field }
+import ./keeper
 import ./plan { Plan }
 import ./units { FineMillimeters, Liters }
 
 pub fn report(plan: Plan) -> Text {
   forecast = plan.forecast
-  sections: List<Text> = [
+  sections: List<Text?> = [
     "Water plan from {date_and_time(forecast.start())} to {date_and_time(forecast.end())}\n",
     first_shortage(plan),
     gate_times(plan),
+    keeper_times(plan),
     pumping_turns(plan),
     field_depths(plan),
     water_account(plan),
   ]
-  sections.join("\n")
+  sections.filter_map(text => text).join("\n")
 }
 
 fn first_shortage(plan: Plan) -> Text {
@@ -45,6 +47,22 @@ fn gate_times(plan: Plan) -> Text {
   }
 
   section("GATE TIMES", rows, [:left, :left, :right, :right])
+}
+
+// Returns none if the keeper is never needed.
+fn keeper_times(plan: Plan) -> Text? {
+  holds = keeper.holds(plan)
+  if holds.is_empty() { return none }
+
+  var rows: List<List<Text>> = [["From", "Until"]]
+  for hold in holds {
+    rows.push([
+      date_and_time(plan.forecast.start() + 1m * hold.start),
+      date_and_time(plan.forecast.start() + 1m * hold.end),
+    ])
+  }
+
+  section("HOLD THE CANAL AT {plan.cooperative.canal.full} m", rows, [:left, :left])
 }
 
 fn pumping_turns(plan: Plan) -> Text {
