@@ -82,6 +82,9 @@ printed from that.
 - Water is let in only when the river, at both ends of the hour, is below the salt limit and higher
   than the canal. It never lifts the canal above the river or the full mark, and the gate takes all
   that those rules and its rate allow.
+- The keeper is called for just the minutes that meet the three conditions above, in order, and each
+  unbroken run of them is one row. From the planned level at Open, a wide-open gate can't lift the canal
+  above the full mark in any other minute, if the river stays between its two readings in each hour.
 - The water at the start and what's let in add up to the water at the end and the stated losses. A
   turn's water leaves the canal in the hours that it runs, and reaches its field on that day. The canal
   and each field take their whole losses, unless they run dry.
@@ -97,7 +100,8 @@ printed from that.
 **Where the proofs stop.** They begin with the values that were read from the files, and end with the
 plan, before it's put into words. They compare the plan with the scheduler's own ways to book, and don't
 show that those ration or fill as they should: if none of them pumped anything, the proofs would hold.
-What's proved of the gate is the liters that the plan lets in, and not what an unattended gate would pass.
+What's proved of a wide-open gate holds for one opening at a time, and not for a canal that an earlier
+opening left fuller than planned.
 
 **Checked on every run,** which stops without a plan if one fails: a pump serves one field at a time,
 it takes only water that's in the canal, a turn ends by midnight, and no turn fills a field above its
@@ -110,8 +114,6 @@ greatest depth. That the scheduler's turns always pass these checks is only test
 - No plan is worse than a separately written one that gives water out only as it's needed, or that
   simply fills the fields as early and as full as the rules allow.
 - No plan leaves the sensitive fields shorter than the plan for a file that lists only them.
-- The keeper is called for just the minutes that need one. From the planned level at Open, a gate that's
-  wide open in the other minutes never overflows the canal.
 - No field is short while its pump stands idle beside spare water.
 - In a plan with no shortage, no turn waits for a later hour of its day while there's water for it.
 

@@ -96,6 +96,11 @@ pub fn CanalAccount.openings(self) -> List<Opening> {
     if hour.let_in > 0 { result.any(opening => opening.first <= at < opening.end) }
   }
 
+  // They're in order, and the gate is shut between any two.
+  claim every at, opening in result {
+    every earlier in 0..at { result[earlier].end < opening.first }
+  }
+
   var openings = List<Opening>()
   for at, hour in @hours {
     if hour.let_in == 0 { continue }
