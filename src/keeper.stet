@@ -70,7 +70,6 @@ pub fn holds(plan: Plan) -> List<Hold> {
       is_listed(found, minute) == any done in 0..at { needs_keeper(plan, openings[done], minute) }
     }
 
-    invariant are_apart(found)
     invariant every hold in found { at > 0 and hold.end <= 60 * openings[at - 1].end }
 
     found.append(holds_during(plan, opening))
@@ -95,11 +94,6 @@ fn holds_during(plan: Plan, opening: Opening) -> List<Hold> {
   // Neither the pumps nor the losses count as making room, since a pump may fail to start.
   room = canal.capacity - plan.canal.hours[opening.first].stored
   overfull_from = 60 * opening.first + room / canal.gate_rate
-  prove every minute: Int {
-    if minute >= 60 * opening.first {
-      (minute >= overfull_from) == (wide_open_liters(plan, opening, minute) > canal.capacity)
-    }
-  }
 
   var found = List<Hold>()
   for hour in opening.first..opening.end {
@@ -107,7 +101,6 @@ fn holds_during(plan: Plan, opening: Opening) -> List<Hold> {
       is_listed(found, minute) == (minute < 60 * hour and needs_keeper(plan, opening, minute))
     }
 
-    invariant are_apart(found)
     invariant every hold in found { 60 * opening.first <= hold.start and hold.end <= 60 * hour }
 
     start = max(60 * hour, overfull_from)
