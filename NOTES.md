@@ -2,40 +2,45 @@
 
 ## Open questions
 
-- **Should the keeper also stop at each row's `Liters`, or be told the planned level at Open?** The
-  plan says neither, as the owner wants the rest of it unchanged. But a wide-open gate often lets in
-  more than the row's liters, so the canal is fuller than planned at the next Open, and overflows
-  before its hold begins. In one of the owner's cases, the first opening passes 600,000 liters and not
-  500,000, so the canal is full at 12:14 and the hold starts at 12:24. Followed to the letter for 3 to
-  10 days, 825 of 1,500 drawn tidal plans overflowed, typically for 13 minutes in all. None did when
-  the gate was also shut once the row's liters were in.
+None.
 
 ## Rules that must always hold
 
 1. Salty water is never let in: the gate is open only while the river is below the salt limit.
 2. The canal never drains into the river or overflows: the gate is open only while the river is
    higher than the canal, and it stops at the full mark. From the planned level at Open, a gate that's
-   wide open can't lift the canal above that mark in any minute that HOLD THE CANAL leaves out.
+   wide open can't lift the canal above that mark in any minute that HOLD THE CANAL leaves out. The
+   keeper shuts the gate once a row's `Liters` are in, so the next Open finds it no fuller than planned.
 3. Every liter is in the canal, in a field or in a stated loss.
 4. The turns can be carried out: a pump serves one field at a time, and only with water that's in
    the canal.
 5. No turn fills a field above its greatest wanted depth.
-6. Fields at sensitive stages, taken together, never go shorter because the others were given water.
+6. Fields at sensitive stages, taken together, never go shorter because the others were given pump
+   time or water.
 7. The first day that a field runs short is reported, and no earlier one is hidden.
 8. No plan's shortfall is worse than from giving stored water out only as it's needed, or than from
-   simply filling the fields as early and as full as the rules allow, sensitive fields first.
+   simply filling the fields as early and as full as the rules allow, sensitive fields first. Those
+   plans keep the same limits on the pumps.
 9. HOLD THE CANAL lists no minute that doesn't need the keeper, by the three conditions in README.md.
+10. No pump runs outside its hours, in an outage, or beyond its daily limit.
+11. A file in which no pump has `hours`, `outages` or `max_minutes_per_day` gets just the plan that it
+    got before there were such names, as quickly.
 
 ## Other rules
 
 - "Served first" looks ahead. A tillering field may go short today, with water in the canal, because a
-  flowering field will need that water before the next fresh tide.
+  flowering field will need that water before the next fresh tide. So it is with scarce pump time.
 - A field's stage, wanted depth and loss stay the same for the whole forecast.
 - A field is served only by the pump that it names, and several fields may share one.
-- Pumps may run at any hour. A day's turns start in the first hours that have water for them, and
-  pumps with a sensitive field have the first call on it. A start is put off within its hour where
-  that lets the pump run on into the next. In a shortage, a day's turns may wait for the tide, if
-  starting sooner would leave water unused beside a short field.
+- A day's turns start in the first hours that have allowed minutes and water for them, and pumps with
+  a sensitive field have the first call on that water. A start is put off within its hour where that
+  lets the pump run on into the next. In a shortage, a day's turns may wait for the tide, if starting
+  sooner would leave water unused beside a short field.
+- No field is short while its pump could still run that day on spare water.
+- Spans of `hours` that touch or overlap make no break in a turn.
+- A time in a pump's limits has two digits each for the hour and the minute, and no spaces around it.
+  24:00 can't start a span, and an outage writes midnight as 00:00. None of the limits may be `null`.
+- A limit that holds nothing back, such as `"outages": []`, adds PUMP TIME and changes nothing else.
 - A field is short when it ends a day below `min_mm`. A dip that's made up that day doesn't count.
 - `Lowest` is the lowest depth at the end of a day, so it may be above `Start`.
 - The gate opens for whole hours, and stays shut in the forecast's last hour, whose end is unknown.
