@@ -34,6 +34,9 @@ closed pipe, as after `| head`, ends it with the usual 141.
 
 ## Keeping the gate
 
+**The keeper opens the gate at Open, and shuts it once that row's `Liters` are in, even before Close.**
+Any more would leave the canal fuller than planned, and it could overflow at a later opening.
+
 **In the times under HOLD THE CANAL, the keeper has to be at the gate, and let in only what keeps the
 canal at or below the full mark.** A plan that never needs the keeper has no such section. A minute is
 listed when all of these are true:
@@ -44,8 +47,8 @@ listed when all of these are true:
    room that the canal had at Open. Neither the pumps nor the losses count, as a pump may fail to start.
 
 **The times go by the forecast and the planned level at Open. A higher river or a fuller canal needs the
-keeper sooner.** Expect a fuller canal if a pump has missed a turn, or if an earlier opening let in more
-than its `Liters`, as a wide-open gate often does.
+keeper sooner.** Expect a fuller canal if a pump has missed a turn, or if the gate was left open after
+an earlier row's `Liters` were in.
 
 ## The two files
 
@@ -116,6 +119,8 @@ greatest depth. That the scheduler's turns always pass these checks is only test
 - No plan leaves the sensitive fields shorter than the plan for a file that lists only them.
 - No field is short while its pump stands idle beside spare water.
 - In a plan with no shortage, no turn waits for a later hour of its day while there's water for it.
+- A keeper who keeps the holds, and shuts the gate once a row's `Liters` are in, gets all of those
+  liters by Close, and never overflows the canal in a whole season.
 
 Reading the files, the exit codes, which stages are sensitive, the order among fields of the same
 priority and the top-up are only tested too, mostly by examples.

@@ -1,5 +1,5 @@
 // Checks when the printed plan calls for the gate's keeper.
-import ./replay { Printed, follow_canal, gate_times_in, holds_in, liters_up_to, turns_in }
+import ./replay { Printed, follow_canal, gate_times_in, holds_in, leak_in, liters_up_to, turns_in }
 import ./report { report }
 import ./samples { Plot, Setup, river_of }
 import ./scheduler { schedule }
@@ -131,4 +131,49 @@ test "the holds are just the unbroken runs of minutes that need the keeper" (sea
   title = "\nHOLD THE CANAL AT {(F64(setup.full_cm) / 100.0).to_fixed(2)} m\n"
   expect printed.count(title) == min(needed.size, 1)
   expect printed.count("HOLD") == min(needed.size, 1)
+}
+
+// The canal is never reset to its planned level. The river is at its highest all through each hour,
+// and the seepage is only taken off as the hour ends.
+test "shutting the gate once a row's liters are in keeps the canal in its banks all season" (
+  season: Season,
+) {
+  setup = season.setup()
+  river = season.river()
+  printed = season.print(setup)
+  openings = openings_in(season, printed)
+  held = holds_in(season, printed)
+  turns = turns_in(season, printed)
+  var stored = liters_up_to(setup, setup.level_cm)
+  var to_come = openings.map(((gate, _)) => gate.liters)
+  for at in 0..river.size {
+    hour = season.first_hour + at
+    row = openings.find_where(((gate, _)) => gate.from <= 60 * hour < gate.to)
+    if row is some(open) and openings[open].0.from == 60 * hour {
+      // Water that comes early can seep from a canal that the plan has empty.
+      planned = openings[open].1
+      expect stored == planned or (stored < planned and setup.canal_loss > 0)
+    }
+
+    for minute in 60 * hour..60 * hour + 60 {
+      if row is some(open) {
+        var level = liters_up_to(setup, max(river[at].0, river[at + 1].0))
+        if held.any(((from, until)) => from <= minute < until) {
+          level = min(level, setup.capacity)
+        }
+
+        let_in = (level - stored).clamp(0, min(setup.gate_rate, to_come[open]))
+        to_come[open] -= let_in
+        stored += let_in
+      }
+
+      expect stored <= setup.capacity
+      drawn = turns.sum(turn => turn.minutes_in(minute, minute + 1) * setup.pump_rates[turn.pump])
+      stored = max(stored - drawn, 0)
+    }
+
+    stored = max(stored - leak_in(setup, hour), 0)
+  }
+
+  expect to_come.all(liters => liters == 0)
 }

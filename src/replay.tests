@@ -74,6 +74,10 @@ pub fn liters_up_to(setup: Setup, level_cm: Int) -> Int {
   setup.capacity * (level_cm - setup.empty_cm) / (setup.full_cm - setup.empty_cm)
 }
 
+pub fn leak_in(setup: Setup, hour: Int) -> Int {
+  setup.canal_loss * (hour % 24 + 1) / 24 - setup.canal_loss * (hour % 24) / 24
+}
+
 // `drawn_in` says what the pumps take in an hour, which is counted from when the first day began.
 pub fn follow_draws(
   setup: Setup,
@@ -97,7 +101,7 @@ pub fn follow_draws(
       stored += inflows[at]
     }
 
-    leak = setup.canal_loss * (hour % 24 + 1) / 24 - setup.canal_loss * (hour % 24) / 24
+    leak = leak_in(setup, hour)
     lost += min(leak, stored - drawn)
     stored = max(stored - drawn - leak, 0)
     pumped += drawn
