@@ -1,5 +1,6 @@
 // Books pump time and canal water for the fields. No booking displaces another, so the fields that
 // book first can't be harmed by those that come later.
+import ./allowance { Allowance, MinutesInHour }
 import ./cooperative { Cooperative }
 import ./field { Stage }
 import ./forecast { Day, Forecast }
@@ -46,14 +47,13 @@ pub type Order = neediest_first | as_listed
 
 const with_surplus = Filling { round: :day, order: :neediest_first, source: :surplus }
 
-pub type MinutesInHour = Int where 0 <= it <= 60
-
 // A field books its water by the day, and its pump's minutes by the hour. Which of those minutes go
 // to which field is left to the timetable.
 pub type Bookings {
   pub readonly cooperative: Cooperative,
   pub readonly forecast: Forecast,
   pub readonly paddies: List<Paddy>,
+  pub readonly allowances: Frozen<List<Allowance>>,
   pub readonly pump_minutes: List<List<MinutesInHour>>,
   sensitive_minutes: List<List<MinutesInHour>>,  // The sensitive fields' part of `pump_minutes`.
   supply: Supply,
@@ -78,6 +78,7 @@ pub fn Bookings.new(cooperative: Cooperative, forecast: Forecast) -> Bookings {
     cooperative,
     forecast,
     paddies: cooperative.fields.map(field => Paddy.new(field, forecast)),
+    allowances: Frozen.of(cooperative.pumps.map(pump => Allowance.of(pump, forecast))),
     pump_minutes: List.filled(pumps, List.filled(forecast.readings.size, 0)),
     sensitive_minutes: List.filled(pumps, List.filled(forecast.readings.size, 0)),
     supply: Supply.new(cooperative, forecast),
@@ -154,7 +155,7 @@ pub fn Bookings.start_early(edit self) {
   }
 
   for day in copy @forecast.days {
-    if not @pump_minutes.any(by_hour => waits_on(by_hour, day)) { continue }
+    if not any pump in 0..@pump_minutes.size { @waits_on(pump, day) } { continue }
 
     // Pumping before a tide can let more in. Giving that out now could break rule 6, since the
     // other fields have already booked. So where a short field could use it, the day is left as it
@@ -176,7 +177,7 @@ fn Bookings.bring_forward(edit self, day: Day) -> Bool {
     // One pump's move can let in water that another was waiting for.
     var moves = 0
     for pump in pumps {
-      if waits_on(@pump_minutes[pump], day) and @book_again(pump, day) { moves += 1 }
+      if @waits_on(pump, day) and @book_again(pump, day) { moves += 1 }
     }
 
     if moves == 0 { return has_moved }
@@ -210,12 +211,12 @@ fn Bookings.book_again(edit self, pump: Size, day: Day) -> Bool {
 // Whether a field ends a day short, though its pump stood idle beside spare water.
 fn Bookings.leaves_water_unused(self) -> Bool {
   for field, paddy in @paddies {
-    by_hour = @pump_minutes[@cooperative.pump_of_field[field]]
+    pump = @cooperative.pump_of_field[field]
     rate = @cooperative.rate_for(field)
     for at, day in @forecast.days {
       if paddy.shortfall(at) == 0 { continue }
       for hour in day.first..day.end {
-        if by_hour[hour] < 60 and @supply.spare(hour) >= rate { return true }
+        if @free_minutes(pump, hour) > 0 and @supply.spare(hour) >= rate { return true }
       }
     }
   }
@@ -228,10 +229,19 @@ fn minutes_on(by_hour: [MinutesInHour], day: Day) -> Int {
 }
 
 // Whether the pump runs on this day after an hour in which it had time free.
-fn waits_on(by_hour: [MinutesInHour], day: Day) -> Bool {
-  today = by_hour[day.first..day.end]
-  first_free = today.find_where(minutes => minutes < 60) else return false
-  today[first_free + 1..].any(minutes => minutes > 0)
+fn Bookings.waits_on(self, pump: Size, day: Day) -> Bool {
+  for hour in day.first..day.end {
+    if @free_minutes(pump, hour) > 0 {
+      return @pump_minutes[pump][hour + 1..day.end].any(minutes => minutes > 0)
+    }
+  }
+
+  false
+}
+
+// Returns how many of the minutes that the pump may run in this hour aren't booked yet.
+fn Bookings.free_minutes(self, pump: Size, hour: Size) -> Int {
+  @allowances.value[pump].by_hour[hour] - @pump_minutes[pump][hour]
 }
 
 // Adds up, over all the days, how many liters the group's fields are below their least depths.
@@ -364,7 +374,7 @@ fn Bookings.book_pump(
   var booked = 0
   for hour in hours.first..hours.end {
     if booked == wanted { break }
-    free = 60 - @pump_minutes[pump][hour]
+    free = @free_minutes(pump, hour)
     if free == 0 { continue }
     minutes = min(min(wanted - booked, free), @available(source, hour) / rate)
     @supply.draw(hour, minutes * rate)

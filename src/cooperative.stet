@@ -3,13 +3,10 @@ import json { Json }
 import unicode
 import ./canal { Canal }
 import ./field { Field }
+import ./pump { LimitMistake, Pump, PumpEntry }
 import ./units { LitersPerMinute, Salt }
 
-pub data Pump { name: Text, rate: LitersPerMinute }
-
-Pump is Json { rate as "liters_per_minute" }
-
-data CooperativeFile { salt_limit: Salt, canal: Canal, pumps: List<Pump>, fields: List<Field> }
+data CooperativeFile { salt_limit: Salt, canal: Canal, pumps: List<PumpEntry>, fields: List<Field> }
 
 CooperativeFile is Json { salt_limit as "salt_limit_g_per_l" }
 
@@ -27,6 +24,7 @@ pub type CooperativeError =
   | repeated_name(kind: Text, name: Text)
   | unknown_pump(field: Text, pump: Text)
   | narrow_range(field: Text, needed_mm: Int)
+  | bad_limit(pump: Text, mistake: LimitMistake)
 
 CooperativeError is Shown {
   fn text(self) -> Text {
@@ -37,6 +35,7 @@ CooperativeError is Shown {
       :narrow_range(field, needed_mm) =>
         "field \"{field}\": max_mm must be at least {needed_mm} above min_mm, "
           + "to hold a day's loss and a minute's pumping"
+      :bad_limit(pump, mistake) => "pump \"{pump}\": {mistake}"
     }
   }
 }
@@ -52,19 +51,28 @@ pub fn Cooperative.parse(text: Str) -> Cooperative {
   }
 
   file = json.decode_strict<CooperativeFile>(text)
-  pump_positions = positions_by_name("pump", file.pumps.map(pump => pump.name))
+  pumps = file.pumps.map(entry => read_pump(entry))
+  pump_positions = positions_by_name("pump", pumps.map(pump => pump.name))
   _ = positions_by_name("field", file.fields.map(field => field.name))
 
   var pump_of_field = List<Size>()
   for field in file.fields {
     pump = pump_positions.get(unicode.name_key(field.pump))
       else fail CooperativeError.unknown_pump(field: field.name, pump: field.pump)
-    check_range(field, file.pumps[pump])
+    check_range(field, pumps[pump])
     pump_of_field.push(pump)
   }
 
-  CooperativeFile { salt_limit, canal, pumps, fields } = take file
+  CooperativeFile { salt_limit, canal, fields, .. } = take file
   Cooperative { salt_limit, canal, pumps, fields, pump_of_field }
+}
+
+fn read_pump(entry: PumpEntry) -> Pump {
+  limits = entry.read_limits() catch mistake {
+    fail CooperativeError.bad_limit(pump: entry.name, mistake: mistake)
+  }
+
+  Pump { name: entry.name, rate: entry.rate, limits }
 }
 
 // Returns the rate of the pump that serves this field.

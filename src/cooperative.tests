@@ -77,3 +77,43 @@ test "a depth may be up to a meter" {
   expect refusal(`"max_mm": 80`, `"max_mm": 1000`) == "accepted"
   expect refusal(`"max_mm": 80`, `"max_mm": 1001`).contains("fields[0].max_mm")
 }
+
+fn limit_refusal(members: Str) -> Text { refusal(": 500}", ": 500, {members}}") }
+
+test "a span may cross midnight, or end there" {
+  span = each("22:00-02:00", "22:00-00:00", "00:00-24:00", "23:59-24:00", "00:01-00:00")
+  expect limit_refusal("\"hours\": [\"{span}\"]") == "accepted"
+}
+
+test "a malformed or impossible span is refused by its pump's name" {
+  span = each(
+    "",
+    "06:00",
+    "6:00-07:00",
+    "06:00-7:00",
+    "06:0-07:00",
+    "06:00 - 07:00",
+    "+6:00-07:00",
+    "06:00-07:00-08:00",
+    "06:00:00-07:00",
+    "06.00-07.00",
+    "06:60-08:00",
+    "06:00-24:01",
+    "06:00-25:00",
+    "24:00-02:00",
+    "24:00-24:00",
+  )
+  expect limit_refusal("\"hours\": [\"05:00-05:30\", \"{span}\"]")
+    == "pump \"South\": \"{span}\" isn't a span of hours, such as \"05:30-09:30\""
+}
+
+test "a span with equal ends is refused" {
+  span = each("06:00-06:00", "00:00-00:00")
+  expect limit_refusal("\"hours\": [\"{span}\"]")
+    == "pump \"South\": the span \"{span}\" must not end when it starts"
+}
+
+test "hours that aren't a list of spans are refused" {
+  expect limit_refusal(`"hours": ` + each(`"06:00-07:00"`, "null", "[6]", "[null]", `{}`))
+    == `pump "South": hours must be a list, such as ["05:30-09:30"]`
+}

@@ -54,6 +54,11 @@ pub fn Forecast.start_of(self, hour: Size) -> Moment { @start() + 1h * hour }
 
 pub fn Forecast.end(self) -> Moment { @start_of(@readings.size) }
 
+// Returns when the forecast starts, in minutes since 1970 began.
+pub fn Forecast.first_minute(self) -> Int {
+  1440 * @readings[0].date.day_number() + 60 * @readings[0].hour
+}
+
 // Returns the position in `days` of the day that this hour is in.
 pub fn Forecast.day_of(self, hour: Size) -> Size { (@readings[0].hour + hour) / 24 }
 

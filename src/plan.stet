@@ -4,7 +4,8 @@ import ./cooperative { Cooperative }
 import ./field_account { FieldAccount }
 import ./forecast { Forecast }
 import ./turns {
-  Turn, check_timetable, deliveries, draws, is_timetable, volume_in, volume_on, volume_to,
+  Turn, check_limits, check_timetable, deliveries, draws, is_timetable, volume_in, volume_on,
+  volume_to,
 }
 
 pub type Plan {
@@ -53,6 +54,7 @@ pub fn Plan.of(
   claim result.turns == old turns
 
   check_timetable(cooperative, forecast, turns)
+  check_limits(cooperative, forecast, turns)
   canal = CanalAccount.of(cooperative, forecast, draws(cooperative, forecast, turns))
   delivered = deliveries(cooperative, forecast, turns)
   var fields = List<FieldAccount>()

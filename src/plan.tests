@@ -70,3 +70,17 @@ test "turns may use the last minute of a day, the last room in a field and the l
   ])
   expect plan.canal.end == 0
 }
+
+fn with_limits(limits: Str, turns: [Turn]) -> Plan {
+  setup = Setup { level_cm: 60, pump_limits: [limits], plots: [Plot {}, Plot {}] }
+  Plan.of(setup.cooperative(), river_of(salty(1), 22), copy turns)
+}
+
+test "a turn may fill the time that's allowed, and not a minute more" {
+  sim.allow_panics(1)
+  limits = `"hours": ["22:10-22:40"]`
+  expect with_limits(limits, [Turn { field: 0, start: 10, end: 40 }]).canal.pumped() == 3000
+
+  longer = each(Turn { field: 0, start: 9, end: 40 }, Turn { field: 0, start: 10, end: 41 })
+  expect tasks.isolated(() => with_limits(limits, [longer]).canal.end) fails tasks.StopReport { .. }
+}

@@ -26,13 +26,20 @@ pub data Setup {
   gate_rate: Int = 1000,
   canal_loss: Int = 0,
   pump_rates: List<Int> = [100],
+  pump_limits: List<Text> = [],  // The further members of the first pumps' JSON.
   plots: List<Plot> = [],
 }
 
 pub fn Setup.cooperative(self) -> Cooperative {
   var pumps = List<Text>(), fields = List<Text>()
   for at, rate in @pump_rates {
-    pumps.push("\{\"name\": \"P{at}\", \"liters_per_minute\": {rate}}")
+    limits = if @pump_limits.get(at) is some(members) and members != "" {
+      ", {members}"
+    } else {
+      ""
+    }
+
+    pumps.push("\{\"name\": \"P{at}\", \"liters_per_minute\": {rate}{limits}}")
   }
 
   for at, plot in @plots {

@@ -310,3 +310,48 @@ test "a turn isn't brought forward if that would leave water unused beside a sho
   expect plan.turns.map(turn => (Int(turn.start), Int(turn.end))) == [(60, 83), (180, 203)]
   expect plan.canal.end < 3000
 }
+
+// A full canal, and a pump that gives a hectare a millimeter in ten minutes.
+fn limited(limits: Str, plots: [Plot] = [hectare]) -> Setup {
+  Setup { ..full_canal(plots), pump_rates: [1000], pump_limits: [limits] }
+}
+
+const hectare = Plot { area: 10_000, max: 60 }
+
+// Returns each turn's field, and its times in hours and minutes since the forecast began.
+fn times(plan: Plan) -> List<Text> {
+  plan.turns.map(turn => "F{turn.field} {clock(turn.start)}-{clock(turn.end)}")
+}
+
+fn clock(minute: Int) -> Text { "{(minute / 60).zero_pad(2)}:{(minute % 60).zero_pad(2)}" }
+
+test "a turn starts with the pump's hours, stops at a break, and goes on after it" {
+  plan = run(limited(`"hours": ["14:00-18:00", "05:30-06:30"]`), salty(1))
+  expect times(plan) == ["F0 05:30-06:30", "F0 14:00-14:40"]
+}
+
+test "a span that crosses midnight covers the first morning, and spans may overlap" {
+  setup = limited(`"hours": ["23:00-00:40", "00:20-01:00"]`, [Plot { ..hectare, loss: 12 }])
+  expect times(run(setup, salty(2)))
+    == ["F0 00:00-01:00", "F0 23:00-24:00", "F0 24:00-25:00", "F0 47:00-48:00"]
+}
+
+test "spans that touch make no break" {
+  expect times(run(limited(`"hours": ["06:20-24:00", "05:30-06:20"]`), salty(1)))
+    == ["F0 05:30-07:10"]
+}
+
+test "a pump with an empty list of hours never runs" {
+  expect run(limited(`"hours": []`), fresh(2)).turns.is_empty()
+}
+
+test "a field that's short of pump time doesn't make another wait for the evening's tide" {
+  setup = Setup {
+    ..full_canal([Plot { area: 20_000, depth: 0, min: 10, max: 30 }, Plot { pump: 1 }]),
+    level_cm: 90,
+    pump_rates: [2000, 100],
+    pump_limits: [`"hours": ["05:30-24:00"]`, `"hours": []`],
+  }
+
+  expect run(setup, evening_tide + evening_tide).turns[0].start == 330
+}

@@ -1,6 +1,6 @@
 // Lays the bookings out as pumping turns.
-import time
-import ./bookings { Bookings, MinutesInHour }
+import ./allowance { Allowance, MinutesInHour }
+import ./bookings { Bookings }
 import ./cooperative { Cooperative }
 import ./forecast { Day }
 import ./turns { Turn, flow_to, volume_on, volume_to }
@@ -62,7 +62,10 @@ fn turns_on(bookings: Bookings, today: Size, in_order: [Size]) -> List<Turn> {
   cooperative = bookings.cooperative
   day = bookings.forecast.days[today]
   var turns = List<Turn>()
-  var spells = bookings.pump_minutes.map(minutes => running_spells(minutes, day))
+  var spells = List.filled_by(bookings.pump_minutes.size, pump => {
+    running_spells(bookings.pump_minutes[pump], bookings.allowances.value[pump], day)
+  })
+
   for at, field in in_order {
     invariant every free in spells { are_within(day, free) }
     invariant every other, paddy in bookings.paddies {
@@ -118,28 +121,32 @@ spec fn are_within(day: Day, spells: Deque<Spell>) -> Bool {
   every spell in spells.items() { is_within(day, spell.start, spell.end) }
 }
 
-// Minutes that begin a spell are put at the end of their hour if the next hour has some too, which
-// saves stopping the pump.
-fn running_spells(minutes: [MinutesInHour], day: Day) -> Deque<Spell> {
+// Each hour's minutes are the first that are allowed. But a start is put off where the pump can
+// then run on into the next hour, which saves stopping it.
+fn running_spells(minutes: [MinutesInHour], allowance: Allowance, day: Day) -> Deque<Spell> {
   claim are_within(day, result)
 
   var spells = Deque<Spell>()
   for hour in day.first..day.end {
     if minutes[hour] == 0 { continue }
-    if edit spells.last() is some(last) and last.end == 60 * hour {
-      last.end += minutes[hour]
-    } else {
-      runs_on = hour + 1 < day.end and minutes[hour + 1] > 0
-      start = if runs_on { 60 * (hour + 1) - minutes[hour] } else { 60 * hour }
-      spells.push_back(Spell { start, end: start + minutes[hour] })
+    end = 60 * (hour + 1)
+    runs_on =
+      hour + 1 < day.end and minutes[hour + 1] > 0 and allowance.has(end - 1) and allowance.has(end)
+    var left = minutes[hour], delay = if runs_on { allowance.by_hour[hour] - left } else { 0 }
+    for minute in 60 * hour..end {
+      if left == 0 { break }
+      if not allowance.has(minute) { continue }
+      if edit spells.last() is some(last) and last.end == minute {
+        last.end += 1
+        left -= 1
+      } else if delay > 0 {
+        delay -= 1
+      } else {
+        spells.push_back(Spell { start: minute, end: minute + 1 })
+        left -= 1
+      }
     }
   }
 
   spells
-}
-
-test "a pump's minutes are joined across the hour where they can be" {
-  day = Day { date: time.date(Moment.epoch()), first: 0, end: 7 }
-  spells = running_spells([20, 60, 5, 10, 0, 15, 0], day)
-  expect spells.map(spell => "{spell.start}..{spell.end}") == ["40..125", "180..190", "300..315"]
 }

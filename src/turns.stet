@@ -1,4 +1,5 @@
 // Pumping turns, and the water that they move.
+import ./allowance { Allowance }
 import ./cooperative { Cooperative }
 import ./forecast { Day, Forecast }
 
@@ -57,6 +58,20 @@ pub fn check_timetable(cooperative: Cooperative, forecast: Forecast, turns: [Tur
 
     latest_start = turn.start
     free_at[pump] = turn.end
+  }
+}
+
+// Panics unless every pump keeps to its limits.
+pub fn check_limits(cooperative: Cooperative, forecast: Forecast, turns: [Turn]) {
+  for at, pump in cooperative.pumps {
+    if pump.limits is none { continue }
+    allowance = Allowance.of(pump, forecast)
+    for turn in turns {
+      if cooperative.pump_of_field[turn.field] != at { continue }
+      for minute in turn.start..turn.end {
+        if not allowance.has(minute) { panic("a pump runs only when it's allowed to") }
+      }
+    }
   }
 }
 

@@ -1,0 +1,73 @@
+// A pump, and the limits on when it may run.
+import json { Json, RawJson }
+import ./units { LitersPerMinute }
+
+pub type MinutesInDay = Int where 0 <= it <= 1440
+
+// The minutes `from..until` after each midnight. It crosses midnight if `until` is the smaller.
+pub data Span { from: MinutesInDay, until: MinutesInDay } where from < 1440, from != until
+
+pub fn Span.covers(self, clock: Int) -> Bool {
+  if @from < @until { @from <= clock < @until } else { clock >= @from or clock < @until }
+}
+
+pub data Limits { hours: List<Span> = [Span { from: 0, until: 1440 }] }
+
+// `limits` is none if the file gives the pump none of their names.
+pub data Pump { name: Text, rate: LitersPerMinute, limits: Limits? }
+
+// A pump as it's written in the file. Its limits are read afterward, so that the message for any
+// mistake in them can name the pump.
+pub data PumpEntry { name: Text, rate: LitersPerMinute, hours: RawJson? }
+
+pub PumpEntry is Json { rate as "liters_per_minute" }
+
+pub type LimitMistake = malformed_hours | malformed_span(Text) | equal_ends(Text)
+
+LimitMistake is Shown {
+  fn text(self) -> Text {
+    match self {
+      :malformed_hours => `hours must be a list, such as ["05:30-09:30"]`
+      :malformed_span(span) => "\"{span}\" isn't a span of hours, such as \"05:30-09:30\""
+      :equal_ends(span) => "the span \"{span}\" must not end when it starts"
+    }
+  }
+}
+
+pub fn PumpEntry.read_limits(self) -> Limits? {
+  if @hours is none { return none }
+
+  var limits = Limits {}
+  if @hours is some(hours) { limits.hours = read_hours(hours) }
+  limits
+}
+
+fn read_hours(written: RawJson) -> List<Span> {
+  spans = json.decode_strict<List<Text>>(written.text()) catch _ {
+    fail LimitMistake.malformed_hours
+  }
+
+  spans.map(span => parse_span(span))
+}
+
+fn parse_span(text: Str) -> Span {
+  (start, some(end)) = text.cut('-') else fail LimitMistake.malformed_span(text)
+  from = parse_clock(start) else fail LimitMistake.malformed_span(text)
+  until = if end == "24:00" {
+    1440
+  } else {
+    parse_clock(end) else fail LimitMistake.malformed_span(text)
+  }
+
+  if from == until { fail LimitMistake.equal_ends(text) }
+  Span { from, until }
+}
+
+// Reads a time from 00:00 to 23:59, as the minutes since midnight.
+fn parse_clock(text: Str) -> Int? {
+  (hour_digits, some(minute_digits)) = text.cut(':') else return none
+  if hour_digits.size != 2 or minute_digits.size != 2 { return none }
+  hour = try hour_digits.parse_digits(10)
+  minute = try minute_digits.parse_digits(10)
+  if hour < 24 and minute < 60 { 60 * Int(hour) + Int(minute) } else { none }
+}
