@@ -28,5 +28,15 @@ pub fn Allowance.has(self, minute: Size) -> Bool {
 fn allowed_minutes(limits: Limits, forecast: Forecast) -> List<Bool> {
   start = forecast.first_minute()
   by_clock = List.filled_by(1440, clock => limits.hours.any(span => span.covers(clock)))
-  List.filled_by(60 * forecast.readings.size, minute => by_clock[(start + minute).floor_mod(1440)])
+  var allowed = List.filled_by(
+    60 * forecast.readings.size,
+    minute => by_clock[(start + minute).floor_mod(1440)],
+  )
+  for outage in limits.outages {
+    for minute in max(outage.from - start, 0)..min(outage.until - start, allowed.size) {
+      allowed[minute] = false
+    }
+  }
+
+  allowed
 }

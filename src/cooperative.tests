@@ -1,3 +1,5 @@
+import ./samples { outages }
+
 const sample = `
   {
     "salt_limit_g_per_l": 1.5,
@@ -116,4 +118,51 @@ test "a span with equal ends is refused" {
 test "hours that aren't a list of spans are refused" {
   expect limit_refusal(`"hours": ` + each(`"06:00-07:00"`, "null", "[6]", "[null]", `{}`))
     == `pump "South": hours must be a list, such as ["05:30-09:30"]`
+}
+
+test "an outage may be a minute long, or lie in any year" {
+  times: [(Str, Str)] = [
+    ("2028-02-29 23:59", "2028-03-01 00:00"),
+    ("0000-01-01 00:00", "9999-12-31 23:59"),
+  ]
+  expect limit_refusal(outages(times)) == "accepted"
+}
+
+test "a malformed or impossible time in an outage is refused by its pump's name" {
+  written = each(
+    "",
+    "2027-02-02",
+    "07:30",
+    "2027-02-02T07:30",
+    "2027-02-02  07:30",
+    "2027-2-2 07:30",
+    "2027-02-02 7:30",
+    "2027-02-02 07:30:00",
+    "2027-02-29 07:30",
+    "2027-13-01 07:30",
+    "2027-02-02 07:60",
+    "2027-02-02 24:00",
+  )
+  outage = each((written, "2030-01-01 00:00"), ("2020-01-01 00:00", written))
+  expect limit_refusal(outages([outage]))
+    == "pump \"South\": \"{written}\" isn't a date and time, such as \"2027-02-02 07:30\""
+}
+
+test "an outage has to end after it starts" {
+  until = each("2027-02-01 07:30", "2027-02-01 16:30", "2027-01-31 18:00")
+  expect limit_refusal(outages([("2027-02-01 16:30", until)]))
+    == `pump "South": the outage from 2027-02-01 16:30 must end after it starts`
+}
+
+test "outages that aren't a list with just those two names are refused" {
+  written = each(
+    "null",
+    `["2027-02-02 07:30"]`,
+    `[{"from": "2027-02-02 07:30"}]`,
+    `[{"from": 7, "until": 16}]`,
+    `{"from": "2027-02-02 07:30", "until": "2027-02-02 16:30"}`,
+    `[{"from": "2027-02-02 07:30", "until": "2027-02-02 16:30", "why": "repairs"}]`,
+  )
+  expect limit_refusal(`"outages": ` + written)
+    == `pump "South": outages must be a list, and each must have just a "from" and an "until"`
 }

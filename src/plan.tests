@@ -1,6 +1,6 @@
 import sim
 import tasks
-import ./samples { Plot, Setup, river_of, salty }
+import ./samples { Plot, Setup, outages, river_of, salty }
 
 fn depths(plan: Plan, field: Size) -> List<Int> {
   plan.fields[field].days.map(day => day.end / 1000)
@@ -78,7 +78,10 @@ fn with_limits(limits: Str, turns: [Turn]) -> Plan {
 
 test "a turn may fill the time that's allowed, and not a minute more" {
   sim.allow_panics(1)
-  limits = `"hours": ["22:10-22:40"]`
+  limits = each(
+    Text(`"hours": ["22:10-22:40"]`),
+    outages([("2027-02-01 22:09", "2027-02-01 22:10"), ("2027-02-01 22:40", "2027-02-01 22:41")]),
+  )
   expect with_limits(limits, [Turn { field: 0, start: 10, end: 40 }]).canal.pumped() == 3000
 
   longer = each(Turn { field: 0, start: 9, end: 40 }, Turn { field: 0, start: 10, end: 41 })

@@ -1,5 +1,6 @@
 // A pump, and the limits on when it may run.
 import json { Json, RawJson }
+import time
 import ./units { LitersPerMinute }
 
 pub type MinutesInDay = Int where 0 <= it <= 1440
@@ -11,18 +12,31 @@ pub fn Span.covers(self, clock: Int) -> Bool {
   if @from < @until { @from <= clock < @until } else { clock >= @from or clock < @until }
 }
 
-pub data Limits { hours: List<Span> = [Span { from: 0, until: 1440 }] }
+// The minutes `from..until`, counted from when 1970 began.
+pub data Outage { from: Int, until: Int } where from < until
+
+pub data Limits { hours: List<Span> = [Span { from: 0, until: 1440 }], outages: List<Outage> = [] }
 
 // `limits` is none if the file gives the pump none of their names.
 pub data Pump { name: Text, rate: LitersPerMinute, limits: Limits? }
 
 // A pump as it's written in the file. Its limits are read afterward, so that the message for any
 // mistake in them can name the pump.
-pub data PumpEntry { name: Text, rate: LitersPerMinute, hours: RawJson? }
+pub data PumpEntry { name: Text, rate: LitersPerMinute, hours: RawJson?, outages: RawJson? }
 
 pub PumpEntry is Json { rate as "liters_per_minute" }
 
-pub type LimitMistake = malformed_hours | malformed_span(Text) | equal_ends(Text)
+data OutageEntry { from: Text, until: Text }
+
+OutageEntry is Json
+
+pub type LimitMistake =
+  | malformed_hours
+  | malformed_span(Text)
+  | equal_ends(Text)
+  | malformed_outages
+  | malformed_time(Text)
+  | early_end(from: Text)
 
 LimitMistake is Shown {
   fn text(self) -> Text {
@@ -30,15 +44,20 @@ LimitMistake is Shown {
       :malformed_hours => `hours must be a list, such as ["05:30-09:30"]`
       :malformed_span(span) => "\"{span}\" isn't a span of hours, such as \"05:30-09:30\""
       :equal_ends(span) => "the span \"{span}\" must not end when it starts"
+      :malformed_outages =>
+        `outages must be a list, and each must have just a "from" and an "until"`
+      :malformed_time(text) => "\"{text}\" isn't a date and time, such as \"2027-02-02 07:30\""
+      :early_end(from) => "the outage from {from} must end after it starts"
     }
   }
 }
 
 pub fn PumpEntry.read_limits(self) -> Limits? {
-  if @hours is none { return none }
+  if @hours is none and @outages is none { return none }
 
   var limits = Limits {}
   if @hours is some(hours) { limits.hours = read_hours(hours) }
+  if @outages is some(outages) { limits.outages = read_outages(outages) }
   limits
 }
 
@@ -61,6 +80,27 @@ fn parse_span(text: Str) -> Span {
 
   if from == until { fail LimitMistake.equal_ends(text) }
   Span { from, until }
+}
+
+fn read_outages(written: RawJson) -> List<Outage> {
+  entries = json.decode_strict<List<OutageEntry>>(written.text()) catch _ {
+    fail LimitMistake.malformed_outages
+  }
+
+  entries.map(entry => parse_outage(entry))
+}
+
+fn parse_outage(entry: OutageEntry) -> Outage {
+  from = parse_date_and_time(entry.from) else fail LimitMistake.malformed_time(entry.from)
+  until = parse_date_and_time(entry.until) else fail LimitMistake.malformed_time(entry.until)
+  if until <= from { fail LimitMistake.early_end(from: entry.from) }
+  Outage { from, until }
+}
+
+// Reads a time as GATE TIMES writes it, as the minutes since 1970 began.
+fn parse_date_and_time(text: Str) -> Int? {
+  (date, some(clock)) = text.cut(' ') else return none
+  1440 * (try time.Date.parse(date)).day_number() + try parse_clock(clock)
 }
 
 // Reads a time from 00:00 to 23:59, as the minutes since midnight.

@@ -59,6 +59,12 @@ pub fn Setup.cooperative(self) -> Cooperative {
     """)
 }
 
+// Writes a pump's outages as a member of its JSON.
+pub fn outages(times: [(Str, Str)]) -> Text {
+  entries = times.map(((from, until)) => "\{\"from\": \"{from}\", \"until\": \"{until}\"}")
+  "\"outages\": [{entries.join(", ")}]"
+}
+
 pub fn fresh(days: Size) -> List<(Int, Int)> { List.filled(24 * days, (150, 200)) }
 
 pub fn salty(days: Size) -> List<(Int, Int)> { List.filled(24 * days, (150, 4000)) }

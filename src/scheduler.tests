@@ -1,5 +1,5 @@
 import ./field { Stage }
-import ./samples { Plot, Setup, fresh, river_of, salty }
+import ./samples { Plot, Setup, fresh, outages, river_of, salty }
 import ./turns { Turn }
 
 fn run(setup: Setup, river: [(Int, Int)]) -> Plan { schedule(setup.cooperative(), river_of(river)) }
@@ -354,4 +354,26 @@ test "a field that's short of pump time doesn't make another wait for the evenin
   }
 
   expect run(setup, evening_tide + evening_tide).turns[0].start == 330
+}
+
+test "what an outage would keep from a field is pumped earlier, as far as it has room" {
+  (max, pumped) = each((60, 300), (50, 200))
+  cuts =
+    outages([("2027-02-03 07:30", "2027-02-09 00:00"), ("2027-02-02 00:00", "2027-02-03 12:00")])
+  expect given(run(limited(cuts, [Plot { ..hectare, max }]), salty(3))) == [[pumped, 0, 0]]
+}
+
+test "outages outside the forecast, even those that touch it, hold nothing back" {
+  cuts =
+    outages([("1969-02-01 00:00", "2027-02-01 00:00"), ("2027-02-02 00:00", "9999-02-01 00:00")])
+  setup = Setup { ..limited(cuts), pump_rates: [10] }
+  expect times(run(setup, salty(1))) == ["F0 00:00-24:00"]
+}
+
+test "a sensitive field has the first call on the time before an outage" {
+  cuts =
+    outages([("2027-01-31 18:00", "2027-02-01 07:00"), ("2027-02-02 05:00", "2027-02-02 16:30")])
+  setup =
+    limited(cuts + `, "hours": ["06:00-11:00"]`, [hectare, Plot { ..hectare, stage: :booting }])
+  expect times(run(setup, salty(2))) == ["F1 07:00-10:20", "F0 10:20-11:00"]
 }
