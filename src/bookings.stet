@@ -214,7 +214,7 @@ fn Bookings.leaves_water_unused(self) -> Bool {
     pump = @cooperative.pump_of_field[field]
     rate = @cooperative.rate_for(field)
     for at, day in @forecast.days {
-      if paddy.shortfall(at) == 0 { continue }
+      if paddy.shortfall(at) == 0 or @minutes_left(pump, at) == 0 { continue }
       for hour in day.first..day.end {
         if @free_minutes(pump, hour) > 0 and @supply.spare(hour) >= rate { return true }
       }
@@ -242,6 +242,12 @@ fn Bookings.waits_on(self, pump: Size, day: Day) -> Bool {
 // Returns how many of the minutes that the pump may run in this hour aren't booked yet.
 fn Bookings.free_minutes(self, pump: Size, hour: Size) -> Int {
   @allowances.value[pump].by_hour[hour] - @pump_minutes[pump][hour]
+}
+
+// Returns how much of this day's limit isn't booked yet, or none if the pump has no daily limit.
+fn Bookings.minutes_left(self, pump: Size, day: Size) -> Int? {
+  limit = try @cooperative.pumps[pump].daily_limit()
+  limit - minutes_on(@pump_minutes[pump], @forecast.days[day])
 }
 
 // Adds up, over all the days, how many liters the group's fields are below their least depths.
@@ -371,12 +377,13 @@ fn Bookings.book_pump(
   is_sensitive: Bool,
 ) -> Int {
   rate = @cooperative.pumps[pump].rate
+  most = min(wanted, @minutes_left(pump, @forecast.day_of(hours.first)) else wanted)
   var booked = 0
   for hour in hours.first..hours.end {
-    if booked == wanted { break }
+    if booked == most { break }
     free = @free_minutes(pump, hour)
     if free == 0 { continue }
-    minutes = min(min(wanted - booked, free), @available(source, hour) / rate)
+    minutes = min(min(most - booked, free), @available(source, hour) / rate)
     @supply.draw(hour, minutes * rate)
     @pump_minutes[pump][hour] += minutes
     if is_sensitive { @sensitive_minutes[pump][hour] += minutes }

@@ -166,3 +166,11 @@ test "outages that aren't a list with just those two names are refused" {
   expect limit_refusal(`"outages": ` + written)
     == `pump "South": outages must be a list, and each must have just a "from" and an "until"`
 }
+
+test "a daily limit is a whole number from 0 to 1440" {
+  expect limit_refusal(`"max_minutes_per_day": ` + each("0", "1440")) == "accepted"
+
+  written = each("-1", "1441", "7.5", "99999999999999999999", `"480"`, "null", "[480]")
+  expect limit_refusal(`"max_minutes_per_day": ` + written)
+    == `pump "South": max_minutes_per_day must be a whole number from 0 to 1440`
+}

@@ -87,3 +87,16 @@ test "a turn may fill the time that's allowed, and not a minute more" {
   longer = each(Turn { field: 0, start: 9, end: 40 }, Turn { field: 0, start: 10, end: 41 })
   expect tasks.isolated(() => with_limits(limits, [longer]).canal.end) fails tasks.StopReport { .. }
 }
+
+test "a daily limit covers all of a pump's fields, and starts afresh at midnight" {
+  sim.allow_panics(1)
+  turns = [
+    Turn { field: 0, start: 0, end: 20 },
+    Turn { field: 1, start: 110, end: 120 },
+    Turn { field: 1, start: 120, end: 145 },
+  ]
+  expect with_limits(`"max_minutes_per_day": 30`, turns).canal.pumped() == 5500
+  expect tasks.isolated(
+    () => with_limits(`"max_minutes_per_day": 29`, turns).canal.end
+  ) fails tasks.StopReport { .. }
+}

@@ -15,16 +15,31 @@ pub fn Span.covers(self, clock: Int) -> Bool {
 // The minutes `from..until`, counted from when 1970 began.
 pub data Outage { from: Int, until: Int } where from < until
 
-pub data Limits { hours: List<Span> = [Span { from: 0, until: 1440 }], outages: List<Outage> = [] }
+pub data Limits {
+  hours: List<Span> = [Span { from: 0, until: 1440 }],
+  outages: List<Outage> = [],
+  daily_limit: MinutesInDay? = none,
+}
 
 // `limits` is none if the file gives the pump none of their names.
 pub data Pump { name: Text, rate: LitersPerMinute, limits: Limits? }
 
+pub fn Pump.daily_limit(self) -> MinutesInDay? { (try @limits).daily_limit }
+
 // A pump as it's written in the file. Its limits are read afterward, so that the message for any
 // mistake in them can name the pump.
-pub data PumpEntry { name: Text, rate: LitersPerMinute, hours: RawJson?, outages: RawJson? }
+pub data PumpEntry {
+  name: Text,
+  rate: LitersPerMinute,
+  hours: RawJson?,
+  outages: RawJson?,
+  daily_limit: RawJson?,
+}
 
-pub PumpEntry is Json { rate as "liters_per_minute" }
+pub PumpEntry is Json {
+  rate as "liters_per_minute"
+  daily_limit as "max_minutes_per_day"
+}
 
 data OutageEntry { from: Text, until: Text }
 
@@ -37,6 +52,7 @@ pub type LimitMistake =
   | malformed_outages
   | malformed_time(Text)
   | early_end(from: Text)
+  | bad_daily_limit
 
 LimitMistake is Shown {
   fn text(self) -> Text {
@@ -48,16 +64,18 @@ LimitMistake is Shown {
         `outages must be a list, and each must have just a "from" and an "until"`
       :malformed_time(text) => "\"{text}\" isn't a date and time, such as \"2027-02-02 07:30\""
       :early_end(from) => "the outage from {from} must end after it starts"
+      :bad_daily_limit => "max_minutes_per_day must be a whole number from 0 to 1440"
     }
   }
 }
 
 pub fn PumpEntry.read_limits(self) -> Limits? {
-  if @hours is none and @outages is none { return none }
+  if @hours is none and @outages is none and @daily_limit is none { return none }
 
   var limits = Limits {}
   if @hours is some(hours) { limits.hours = read_hours(hours) }
   if @outages is some(outages) { limits.outages = read_outages(outages) }
+  if @daily_limit is some(minutes) { limits.daily_limit = read_daily_limit(minutes) }
   limits
 }
 
@@ -95,6 +113,10 @@ fn parse_outage(entry: OutageEntry) -> Outage {
   until = parse_date_and_time(entry.until) else fail LimitMistake.malformed_time(entry.until)
   if until <= from { fail LimitMistake.early_end(from: entry.from) }
   Outage { from, until }
+}
+
+fn read_daily_limit(written: RawJson) -> MinutesInDay {
+  json.decode_strict<MinutesInDay>(written.text()) catch _ { fail LimitMistake.bad_daily_limit }
 }
 
 // Reads a time as GATE TIMES writes it, as the minutes since 1970 began.

@@ -341,8 +341,8 @@ test "spans that touch make no break" {
     == ["F0 05:30-07:10"]
 }
 
-test "a pump with an empty list of hours never runs" {
-  expect run(limited(`"hours": []`), fresh(2)).turns.is_empty()
+test "a pump with an empty list of hours, or a daily limit of 0, never runs" {
+  expect run(limited(each(`"hours": []`, `"max_minutes_per_day": 0`)), fresh(2)).turns.is_empty()
 }
 
 test "a field that's short of pump time doesn't make another wait for the evening's tide" {
@@ -350,10 +350,11 @@ test "a field that's short of pump time doesn't make another wait for the evenin
     ..full_canal([Plot { area: 20_000, depth: 0, min: 10, max: 30 }, Plot { pump: 1 }]),
     level_cm: 90,
     pump_rates: [2000, 100],
-    pump_limits: [`"hours": ["05:30-24:00"]`, `"hours": []`],
+    pump_limits: [`"hours": ["05:30-24:00"]`, each(`"hours": []`, `"max_minutes_per_day": 5`)],
   }
 
-  expect run(setup, evening_tide + evening_tide).turns[0].start == 330
+  expect run(setup, evening_tide + evening_tide).turns.first_where(turn => turn.field == 0)?.start
+    == 330
 }
 
 test "what an outage would keep from a field is pumped earlier, as far as it has room" {
@@ -376,4 +377,20 @@ test "a sensitive field has the first call on the time before an outage" {
   setup =
     limited(cuts + `, "hours": ["06:00-11:00"]`, [hectare, Plot { ..hectare, stage: :booting }])
   expect times(run(setup, salty(2))) == ["F1 07:00-10:20", "F0 10:20-11:00"]
+}
+
+test "a part of a day has the whole limit, and a sensitive field has the first call on it" {
+  setup = limited(`"max_minutes_per_day": 75`, [hectare, Plot { ..hectare, stage: :flowering }])
+  plan = schedule(setup.cooperative(), river_of(salty(1)[..12], 12))
+  expect times(plan) == ["F1 00:00-00:50", "F0 00:50-01:15"]
+}
+
+test "a daily limit is spent ahead on a sensitive field that will need more than it allows" {
+  plots: List<Plot> = [hectare, Plot { ..hectare, stage: :flowering, depth: 40 }]
+  expect given(run(limited(`"max_minutes_per_day": 80`, plots), salty(3)))
+    == [[40, 0, 0], [40, 80, 80]]
+}
+
+test "topping up keeps to the daily limit" {
+  expect given(run(limited(`"max_minutes_per_day": 130`), fresh(2))) == [[130, 130]]
 }

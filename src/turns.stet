@@ -66,11 +66,18 @@ pub fn check_limits(cooperative: Cooperative, forecast: Forecast, turns: [Turn])
   for at, pump in cooperative.pumps {
     if pump.limits is none { continue }
     allowance = Allowance.of(pump, forecast)
+    var used = List.filled(forecast.days.size, 0)
     for turn in turns {
       if cooperative.pump_of_field[turn.field] != at { continue }
       for minute in turn.start..turn.end {
         if not allowance.has(minute) { panic("a pump runs only when it's allowed to") }
       }
+
+      used[forecast.day_of(turn.start / 60)] += turn.end - turn.start
+    }
+
+    if pump.daily_limit() is some(limit) and used.any(minutes => minutes > limit) {
+      panic("a pump keeps to its daily limit")
     }
   }
 }
