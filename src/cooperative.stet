@@ -80,6 +80,10 @@ pub fn Cooperative.rate_for(self, field: Size) -> LitersPerMinute {
   @pumps[@pump_of_field[field]].rate
 }
 
+pub fn Cooperative.without_limits(self) -> Cooperative {
+  Cooperative { ..self, pumps: @pumps.map(pump => Pump { ..pump, limits: none }) }
+}
+
 // Fails unless every name is different. `kind` says what they're the names of.
 fn positions_by_name(kind: Str, names: [Text]) -> Map<Text, Size> {
   claim if succeeds {

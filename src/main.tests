@@ -89,6 +89,23 @@ test "a mistake in a file exits with 1, and a missing file with 2" with scenario
   })
 }
 
+test "a mistake in a pump's limits exits with 1, and names the pump" with scenarios {
+  (limits, message) = each(
+    (`"hours": ["06:00-06:00"]`, `the span "06:00-06:00" must not end when it starts`),
+    (
+      `"outages": [{"from": "2027-02-01 16:30", "until": "2027-02-01 07:30"}]`,
+      "the outage from 2027-02-01 16:30 must end after it starts",
+    ),
+  )
+  with_tool(() => {
+    write_file("coop.json", two_fields.replace(": 100}", ": 100, {limits}}"))
+    expect run_command("coop.json river.csv") == CommandResult {
+      exit_code: 1,
+      stderr: "water-turns: coop.json: pump \"North\": {message}\n",
+    }
+  })
+}
+
 test "a wrong command line exits with 2" with scenarios {
   (arguments, count) = each(("", "few"), ("coop.json", "few"), ("coop.json river.csv x", "many"))
   with_tool(() => {

@@ -4,6 +4,7 @@ import zone
 import ./field { Field }
 import ./keeper
 import ./plan { Plan }
+import ./pump_time
 import ./units { FineMillimeters, Liters }
 
 pub fn report(plan: Plan) -> Text {
@@ -14,6 +15,7 @@ pub fn report(plan: Plan) -> Text {
     gate_times(plan),
     keeper_times(plan),
     pumping_turns(plan),
+    pump_times(plan),
     field_depths(plan),
     water_account(plan),
   ]
@@ -80,6 +82,32 @@ fn pumping_turns(plan: Plan) -> Text {
   }
 
   section("PUMPING TURNS", rows, [:left, :left, :left, :left, :right])
+}
+
+// Returns none if no pump has limits.
+fn pump_times(plan: Plan) -> Text? {
+  pumps = plan.cooperative.pumps
+  if pumps.all(pump => pump.limits is none) { return none }
+
+  var rows: List<List<Text>> = [["Pump", "Allowed", "Used"]]
+  for at, pump in pumps {
+    rows.push([
+      pump.name,
+      pump_time.allowed(plan, at).with_commas(),
+      pump_time.used(plan, at).with_commas(),
+    ])
+  }
+
+  section("PUMP TIME (minutes)", rows, [:left, :right, :right]) + cause_of_shortage(plan)
+}
+
+fn cause_of_shortage(plan: Plan) -> Str {
+  if plan.first_shortage() is none { return "" }
+  if pump_time.is_short_without_limits(plan) {
+    "Even without these limits, a field would run short.\n"
+  } else {
+    "Without these limits, no field would run short.\n"
+  }
 }
 
 fn field_depths(plan: Plan) -> Text {
