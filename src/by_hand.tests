@@ -3,15 +3,16 @@ import ./replay { Printed, follow_draws, is_sensitive, loss_of, shortfalls, turn
 import ./samples { Setup }
 import ./seasons { Season }
 
-// The turns that a manager has written down so far. `busy` has each pump's minutes in each hour,
-// and `given` has each field's liters on each day.
+// The turns that a manager has written down so far. `free` has the minutes that each pump could
+// still run in each hour, and `diesel` on each day. `given` has each field's liters on each day.
 type Notebook {
   setup: Setup,
   river: List<(Int, Int)>,
   first_hour: Int,
   days: Size,
   drawn: List<Int>,
-  busy: List<[Int; 2]>,
+  free: List<List<Int>>,
+  diesel: List<List<Int>>,
   given: List<List<Int>>,
   turns: List<Printed> = [],
 }
@@ -26,7 +27,11 @@ fn Notebook.new(season: Season) -> Notebook {
     first_hour: season.first_hour,
     days,
     drawn: List.filled(24 * days, 0),
-    busy: List.filled(24 * days, [0, 0]),
+    free: List.filled_by(
+      2,
+      pump => List.filled_by(24 * days, hour => season.allowed_in(pump, hour)),
+    ),
+    diesel: List.filled_by(2, pump => List.filled(days, season.daily_limit(pump))),
   }
 }
 
@@ -61,7 +66,8 @@ fn Notebook.need(self, field: Int, day: Int) -> Int {
 fn Notebook.add_turn(edit self, field: Int, hour: Int, wanted: Int) {
   pump = @setup.plots[field].pump
   rate = @setup.pump_rates[pump]
-  minutes = min(60 - @busy[hour][pump], wanted).partition_point(minute => {
+  free = min(@free[pump][hour], @diesel[pump][hour / 24])
+  minutes = min(free, wanted).partition_point(minute => {
     follow_draws(@setup, @first_hour, @river, at => {
       @drawn[at] + if at == hour { (minute + 1) * rate } else { 0 }
     }) is not none
@@ -69,9 +75,10 @@ fn Notebook.add_turn(edit self, field: Int, hour: Int, wanted: Int) {
 
   if minutes == 0 { return }
   liters = minutes * rate
-  from = 60 * hour + @busy[hour][pump]
+  from = 60 * hour  // Where it lies within its hour makes no difference to the water.
   @turns.push(Printed { from, to: from + minutes, liters, pump, field })
-  @busy[hour][pump] += minutes
+  @free[pump][hour] -= minutes
+  @diesel[pump][hour / 24] -= minutes
   @drawn[hour] += liters
   @given[field][hour / 24] += liters
 }
@@ -150,10 +157,11 @@ fn expect_no_worse_than(season: Season, by_hand: [Printed]) {
 }
 
 test "no plan is worse than simply filling the fields" (
-  season: Season,
+  drawn: Season,
   habit: Habit,
   hourly_rounds: Bool,
 ) {
+  season = drawn.with_and_without_limits()
   expect_no_worse_than(season, fill_by_hand(season, habit, hourly_rounds))
 }
 
@@ -162,16 +170,17 @@ test "no plan makes less of weak tides than simply filling the fields" (
   habit: Habit,
   hourly_rounds: Bool,
 ) {
-  weak = season.with_weak_tides()
+  weak = season.with_weak_tides().with_and_without_limits()
   expect_no_worse_than(weak, fill_by_hand(weak, habit, hourly_rounds))
 }
 
 // In rationing, the driest field goes first, as NOTES.md says.
 test "no plan is worse than giving water out only as it's needed" (
-  season: Season,
+  drawn: Season,
   looks_ahead: Bool,
   starts_early: Bool,
 ) {
+  season = drawn.with_and_without_limits()
   habit = Habit { driest_first: true, looks_ahead }
   expect_no_worse_than(season, ration_by_hand(season, habit, starts_early))
 }

@@ -58,6 +58,25 @@ pub fn Printed.minutes_in(self, from: Int, to: Int) -> Int {
   max(min(@to, to) - max(@from, from), 0)
 }
 
+// Returns the minutes that the pump runs in the hours `first..end`.
+pub fn minutes_run(turns: [Printed], pump: Int, first: Int, end: Int) -> Int {
+  turns.sum(turn => if turn.pump == pump { turn.minutes_in(60 * first, 60 * end) } else { 0 })
+}
+
+// Whether the pump stands idle in a minute of this hour that its hours and outages allow.
+pub fn has_free_minute(season: Season, turns: [Printed], pump: Int, hour: Int) -> Bool {
+  minutes_run(turns, pump, hour, hour + 1) < season.allowed_in(pump, hour)
+}
+
+// Whether the pump's limits and the canal's water would let it run a minute more in this hour.
+pub fn could_run_longer(season: Season, turns: [Printed], pump: Int, hour: Int) -> Bool {
+  midnight = hour - hour % 24
+  one_more = Printed { from: 60 * hour, to: 60 * hour + 1, liters: 0, pump }
+  has_free_minute(season, turns, pump, hour)
+    and minutes_run(turns, pump, midnight, midnight + 24) < season.daily_limit(pump)
+    and follow_canal(season, turns + [one_more]) is not none
+}
+
 // `row` is the canal's row of the water account. `inflows` and `ends` have an item for each hour.
 pub data FollowedCanal { row: List<Int>, inflows: List<Int>, ends: List<Int> }
 

@@ -1,12 +1,13 @@
 // These tests generate seasons, and check each printed plan against a replay of its turns.
 import ./replay {
-  FollowedCanal, FollowedField, Printed, body_of, follow_canal, follow_fields, gate_times_in,
-  is_sensitive, number, shortfalls, turns_in,
+  FollowedCanal, FollowedField, Printed, body_of, could_run_longer, follow_canal, follow_fields,
+  gate_times_in, has_free_minute, is_sensitive, minutes_run, number, shortfalls, turns_in,
 }
 import ./samples { Plot, Setup, river_of, salty }
 import ./seasons { Season }
 
-test "the printed plan can be carried out, and does what it says" (season: Season) {
+test "the printed plan can be carried out, and does what it says" (drawn: Season) {
+  season = drawn.with_and_without_limits()
   setup = season.setup()
   printed = season.print(setup)
   turns = turns_in(season, printed)
@@ -17,6 +18,7 @@ test "the printed plan can be carried out, and does what it says" (season: Seaso
   expect_first_shortage(season, printed, fields)
   expect_gate_times(season, printed, canal)
   expect_possible_turns(season, turns)
+  expect_pump_time(season, printed, turns)
   expect_field_depths(season, printed, fields)
   expect_water_account(printed, canal, fields)
 }
@@ -81,6 +83,9 @@ fn expect_possible_turns(season: Season, turns: [Printed]) {
     expect turn.liters == (turn.to - turn.from) * setup.pump_rates[turn.pump]
     expect 60 * season.first_hour <= turn.from < turn.to
     expect turn.to <= 60 * (season.first_hour + season.river().size)
+    for minute in turn.from..turn.to { expect season.allows(turn.pump, minute) }
+    midnight = 24 * (turn.from / 1440)
+    expect minutes_run(turns, turn.pump, midnight, midnight + 24) <= season.daily_limit(turn.pump)
     for earlier in turns[..at].filter(other => other.pump == turn.pump) {
       expect earlier.to <= turn.from
       if is_sensitive(plot) and earlier.from / 1440 == turn.from / 1440 {
@@ -88,6 +93,35 @@ fn expect_possible_turns(season: Season, turns: [Printed]) {
       }
     }
   }
+}
+
+fn expect_pump_time(season: Season, printed: Str, turns: [Printed]) {
+  if season == season.without_limits() {
+    expect not printed.contains("PUMP TIME") and not printed.contains("these limits")
+    return
+  }
+
+  days = (season.first_hour + season.river().size).ceil_div(24)
+  var rows = List<Text>()
+  for pump in 0..2 {
+    by_hour = List.filled_by(24 * days, hour => season.allowed_in(pump, hour))
+    var allowed = 0
+    for day in by_hour.chunks(24) { allowed += min(day.sum(), season.daily_limit(pump)) }
+    used = minutes_run(turns, pump, 0, 24 * days)
+    rows.push("P{pump} {allowed.with_commas()} {used.with_commas()}")
+  }
+
+  if printed.contains("FIRST SHORTAGE") {
+    rows.push(
+      if season.print(season.without_limits().setup()).contains("NO SHORTAGE") {
+        "Without these limits, no field would run short."
+      } else {
+        "Even without these limits, a field would run short."
+      }
+    )
+  }
+
+  expect body_of(printed, "PUMP TIME").map(row => row.join(" ")) == rows
 }
 
 fn expect_field_depths(season: Season, printed: Str, fields: [FollowedField]) {
@@ -135,7 +169,8 @@ test "every field that's short on the first short day is listed, and no other" {
     """
 }
 
-test "sensitive fields go no shorter than if they had the canal to themselves" (season: Season) {
+test "sensitive fields go no shorter than if they had the canal to themselves" (drawn: Season) {
+  season = drawn.with_and_without_limits()
   shared = season.setup()
   alone = Setup { ..shared, plots: shared.plots.filter(plot => is_sensitive(plot)) }
   totals =
@@ -143,7 +178,8 @@ test "sensitive fields go no shorter than if they had the canal to themselves" (
   expect totals[0] <= totals[1]
 }
 
-test "a field isn't short while its pump stands idle beside water that's spare" (season: Season) {
+test "a field isn't short while its pump stands idle beside water that's spare" (drawn: Season) {
+  season = drawn.with_and_without_limits()
   setup = season.setup()
   turns = turns_in(season, season.print(setup))
   for at, field in follow_fields(season, setup, turns) {
@@ -159,10 +195,7 @@ test "a field isn't short while its pump stands idle beside water that's spare" 
         expect on_pump.all(turn => is_sensitive(setup.plots[turn.field]))
       }
 
-      if on_pump.sum(turn => turn.minutes_in(60 * hour, 60 * hour + 60)) == 60 { continue }
-
-      one_more = Printed { from: 60 * hour, to: 60 * hour + 1, liters: 0, pump: plot.pump }
-      expect follow_canal(season, turns + [one_more]) is none
+      expect not could_run_longer(season, turns, plot.pump, hour)
     }
   }
 }
@@ -179,19 +212,30 @@ fn without_shortage(season: Season) -> Setup {
 
 // A shortage can make a turn wait, as NOTES.md says.
 test "with no shortage, no minute of pumping could come in an earlier hour of its day" (
-  season: Season,
+  drawn: Season,
 ) {
+  season = drawn.with_and_without_limits()
   setup = without_shortage(season)
   turns = turns_in(season, season.print(setup))
   for turn in turns {
-    on_pump = turns.filter(other => other.pump == turn.pump)
     shortened =
       turns.map(other => if other == turn { Printed { ..turn, to: turn.to - 1 } } else { other })
     for hour in max(24 * (turn.from / 1440), season.first_hour)..(turn.to - 1) / 60 {
-      if on_pump.sum(other => other.minutes_in(60 * hour, 60 * hour + 60)) == 60 { continue }
+      if not has_free_minute(season, turns, turn.pump, hour) { continue }
 
       earlier = Printed { ..turn, from: 60 * hour, to: 60 * hour + 1 }
       expect follow_canal(season, shortened + [earlier]) is none
     }
   }
+}
+
+test "limits that hold nothing back leave the rest of the plan as it was" (season: Season) {
+  plain = season.without_limits().setup()
+  loose: List<Text> = [
+    `"hours": ["07:20-07:10", "07:10-07:20"]`,
+    `"outages": [], "max_minutes_per_day": 1440`,
+  ]
+  sections = season.print(Setup { ..plain, pump_limits: loose }).split_text("\n\n")
+  expect sections.filter(section => not section.starts_with("PUMP TIME")).join("\n\n")
+    == season.print(plain)
 }

@@ -2,7 +2,7 @@
 import time
 import ./field { Stage }
 import ./report { report }
-import ./samples { Plot, Setup, date_of, river_of }
+import ./samples { Plot, Setup, date_of, outages, river_of }
 import ./scheduler { schedule }
 import ./units { FineMillimeters }
 
@@ -23,6 +23,14 @@ pub type Grower {
 // The river stays the same for one to sixteen hours.
 pub type Stretch { length: Few, height: Few, salt: Few }
 
+// A span of a pump's hours, from a minute long to all but a minute of the day.
+pub type Shift { hour: time.Hour, minute: Few, length: Few }
+
+// An outage, from a minute to three days long, which may begin on the day before the season.
+pub type PowerCut { day: Few, hour: time.Hour, minute: Few, length: Few }
+
+pub type Restriction { shifts: [Shift; 2]?, cuts: [PowerCut; 2]?, diesel: Few? }
+
 pub data Season {
   date: Few,
   first_hour: time.Hour,
@@ -34,6 +42,7 @@ pub data Season {
   gate: Few,
   leak: Few,
   pumps: [Few; 2],
+  restrictions: [Restriction; 2],
   growers: [Grower; 4],
   stretches: [Stretch; 12],
 }
@@ -62,6 +71,7 @@ pub fn Season.setup(self) -> Setup {
     gate_rate: [3, 17, 60, 200, 1000, 9000][@gate],
     canal_loss: [0, 1, 100, 999, 5000, 40_000][@leak],
     pump_rates: @pumps.map(pump => [3, 11, 30, 70, 200, 500][pump]),
+    pump_limits: @restrictions.map(restriction => @json_of(restriction)),
     plots: @growers.map(grower => grower.plot()),
   }
 }
@@ -79,6 +89,82 @@ fn Grower.plot(self) -> Plot {
   }
 }
 
+const minutes_past = [0, 30, 1, 59, 20, 45]
+
+fn Shift.start(self) -> Int { 60 * @hour + minutes_past[@minute] }
+
+fn Shift.minutes(self) -> Int { [600, 200, 60, 25, 1, 1439][@length] }
+
+// This is in minutes since the season's first day began.
+fn PowerCut.start(self) -> Int { 1440 * (@day - 1) + 60 * @hour + minutes_past[@minute] }
+
+fn PowerCut.end(self) -> Int { @start() + [2000, 1440, 4320, 400, 15, 1][@length] }
+
+fn Restriction.daily_limit(self) -> Int? {
+  @diesel.map(diesel => [135, 480, 60, 7, 0, 1440][diesel])
+}
+
+fn clock(minute: Int) -> Text { "{(minute / 60).zero_pad(2)}:{(minute % 60).zero_pad(2)}" }
+
+fn Season.date_and_time(self, minute: Int) -> Text {
+  "{@date_of_day(minute.floor_div(1440))} {clock(minute.floor_mod(1440))}"
+}
+
+fn Season.json_of(self, restriction: Restriction) -> Text {
+  var members = List<Text>()
+  if restriction.shifts is some(shifts) {
+    spans = shifts.map(shift => {
+      "\"{clock(shift.start())}-{clock((shift.start() + shift.minutes() - 1) % 1440 + 1)}\""
+    })
+
+    members.push("\"hours\": [{spans.join(", ")}]")
+  }
+
+  if restriction.cuts is some(cuts) {
+    times = cuts.map(cut => (@date_and_time(cut.start()), @date_and_time(cut.end())))
+    members.push(outages(times.map(((from, until)) => (from[..], until[..]))))
+  }
+
+  if restriction.daily_limit() is some(limit) { members.push("\"max_minutes_per_day\": {limit}") }
+  members.join(", ")
+}
+
+// Whether this minute, counted from when the first day began, is within the forecast and the
+// pump's hours, and outside its outages.
+pub fn Season.allows(self, pump: Int, minute: Int) -> Bool {
+  restriction = @restrictions[pump]
+  if restriction.shifts is some(shifts)
+      and shifts.all(shift => (minute - shift.start()).floor_mod(1440) >= shift.minutes()) {
+    return false
+  }
+
+  if restriction.cuts is some(cuts) and cuts.any(cut => cut.start() <= minute < cut.end()) {
+    return false
+  }
+
+  0 <= minute / 60 - @first_hour < @stretches.sum(stretch => stretch.hours())
+}
+
+pub fn Season.allowed_in(self, pump: Int, hour: Int) -> Int {
+  var minutes = 0
+  for minute in 60 * hour..60 * hour + 60 {
+    if @allows(pump, minute) { minutes += 1 }
+  }
+
+  minutes
+}
+
+pub fn Season.daily_limit(self, pump: Int) -> Int { @restrictions[pump].daily_limit() else 1440 }
+
+pub fn Season.without_limits(self) -> Season {
+  Season { ..self, restrictions: [Restriction { shifts: none, cuts: none, diesel: none }; 2] }
+}
+
+// Has the test run twice, so that limits don't crowd out the files that have none.
+pub fn Season.with_and_without_limits(self) -> Season { each(self, @without_limits()) }
+
+fn Stretch.hours(self) -> Int { 1 + 3 * @length }
+
 // The heights are spread over and beyond the canal's, and the salt lies around the limit.
 pub fn Season.river(self) -> List<(Int, Int)> {
   setup = @setup()
@@ -87,7 +173,7 @@ pub fn Season.river(self) -> List<(Int, Int)> {
     percent = [120, 100, 70, 33, 0, -20][stretch.height]
     height = setup.empty_cm + (setup.full_cm - setup.empty_cm) * percent / 100
     salt = [0, limit / 2, limit - 1, limit - 1, limit, 4 * limit][stretch.salt]
-    List.filled(1 + 3 * stretch.length, (height, salt))
+    List.filled(stretch.hours(), (height, salt))
   })
 }
 
