@@ -135,6 +135,27 @@ pub fn Bookings.follow(edit self, group: Group, routine: Routine) {
   }
 }
 
+// Meets what needs it can for one field at a time, and keeps the bookings only where they leave
+// that field less short.
+pub fn Bookings.serve_singly(edit self, group: Group) {
+  claim leaves_none_shorter(old @paddies, @paddies)
+  claim every at, paddy in old @paddies { group.includes(paddy.stage) or @paddies[at] == paddy }
+
+  for field in @members(group) {
+    before = @paddies[field].total_shortfall()
+    if before == 0 { continue }
+    var tried = copy self
+    for day in 0..@forecast.days.size { tried.meet_need(field, day, :spare) }
+    if tried.paddies[field].total_shortfall() < before { self = tried }
+  }
+}
+
+// Whether any pump's limits take time from it in this forecast.
+pub fn Bookings.is_time_limited(self) -> Bool {
+  @cooperative.pumps.any(pump => pump.daily_limit() is some(limit) and limit < 1440)
+    or @allowances.value.any(allowance => allowance.by_hour.any(minutes => minutes < 60))
+}
+
 // Fills the fields with the surplus that's left, in case the forecast is wrong or a salty spell
 // follows it. It's the last booking, since a field that's booked full has no room on earlier days.
 pub fn Bookings.top_up(edit self) {

@@ -134,18 +134,20 @@ pub fn loss_of(plot: Plot, hours: Int) -> Int {
   (plot.loss.units * plot.area * hours).ceil_div(240)
 }
 
-// `row` is the field's row of the water account. `ends` and `shortfalls` have an item for each day.
-pub data FollowedField { row: List<Int>, ends: List<Int>, shortfalls: List<Int> }
+// `row` is the field's row of the water account. The other lists have an item for each day, and
+// `peaks` is what the field holds before that day's loss.
+pub data FollowedField { row: List<Int>, peaks: List<Int>, ends: List<Int>, shortfalls: List<Int> }
 
 fn follow_field(season: Season, plot: Plot, turns: [Printed]) -> FollowedField {
   end_hour = season.first_hour + season.river().size
-  var held = plot.depth * plot.area, lost = 0, ends = List<Int>()
+  var held = plot.depth * plot.area, lost = 0, peaks = List<Int>(), ends = List<Int>()
   for day in 0..end_hour.ceil_div(24) {
     for turn in turns.filter(turn => turn.from / 1440 == day) {
       held += turn.liters
       expect held <= plot.max * plot.area
     }
 
+    peaks.push(held)
     hours = min(end_hour, 24 * day + 24) - max(season.first_hour, 24 * day)
     loss = min(loss_of(plot, hours), held)
     held -= loss
@@ -156,6 +158,7 @@ fn follow_field(season: Season, plot: Plot, turns: [Printed]) -> FollowedField {
   FollowedField {
     row: [plot.depth * plot.area, turns.sum(turn => turn.liters), 0, lost, held],
     shortfalls: ends.map(end => max(plot.min * plot.area - end, 0)),
+    peaks,
     ends,
   }
 }

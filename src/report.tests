@@ -200,6 +200,42 @@ test "a field isn't short while its pump stands idle beside water that's spare" 
   }
 }
 
+// Returns the hours in which a minute more would fit in the field, and leave it less short on this
+// day.
+fn hours_that_would_help(season: Season, at: Size, field: FollowedField, day: Size) -> List<Int> {
+  setup = season.setup()
+  plot = setup.plots[at]
+  if field.shortfalls[day] == 0 { return [] }
+  List.filled_by(24 * (day + 1), hour => Int(hour)).filter(hour => {
+    field.ends[hour / 24..day + 1].all(end => end > 0) and field.peaks[hour / 24..].all(peak => {
+      peak + setup.pump_rates[plot.pump] <= plot.max * plot.area
+    })
+  })
+}
+
+// Rule 11 keeps the plan as it was where no limit takes any time from a pump.
+fn is_time_limited(season: Season) -> Bool {
+  any pump in 0..2 {
+    season.daily_limit(pump) < 1440
+      or any at in 0..season.river().size { season.allowed_in(pump, season.first_hour + at) < 60 }
+  }
+}
+
+test "no other field is given scarce pump time that a sensitive one will lack" (season: Season) {
+  if not is_time_limited(season) { return }
+  setup = season.setup()
+  turns = turns_in(season, season.print(setup))
+  others = turns.filter(turn => not is_sensitive(setup.plots[turn.field]))
+  for at, field in follow_fields(season, setup, turns) {
+    if not is_sensitive(setup.plots[at]) { continue }
+    for day in 0..field.ends.size {
+      for hour in hours_that_would_help(season, at, field, day) {
+        expect minutes_run(others, setup.plots[at].pump, hour, hour + 1) == 0
+      }
+    }
+  }
+}
+
 // Takes out the fields that run short, one at a time, until the plan has no shortage.
 fn without_shortage(season: Season) -> Setup {
   var setup = season.setup()

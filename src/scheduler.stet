@@ -159,7 +159,7 @@ fn put_sensitive_first(take bookings: Bookings) -> Bookings {
   claim result.has_files_of(old bookings) and is_no_worse(result, old bookings)
 
   if bookings.shortfall(:sensitive) == 0 { return bookings }
-  alone = served(bookings.only_sensitive(), :sensitive, :just_in_time)
+  alone = served_if_it_helps(bookings.only_sensitive(), :sensitive)
   if alone.shortfall(:sensitive) >= bookings.shortfall(:sensitive) { return bookings }
 
   best_of(Approach.all.map(approach => served(alone, :others, approach)))
@@ -218,16 +218,32 @@ fn completed(take bookings: Bookings, group: Group, routine: Routine) -> Booking
   }
 
   match routine {
-    // Pumping ahead is wasted on a field that dries out anyway, and the others may need that water.
-    :daily_needs => {
-      ahead = served(bookings, group, :just_in_time)
-      if ahead.shortfall(group) < bookings.shortfall(group) { ahead } else { bookings }
-    }
+    :daily_needs => served_if_it_helps(bookings, group)
 
     // On every day, each field is already full or its pump has no more time or water.
     :fill(filling) if filling.source is :spare => bookings
     :fill(_) => served(bookings, group, :just_in_time)
   }
+}
+
+// Pumping ahead is wasted on a field that dries out anyway, and the others may need that water.
+fn served_if_it_helps(take bookings: Bookings, group: Group) -> Bookings {
+  claim result.has_files_of(old bookings)
+  claim every any_group: Group {
+    result.liter_days_short(any_group) <= (old bookings).liter_days_short(any_group)
+  }
+
+  ahead = served(bookings, group, :just_in_time)
+  if ahead.shortfall(group) < bookings.shortfall(group) { return ahead }
+
+  // Such a field is the driest, so it may have taken all the time that would have helped another.
+  // Rule 11 keeps this from the files that have no limits.
+  if bookings.is_time_limited() and ahead.paddies != bookings.paddies {
+    bookings.serve_singly(group)
+    bookings.follow(group, :daily_needs)  // No pump stands idle on a day that its field is short.
+  }
+
+  bookings
 }
 
 fn served(take bookings: Bookings, group: Group, approach: Approach) -> Bookings {

@@ -394,3 +394,15 @@ test "a daily limit is spent ahead on a sensitive field that will need more than
 test "topping up keeps to the daily limit" {
   expect given(run(limited(`"max_minutes_per_day": 130`), fresh(2))) == [[130, 130]]
 }
+
+// On the second day, F0 is the driest, but it would dry out even with all of the pump's time.
+test "a sensitive field that can't be helped doesn't cost another its call on the pump" {
+  flowering = Plot { stage: :flowering, area: 5000, min: 5, loss: 8 }
+  plots: List<Plot> = [
+    Plot { ..flowering, area: 10_000, depth: 13 },
+    Plot { ..flowering, depth: 33, min: 10, loss: 14 },
+    Plot { area: 3000, depth: 22, loss: 8 },
+  ]
+  setup = Setup { ..limited(`"max_minutes_per_day": 15`, plots), pump_rates: [500] }
+  expect given(run(setup, salty(2))) == [[0, 7], [7, 0], [0, 0]]
+}
