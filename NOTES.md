@@ -35,7 +35,8 @@ None.
 - A day's turns start in the first hours that have allowed minutes and water for them, and pumps with
   a sensitive field have the first call on that water. A start is put off within its hour where that
   lets the pump run on into the next. In a shortage, a day's turns may wait for the tide, if starting
-  sooner would leave water unused beside a short field.
+  sooner would leave water unused beside a short field. Where limits take time from any pump, that
+  includes water that the field could have stored for a later short day.
 - No field is short while its pump could still run that day on spare water.
 - Spans of `hours` that touch or overlap make no break in a turn.
 - A time in a pump's limits has two digits each for the hour and the minute, and no spaces around it.

@@ -229,17 +229,32 @@ fn Bookings.book_again(edit self, pump: Size, day: Day) -> Bool {
   @pump_minutes[pump][day.first..day.end] != before
 }
 
-// Whether a field ends a day short, though its pump stood idle beside spare water.
+// Whether a field ends a day short, though its pump stood idle beside spare water. With limited
+// time, a field lives on what it stored, so the days before count too.
 fn Bookings.leaves_water_unused(self) -> Bool {
+  looks_back = @is_time_limited()
   for field, paddy in @paddies {
     pump = @cooperative.pump_of_field[field]
-    rate = @cooperative.rate_for(field)
-    for at, day in @forecast.days {
-      if paddy.shortfall(at) == 0 or @minutes_left(pump, at) == 0 { continue }
-      for hour in day.first..day.end {
-        if @free_minutes(pump, hour) > 0 and @supply.spare(hour) >= rate { return true }
-      }
+    for day in 0..@forecast.days.size {
+      if paddy.shortfall(day) > 0 and @could_run_longer(pump, day) { return true }
     }
+
+    if looks_back
+        and paddy.days_to_store(@cooperative.rate_for(field))
+          .any(day => @could_run_longer(pump, day)) {
+      return true
+    }
+  }
+
+  false
+}
+
+// Whether the pump has the time and the water for a minute more on this day.
+fn Bookings.could_run_longer(self, pump: Size, day: Size) -> Bool {
+  if @minutes_left(pump, day) == 0 { return false }
+  rate = @cooperative.pumps[pump].rate
+  for hour in @forecast.days[day].first..@forecast.days[day].end {
+    if @free_minutes(pump, hour) > 0 and @supply.spare(hour) >= rate { return true }
   }
 
   false

@@ -90,6 +90,19 @@ pub fn Paddy.first_day_with_room(self, liters: Liters) -> Size {
 // Returns how far the field ends this day below its least depth.
 pub fn Paddy.shortfall(self, day: Size) -> Liters { max(@min - @held[day + 1], 0) }
 
+// Returns the days on which this many liters more would fit, and would still be in the field on a
+// later day that it's short.
+pub fn Paddy.days_to_store(self, liters: Liters) -> List<Size> {
+  var days = List<Size>(), would_help = false
+  for day in reverse @first_day_with_room(liters)..@booked.size {
+    is_wet = @held[day + 1] > 0
+    if is_wet and would_help { days.push(day) }
+    would_help = is_wet and (would_help or @shortfall(day) > 0)
+  }
+
+  days
+}
+
 pub fn Paddy.total_shortfall(self) -> Int {
   claim result == @liter_days_short()
 

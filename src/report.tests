@@ -221,6 +221,19 @@ fn is_time_limited(season: Season) -> Bool {
   }
 }
 
+test "what the limits keep from a field on its day of need is pumped earlier" (season: Season) {
+  if not is_time_limited(season) { return }
+  setup = season.setup()
+  turns = turns_in(season, season.print(setup))
+  for at, field in follow_fields(season, setup, turns) {
+    for day in 0..field.ends.size {
+      for hour in hours_that_would_help(season, at, field, day) {
+        expect not could_run_longer(season, turns, setup.plots[at].pump, hour)
+      }
+    }
+  }
+}
+
 test "no other field is given scarce pump time that a sensitive one will lack" (season: Season) {
   if not is_time_limited(season) { return }
   setup = season.setup()

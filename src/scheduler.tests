@@ -406,3 +406,15 @@ test "a sensitive field that can't be helped doesn't cost another its call on th
   setup = Setup { ..limited(`"max_minutes_per_day": 15`, plots), pump_rates: [500] }
   expect given(run(setup, salty(2))) == [[0, 7], [7, 0], [0, 0]]
 }
+
+// Six minutes could move to 19:00, but the water that this lets in would then stand in the canal.
+test "a turn isn't brought forward if that would leave water unused before an outage" {
+  plots: List<Plot> = [
+    Plot { stage: :flowering, area: 10_000, min: 10, loss: 20 },
+    Plot { stage: :flowering, area: 2000, min: 10 },
+  ]
+  cuts = outages([("2027-02-02 00:00", "2027-02-04 00:00")])
+  setup = Setup { level_cm: 20, gate_rate: 10_000, pump_rates: [3000], pump_limits: [cuts], plots }
+  plan = schedule(setup.cooperative(), river_of(weak_tide(5) + salty(2), 19))
+  expect plan.short_days(1) == [2] and plan.canal.end < 3000
+}
