@@ -4,25 +4,29 @@ import ./pump { Limits, Pump }
 
 pub type MinutesInHour = Int where 0 <= it <= 60
 
-pub type Allowance {
-  by_minute: List<Bool>?,  // A pump with no limits doesn't need this.
-  pub readonly by_hour: List<MinutesInHour>,
-}
+// A pump with no limits has neither list, which saves time and memory in a large cooperative.
+pub type Allowance { by_minute: List<Bool>? = none, by_hour: List<MinutesInHour>? = none }
 
 pub fn Allowance.of(pump: Pump, forecast: Forecast) -> Allowance {
-  hours = forecast.readings.size
-  limits = pump.limits else return Allowance { by_minute: none, by_hour: List.filled(hours, 60) }
+  limits = pump.limits else return Allowance {}
   by_minute = allowed_minutes(limits, forecast)
-  Allowance {
-    by_hour: List.filled_by(hours, hour => {
-      MinutesInHour(by_minute[60 * hour..60 * hour + 60].count(is_allowed => is_allowed))
-    }),
-    by_minute,
-  }
+  by_hour = List.filled_by(forecast.readings.size, hour => {
+    MinutesInHour(by_minute[60 * hour..60 * hour + 60].count(is_allowed => is_allowed))
+  })
+
+  Allowance { by_minute, by_hour }
 }
 
 pub fn Allowance.has(self, minute: Size) -> Bool {
   if @by_minute is some(allowed) { allowed[minute] } else { true }
+}
+
+pub fn Allowance.minutes_in(self, hour: Size) -> MinutesInHour {
+  if @by_hour is some(minutes) { minutes[hour] } else { 60 }
+}
+
+pub fn Allowance.has_gaps(self) -> Bool {
+  @by_hour is some(by_hour) and by_hour.any(minutes => minutes < 60)
 }
 
 fn allowed_minutes(limits: Limits, forecast: Forecast) -> List<Bool> {

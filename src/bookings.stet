@@ -153,7 +153,7 @@ pub fn Bookings.serve_singly(edit self, group: Group) {
 // Whether any pump's limits take time from it in this forecast.
 pub fn Bookings.is_time_limited(self) -> Bool {
   @cooperative.pumps.any(pump => pump.daily_limit() is some(limit) and limit < 1440)
-    or @allowances.value.any(allowance => allowance.by_hour.any(minutes => minutes < 60))
+    or @allowances.value.any(allowance => allowance.has_gaps())
 }
 
 // Fills the fields with the surplus that's left, in case the forecast is wrong or a salty spell
@@ -277,7 +277,7 @@ fn Bookings.waits_on(self, pump: Size, day: Day) -> Bool {
 
 // Returns how many of the minutes that the pump may run in this hour aren't booked yet.
 fn Bookings.free_minutes(self, pump: Size, hour: Size) -> Int {
-  @allowances.value[pump].by_hour[hour] - @pump_minutes[pump][hour]
+  @allowances.value[pump].minutes_in(hour) - @pump_minutes[pump][hour]
 }
 
 // Returns how much of this day's limit isn't booked yet, or none if the pump has no daily limit.
@@ -420,6 +420,7 @@ fn Bookings.book_pump(
     free = @free_minutes(pump, hour)
     if free == 0 { continue }
     minutes = min(min(most - booked, free), @available(source, hour) / rate)
+    if minutes == 0 { continue }
     @supply.draw(hour, minutes * rate)
     @pump_minutes[pump][hour] += minutes
     if is_sensitive { @sensitive_minutes[pump][hour] += minutes }

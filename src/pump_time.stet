@@ -9,7 +9,8 @@ pub fn allowed(plan: Plan, pump: Size) -> Int {
   daily_limit = plan.cooperative.pumps[pump].daily_limit()
   allowance = Allowance.of(plan.cooperative.pumps[pump], plan.forecast)
   plan.forecast.days.sum(day => {
-    minutes = allowance.by_hour[day.first..day.end].sum(in_hour => Int(in_hour))
+    var minutes = 0
+    for hour in day.first..day.end { minutes += allowance.minutes_in(hour) }
     min(minutes, daily_limit else minutes)
   })
 }

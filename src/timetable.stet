@@ -132,7 +132,7 @@ fn running_spells(minutes: [MinutesInHour], allowance: Allowance, day: Day) -> D
     end = 60 * (hour + 1)
     runs_on =
       hour + 1 < day.end and minutes[hour + 1] > 0 and allowance.has(end - 1) and allowance.has(end)
-    var left = minutes[hour], delay = if runs_on { allowance.by_hour[hour] - left } else { 0 }
+    var left = minutes[hour], delay = if runs_on { allowance.minutes_in(hour) - left } else { 0 }
     for minute in 60 * hour..end {
       if left == 0 { break }
       if not allowance.has(minute) { continue }
