@@ -39,3 +39,31 @@ grep -q '^FIRST SHORTAGE: 2027-01-1' plan
 
 # Start + In = Lost + End.
 tail -n 1 plan | tr -d , | awk '{ exit !($1 == "Whole" && $3 + $4 == $6 + $7) }'
+
+# The same season, with working hours, nine power cuts a month and diesel for seven hours.
+awk '{
+  if (/"liters_per_minute"/) {
+    cuts = ""
+    for (month = 1; month <= 6; month++)
+      for (day = 1 + NR % 3; day <= 27; day += 3) {
+        date = sprintf("2027-%02d-%02d", month, day)
+        cuts = cuts (cuts ? "," : "") "{\"from\": \"" date " 07:30\", \"until\": \"" date " 16:30\"}"
+      }
+    hours = "\"hours\": [\"05:30-11:30\", \"13:30-17:30\"], \"max_minutes_per_day\": 420"
+    sub(/}$/, ", " hours ", \"outages\": [" cuts "]}")
+  }
+  print
+}' cooperative.json > limited.json
+
+"$PROGRAM" limited.json river.csv > plan
+grep -q '^Even without these limits, a field would run short.$' plan
+[ "$(grep -c ' flowering .* -$' plan)" = 43 ]
+
+# Every turn lies within the hours.
+awk '/^PUMPING TURNS/ { getline; inside = 1; next } !NF { inside = 0 } inside {
+  turns++
+  if (!($2 >= "05:30" && $3 <= "11:30" || $2 >= "13:30" && $3 <= "17:30")) strays++
+} END { exit !(turns && !strays) }' plan
+
+# Each pump has 54 days with a cut, which leaves it 3 hours, and 126 with its whole 7.
+[ "$(grep -c '^P[0-9]* *62,640 ' plan)" = 30 ]
