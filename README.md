@@ -3,29 +3,36 @@
 Schedules a rice cooperative's sluice gate and pumps around tides and salty water. It fills the canal
 on fresh high tides, stores water in the fields ahead of salty spells, and rations what there is,
 with fields at sensitive stages first. Where it lessens a shortage, it pumps early to lower the canal,
-so that a weak tide can get in. It prints the first day that any field runs short, the gate times,
-when the gate needs its keeper, the pumping turns, each field's depths and an account of every liter.
+so that a weak tide can get in. It keeps to the pumps' working hours, outages and daily limits. It
+prints the first day that any field runs short, the gate times, when the gate needs its keeper, the
+pumping turns, each field's depths and an account of every liter.
 
     stet release -o out/water-turns
     out/water-turns example/cooperative.json example/river.csv
 
 That prints [example/plan.txt](example/plan.txt), ten days with a salty spell in the middle:
 
-    FIRST SHORTAGE: 2027-02-06
+    FIRST SHORTAGE: 2027-02-04
     Field    Stage      Depth (mm)  Wanted
-    Ông Sáu  tillering        23.5   30-50
+    Ông Sáu  tillering        27.4   30-50
 
     GATE TIMES
     Open              Close                Liters  Canal at close
-    2027-02-01 01:00  2027-02-01 06:00  1,075,000          1.10 m
+    2027-02-01 01:00  2027-02-01 06:00    905,000          1.04 m
     ...
     HOLD THE CANAL AT 1.10 m
     From              Until
-    2027-02-01 03:50  2027-02-01 06:00
+    2027-02-01 03:30  2027-02-01 06:00
     ...
     PUMPING TURNS
     Start             Stop   Pump   Field     Liters
-    2027-02-01 00:00  00:40  North  Bà Tư     80,000
+    2027-02-01 05:30  09:40  North  Bà Tư    500,000
+    ...
+    PUMP TIME (minutes)
+    Pump   Allowed   Used
+    North    5,580  1,953
+    South    6,600    685
+    Even without these limits, a field would run short.
     ...
 
 It exits with 0 when it prints a plan, even one with a shortage, with 1 for a mistake in a file, with
@@ -53,7 +60,7 @@ an earlier row's `Liters` were in.
 ## The two files
 
 **The cooperative** is JSON, as in [example/cooperative.json](example/cooperative.json). Every name
-below is required. Numbers are whole unless it says otherwise.
+below is required, and a pump may also have [limits](#the-pumps-limits). Numbers are whole unless it says otherwise.
 
 | Name | Meaning |
 |-|-|
@@ -74,6 +81,38 @@ end at any hour. Heights have up to 2 decimal places, and salt up to 3.
     date,hour,height_m,salt_g_per_l
     2027-02-01,0,0.14,0.2
     2027-02-01,1,0.62,0.2
+
+## The pumps' limits
+
+A pump may have any of these three names. They don't bind the gate or its keeper.
+
+    "hours": ["05:30-09:30", "22:00-02:00"],
+    "outages": [{"from": "2027-02-02 07:30", "until": "2027-02-02 16:30"}],
+    "max_minutes_per_day": 480
+
+| Name | Meaning |
+|-|-|
+| `hours` | When it may run each day. A span that ends earlier than it starts crosses midnight, and covers the forecast's first morning too. 24:00 may end a span. Without `hours` it may run at any time, and with an empty list, never |
+| `outages` | When it can't run, whatever its hours. They're written as in GATE TIMES, and may lie partly or wholly outside the forecast |
+| `max_minutes_per_day` | From 0 to 1440. The most that it may run on each calendar day, for all its fields together. A part of a day has the whole limit |
+
+Spans and outages include their start but not their end. They may overlap or touch, in any order. A
+malformed or impossible time, a span with equal ends, an outage that doesn't end after it starts, or a
+limit out of range is a mistake in the file, and the message names the pump.
+
+A day's turns start in the first hours that have allowed minutes and water. A turn stops at a break, and
+goes on as a new row. What can't be pumped on the day of need is pumped earlier, as far as `max_mm`
+allows. Sensitive fields have the first call on scarce pump time, looking ahead, as they do on water.
+
+Where any pump has any of the names, PUMP TIME lists every pump. `Allowed` adds up each day's minutes
+that are within the forecast and the hours and outside the outages, or the daily limit if that's less.
+`Used` is the minutes of its turns. In a plan with a shortage, a last line says what the plan for the
+same files would be, with all three names taken from every pump:
+
+| Last line | What to look for |
+|-|-|
+| Without these limits, no field would run short. | More pump time |
+| Even without these limits, a field would run short. | More water, or faster pumps. More time may still lessen the shortage |
 
 ## How sure it is
 
@@ -107,18 +146,21 @@ What's proved of a wide-open gate holds for one opening at a time, and not for a
 opening left fuller than planned.
 
 **Checked on every run,** which stops without a plan if one fails: a pump serves one field at a time,
-it takes only water that's in the canal, a turn ends by midnight, and no turn fills a field above its
-greatest depth. That the scheduler's turns always pass these checks is only tested.
+it takes only water that's in the canal, a turn ends by midnight, no turn fills a field above its
+greatest depth, and no pump runs outside its hours, in an outage or beyond its daily limit. That the scheduler's turns always pass these checks is only tested.
 
 **Only tested,** on small generated seasons whose printed plans are replayed on a separate model:
 
 - Every figure and date that's printed. The seasons' canals lie above, across and below the datum, and
-  they vary in salt limit, losses and starting date.
+  they vary in salt limit, losses and starting date. Their pumps are tried with and without limits.
 - No plan is worse than a separately written one that gives water out only as it's needed, or that
-  simply fills the fields as early and as full as the rules allow.
+  simply fills the fields as early and as full as the rules allow, within the same limits.
 - No plan leaves the sensitive fields shorter than the plan for a file that lists only them.
-- No field is short while its pump stands idle beside spare water.
-- In a plan with no shortage, no turn waits for a later hour of its day while there's water for it.
+- No field is short while its pump could still run that day on spare water.
+- Where limits take time from a pump, no field is short while a minute on an earlier day could have
+  helped it, and no other field has a minute of the same pump that would have helped a sensitive one.
+- Limits that hold nothing back change nothing but PUMP TIME.
+- In a plan with no shortage, no turn waits for a later hour of its day while there's time and water for it.
 - A keeper who keeps the holds, and shuts the gate once a row's `Liters` are in, gets all of those
   liters by Close, and never overflows the canal in a whole season.
 
@@ -130,4 +172,6 @@ is used for the whole forecast. A shortage that it reports may have been avoidab
 one in a sensitive field, and there's no known limit on how much better another plan could be.
 
 On four cores, 180 days for 300 fields and 30 pumps take about a second if fresh tides come every two
-weeks. With a pump for each field and months of salty water, they can take 15 seconds and 1 GB.
+weeks. With a pump for each field and months of salty water, they can take 15 seconds and 1 GB. With
+limits and a shortage it takes two or three times as long, since PUMP TIME's last line needs a second
+plan.

@@ -9,8 +9,9 @@
     "loss_liters_per_day": 24000
   },
   "pumps": [
-    { "name": "North", "liters_per_minute": 2000 },
-    { "name": "South", "liters_per_minute": 1200 }
+    { "name": "North", "liters_per_minute": 2000, "hours": ["05:30-11:30", "13:30-17:30"],
+      "outages": [{ "from": "2027-02-02 07:30", "until": "2027-02-02 16:30" }] },
+    { "name": "South", "liters_per_minute": 1200, "hours": ["06:00-17:00"] }
   ],
   "fields": [
     { "name": "Bà Tư", "pump": "North", "stage": "flowering", "area_m2": 20000,
