@@ -135,6 +135,7 @@ printed from that.
 - The plan's shortfall, sensitive fields first, is no worse than that of any of the scheduler's ways to
   book the water. The sensitive fields' total is no more than if it had rationed the water among them
   alone, or simply filled them alone. Both hold of the final turns.
+- Each pump's `Allowed` is just what's described above, for the limits as they were read.
 - A forecast that's accepted has no gaps, and is split into days at midnight. In a cooperative that's
   accepted, each field has the pump that it names. Unless it's being drained, its wanted range holds a
   day's loss and a minute's pumping.
@@ -147,7 +148,9 @@ opening left fuller than planned.
 
 **Checked on every run,** which stops without a plan if one fails: a pump serves one field at a time,
 it takes only water that's in the canal, a turn ends by midnight, no turn fills a field above its
-greatest depth, and no pump runs outside its hours, in an outage or beyond its daily limit. That the scheduler's turns always pass these checks is only tested.
+greatest depth, and no pump runs outside its hours, in an outage or beyond its daily limit. The
+checks are proved to let no such turn through. That the scheduler's turns always pass them is only
+tested.
 
 **Only tested,** on small generated seasons whose printed plans are replayed on a separate model:
 
@@ -164,8 +167,8 @@ greatest depth, and no pump runs outside its hours, in an outage or beyond its d
 - A keeper who keeps the holds, and shuts the gate once a row's `Liters` are in, gets all of those
   liters by Close, and never overflows the canal in a whole season.
 
-Reading the files, the exit codes, which stages are sensitive, the order among fields of the same
-priority and the top-up are only tested too, mostly by examples.
+Reading the files and the times in them, the exit codes, which stages are sensitive, the order among
+fields of the same priority and the top-up are only tested too, mostly by examples.
 
 **The plan isn't always the best possible.** It's the best of 36 ways to book the water, each of which
 is used for the whole forecast. A shortage that it reports may have been avoidable, even a deep one or

@@ -8,6 +8,10 @@ pub type MinutesInHour = Int where 0 <= it <= 60
 pub type Allowance { by_minute: List<Bool>? = none, by_hour: List<MinutesInHour>? = none }
 
 pub fn Allowance.of(pump: Pump, forecast: Forecast) -> Allowance {
+  claim every minute in 0..60 * forecast.readings.size {
+    result.has(minute) == pump.may_run(forecast.first_minute() + minute)
+  }
+
   limits = pump.limits else return Allowance {}
   by_minute = allowed_minutes(limits, forecast)
   by_hour = List.filled_by(forecast.readings.size, hour => {
@@ -30,13 +34,24 @@ pub fn Allowance.has_gaps(self) -> Bool {
 }
 
 fn allowed_minutes(limits: Limits, forecast: Forecast) -> List<Bool> {
+  claim result.size == 60 * forecast.readings.size
+  claim every minute, is_allowed in result {
+    is_allowed == limits.allow(forecast.first_minute() + minute)
+  }
+
   start = forecast.first_minute()
   by_clock = List.filled_by(1440, clock => limits.hours.any(span => span.covers(clock)))
   var allowed = List.filled_by(
     60 * forecast.readings.size,
     minute => by_clock[(start + minute).floor_mod(1440)],
   )
-  for outage in limits.outages {
+  for at, outage in limits.outages {
+    invariant every minute, is_allowed in allowed {
+      is_allowed
+        == (by_clock[(start + minute).floor_mod(1440)]
+          and every done in 0..at { not limits.outages[done].includes(start + minute) })
+    }
+
     for minute in max(outage.from - start, 0)..min(outage.until - start, allowed.size) {
       allowed[minute] = false
     }

@@ -81,6 +81,11 @@ pub fn Cooperative.rate_for(self, field: Size) -> LitersPerMinute {
 }
 
 pub fn Cooperative.without_limits(self) -> Cooperative {
+  claim result == Cooperative { ..self, pumps: result.pumps } and result.pumps.size == @pumps.size
+  claim every at, pump in result.pumps {
+    pump.limits is none and pump.name == @pumps[at].name and pump.rate == @pumps[at].rate
+  }
+
   Cooperative { ..self, pumps: @pumps.map(pump => Pump { ..pump, limits: none }) }
 }
 

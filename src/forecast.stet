@@ -56,6 +56,10 @@ pub fn Forecast.end(self) -> Moment { @start_of(@readings.size) }
 
 // Returns when the forecast starts, in minutes since 1970 began.
 pub fn Forecast.first_minute(self) -> Int {
+  claim every at, reading in @readings {
+    result + 60 * at == 1440 * reading.date.day_number() + 60 * reading.hour
+  }
+
   1440 * @readings[0].date.day_number() + 60 * @readings[0].hour
 }
 

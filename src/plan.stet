@@ -4,8 +4,8 @@ import ./cooperative { Cooperative }
 import ./field_account { FieldAccount }
 import ./forecast { Forecast }
 import ./turns {
-  Turn, check_limits, check_timetable, deliveries, draws, is_timetable, volume_in, volume_on,
-  volume_to,
+  Turn, check_limits, check_timetable, deliveries, draws, is_timetable, keeps_limits, volume_in,
+  volume_on, volume_to,
 }
 
 pub type Plan {
@@ -19,6 +19,9 @@ pub type Plan {
   claim @canal.start == @cooperative.canal.liters_at(@cooperative.canal.start)
   claim @canal.takes_its_losses(@cooperative, @forecast)
   claim is_timetable(@cooperative, @forecast, @turns)
+  claim every pump in 0..@cooperative.pumps.size {
+    keeps_limits(@cooperative, @forecast, @turns, pump)
+  }
   claim @fields.size == @cooperative.fields.size and every at, account in @fields {
     account.days.size == @forecast.days.size and account.follows(@cooperative.fields[at], @forecast)
   }
@@ -54,7 +57,7 @@ pub fn Plan.of(
   claim result.turns == old turns
 
   check_timetable(cooperative, forecast, turns)
-  check_limits(cooperative, forecast, turns)
+  for pump in 0..cooperative.pumps.size { check_limits(cooperative, forecast, turns, pump) }
   canal = CanalAccount.of(cooperative, forecast, draws(cooperative, forecast, turns))
   delivered = deliveries(cooperative, forecast, turns)
   var fields = List<FieldAccount>()

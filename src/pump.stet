@@ -9,6 +9,8 @@ pub type MinutesInDay = Int where 0 <= it <= 1440
 pub data Span { from: MinutesInDay, until: MinutesInDay } where from < 1440, from != until
 
 pub fn Span.covers(self, clock: Int) -> Bool {
+  claim if 0 <= clock < 1440 { result == @includes(clock) }
+
   if @from < @until { @from <= clock < @until } else { clock >= @from or clock < @until }
 }
 
@@ -23,6 +25,24 @@ pub data Limits {
 
 // `limits` is none if the file gives the pump none of their names.
 pub data Pump { name: Text, rate: LitersPerMinute, limits: Limits? }
+
+// Whether this minute, counted from when 1970 began, is within the hours and outside the outages.
+pub spec fn Pump.may_run(self, minute: Int) -> Bool {
+  if @limits is some(limits) { limits.allow(minute) } else { true }
+}
+
+pub spec fn Limits.allow(self, minute: Int) -> Bool {
+  (any span in @hours { span.includes(minute.floor_mod(1440)) })
+    and every outage in @outages { not outage.includes(minute) }
+}
+
+pub spec fn Outage.includes(self, minute: Int) -> Bool { @from <= minute < @until }
+
+// A span that ends earlier than it starts runs on into the next day.
+pub spec fn Span.includes(self, clock: Int) -> Bool {
+  end = if @until < @from { @until + 1440 } else { @until }
+  @from <= clock < end or @from <= clock + 1440 < end
+}
 
 pub fn Pump.daily_limit(self) -> MinutesInDay? { (try @limits).daily_limit }
 

@@ -1,18 +1,46 @@
 // How much time the pumps' limits leave them, and whether those limits are what leaves a field
 // short.
 import ./allowance { Allowance }
+import ./forecast { Day }
 import ./plan { Plan }
+import ./pump { Pump }
 import ./scheduler { schedule }
 
-// Adds up the minutes that the pump could run on each day.
-pub fn allowed(plan: Plan, pump: Size) -> Int {
-  daily_limit = plan.cooperative.pumps[pump].daily_limit()
-  allowance = Allowance.of(plan.cooperative.pumps[pump], plan.forecast)
-  plan.forecast.days.sum(day => {
-    var minutes = 0
-    for hour in day.first..day.end { minutes += allowance.minutes_in(hour) }
-    min(minutes, daily_limit else minutes)
+// The day's minutes that are within the hours and outside the outages, or the limit if that's less.
+spec fn allowed_on(pump: Pump, first_minute: Int, day: Day) -> Int {
+  minutes =
+    range_list(60 * day.first, 60 * day.end).count(minute => pump.may_run(first_minute + minute))
+  if pump.limits is some(limits) and limits.daily_limit is some(limit) {
+    min(minutes, limit)
+  } else {
+    minutes
+  }
+}
+
+pub fn allowed(plan: Plan, at: Size) -> Int {
+  claim result == plan.forecast.days.sum(day => {
+    allowed_on(plan.cooperative.pumps[at], plan.forecast.first_minute(), day)
   })
+
+  pump = plan.cooperative.pumps[at]
+  allowance = Allowance.of(pump, plan.forecast)
+  spec start = plan.forecast.first_minute()
+  var total = 0
+  for done, day in plan.forecast.days {
+    invariant total == plan.forecast.days[..done].sum(earlier => allowed_on(pump, start, earlier))
+
+    var minutes = 0
+    for minute in 60 * day.first..60 * day.end {
+      invariant minutes
+        == range_list(60 * day.first, minute).count(past => pump.may_run(start + past))
+
+      if allowance.has(minute) { minutes += 1 }
+    }
+
+    total += min(minutes, pump.daily_limit() else minutes)
+  }
+
+  total
 }
 
 pub fn used(plan: Plan, pump: Size) -> Int {

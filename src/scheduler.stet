@@ -233,17 +233,25 @@ fn served_if_it_helps(take bookings: Bookings, group: Group) -> Bookings {
     result.liter_days_short(any_group) <= (old bookings).liter_days_short(any_group)
   }
 
+  claim identical(result, old bookings)
+    or result.liter_days_short(group) < (old bookings).liter_days_short(group)
+
   ahead = served(bookings, group, :just_in_time)
   if ahead.shortfall(group) < bookings.shortfall(group) { return ahead }
 
   // Such a field is the driest, so it may have taken all the time that would have helped another.
   // Rule 11 keeps this from the files that have no limits.
-  if bookings.is_time_limited() and ahead.paddies != bookings.paddies {
-    bookings.serve_singly(group)
-    bookings.follow(group, :daily_needs)  // No pump stands idle on a day that its field is short.
-  }
+  if not bookings.is_time_limited() or ahead.paddies == bookings.paddies { return bookings }
+  var singly = copy bookings
+  singly.serve_singly(group)
+  if singly.shortfall(group) >= bookings.shortfall(group) { return bookings }
 
-  bookings
+  // No pump may stand idle on a day that its field is short, even if that field dries out.
+  prove singly.liter_days_short(group) < bookings.liter_days_short(group)
+  spec before = singly
+  singly.follow(group, :daily_needs)
+  prove singly.liter_days_short(group) <= before.liter_days_short(group)
+  singly
 }
 
 fn served(take bookings: Bookings, group: Group, approach: Approach) -> Bookings {

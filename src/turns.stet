@@ -61,24 +61,63 @@ pub fn check_timetable(cooperative: Cooperative, forecast: Forecast, turns: [Tur
   }
 }
 
-// Panics unless every pump keeps to its limits.
-pub fn check_limits(cooperative: Cooperative, forecast: Forecast, turns: [Turn]) {
-  for at, pump in cooperative.pumps {
-    if pump.limits is none { continue }
-    allowance = Allowance.of(pump, forecast)
-    var used = List.filled(forecast.days.size, 0)
-    for turn in turns {
-      if cooperative.pump_of_field[turn.field] != at { continue }
-      for minute in turn.start..turn.end {
-        if not allowance.has(minute) { panic("a pump runs only when it's allowed to") }
-      }
+// The pump doesn't run outside its hours, in an outage, or beyond its daily limit.
+pub spec fn keeps_limits(
+  cooperative: Cooperative,
+  forecast: Forecast,
+  turns: [Turn],
+  at: Int,
+) -> Bool {
+  pump = cooperative.pumps.get(at) else return true
+  (every turn in turns {
+    cooperative.pump_of_field.get(turn.field) != at
+      or every minute in turn.start..turn.end { pump.may_run(forecast.first_minute() + minute) }
+  })
+    and if pump.limits is some(limits) and limits.daily_limit is some(limit) {
+      every day in forecast.days { minutes_on(cooperative, turns, at, day) <= limit }
+    } else {
+      true
+    }
+}
 
-      used[forecast.day_of(turn.start / 60)] += turn.end - turn.start
+spec fn minutes_on(cooperative: Cooperative, turns: [Turn], pump: Int, day: Day) -> Int {
+  turns.sum(turn => {
+    if cooperative.pump_of_field.get(turn.field) == pump
+        and 60 * day.first <= turn.start < 60 * day.end {
+      turn.end - turn.start
+    } else {
+      0
+    }
+  })
+}
+
+// Panics unless this pump keeps to its limits.
+pub fn check_limits(cooperative: Cooperative, forecast: Forecast, turns: [Turn], pump: Size) {
+  proved require is_timetable(cooperative, forecast, turns)
+  claim keeps_limits(cooperative, forecast, turns, pump)
+
+  limits = cooperative.pumps[pump].limits else return
+  allowance = Allowance.of(cooperative.pumps[pump], forecast)
+  var used = List.filled(forecast.days.size, 0)
+  for done, turn in turns {
+    invariant every at, day in forecast.days {
+      used[at] == minutes_on(cooperative, turns[..done], pump, day)
     }
 
-    if pump.daily_limit() is some(limit) and used.any(minutes => minutes > limit) {
-      panic("a pump keeps to its daily limit")
+    if cooperative.pump_of_field[turn.field] != pump { continue }
+    for minute in turn.start..turn.end {
+      if not allowance.has(minute) { panic("a pump runs only when it's allowed to") }
     }
+
+    prove every at, day in forecast.days {
+      (60 * day.first <= turn.start < 60 * day.end) == (at == forecast.day_of(turn.start / 60))
+    }
+
+    used[forecast.day_of(turn.start / 60)] += turn.end - turn.start
+  }
+
+  if limits.daily_limit is some(limit) and used.any(minutes => minutes > limit) {
+    panic("a pump keeps to its daily limit")
   }
 }
 
