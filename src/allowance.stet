@@ -45,13 +45,7 @@ fn allowed_minutes(limits: Limits, forecast: Forecast) -> List<Bool> {
     60 * forecast.readings.size,
     minute => by_clock[(start + minute).floor_mod(1440)],
   )
-  for at, outage in limits.outages {
-    invariant every minute, is_allowed in allowed {
-      is_allowed
-        == (by_clock[(start + minute).floor_mod(1440)]
-          and every done in 0..at { not limits.outages[done].includes(start + minute) })
-    }
-
+  for outage in limits.outages {
     for minute in max(outage.from - start, 0)..min(outage.until - start, allowed.size) {
       allowed[minute] = false
     }

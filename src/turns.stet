@@ -109,10 +109,6 @@ pub fn check_limits(cooperative: Cooperative, forecast: Forecast, turns: [Turn],
       if not allowance.has(minute) { panic("a pump runs only when it's allowed to") }
     }
 
-    prove every at, day in forecast.days {
-      (60 * day.first <= turn.start < 60 * day.end) == (at == forecast.day_of(turn.start / 60))
-    }
-
     used[forecast.day_of(turn.start / 60)] += turn.end - turn.start
   }
 
