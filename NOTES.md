@@ -4,10 +4,10 @@
 
 - **May a plan with no limits change, in one rare case, to serve a sensitive field better?** When the
   driest sensitive field will dry out whatever it's given, the scheduler can give up on pumping ahead
-  for the rest too. Another field then gets a little water that would have helped one of them, against
-  the spirit of rule 6. That's mended where limits take time from a pump. Without limits it showed in 1
-  of 75,000 drawn seasons, and rule 11 keeps it. The mend is to drop `is_time_limited` from
-  `served_if_it_helps` in src/scheduler.stet.
+  for the rest too. Another field then gets water that would have helped one of them, against the
+  spirit of rule 6. That's mended where limits take time from any pump. It also showed in 2 of about
+  4,400 drawn seasons with no limits, and rule 11 keeps those as they were. The mend for them is to drop
+  `is_time_limited` from `served_if_it_helps` in src/scheduler.stet.
 
 ## Rules that must always hold
 
