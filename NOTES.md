@@ -6,7 +6,7 @@
   driest sensitive field will dry out whatever it's given, the scheduler can give up on pumping ahead
   for the rest too. Another field then gets water that would have helped one of them, against the
   spirit of rule 6. That's mended where limits take time from any pump. It also showed in 2 of about
-  4,400 drawn seasons with no limits, and rule 11 keeps those as they were. The mend for them is to drop
+  4,300 drawn seasons with no limits, and rule 11 keeps those as they were. The mend for them is to drop
   `is_time_limited` from `served_if_it_helps` in src/scheduler.stet.
 
 ## Rules that must always hold

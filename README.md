@@ -160,10 +160,12 @@ tested.
   simply fills the fields as early and as full as the rules allow, within the same limits.
 - No plan leaves the sensitive fields shorter than the plan for a file that lists only them.
 - No field is short while its pump could still run that day on spare water.
-- Where limits take time from a pump, no field is short while a minute on an earlier day could have
-  helped it, and no other field has a minute of the same pump that would have helped a sensitive one.
+- Where limits take time from a pump, no field is short while a spare minute, with spare water, on an
+  earlier day would have helped it. Nor has another field a minute of the same pump that would have
+  helped a sensitive one.
 - Limits that hold nothing back change nothing but PUMP TIME.
-- In a plan with no shortage, no turn waits for a later hour of its day while there's time and water for it.
+- In a plan with no shortage, no turn waits for a later hour of its day while there's time and water
+  for it.
 - A keeper who keeps the holds, and shuts the gate once a row's `Liters` are in, gets all of those
   liters by Close, and never overflows the canal in a whole season.
 
@@ -176,5 +178,5 @@ one in a sensitive field, and there's no known limit on how much better another 
 
 On four cores, 180 days for 300 fields and 30 pumps take about a second if fresh tides come every two
 weeks. With a pump for each field and months of salty water, they can take 15 seconds and 1 GB. With
-limits and a shortage it takes two or three times as long, since PUMP TIME's last line needs a second
+limits and a shortage it takes a few times as long, partly because PUMP TIME's last line needs a second
 plan.
