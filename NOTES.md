@@ -2,12 +2,11 @@
 
 ## Open questions
 
-- **May a plan with no limits change, in one rare case, to serve a sensitive field better?** When the
-  driest sensitive field will dry out whatever it's given, the scheduler can give up on pumping ahead
-  for the rest too. Another field then gets water that would have helped one of them, against the
-  spirit of rule 6. That's mended where limits take time from any pump. It also showed in 2 of about
-  4,300 drawn seasons with no limits, and rule 11 keeps those as they were. The mend for them is to drop
-  `is_time_limited` from `served_if_it_helps` in src/scheduler.stet.
+- **What should become of a turn that can't reach `min_turn_minutes` without breaking a rule below?**
+  The ticket doesn't say, and the rules outrank it. So the turn gets as many of the minutes as rules 4, 5
+  and 10 allow, since even a few can save a later walk, and none if its field would go shorter for it.
+  That's common in fresh spells, when the top-up keeps a field at `max_mm`. Topping such a field up less
+  often would make room, but the ticket says to plan as today.
 
 ## Rules that must always hold
 
@@ -28,8 +27,7 @@
    plans keep the same limits on the pumps.
 9. HOLD THE CANAL lists no minute that doesn't need the keeper, by the three conditions in README.md.
 10. No pump runs outside its hours, in an outage, or beyond its daily limit.
-11. A file in which no pump has `hours`, `outages` or `max_minutes_per_day` gets just the plan that it
-    got before there were such names, as quickly.
+11. Every figure that's printed follows from the turns that are printed.
 
 ## Other rules
 
@@ -42,7 +40,14 @@
   lets the pump run on into the next. In a shortage, a day's turns may wait for the tide, if starting
   sooner would leave water unused beside a short field. Where limits take time from any pump, that
   includes water that the field could have stored for a later short day.
-- No field is short while its pump could still run that day on spare water.
+- No field is short while its pump could still run that day on spare water, before turns are lengthened.
+  Time or water that lengthening frees isn't given out again, except to lengthen another turn.
+- A sensitive field that will dry out whatever it's given doesn't stop pumping ahead for the rest.
+- Turns are lengthened a day at a time, with sensitive fields first and then as listed. No other field's
+  turn loses a minute for it, and no field's shortfall grows.
+- A turn's extra minutes are its pump's next free ones that have water, so they may follow a break or
+  wait for a tide. Where a turn shrinks or goes, its pump's later turns that day move up.
+- `min_turn_minutes` may not be `null`. It stays in the plan behind PUMP TIME's last line.
 - Spans of `hours` that touch or overlap make no break in a turn.
 - A time in a pump's limits has two digits each for the hour and the minute, and no spaces around it.
   24:00 can't start a span, and an outage writes midnight as 00:00. None of the limits may be `null`.
