@@ -151,7 +151,7 @@ pub fn Bookings.serve_singly(edit self, group: Group) {
 }
 
 // Whether any pump's limits take time from it in this forecast.
-pub fn Bookings.is_time_limited(self) -> Bool {
+fn Bookings.is_time_limited(self) -> Bool {
   @cooperative.pumps.any(pump => pump.daily_limit() is some(limit) and limit < 1440)
     or @allowances.value.any(allowance => allowance.has_gaps())
 }

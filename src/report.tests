@@ -213,7 +213,7 @@ fn hours_that_would_help(season: Season, at: Size, field: FollowedField, day: Si
   })
 }
 
-// Rule 11 keeps the plan as it was where no limit takes any time from a pump.
+// With no such limit, an early start may leave water that a field could have stored (NOTES.md).
 fn is_time_limited(season: Season) -> Bool {
   any pump in 0..2 {
     season.daily_limit(pump) < 1440
@@ -234,8 +234,8 @@ test "what the limits keep from a field on its day of need is pumped earlier" (s
   }
 }
 
-test "no other field is given scarce pump time that a sensitive one will lack" (season: Season) {
-  if not is_time_limited(season) { return }
+test "no other field is given scarce pump time that a sensitive one will lack" (drawn: Season) {
+  season = drawn.with_and_without_limits()
   setup = season.setup()
   turns = turns_in(season, season.print(setup))
   others = turns.filter(turn => not is_sensitive(setup.plots[turn.field]))

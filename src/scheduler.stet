@@ -240,8 +240,7 @@ fn served_if_it_helps(take bookings: Bookings, group: Group) -> Bookings {
   if ahead.shortfall(group) < bookings.shortfall(group) { return ahead }
 
   // Such a field is the driest, so it may have taken all the time that would have helped another.
-  // Rule 11 keeps this from the files that have no limits.
-  if not bookings.is_time_limited() or ahead.paddies == bookings.paddies { return bookings }
+  if ahead.paddies == bookings.paddies { return bookings }
   var singly = copy bookings
   singly.serve_singly(group)
   if singly.shortfall(group) >= bookings.shortfall(group) { return bookings }

@@ -403,7 +403,8 @@ test "a sensitive field that can't be helped doesn't cost another its call on th
     Plot { ..flowering, depth: 33, min: 10, loss: 14 },
     Plot { area: 3000, depth: 22, loss: 8 },
   ]
-  setup = Setup { ..limited(`"max_minutes_per_day": 15`, plots), pump_rates: [500] }
+  (limits, rate) = each((`"max_minutes_per_day": 15`, 500), ("", 5))
+  setup = Setup { ..limited(limits, plots), pump_rates: [rate] }
   expect given(run(setup, salty(2))) == [[0, 7], [7, 0], [0, 0]]
 }
 
