@@ -143,10 +143,18 @@ pub fn Bookings.serve_singly(edit self, group: Group) {
 
   for field in @members(group) {
     before = @paddies[field].total_shortfall()
-    if before == 0 { continue }
+    if before == 0 or not @could_give_more(field) { continue }  // This only saves the copy.
     var tried = copy self
     for day in 0..@forecast.days.size { tried.meet_need(field, day, :spare) }
     if tried.paddies[field].total_shortfall() < before { self = tried }
+  }
+}
+
+// Whether there's a day on which the field has room for a minute more, and its pump could run it.
+fn Bookings.could_give_more(self, field: Size) -> Bool {
+  first = @paddies[field].first_day_with_room(@cooperative.rate_for(field))
+  any day in first..@forecast.days.size {
+    @could_run_longer(@cooperative.pump_of_field[field], day)
   }
 }
 
