@@ -3,7 +3,7 @@ import json { Json }
 import unicode
 import ./canal { Canal }
 import ./field { Field }
-import ./pump { LimitMistake, Pump, PumpEntry }
+import ./pump { Pump, PumpEntry, PumpMistake }
 import ./units { LitersPerMinute, Salt }
 
 data CooperativeFile { salt_limit: Salt, canal: Canal, pumps: List<PumpEntry>, fields: List<Field> }
@@ -24,7 +24,7 @@ pub type CooperativeError =
   | repeated_name(kind: Text, name: Text)
   | unknown_pump(field: Text, pump: Text)
   | narrow_range(field: Text, needed_mm: Int)
-  | bad_limit(pump: Text, mistake: LimitMistake)
+  | bad_pump(pump: Text, mistake: PumpMistake)
 
 CooperativeError is Shown {
   fn text(self) -> Text {
@@ -35,7 +35,7 @@ CooperativeError is Shown {
       :narrow_range(field, needed_mm) =>
         "field \"{field}\": max_mm must be at least {needed_mm} above min_mm, "
           + "to hold a day's loss and a minute's pumping"
-      :bad_limit(pump, mistake) => "pump \"{pump}\": {mistake}"
+      :bad_pump(pump, mistake) => "pump \"{pump}\": {mistake}"
     }
   }
 }
@@ -68,11 +68,11 @@ pub fn Cooperative.parse(text: Str) -> Cooperative {
 }
 
 fn read_pump(entry: PumpEntry) -> Pump {
-  limits = entry.read_limits() catch mistake {
-    fail CooperativeError.bad_limit(pump: entry.name, mistake: mistake)
+  (limits, min_turn) = (entry.read_limits(), entry.read_min_turn()) catch mistake {
+    fail CooperativeError.bad_pump(pump: entry.name, mistake: mistake)
   }
 
-  Pump { name: entry.name, rate: entry.rate, limits }
+  Pump { name: entry.name, rate: entry.rate, limits, min_turn }
 }
 
 // Returns the rate of the pump that serves this field.
@@ -83,7 +83,10 @@ pub fn Cooperative.rate_for(self, field: Size) -> LitersPerMinute {
 pub fn Cooperative.without_limits(self) -> Cooperative {
   claim result == Cooperative { ..self, pumps: result.pumps } and result.pumps.size == @pumps.size
   claim every at, pump in result.pumps {
-    pump.limits is none and pump.name == @pumps[at].name and pump.rate == @pumps[at].rate
+    pump.limits is none
+      and pump.name == @pumps[at].name
+      and pump.rate == @pumps[at].rate
+      and pump.min_turn == @pumps[at].min_turn
   }
 
   Cooperative { ..self, pumps: @pumps.map(pump => Pump { ..pump, limits: none }) }

@@ -174,3 +174,11 @@ test "a daily limit is a whole number from 0 to 1440" {
   expect limit_refusal(`"max_minutes_per_day": ` + written)
     == `pump "South": max_minutes_per_day must be a whole number from 0 to 1440`
 }
+
+test "a least length for turns is a whole number from 1 to 1440" {
+  expect limit_refusal(`"min_turn_minutes": ` + each("1", "1440")) == "accepted"
+
+  written = each("0", "-1", "1441", "7.5", "99999999999999999999", `"15"`, "null", "true", "[15]")
+  expect limit_refusal(`"min_turn_minutes": ` + written)
+    == `pump "South": min_turn_minutes must be a whole number from 1 to 1440`
+}

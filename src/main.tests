@@ -96,6 +96,8 @@ test "a mistake in a pump's limits exits with 1, and names the pump" with scenar
       `"outages": [{"from": "2027-02-01 16:30", "until": "2027-02-01 07:30"}]`,
       "the outage from 2027-02-01 16:30 must end after it starts",
     ),
+    (`"min_turn_minutes": 0`, "min_turn_minutes must be a whole number from 1 to 1440"),
+    (`"min_turn_minutes": 7.5`, "min_turn_minutes must be a whole number from 1 to 1440"),
   )
   with_tool(() => {
     write_file("coop.json", two_fields.replace(": 100}", ": 100, {limits}}"))

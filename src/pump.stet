@@ -4,6 +4,7 @@ import time
 import ./units { LitersPerMinute }
 
 pub type MinutesInDay = Int where 0 <= it <= 1440
+pub type TurnMinutes = Int where 1 <= it <= 1440
 
 // The minutes `from..until` after each midnight. It crosses midnight if `until` is the smaller.
 pub data Span { from: MinutesInDay, until: MinutesInDay } where from < 1440, from != until
@@ -23,8 +24,9 @@ pub data Limits {
   daily_limit: MinutesInDay? = none,
 }
 
-// `limits` is none if the file gives the pump none of their names.
-pub data Pump { name: Text, rate: LitersPerMinute, limits: Limits? }
+// `limits` is none if the file gives the pump none of their names. `min_turn` is only a
+// preference, and is 1 if the file gives none.
+pub data Pump { name: Text, rate: LitersPerMinute, limits: Limits?, min_turn: TurnMinutes }
 
 // Whether this minute, counted from when 1970 began, is within the hours and outside the outages.
 pub spec fn Pump.may_run(self, minute: Int) -> Bool {
@@ -46,26 +48,28 @@ pub spec fn Span.includes(self, clock: Int) -> Bool {
 
 pub fn Pump.daily_limit(self) -> MinutesInDay? { (try @limits).daily_limit }
 
-// A pump as it's written in the file. Its limits are read afterward, so that the message for any
-// mistake in them can name the pump.
+// A pump as it's written in the file. Its optional names are read afterward, so that the message
+// for any mistake in them can name the pump.
 pub data PumpEntry {
   name: Text,
   rate: LitersPerMinute,
   hours: RawJson?,
   outages: RawJson?,
   daily_limit: RawJson?,
+  min_turn: RawJson?,
 }
 
 pub PumpEntry is Json {
   rate as "liters_per_minute"
   daily_limit as "max_minutes_per_day"
+  min_turn as "min_turn_minutes"
 }
 
 data OutageEntry { from: Text, until: Text }
 
 OutageEntry is Json
 
-pub type LimitMistake =
+pub type PumpMistake =
   | malformed_hours
   | malformed_span(Text)
   | equal_ends(Text)
@@ -73,8 +77,9 @@ pub type LimitMistake =
   | malformed_time(Text)
   | early_end(from: Text)
   | bad_daily_limit
+  | bad_min_turn
 
-LimitMistake is Shown {
+PumpMistake is Shown {
   fn text(self) -> Text {
     match self {
       :malformed_hours => `hours must be a list, such as ["05:30-09:30"]`
@@ -85,6 +90,7 @@ LimitMistake is Shown {
       :malformed_time(text) => "\"{text}\" isn't a date and time, such as \"2027-02-02 07:30\""
       :early_end(from) => "the outage from {from} must end after it starts"
       :bad_daily_limit => "max_minutes_per_day must be a whole number from 0 to 1440"
+      :bad_min_turn => "min_turn_minutes must be a whole number from 1 to 1440"
     }
   }
 }
@@ -99,44 +105,49 @@ pub fn PumpEntry.read_limits(self) -> Limits? {
   limits
 }
 
+pub fn PumpEntry.read_min_turn(self) -> TurnMinutes {
+  written = @min_turn else return 1
+  json.decode_strict<TurnMinutes>(written.text()) catch _ { fail PumpMistake.bad_min_turn }
+}
+
 fn read_hours(written: RawJson) -> List<Span> {
   spans = json.decode_strict<List<Text>>(written.text()) catch _ {
-    fail LimitMistake.malformed_hours
+    fail PumpMistake.malformed_hours
   }
 
   spans.map(span => parse_span(span))
 }
 
 fn parse_span(text: Str) -> Span {
-  (start, some(end)) = text.cut('-') else fail LimitMistake.malformed_span(text)
-  from = parse_clock(start) else fail LimitMistake.malformed_span(text)
+  (start, some(end)) = text.cut('-') else fail PumpMistake.malformed_span(text)
+  from = parse_clock(start) else fail PumpMistake.malformed_span(text)
   until = if end == "24:00" {
     1440
   } else {
-    parse_clock(end) else fail LimitMistake.malformed_span(text)
+    parse_clock(end) else fail PumpMistake.malformed_span(text)
   }
 
-  if from == until { fail LimitMistake.equal_ends(text) }
+  if from == until { fail PumpMistake.equal_ends(text) }
   Span { from, until }
 }
 
 fn read_outages(written: RawJson) -> List<Outage> {
   entries = json.decode_strict<List<OutageEntry>>(written.text()) catch _ {
-    fail LimitMistake.malformed_outages
+    fail PumpMistake.malformed_outages
   }
 
   entries.map(entry => parse_outage(entry))
 }
 
 fn parse_outage(entry: OutageEntry) -> Outage {
-  from = parse_date_and_time(entry.from) else fail LimitMistake.malformed_time(entry.from)
-  until = parse_date_and_time(entry.until) else fail LimitMistake.malformed_time(entry.until)
-  if until <= from { fail LimitMistake.early_end(from: entry.from) }
+  from = parse_date_and_time(entry.from) else fail PumpMistake.malformed_time(entry.from)
+  until = parse_date_and_time(entry.until) else fail PumpMistake.malformed_time(entry.until)
+  if until <= from { fail PumpMistake.early_end(from: entry.from) }
   Outage { from, until }
 }
 
 fn read_daily_limit(written: RawJson) -> MinutesInDay {
-  json.decode_strict<MinutesInDay>(written.text()) catch _ { fail LimitMistake.bad_daily_limit }
+  json.decode_strict<MinutesInDay>(written.text()) catch _ { fail PumpMistake.bad_daily_limit }
 }
 
 // Reads a time as GATE TIMES writes it, as the minutes since 1970 began.
