@@ -237,6 +237,118 @@ fn Bookings.book_again(edit self, pump: Size, day: Day) -> Bool {
   @pump_minutes[pump][day.first..day.end] != before
 }
 
+// Lengthens each turn that's shorter than its pump's `min_turn`, in the timetable's order.
+pub fn Bookings.lengthen_turns(edit self) {
+  claim @has_files_of(old self)
+  claim leaves_none_shorter(old @paddies, @paddies)
+
+  in_order = @members(:everyone).sorted_by(at => not @paddies[at].stage.is_sensitive)
+  for day in 0..@forecast.days.size {
+    for field in in_order {
+      minutes = @paddies[field].booked[day] / @cooperative.rate_for(field)
+      min_turn = @cooperative.pumps[@cooperative.pump_of_field[field]].min_turn
+      if 0 < minutes < min_turn { @lengthen(field, day, min_turn - minutes) }
+    }
+  }
+
+  @spent.clear()
+}
+
+// Gives the field as many of the wanted minutes as it has room for on this day, and as its pump has
+// the time and the water for. They come off its later turns.
+fn Bookings.lengthen(edit self, field: Size, day: Size, wanted: Size) {
+  claim changes_only([field], old @paddies, @paddies)
+
+  rate = @cooperative.rate_for(field)
+  var extra = min(wanted, @paddies[field].room_on(day) / rate)
+  while extra > 0 {
+    var longer = copy @paddies[field]
+    longer.lengthen(day, extra, rate)
+
+    // A field that dries out before its next turn loses the water that it's given sooner.
+    if longer.total_shortfall() > @paddies[field].total_shortfall() { return }
+
+    changes = List.filled_by(longer.booked.size, at => {
+      (longer.booked[at] - @paddies[field].booked[at]) / rate
+    })
+
+    found =
+      @move_minutes(@cooperative.pump_of_field[field], day, changes, longer.stage.is_sensitive)
+    if found == extra {
+      @paddies[field] = longer
+      return
+    }
+
+    extra = found
+  }
+}
+
+// `changes` has the minutes that the pump is to gain on this day, and to lose on each later one.
+// Returns how many it can gain, and changes nothing unless that's all of them.
+fn Bookings.move_minutes(
+  edit self,
+  pump: Size,
+  day: Size,
+  changes: [Int],
+  is_sensitive: Bool,
+) -> Int {
+  claim @paddies == old @paddies
+
+  before = copy @pump_minutes[pump]
+  sensitive_before = copy @sensitive_minutes[pump]
+  for at, change in changes {
+    if change < 0 { @release(pump, @forecast.days[at], -change, is_sensitive) }
+  }
+
+  found = @book_pump(pump, @forecast.days[day], changes[day], :spare, is_sensitive)
+  if found < changes[day] {
+    @restore(pump, before, sensitive_before)
+    return found
+  }
+
+  // The pump's other turns move up to close the gaps.
+  for at, change in changes {
+    if change < 0 { _ = @book_again(pump, @forecast.days[at]) }
+  }
+
+  found
+}
+
+// Gives up the first of this day's minutes that the pump has for sensitive fields, or for the
+// others.
+fn Bookings.release(edit self, pump: Size, day: Day, minutes: Int, is_sensitive: Bool) {
+  var left = minutes
+  for hour in day.first..day.end {
+    sensitive = @sensitive_minutes[pump][hour]
+    released =
+      min(left, if is_sensitive { sensitive } else { @pump_minutes[pump][hour] - sensitive })
+    @supply.cancel(hour, released * @cooperative.pumps[pump].rate)
+    @pump_minutes[pump][hour] -= released
+    if is_sensitive { @sensitive_minutes[pump][hour] -= released }
+    left -= released
+  }
+}
+
+// Books the pump as it was before. What it has gained goes first, to free the water for the rest.
+fn Bookings.restore(
+  edit self,
+  pump: Size,
+  take before: List<MinutesInHour>,
+  take sensitive_before: List<MinutesInHour>,
+) {
+  rate = @cooperative.pumps[pump].rate
+  for hour, minutes in @pump_minutes[pump] {
+    if minutes > before[hour] { @supply.cancel(hour, (minutes - before[hour]) * rate) }
+  }
+
+  for hour, minutes in @pump_minutes[pump] {
+    if minutes < before[hour] { @supply.draw(hour, (before[hour] - minutes) * rate) }
+  }
+
+  @pump_minutes[pump] = before
+  @sensitive_minutes[pump] = sensitive_before
+}
+
 // Whether a field ends a day short, though its pump stood idle beside spare water. With limited
 // time, a field lives on what it stored, so the days before count too.
 fn Bookings.leaves_water_unused(self) -> Bool {

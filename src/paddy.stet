@@ -2,7 +2,7 @@
 import ./field { Field, Stage }
 import ./field_account { FieldAccount }
 import ./forecast { Forecast }
-import ./units { Liters }
+import ./units { Liters, LitersPerMinute }
 
 // `held` is what the field will hold as each day starts, and then at the end of the forecast.
 pub type Paddy {
@@ -64,6 +64,22 @@ pub fn Paddy.add(edit self, day: Size, liters: Liters) {
   prove every at in 0..@held.size { @held[at] >= (old @held)[at] }
 }
 
+// Adds this many minutes of pumping on this day, and takes as many as it can off the later days,
+// the earliest first. None of those that still has water is then any fuller than it was.
+pub fn Paddy.lengthen(edit self, day: Size, minutes: Size, rate: LitersPerMinute) {
+  claim self == Paddy { ..old self, booked: @booked, held: @held } and @held[0] == (old @held)[0]
+
+  @booked[day] += minutes * rate
+  var left = minutes
+  for later in day + 1..@booked.size {
+    taken = min(left, @booked[later] / rate)
+    @booked[later] -= taken * rate
+    left -= taken
+  }
+
+  project_from(day, edit @held, @booked, @losses)
+}
+
 fn project_from(day: Size, edit held: [Liters], booked: [Liters], losses: [Liters]) {
   proved require is_projection(held, booked, losses, day)
   claim is_projection(held, booked, losses, booked.size) and held[0] == (old held)[0]
@@ -77,6 +93,9 @@ pub fn Paddy.room(self, day: Size) -> Liters {
   for at in day..@booked.size { highest = max(highest, @held[at] + @booked[at]) }
   max(@max - highest, 0)
 }
+
+// Returns the most that can be added on this day, if it comes off the later days.
+pub fn Paddy.room_on(self, day: Size) -> Liters { max(@max - @held[day] - @booked[day], 0) }
 
 // Returns the first day that has room for this many liters, or the number of days if none has.
 pub fn Paddy.first_day_with_room(self, liters: Liters) -> Size {

@@ -92,6 +92,7 @@ pub fn schedule(cooperative: Cooperative, forecast: Forecast) -> Plan {
   var bookings = put_sensitive_first(best_bookings(Bookings.new(cooperative, forecast)))
   bookings.top_up()
   bookings.start_early()
+  bookings.lengthen_turns()
   plan_of(bookings)
 }
 

@@ -1,0 +1,155 @@
+// Checks how short turns are lengthened.
+import ./replay { body_of }
+import ./report { report }
+import ./samples { Plot, Setup, fresh, outages, river_of, salty }
+import ./scheduler { schedule }
+
+// This needs five minutes a day from a pump that gives it a millimeter a minute.
+const plot = Plot { loss: 5 }
+
+fn at_least(minutes: Int, plots: [Plot] = [plot], limits: Str = "") -> Setup {
+  Setup {
+    capacity: 1_000_000,
+    level_cm: 90,
+    gate_rate: 5000,
+    pump_rates: [1000, 1000],
+    pump_limits: ["\"min_turn_minutes\": {minutes}" + if limits == "" { "" } else { ", {limits}" }],
+    plots,
+  }
+}
+
+fn print(setup: Setup, river: [(Int, Int)], first_hour: Int = 0) -> Text {
+  report(schedule(setup.cooperative(), river_of(river, first_hour)))
+}
+
+// Returns each printed turn's day of the month, times and field.
+fn turns(setup: Setup, river: [(Int, Int)], first_hour: Int = 0) -> List<Text> {
+  body_of(print(setup, river, first_hour), "PUMPING TURNS")
+    .map(row => { "{row[0][9..]} {row[1]}-{row[2]} {row[4]}" })
+}
+
+test "five minutes on each of five days become 15 on the first and 15 on the fourth" {
+  expect print(at_least(15), salty(5)) == """
+    Water plan from 2027-02-01 00:00 to 2027-02-06 00:00
+
+    NO SHORTAGE: no field runs short in this forecast.
+
+    GATE TIMES
+    None.
+
+    PUMPING TURNS
+    Start             Stop   Pump  Field  Liters
+    2027-02-01 00:00  00:15  P0    F0     15,000
+    2027-02-04 00:00  00:15  P0    F0     15,000
+
+    FIELD DEPTHS (mm)
+    Field  Stage      Wanted  Start  Lowest   End  Days short  First short
+    F0     tillering   30-80   30.0    30.0  35.0           0  -
+
+    WATER ACCOUNT (liters)
+                         Start      In  Pumped out    Lost      End
+    Canal              900,000       0      30,000       0  870,000
+    F0                  30,000  30,000           0  25,000   35,000
+    Whole cooperative  930,000       0           0  25,000  905,000
+
+    """
+}
+
+test "a day with no turn isn't given one, and a turn that's left too short is lengthened" {
+  expect turns(at_least(20, [Plot { depth: 38, loss: 8 }]), salty(5))
+    == ["2 00:00-00:20 F0", "4 00:00-00:20 F0"]
+}
+
+test "the extra minutes come off the next turn" {
+  expect turns(at_least(15, [Plot { area: 5000, depth: 37, loss: 8 }]), salty(3))
+    == ["1 00:00-00:15 F0", "2 00:00-00:30 F0", "3 00:00-00:40 F0"]
+}
+
+test "the pump's later turns are put off, and another pump's are left alone" {
+  plots: List<Plot> = [
+    plot,
+    Plot { ..plot, area: 3000 },
+    Plot { area: 2000, loss: 7 },
+    Plot { pump: 1, loss: 4 },
+  ]
+  expect turns(at_least(15, plots), salty(1))
+    == ["1 00:00-00:15 F0", "1 00:00-00:04 F3", "1 00:15-00:30 F1", "1 00:30-00:45 F2"]
+}
+
+test "a field's rows on one day count as one turn" {
+  setup =
+    at_least(15, [Plot { area: 3000, loss: 6 }, plot], `"hours": ["06:00-06:10", "07:00-12:00"]`)
+  expect turns(setup, salty(1)) == ["1 06:00-06:10 F0", "1 07:00-07:08 F0", "1 07:08-07:23 F1"]
+  expect body_of(print(setup, salty(1)), "PUMP TIME")[0] == ["P0", "310", "33"]
+}
+
+test "a least length of one minute changes nothing" {
+  expect turns(at_least(1, [Plot { ..plot, depth: 34 }]), salty(2))
+    == ["1 00:00-00:01 F0", "2 00:00-00:05 F0"]
+}
+
+test "where a turn goes, the pump's later turns move up" {
+  plots: List<Plot> = [Plot { ..plot, stage: each(:tillering, :booting) }, Plot { area: 10_000 }]
+  expect turns(at_least(15, plots), salty(2))
+    == ["1 00:00-00:15 F0", "1 00:15-01:55 F1", "2 00:00-01:40 F1"]
+}
+
+test "a turn isn't lengthened past the field's greatest depth" {
+  expect turns(at_least(15, [Plot { ..plot, max: 40 }]), salty(4))
+    == ["1 00:00-00:10 F0", "3 00:00-00:10 F0"]
+}
+
+test "a field that's topped up to its greatest depth keeps its short turns" {
+  expect turns(at_least(15), fresh(2)) == turns(at_least(1), fresh(2))
+}
+
+test "a turn isn't lengthened with water that the canal doesn't have" {
+  expect turns(Setup { ..at_least(15), capacity: 25_000, level_cm: 100 }, salty(5))
+    == ["1 00:00-00:15 F0", "4 00:00-00:10 F0"]
+}
+
+test "a turn isn't lengthened with water that another field will need" {
+  later = Plot { stage: each(:tillering, :flowering), pump: 1, depth: 40 }
+  setup = Setup { ..at_least(15, [plot, later]), capacity: 22_000, level_cm: 100 }
+  expect turns(setup, salty(2)) == ["1 00:00-00:12 F0", "2 00:00-00:10 F1"]
+}
+
+test "a turn's extra minutes go on after a break, or after a tide" {
+  setup = at_least(15, limits: outages([("2027-02-01 00:08", "2027-02-01 09:00")]))
+  expect turns(setup, salty(3)) == ["1 00:00-00:08 F0", "1 09:00-09:07 F0"]
+
+  river = salty(1)[..8] + fresh(1)[..2] + salty(3)[10..]
+  expect turns(Setup { ..at_least(15), capacity: 800_000, level_cm: 1 }, river)
+    == ["1 00:00-00:08 F0", "1 09:00-09:07 F0"]
+}
+
+test "a turn isn't lengthened past its pump's limits, or with another turn's time" {
+  limits = each(Text(`"hours": ["00:00-00:32"]`), `"max_minutes_per_day": 32`, outages([
+    ("2027-02-01 00:32", "2027-02-02 00:00"),
+  ]))
+  expect turns(at_least(15, [plot, Plot { area: 2000 }], limits), salty(1))
+    == ["1 00:00-00:12 F0", "1 00:12-00:32 F1"]
+}
+
+test "no turn is put off past midnight" {
+  plots: List<Plot> = [Plot { area: 12_000 }, Plot { area: 24_000, depth: 29 }]
+  expect turns(at_least(1440, plots), salty(1)[..1], first_hour: 23)
+    == ["1 23:00-23:26 F0", "1 23:26-24:00 F1"]
+}
+
+test "a sensitive field has the first call on the time for longer turns" {
+  plots: List<Plot> = [plot, Plot { ..plot, stage: :seedling }]
+  expect turns(at_least(15, plots, `"max_minutes_per_day": 22`), salty(1))
+    == ["1 00:00-00:15 F1", "1 00:15-00:22 F0"]
+}
+
+// F1 would end the second day dry even with the five minutes that F0 frees, and lack them on the
+// third.
+test "a turn isn't lengthened with water that would dry up before it's needed" {
+  plots: List<Plot> = [
+    Plot { ..plot, stage: :seedling },
+    Plot { depth: 26, min: 5, max: 26, loss: 20 },
+  ]
+  setup = at_least(15, plots, outages([("2027-02-02 00:07", "2027-02-03 00:00")]))
+  expect turns(setup, salty(3)) == ["1 00:00-00:15 F0", "2 00:00-00:02 F1", "3 00:00-00:25 F1"]
+}
