@@ -44,7 +44,8 @@
   Time or water that lengthening frees isn't given out again, except to lengthen another turn.
 - A sensitive field that will dry out whatever it's given doesn't stop pumping ahead for the rest.
 - Turns are lengthened a day at a time, with sensitive fields first and then as listed. No other field's
-  turn loses a minute for it, and no field's shortfall grows.
+  turn loses a minute for it, and no field's shortfall grows. But if the other fields' turns keep a
+  sensitive field from a longer one that would leave it less short, they're planned afresh after it.
 - A turn's extra minutes are its pump's next free ones that have water, so they may follow a break or
   wait for a tide. Where a turn shrinks or goes, its pump's later turns that day move up.
 - `min_turn_minutes` may not be `null`. It stays in the plan behind PUMP TIME's last line.

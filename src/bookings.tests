@@ -153,3 +153,16 @@ test "a turn isn't lengthened with water that would dry up before it's needed" {
   setup = at_least(15, plots, outages([("2027-02-02 00:07", "2027-02-03 00:00")]))
   expect turns(setup, salty(3)) == ["1 00:00-00:15 F0", "2 00:00-00:02 F1", "3 00:00-00:25 F1"]
 }
+
+// Pumping F0's water sooner saves 1,000 liters from seeping away, and F2's would make that 2,000.
+test "no other field keeps water that a sensitive field's longer turn would need" {
+  plots: List<Plot> = [
+    Plot { stage: :flowering, area: 2000, depth: 45, min: 50, max: 127, loss: 15 },
+    Plot { stage: :flowering, pump: 1, depth: 24, max: 37, loss: 0 },
+    Plot { pump: 1, area: 500, depth: 5, min: 10, max: 32, loss: 0 },
+  ]
+  leaky = Setup { capacity: 150_000, level_cm: 75, canal_loss: 999, pump_rates: [1000, 5] }
+  setup = Setup { ..leaky, pump_limits: [`"min_turn_minutes": 400`], plots: plots[..each(2, 3)] }
+  plan = schedule(setup.cooperative(), river_of(salty(5)[..106], 11))
+  expect plan.short_days(0) == [3, 4] and plan.fields[0].pumped() == 105_000
+}

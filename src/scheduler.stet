@@ -89,11 +89,30 @@ pub fn schedule(cooperative: Cooperative, forecast: Forecast) -> Plan {
     }
   }
 
-  var bookings = put_sensitive_first(best_bookings(Bookings.new(cooperative, forecast)))
+  bookings = finished(put_sensitive_first(best_bookings(Bookings.new(cooperative, forecast))))
+  plan_of(with_longer_turns(bookings))
+}
+
+fn finished(take bookings: Bookings) -> Bookings {
+  claim result.has_files_of(old bookings) and is_no_worse(result, old bookings)
+
   bookings.top_up()
   bookings.start_early()
-  bookings.lengthen_turns()
-  plan_of(bookings)
+  bookings
+}
+
+// Pumping sooner can save water from seeping away, or let more in, so a longer turn may leave a
+// sensitive field less short. If the others' turns kept that from it, they book again.
+fn with_longer_turns(take bookings: Bookings) -> Bookings {
+  claim result.has_files_of(old bookings) and is_no_worse(result, old bookings)
+
+  if bookings.cooperative.pumps.all(pump => pump.min_turn == 1) { return bookings }
+  all = lengthened(bookings)
+  if all.shortfall(:sensitive) == 0 { return all }
+  alone = lengthened(bookings.only_sensitive())
+  if alone.shortfall(:sensitive) >= all.shortfall(:sensitive) { return all }
+
+  lengthened(finished(best_of(Approach.all.map(approach => served(alone, :others, approach)))))
 }
 
 fn plan_of(bookings: Bookings) -> Plan {
@@ -261,5 +280,10 @@ fn served(take bookings: Bookings, group: Group, approach: Approach) -> Bookings
 
 fn followed(take bookings: Bookings, group: Group, routine: Routine) -> Bookings {
   bookings.follow(group, routine)
+  bookings
+}
+
+fn lengthened(take bookings: Bookings) -> Bookings {
+  bookings.lengthen_turns()
   bookings
 }
