@@ -1,8 +1,9 @@
 // Checks how short turns are lengthened.
-import ./replay { body_of }
+import ./replay { Printed, body_of, follow_fields, is_sensitive, minutes_run, shortfalls, turns_in }
 import ./report { report }
 import ./samples { Plot, Setup, fresh, outages, river_of, salty }
 import ./scheduler { schedule }
+import ./seasons { MinTurns, Season }
 
 // This needs five minutes a day from a pump that gives it a millimeter a minute.
 const plot = Plot { loss: 5 }
@@ -165,4 +166,102 @@ test "no other field keeps water that a sensitive field's longer turn would need
   setup = Setup { ..leaky, pump_limits: [`"min_turn_minutes": 400`], plots: plots[..each(2, 3)] }
   plan = schedule(setup.cooperative(), river_of(salty(5)[..106], 11))
   expect plan.short_days(0) == [3, 4] and plan.fields[0].pumped() == 105_000
+}
+
+fn Season.days(self) -> Size { (@first_hour + @river().size).ceil_div(24) }
+
+// Returns each field's minutes on each day.
+fn minutes_in(season: Season, rows: [Printed]) -> List<List<Int>> {
+  var minutes = List.filled(4, List.filled(season.days(), 0))
+  for row in rows { minutes[row.field][row.from / 1440] += row.to - row.from }
+  minutes
+}
+
+test "lengthening gives no field a new day of pumping, less water or a greater shortfall" (
+  drawn: Season,
+  min_turns: MinTurns,
+) {
+  season = each(drawn, drawn.with_weak_tides()).with_and_without_limits()
+  setup = season.setup()
+  before = turns_in(season, season.print(setup))
+  after = turns_in(season, season.print(min_turns.added_to(setup)))
+
+  // Only where the sensitive fields gain may the others be planned afresh.
+  if shortfalls(season, setup, after).0 < shortfalls(season, setup, before).0 { return }
+  for at, field in follow_fields(season, setup, after) {
+    expect field.shortfalls.sum() <= follow_fields(season, setup, before)[at].shortfalls.sum()
+
+    (was, now) = (minutes_in(season, before)[at], minutes_in(season, after)[at])
+    for day in 0..season.days() {
+      expect now[..day + 1].sum() >= was[..day + 1].sum()
+      expect now[day]
+        <= if was[day] == 0 { 0 } else { max(was[day], min_turns.of(setup.plots[at].pump) else 0) }
+    }
+
+    if min_turns.of(setup.plots[at].pump) is none {
+      expect after.filter(row => row.field == at) == before.filter(row => row.field == at)
+    }
+  }
+}
+
+// Gives each field one row a day. Only a row's day and liters matter to the field.
+fn rows_for(setup: Setup, minutes: [List<Int>]) -> List<Printed> {
+  var rows = List<Printed>()
+  for field, by_day in minutes {
+    pump = setup.plots[field].pump
+    for day, length in by_day {
+      liters = length * setup.pump_rates[pump]
+      if length > 0 {
+        rows.push(Printed { from: 1440 * day, to: 1440 * day + length, liters, pump, field })
+      }
+    }
+  }
+
+  rows
+}
+
+// Lengthens the turns a minute at a time, as the ticket says, for a canal that never runs low.
+fn lengthen_by_hand(season: Season, min_turns: MinTurns, planned: [Printed]) -> List<Printed> {
+  setup = season.setup()
+  var minutes = minutes_in(season, planned)
+  for day in 0..season.days() {
+    for field in [0, 1, 2, 3].sorted_by(at => not is_sensitive(setup.plots[at])) {
+      crop = setup.plots[field]
+      if minutes[field][day] == 0 { continue }
+
+      rows = rows_for(setup, minutes)
+      was = follow_fields(season, setup, rows)[field]
+      room = (crop.max * crop.area - was.peaks[day]) / setup.pump_rates[crop.pump]
+      allowed = List.filled_by(24, hour => season.allowed_in(crop.pump, 24 * day + hour)).sum()
+      free = min(allowed, season.daily_limit(crop.pump))
+        - minutes_run(rows, crop.pump, 24 * day, 24 * day + 24)
+      wanted = (min_turns.of(crop.pump) else 0) - minutes[field][day]
+      var longer = copy minutes
+      for _ in 0..min(wanted, min(room, free)) {
+        longer[field][day] += 1
+        if longer[field][day + 1..].find_where(length => length > 0) is some(next) {
+          longer[field][day + 1 + next] -= 1
+        }
+      }
+
+      now = follow_fields(season, setup, rows_for(setup, longer))[field]
+      if now.shortfalls.sum() <= was.shortfalls.sum() { minutes = longer }
+    }
+  }
+
+  rows_for(setup, minutes)
+}
+
+test "with plenty of water, the turns are lengthened just as they would be by hand" (
+  drawn: Season,
+  min_turns: MinTurns,
+) {
+  season = each(drawn, drawn.with_weak_tides()).with_and_without_limits()
+  setup = Setup { ..season.setup(), capacity: 1_000_000_000, level_cm: season.setup().full_cm }
+  by_hand = lengthen_by_hand(season, min_turns, turns_in(season, season.print(setup)))
+  printed = turns_in(season, season.print(min_turns.added_to(setup)))
+
+  // Only where the sensitive fields gain may the others be planned afresh.
+  if shortfalls(season, setup, printed).0 < shortfalls(season, setup, by_hand).0 { return }
+  expect minutes_in(season, printed) == minutes_in(season, by_hand)
 }

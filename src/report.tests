@@ -4,11 +4,18 @@ import ./replay {
   gate_times_in, has_free_minute, is_sensitive, minutes_run, number, shortfalls, turns_in,
 }
 import ./samples { Plot, Setup, river_of, salty }
-import ./seasons { Season }
+import ./seasons { MinTurns, Season, no_min_turns }
 
 test "the printed plan can be carried out, and does what it says" (drawn: Season) {
-  season = drawn.with_and_without_limits()
-  setup = season.setup()
+  expect_true_plan(drawn.with_and_without_limits(), no_min_turns)
+}
+
+test "so can a plan whose turns were lengthened" (drawn: Season, min_turns: MinTurns) {
+  expect_true_plan(each(drawn, drawn.with_weak_tides()).with_and_without_limits(), min_turns)
+}
+
+fn expect_true_plan(season: Season, min_turns: MinTurns) {
+  setup = min_turns.added_to(season.setup())
   printed = season.print(setup)
   turns = turns_in(season, printed)
   canal = follow_canal(season, turns) else panic("a pump ran dry")
@@ -18,7 +25,7 @@ test "the printed plan can be carried out, and does what it says" (drawn: Season
   expect_first_shortage(season, printed, fields)
   expect_gate_times(season, printed, canal)
   expect_possible_turns(season, turns)
-  expect_pump_time(season, printed, turns)
+  expect_pump_time(season, min_turns, printed, turns)
   expect_field_depths(season, printed, fields)
   expect_water_account(printed, canal, fields)
 }
@@ -95,7 +102,7 @@ fn expect_possible_turns(season: Season, turns: [Printed]) {
   }
 }
 
-fn expect_pump_time(season: Season, printed: Str, turns: [Printed]) {
+fn expect_pump_time(season: Season, min_turns: MinTurns, printed: Str, turns: [Printed]) {
   if season == season.without_limits() {
     expect not printed.contains("PUMP TIME") and not printed.contains("these limits")
     return
@@ -113,7 +120,7 @@ fn expect_pump_time(season: Season, printed: Str, turns: [Printed]) {
 
   if printed.contains("FIRST SHORTAGE") {
     rows.push(
-      if season.print(season.without_limits().setup()).contains("NO SHORTAGE") {
+      if season.print(min_turns.added_to(season.without_limits().setup())).contains("NO SHORTAGE") {
         "Without these limits, no field would run short."
       } else {
         "Even without these limits, a field would run short."
@@ -169,9 +176,12 @@ test "every field that's short on the first short day is listed, and no other" {
     """
 }
 
-test "sensitive fields go no shorter than if they had the canal to themselves" (drawn: Season) {
+test "sensitive fields go no shorter than if they had the canal to themselves" (
+  drawn: Season,
+  min_turns: MinTurns,
+) {
   season = drawn.with_and_without_limits()
-  shared = season.setup()
+  shared = each(no_min_turns, min_turns).added_to(season.setup())
   alone = Setup { ..shared, plots: shared.plots.filter(plot => is_sensitive(plot)) }
   totals =
     [shared, alone].map(setup => shortfalls(season, setup, turns_in(season, season.print(setup))).0)

@@ -163,6 +163,23 @@ pub fn Season.without_limits(self) -> Season {
 // Has the test run twice, so that limits don't crowd out the files that have none.
 pub fn Season.with_and_without_limits(self) -> Season { each(self, @without_limits()) }
 
+// The seasons' pumps are slow, so their turns are often short only of the longer lengths.
+pub type MinTurns { lengths: [Few; 2] }
+
+pub fn MinTurns.of(self, pump: Int) -> Int? { [none, 15, 40, 150, 400, 1440][@lengths[pump]] }
+
+pub const no_min_turns = MinTurns { lengths: [0, 0] }
+
+pub fn MinTurns.added_to(self, take setup: Setup) -> Setup {
+  for pump, edit members in setup.pump_limits {
+    minutes = @of(pump) else continue
+    if members != "" { members.add(", ") }
+    members.add("\"min_turn_minutes\": {minutes}")
+  }
+
+  setup
+}
+
 fn Stretch.hours(self) -> Int { 1 + 3 * @length }
 
 // The heights are spread over and beyond the canal's, and the salt lies around the limit.
