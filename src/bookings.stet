@@ -241,6 +241,9 @@ fn Bookings.book_again(edit self, pump: Size, day: Day) -> Bool {
 pub fn Bookings.lengthen_turns(edit self) {
   claim @has_files_of(old self)
   claim leaves_none_shorter(old @paddies, @paddies)
+  claim every group: Group {
+    @liter_days_short(group) <= (old self).liter_days_short(group)
+  }
 
   in_order = @members(:everyone).sorted_by(at => not @paddies[at].stage.is_sensitive)
   for day in 0..@forecast.days.size {

@@ -68,6 +68,9 @@ pub fn Paddy.add(edit self, day: Size, liters: Liters) {
 // the earliest first. None of those that still has water is then any fuller than it was.
 pub fn Paddy.lengthen(edit self, day: Size, minutes: Size, rate: LitersPerMinute) {
   claim self == Paddy { ..old self, booked: @booked, held: @held } and @held[0] == (old @held)[0]
+  claim @booked.size == (old @booked).size and @booked[day] == (old @booked)[day] + minutes * rate
+  claim every at, before in old @booked { at == day or @booked[at] <= before }
+  claim every at, before in old @booked { before % rate != 0 or @booked[at] % rate == 0 }
 
   @booked[day] += minutes * rate
   var left = minutes

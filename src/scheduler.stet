@@ -284,6 +284,8 @@ fn followed(take bookings: Bookings, group: Group, routine: Routine) -> Bookings
 }
 
 fn lengthened(take bookings: Bookings) -> Bookings {
+  claim result.has_files_of(old bookings) and is_no_worse(result, old bookings)
+
   bookings.lengthen_turns()
   bookings
 }
