@@ -223,7 +223,8 @@ fn hours_that_would_help(season: Season, at: Size, field: FollowedField, day: Si
   })
 }
 
-// With no such limit, an early start may leave water that a field could have stored (NOTES.md).
+// Where no limit takes time from a pump, an early start may leave water that a field could have
+// stored, as NOTES.md says.
 fn is_time_limited(season: Season) -> Bool {
   any pump in 0..2 {
     season.daily_limit(pump) < 1440

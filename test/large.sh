@@ -67,3 +67,18 @@ awk '/^PUMPING TURNS/ { getline; inside = 1; next } !NF { inside = 0 } inside {
 
 # Each pump has 54 days with a cut, which leaves it 3 hours, and 126 with its whole 7.
 [ "$(grep -c '^P[0-9]* *62,640 ' plan)" = 30 ]
+
+# The first season, with deep fields, a canal that lasts, no fresh tide, and turns of at least two hours.
+sed -e 's/60000000/9000000000/; s/"max_mm": 60/"max_mm": 200/' \
+  -e '/"liters_per_minute"/s/}$/, "min_turn_minutes": 120}/' cooperative.json > longer.json
+sed 's/,0$/,3/' river.csv > salty.csv
+
+"$PROGRAM" longer.json salty.csv > plan
+grep -q '^NO SHORTAGE' plan
+tail -n 1 plan | tr -d , | awk '{ exit !($1 == "Whole" && $3 + $4 == $6 + $7) }'
+
+# No field needs two hours a day, and the pumps have the time, so every turn lasts just that long.
+awk '/^PUMPING TURNS/ { getline; inside = 1; next } !NF { inside = 0 } inside {
+  turns++
+  if (substr($3, 1, 2) - substr($2, 1, 2) != 2 || substr($3, 4) != substr($2, 4)) strays++
+} END { exit !(turns && !strays) }' plan
