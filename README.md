@@ -60,7 +60,8 @@ an earlier row's `Liters` were in.
 ## The two files
 
 **The cooperative** is JSON, as in [example/cooperative.json](example/cooperative.json). Every name
-below is required, and a pump may also have [limits](#the-pumps-limits). Numbers are whole unless it says otherwise.
+below is required, and a pump may also have [limits](#the-pumps-limits) and a
+[least length for its turns](#longer-turns). Numbers are whole unless it says otherwise.
 
 | Name | Meaning |
 |-|-|
@@ -114,6 +115,35 @@ same files would be, with all three names taken from every pump:
 | Without these limits, no field would run short. | More pump time |
 | Even without these limits, a field would run short. | More water, or faster pumps. More time may still lessen the shortage |
 
+## Longer turns
+
+Where a few minutes aren't worth the walk, a pump may have a least length for its turns. It's a whole
+number from 1 to 1440. Anything else is a mistake in the file, and the message names the pump.
+
+    "min_turn_minutes": 15
+
+The plan is made as usual. Then each of that pump's turns that's shorter is lengthened to just that many
+minutes, in order of time. A plot that would get 5 minutes on each of five days gets 15 on the first and
+15 on the fourth.
+
+- All of a field's rows on one calendar day count as one turn, so the extra minutes may come after a
+  break or a tide. The pump's later turns that day are put off to make room.
+- The extra minutes come off the field's turns on later days, the earliest first. A turn with nothing
+  left goes, and the turns after it move up. One that's left too short is lengthened when its day comes.
+  Any minutes left over are simply more water in the field.
+- A field with no turn on a day isn't given one, and no turn is dropped just for being short.
+
+**It's a preference, and not a limit, so some turns stay short.** Alone, it adds no PUMP TIME. A turn gets
+only as many extra minutes as fit:
+
+- below the field's `max_mm`. A field that's being kept full, as in a fresh spell, has no room for any.
+- before midnight and within the pump's limits, beside its other turns.
+- in the canal's water, beside what all the other turns need, on that day or later.
+
+It gets none if its field would go shorter, as it can if it dries out before its next turn. And rarely,
+the other fields' turns keep a sensitive field from a longer one that would lessen its shortage. The
+sensitive field then gets it, and the other fields are planned afresh.
+
 ## How sure it is
 
 The scheduler only proposes turns. src/plan.stet works out afresh what they do, and the report is
@@ -134,7 +164,8 @@ printed from that.
   are picked out for it are just those that are short on that day.
 - The plan's shortfall, sensitive fields first, is no worse than that of any of the scheduler's ways to
   book the water. The sensitive fields' total is no more than if it had rationed the water among them
-  alone, or simply filled them alone. Both hold of the final turns.
+  alone, or simply filled them alone. Both hold of the final turns, after any were lengthened.
+  Lengthening never makes the plan's shortfall worse, sensitive fields first.
 - Each pump's `Allowed` is just what's described above, for the limits as they were read.
 - A forecast that's accepted has no gaps, and is split into days at midnight. In a cooperative that's
   accepted, each field has the pump that it names. Unless it's being drained, its wanted range holds a
@@ -155,14 +186,21 @@ tested.
 **Only tested,** on small generated seasons whose printed plans are replayed on a separate model:
 
 - Every figure and date that's printed. The seasons' canals lie above, across and below the datum, and
-  they vary in salt limit, losses and starting date. Their pumps are tried with and without limits.
+  they vary in salt limit, losses and starting date. Their pumps are tried with and without limits,
+  and with and without `min_turn_minutes`.
+- No plan leaves the sensitive fields shorter than the plan for a file that lists only them.
+- With plenty of water, each field's minutes on each day are lengthened just as described above. With any
+  amount, lengthening gives no field a new day of pumping, less water or a greater shortfall. Both leave
+  out plans in which the sensitive fields gain, where the others may have been planned afresh.
+
+And on such seasons without `min_turn_minutes`:
+
 - No plan is worse than a separately written one that gives water out only as it's needed, or that
   simply fills the fields as early and as full as the rules allow, within the same limits.
-- No plan leaves the sensitive fields shorter than the plan for a file that lists only them.
 - No field is short while its pump could still run that day on spare water.
 - Where limits take time from a pump, no field is short while a spare minute, with spare water, on an
-  earlier day would have helped it. Nor has another field a minute of the same pump that would have
-  helped a sensitive one.
+  earlier day would have helped it.
+- No other field has a minute of the same pump that would have helped a sensitive one.
 - Limits that hold nothing back change nothing but PUMP TIME.
 - In a plan with no shortage, no turn waits for a later hour of its day while there's time and water
   for it.
@@ -170,7 +208,8 @@ tested.
   liters by Close, and never overflows the canal in a whole season.
 
 Reading the files and the times in them, the exit codes, which stages are sensitive, the order among
-fields of the same priority and the top-up are only tested too, mostly by examples.
+fields of the same priority, the top-up, the times of lengthened turns and how far they're lengthened on
+scarce water are only tested too, mostly by examples.
 
 **The plan isn't always the best possible.** It's the best of 36 ways to book the water, each of which
 is used for the whole forecast. A shortage that it reports may have been avoidable, even a deep one or
@@ -179,4 +218,4 @@ one in a sensitive field, and there's no known limit on how much better another 
 On four cores, 180 days for 300 fields and 30 pumps take about a second if fresh tides come every two
 weeks. With a pump for each field and months of salty water, they can take 15 seconds and 1 GB. With
 limits and a shortage it takes a few times as long, partly because PUMP TIME's last line needs a second
-plan.
+plan. Lengthening most of the turns in months of salty water can add 10 seconds.
