@@ -46,8 +46,8 @@
 - Turns are lengthened a day at a time, with sensitive fields first and then as listed. No other field's
   turn loses a minute for it, and no field's shortfall grows. But if the other fields' turns keep a
   sensitive field from a longer one that would leave it less short, they're planned afresh after it.
-- A turn's extra minutes are its pump's next free ones that have water, so they may follow a break or
-  wait for a tide. Where a turn shrinks or goes, its pump's later turns that day move up.
+- A turn's extra minutes are its pump's first free ones that day that have water, so they may follow a
+  break or a tide. Where a turn shrinks or goes, its pump's later turns that day move up.
 - `min_turn_minutes` may not be `null`. It stays in the plan behind PUMP TIME's last line.
 - Spans of `hours` that touch or overlap make no break in a turn.
 - A time in a pump's limits has two digits each for the hour and the minute, and no spaces around it.
