@@ -149,11 +149,15 @@ sensitive field then gets it, and the other fields are planned afresh.
 The scheduler only proposes turns. src/plan.stet works out afresh what they do, and the report is
 printed from that.
 
+The scheduler makes up to 36 drafts, and keeps the one with the least *shortfall*: the liters by which
+the fields end their days below `min_mm`, all added up. Whenever plans are compared, the sensitive
+fields' shortfall comes first, and the others' only breaks a tie.
+
 **Proved,** for any run that ends in a plan:
 
-- Water is let in only when the river, at both ends of the hour, is below the salt limit and higher
-  than the canal. It never lifts the canal above the river or the full mark, and the gate takes all
-  that those rules and its rate allow.
+- The plan lets water in only when the river, at both ends of the hour, is below the salt limit and
+  higher than the canal's planned level. That water never lifts the canal above the river or the full
+  mark, and it's all that those rules and the gate's rate allow.
 - The keeper is called for just the minutes that meet the three conditions above, in order, and each
   unbroken run of them is one row. From the planned level at Open, a wide-open gate can't lift the canal
   above the full mark in any other minute, if the river stays between its two readings in each hour.
@@ -162,20 +166,24 @@ printed from that.
   and each field take their whole losses, unless they run dry.
 - The first short day is the earliest that any field ends below its least depth, and the fields that
   are picked out for it are just those that are short on that day.
-- The plan's shortfall, sensitive fields first, is no worse than that of any of the scheduler's ways to
-  book the water. The sensitive fields' total is no more than if it had rationed the water among them
-  alone, or simply filled them alone. Both hold of the final turns, after any were lengthened.
-  Lengthening never makes the plan's shortfall worse, sensitive fields first.
+- The final plan's shortfall is no worse than that of any draft.
+- Sensitive fields are served first. The proved part is that their total shortfall is no more than in a
+  draft that rations the water among them alone, or simply fills them alone, and lengthens no turns.
+- Lengthening turns never adds to the sensitive fields' total shortfall. It can add to the others' total
+  only where it lessens the sensitive fields'.
 - Each pump's `Allowed` is just what's described above, for the limits as they were read.
 - A forecast that's accepted has no gaps, and is split into days at midnight. In a cooperative that's
   accepted, each field has the pump that it names. Unless it's being drained, its wanted range holds a
   day's loss and a minute's pumping.
 
 **Where the proofs stop.** They begin with the values that were read from the files, and end with the
-plan, before it's put into words. They compare the plan with the scheduler's own ways to book, and don't
+plan, before it's put into words. They compare the plan with the scheduler's own drafts, and don't
 show that those ration or fill as they should: if none of them pumped anything, the proofs would hold.
-What's proved of a wide-open gate holds for one opening at a time, and not for a canal that an earlier
-opening left fuller than planned.
+
+A wide-open gate can let water in sooner than planned. All that's proved of it is that it can't overflow
+the canal outside the keeper's times, and only if the canal was at its planned level at Open. **If the
+river falls while the gate is open, the canal can drain back into it,** and the plan gives no warning
+([bug 2](REVIEWS.md)).
 
 **Checked on every run,** which stops without a plan if one fails: a pump serves one field at a time,
 it takes only water that's in the canal, a turn ends by midnight, no turn fills a field above its
@@ -188,7 +196,8 @@ tested.
 - Every figure and date that's printed. The seasons' canals lie above, across and below the datum, and
   they vary in salt limit, losses and starting date. Their pumps are tried with and without limits,
   and with and without `min_turn_minutes`.
-- No plan leaves the sensitive fields shorter than the plan for a file that lists only them.
+- The plan leaves the sensitive fields no shorter than the plan for a file that lists only them. **With
+  `min_turn_minutes`, this is known to fail in rare cases** ([bug 1](REVIEWS.md)).
 - With plenty of water, each field's minutes on each day are lengthened just as described above. With any
   amount, lengthening gives no field a new day of pumping, less water or a greater shortfall. Both leave
   out plans in which the sensitive fields gain, where the others may have been planned afresh.
@@ -211,9 +220,10 @@ Reading the files and the times in them, the exit codes, which stages are sensit
 fields of the same priority, the top-up, the times of lengthened turns and how far they're lengthened on
 scarce water are only tested too, mostly by examples.
 
-**The plan isn't always the best possible.** It's the best of 36 ways to book the water, each of which
-is used for the whole forecast. A shortage that it reports may have been avoidable, even a deep one or
-one in a sensitive field, and there's no known limit on how much better another plan could be.
+**The plan isn't always the best possible.** It starts from the best of the 36 drafts, each of which
+keeps to one method for the whole forecast. A shortage that it reports may have been avoidable, even a
+deep one, one in a sensitive field, or one that PUMP TIME's last line puts down to the limits. There's
+no known limit on how much better another plan could be.
 
 On four cores, 180 days for 300 fields and 30 pumps take about a second if fresh tides come every two
 weeks. With a pump for each field and months of salty water, they can take 15 seconds and 1 GB. With
