@@ -88,3 +88,92 @@ Plain tides do it too, where busy pumps keep one row going through a falling tid
 4. **A field can be below its least depth nearly all day, with NO SHORTAGE.** A hectare of seedlings at
    10 mm wants 10-30 and loses 11 a day. Its pump gives 1,000 a minute from 22:00 to 24:00, from a canal
    with plenty. The field is dry by 22:00 each evening, but only the day's end counts, so `Lowest` is 10.0.
+
+## 2027-01-07, a second look, at 9a7105d
+
+The code is as it was, so the bugs and gaps above still stand, and the numbers go on from them.
+
+**Tried,** on the built program, with scripts that aren't committed:
+
+- 8,000 drawn tidal seasons of 3 to 30 days, planned again with each change that applied: the fields in reverse,
+  less water, less pump time, no limits, a drained field and an idle pump added, only the sensitive
+  fields, a shorter forecast, or `min_turn_minutes`. There was no panic, no idle pump beside a short field
+  and spare water, no breach of rule 6 without `min_turn_minutes`, and no wrong last line in PUMP TIME.
+- The same seasons on the program from before the last ticket. One plan differed, and had less shortfall.
+- 12,000 small seasons, each with several values of `min_turn_minutes`.
+- About 40 odd files: columns that resemble the salt's, dates at the calendar's ends, a spreadsheet's ways
+  of writing numbers, lone CRs, and Vietnamese names that nearly match. Nothing came of them.
+- Twelve large seasons, up to 1,000 fields and pumps, or a whole year. The slowest took 19 seconds, and
+  the largest 3.4 GB.
+
+As above, the salt limit is 1, the canal runs from 0 to 1 m, and the forecast starts on 2027-02-01 at
+hour 0. Fresh is 0 g/l and salty is 3.
+
+### Bug 3: of two flowering fields, the one that's listed first can get all the water
+
+    {"salt_limit_g_per_l": 1,
+     "canal": {"capacity_liters": 5000000, "empty_m": 0, "full_m": 1, "level_m": 1,
+       "gate_liters_per_minute": 10000, "loss_liters_per_day": 0},
+     "pumps": [{"name": "P", "liters_per_minute": 2000, "max_minutes_per_day": 60}],
+     "fields": [
+      {"name": "A", "pump": "P", "stage": "flowering", "area_m2": 10000,
+       "depth_mm": 30, "min_mm": 10, "max_mm": 100, "loss_mm_per_day": 10},
+      {"name": "B", "pump": "P", "stage": "flowering", "area_m2": 10000,
+       "depth_mm": 20, "min_mm": 10, "max_mm": 100, "loss_mm_per_day": 10}]}
+
+The river is at 0.80 m and salty for 240 hours.
+
+- **Right:** B gets water, and no field is short before 4 February, as in the plan for the first 168
+  hours. SPEC.md rations the water among the fields. NOTES.md says that among fields of the same priority,
+  earlier days are served before later ones, the one that's furthest below `min_mm` goes first, and the
+  order of the list only breaks a tie.
+- **It printed** ten turns, all for A, which is never below 32 mm and ends at 50, though it wants only 10.
+  B gets nothing, and is dry from 2 February to the end. With the two entries swapped, B gets all ten
+  turns, and A is dry from 3 February. Nothing says that the order of the file chose whose crop is lost.
+
+In 317 of the 8,000 seasons, a field ended a day dry and unwatered, while its pump served another of the
+same stage that ended it over 10 mm above `min_mm`. In one more, reversing the list turned NO SHORTAGE
+into a short flowering field.
+
+**The owner has to choose here,** since NOTES.md disagrees with itself. Rule 8 lets no plan have more
+shortfall than filling the fields as listed, and a dry field's shortfall stops growing, so giving up on
+a field can score better than sharing. A plan may be unable to keep both rules.
+
+### Bug 4: a turn can get no extra minutes, though some would fit and save a walk
+
+    {"salt_limit_g_per_l": 1,
+     "canal": {"capacity_liters": 100000, "empty_m": 0, "full_m": 1, "level_m": 0.2,
+       "gate_liters_per_minute": 10000, "loss_liters_per_day": 0},
+     "pumps": [{"name": "P", "liters_per_minute": 1000, "min_turn_minutes": 30}],
+     "fields": [
+      {"name": "A", "pump": "P", "stage": "flowering", "area_m2": 2000,
+       "depth_mm": 10, "min_mm": 10, "max_mm": 30, "loss_mm_per_day": 8}]}
+
+The river is at 1.00 m for 120 hours. It's fresh at hours 2 and 3 of the fourth day, and otherwise salty.
+
+- **Right:** 20 minutes on 1 February, and no turn on the 2nd. The canal has water for just 20, and
+  NOTES.md gives a turn as many of the minutes as rules 4, 5 and 10 allow, unless its field would go
+  shorter. It wouldn't: with `"min_turn_minutes": 20` the program prints just that, and the shortfall is
+  32,000 liters either way.
+- **It printed** 16 minutes on the 1st and 4 on the 2nd, as it does without the name.
+
+It costs a walk, and no water. In 38 of the 12,000 small seasons, a first turn that 30 left alone was
+lengthened by 10, 15 or 20, with no more shortfall.
+
+### More named gaps that could hurt, for the owner to decide
+
+5. **A field with a `min_mm` of 0 dries out under NO SHORTAGE, even a sensitive one.** A hectare of
+   seedlings at 20 mm wants 0-30 and loses 8 a day, beside a full canal and a fresh river. It's taken to be
+   draining, so it gets no turn in five days, and is dry from the third. Only NOTES.md says that 0 means
+   this. README.md calls `min_mm` the least depth that's wanted, and the plan gives no warning.
+6. **The last water can go to a field that it doesn't help.** A full canal of 400,000 liters has no loss,
+   and four days are salty. Two fields want 30-60 mm and lose 10 a day, and each has its own pump of 2,000
+   a minute. A is flowering, 50,000 m² and dry, and B is tillering, 10,000 m² and at 30 mm. A is given
+   240,000 liters and still ends every day at 0.0, while B falls to 6 mm. With all the water, B would
+   never be short, and A's depths would be the same.
+7. **A small canal runs a field short beside a high, fresh river,** since the pumps take only what it held
+   as the hour started. A full canal of 50,000 liters has no loss, its gate passes 10,000 a minute, and
+   the river is fresh at 1.50 m for two days. A flowering field of 100,000 m² at 30 mm wants 30-60 and
+   loses 8, and its pump gives 2,000 a minute. The plan empties the canal in one hour and fills it in the
+   next, twelve times a day, and the field is short from the first day. With the gate held open, 400
+   minutes a day would keep it.
