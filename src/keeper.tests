@@ -1,5 +1,7 @@
 // Checks when the printed plan calls for the gate's keeper.
-import ./replay { Printed, follow_canal, gate_times_in, holds_in, leak_in, liters_up_to, turns_in }
+import ./replay {
+  Printed, body_of, follow_canal, gate_times_in, holds_in, leak_in, liters_up_to, turns_in,
+}
 import ./report { report }
 import ./samples { Plot, Setup, river_of }
 import ./scheduler { schedule }
@@ -73,6 +75,20 @@ test "each opening counts from its own room, and doesn't rely on a pump" {
     2027-02-01 00:50  2027-02-01 01:00
     2027-02-01 12:24  2027-02-01 13:00
     """
+}
+
+const low_canal = Setup { ..half_full, level_cm: 20, gate_rate: 20_000 }
+
+// Returns each row of the gate times, without its dates.
+fn gate_times_for(setup: Setup, heights_cm: [Int]) -> List<Text> {
+  river = river_of(heights_cm.map(height => (height, 0)))
+  body_of(report(schedule(setup.cooperative(), river)), "GATE TIMES")
+    .map(row => { "{row[1]}-{row[3]} {row[4]} {row[5]}" })
+}
+
+test "a row ends where the river falls below a canal that the open gate has filled early" {
+  expect gate_times_for(low_canal, [40, 70, 50, 50, 80, 100, 100])
+    == ["00:00-02:00 301,000 0.50", "02:00-06:00 504,000 1.00"]
 }
 
 // Returns each row of the gate times, with what the canal holds at its Open if the plan is
