@@ -40,6 +40,10 @@ pub fn CanalAccount.pumped(self) -> Int { @hours.sum(hour => hour.pumped) }
 
 pub fn CanalAccount.lost(self) -> Int { @hours.sum(hour => hour.lost) }
 
+pub spec fn CanalAccount.let_in_during(self, first: Int, end: Int) -> Int {
+  if 0 <= first <= end <= @hours.size { @hours[first..end].sum(hour => hour.let_in) } else { 0 }
+}
+
 pub spec fn CanalAccount.is_balanced(self) -> Bool {
   @start + @hours.sum(hour => hour.let_in)
     == @end + @hours.sum(hour => hour.pumped) + @hours.sum(hour => hour.lost)

@@ -35,6 +35,32 @@ spec fn could_lift_to(plan: Plan, opening: Opening, minute: Int, liters: Int) ->
     }
 }
 
+// The most that the canal could hold in this hour of a row, if the pumps and the losses are as
+// planned. The gate passes no more than its rate, and is shut once the row's liters are in.
+spec fn fullest_in(plan: Plan, opening: Opening, hour: Int) -> Int {
+  passed = min(
+    plan.canal.let_in_during(opening.first, opening.end),
+    60 * (hour + 1 - opening.first) * plan.cooperative.canal.gate_rate,
+  )
+  (plan.canal.hours.get(hour)?.stored else 0)
+    + passed
+    - plan.canal.let_in_during(opening.first, hour)
+}
+
+// An open gate never lifts the canal above the river, so only a falling river can get below it.
+// That river stays at or above the full mark, or else above all that the canal could hold by then.
+pub proof fn never_drains_back(plan: Plan) {
+  claim every opening in plan.canal.openings() {
+    every hour in opening.first..opening.end {
+      if plan.forecast.readings.get(hour + 1) is some(river)
+          and river.height < plan.forecast.readings[hour].height {
+        river.height >= plan.cooperative.canal.full
+          or not plan.cooperative.canal.is_above(fullest_in(plan, opening, hour), river.height)
+      }
+    }
+  }
+}
+
 spec fn is_listed(holds: [Hold], minute: Int) -> Bool {
   any hold in holds { hold.start <= minute < hold.end }
 }

@@ -149,21 +149,21 @@ test "the holds are just the unbroken runs of minutes that need the keeper" (sea
   expect printed.count("HOLD") == min(needed.size, 1)
 }
 
-// The canal is never reset to its planned level. The river is at its highest all through each hour,
-// and the seepage is only taken off as the hour ends.
-test "shutting the gate once a row's liters are in keeps the canal in its banks all season" (
-  season: Season,
-) {
+// In a minute of the season, the keeper has the gate open and the canal holds `stored`.
+data OpenMinute { minute: Int, stored: Int }
+
+// Follows a keeper who does as README.md says, and expects the canal to stay in its banks and each
+// row's liters to be in by Close. The canal is never reset to its planned level, and the seepage is
+// only taken off as each hour ends. `river_in` has the liters that would be level with the river.
+fn follow_keeper(season: Season, river_in: fn(Int) -> Int) -> List<OpenMinute> {
   setup = season.setup()
-  river = season.river()
   printed = season.print(setup)
   openings = openings_in(season, printed)
   held = holds_in(season, printed)
   turns = turns_in(season, printed)
-  var stored = liters_up_to(setup, setup.level_cm)
+  var stored = liters_up_to(setup, setup.level_cm), open_minutes = List<OpenMinute>()
   var to_come = openings.map(((gate, _)) => gate.liters)
-  for at in 0..river.size {
-    hour = season.first_hour + at
+  for hour in season.first_hour..season.first_hour + season.river().size {
     row = openings.find_where(((gate, _)) => gate.from <= 60 * hour < gate.to)
     if row is some(open) and openings[open].0.from == 60 * hour {
       // Water that comes early can seep from a canal that the plan has empty.
@@ -172,8 +172,8 @@ test "shutting the gate once a row's liters are in keeps the canal in its banks 
     }
 
     for minute in 60 * hour..60 * hour + 60 {
-      if row is some(open) {
-        var level = liters_up_to(setup, max(river[at].0, river[at + 1].0))
+      if row is some(open) and to_come[open] > 0 {
+        var level = river_in(minute)
         if held.any(((from, until)) => from <= minute < until) {
           level = min(level, setup.capacity)
         }
@@ -181,6 +181,7 @@ test "shutting the gate once a row's liters are in keeps the canal in its banks 
         let_in = (level - stored).clamp(0, min(setup.gate_rate, to_come[open]))
         to_come[open] -= let_in
         stored += let_in
+        open_minutes.push(OpenMinute { minute, stored })
       }
 
       expect stored <= setup.capacity
@@ -192,4 +193,36 @@ test "shutting the gate once a row's liters are in keeps the canal in its banks 
   }
 
   expect to_come.all(liters => liters == 0)
+  open_minutes
+}
+
+// Returns the liters that would be level with the river at each reading.
+fn river_levels(season: Season) -> List<Int> {
+  setup = season.setup()
+  season.river().map(((height, _)) => liters_up_to(setup, height))
+}
+
+// The river is at its highest all through each hour.
+test "shutting the gate once a row's liters are in keeps the canal in its banks all season" (
+  season: Season,
+) {
+  river = river_levels(season)
+  _ = follow_keeper(season, minute => {
+    at = minute / 60 - season.first_hour
+    max(river[at], river[at + 1])
+  })
+}
+
+// The river moves evenly between its readings, and this is its level as the minute ends.
+fn evenly(season: Season, river: [Int], minute: Int) -> Int {
+  at = minute / 60 - season.first_hour
+  river[at] + ((river[at + 1] - river[at]) * (minute % 60 + 1)).floor_div(60)
+}
+
+test "the keeper never has the gate open with the river below the canal" (drawn: Season) {
+  season = each(drawn, drawn.with_quick_tides())
+  river = river_levels(season)
+  for open in follow_keeper(season, minute => evenly(season, river, minute)) {
+    expect open.stored <= evenly(season, river, open.minute)
+  }
 }

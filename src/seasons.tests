@@ -225,3 +225,9 @@ pub fn Season.with_weak_tides(take self) -> Season {
     pumps: [5 - @pumps[0], 5 - @pumps[1]],
   }
 }
+
+// Makes a season of short, fresh stretches, in which the river often turns while the gate is open.
+pub fn Season.with_quick_tides(take self) -> Season {
+  for edit tide in @stretches { tide = Stretch { ..tide, length: tide.length / 4, salt: 0 } }
+  self
+}
