@@ -15,6 +15,8 @@
    higher than the canal, and it stops at the full mark. From the planned level at Open, a gate that's
    wide open can't lift the canal above that mark in any minute that HOLD THE CANAL leaves out. The
    keeper shuts the gate once a row's `Liters` are in, so the next Open finds it no fuller than planned.
+   If the forecast and the plan are kept to, that keeper never has the gate open with the river below
+   the canal, and still gets each row's liters by Close.
 3. Every liter is in the canal, in a field or in a stated loss.
 4. The turns can be carried out: a pump serves one field at a time, and only with water that's in
    the canal.
@@ -57,7 +59,8 @@
 - `Lowest` is the lowest depth at the end of a day, so it may be above `Start`.
 - The gate opens for whole hours, and stays shut in the forecast's last hour, whose end is unknown.
 - Each unbroken run of minutes that need the keeper is one row of HOLD THE CANAL, in order of time. An
-  opening may have several rows. A row may cross midnight, which is written as 00:00, as in GATE TIMES.
+  opening may have several rows, and one row may run on into an opening that follows at once. A row may
+  cross midnight, which is written as 00:00, as in GATE TIMES.
 - A river that's exactly at the full mark needs no keeper, and nor does exactly filling the canal.
 - Salt exactly at the limit keeps the gate shut. The water already in the canal counts as fresh.
 - The canal's level rises evenly with the water in it. There's no rain.

@@ -44,14 +44,22 @@ closed pipe, as after `| head`, ends it with the usual 141.
 **The keeper opens the gate at Open, and shuts it once that row's `Liters` are in, even before Close.**
 Any more would leave the canal fuller than planned, and it could overflow at a later opening.
 
+A wide-open gate lets water in sooner than planned, and a falling river could take it back. So a row also
+ends at the end of any hour in which both of these are true. If water is planned for the next hour, a new
+row opens at once.
+
+- The river ends that hour lower than it began, and below the full mark.
+- The row's liters so far are less than the gate's whole rate would have passed since Open.
+
 **In the times under HOLD THE CANAL, the keeper has to be at the gate, and let in only what keeps the
 canal at or below the full mark.** A plan that never needs the keeper has no such section. A minute is
 listed when all of these are true:
 
 1. It lies within a row of GATE TIMES.
 2. The river is above the full mark at either end of that minute's hour.
-3. By the end of that minute, the gate, at its whole rate since Open, would have passed more than the
-   room that the canal had at Open. Neither the pumps nor the losses count, as a pump may fail to start.
+3. By the end of that minute, the gate, at its whole rate since that row's Open, would have passed more
+   than the room that the canal had then. Neither the pumps nor the losses count, as a pump may fail to
+   start.
 
 **The times go by the forecast and the planned level at Open. A higher river or a fuller canal needs the
 keeper sooner.** Expect a fuller canal if a pump has missed a turn, or if the gate was left open after
@@ -158,6 +166,10 @@ fields' shortfall comes first, and the others' only breaks a tie.
 - The plan lets water in only when the river, at both ends of the hour, is below the salt limit and
   higher than the canal's planned level. That water never lifts the canal above the river or the full
   mark, and it's all that those rules and the gate's rate allow.
+- The rows of GATE TIMES cover just the hours with water, and end just as described above. In an hour of
+  a row in which the river falls below the full mark, a wide-open gate that's shut once the row's liters
+  are in can't have filled the canal above where the river ends. That takes the level at Open, the pumps
+  and the losses to be as planned.
 - The keeper is called for just the minutes that meet the three conditions above, in order, and each
   unbroken run of them is one row. From the planned level at Open, a wide-open gate can't lift the canal
   above the full mark in any other minute, if the river stays between its two readings in each hour.
@@ -180,10 +192,8 @@ fields' shortfall comes first, and the others' only breaks a tie.
 plan, before it's put into words. They compare the plan with the scheduler's own drafts, and don't
 show that those ration or fill as they should: if none of them pumped anything, the proofs would hold.
 
-A wide-open gate can let water in sooner than planned. All that's proved of it is that it can't overflow
-the canal outside the keeper's times, and only if the canal was at its planned level at Open. **If the
-river falls while the gate is open, the canal can drain back into it,** and the plan gives no warning
-([bug 2](REVIEWS.md)).
+What's proved of a wide-open gate is for one row at a time, and only if the canal was at its planned level
+at Open. That a keeper finds it no fuller than that, and gets each row's liters by Close, is only tested.
 
 **Checked on every run,** which stops without a plan if one fails: a pump serves one field at a time,
 it takes only water that's in the canal, a turn ends by midnight, no turn fills a field above its
@@ -214,7 +224,8 @@ And on such seasons without `min_turn_minutes`:
 - In a plan with no shortage, no turn waits for a later hour of its day while there's time and water
   for it.
 - A keeper who keeps the holds, and shuts the gate once a row's `Liters` are in, gets all of those
-  liters by Close, and never overflows the canal in a whole season.
+  liters by Close, and never overflows the canal in a whole season. If the river moves evenly between its
+  readings, that keeper never has the gate open with the river below the canal.
 
 Reading the files and the times in them, the exit codes, which stages are sensitive, the order among
 fields of the same priority, the top-up, the times of lengthened turns and how far they're lengthened on

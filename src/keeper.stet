@@ -50,7 +50,7 @@ spec fn fullest_in(plan: Plan, opening: Opening, hour: Int) -> Int {
 // An open gate never lifts the canal above the river, so only a falling river can get below it.
 // That river stays at or above the full mark, or else above all that the canal could hold by then.
 pub proof fn never_drains_back(plan: Plan) {
-  claim every opening in plan.canal.openings() {
+  claim every opening in plan.openings() {
     every hour in opening.first..opening.end {
       if plan.forecast.readings.get(hour + 1) is some(river)
           and river.height < plan.forecast.readings[hour].height {
@@ -58,6 +58,14 @@ pub proof fn never_drains_back(plan: Plan) {
           or not plan.cooperative.canal.is_above(fullest_in(plan, opening, hour), river.height)
       }
     }
+  } by {
+    spec planned = plan.canal.hours[hour]
+    spec height = plan.forecast.readings[hour + 1].height
+    prove plan.canal.let_in_during(opening.first, hour + 1)
+      == plan.canal.let_in_during(opening.first, hour) + planned.let_in
+    prove height >= plan.cooperative.canal.full
+      or fullest_in(plan, opening, hour) <= planned.stored + planned.let_in
+    prove not plan.cooperative.canal.is_above(planned.stored + planned.let_in, height)
   }
 }
 
@@ -75,13 +83,13 @@ spec fn are_apart(holds: [Hold]) -> Bool {
 pub fn holds(plan: Plan) -> List<Hold> {
   claim every minute: Int {
     is_listed(result, minute)
-      == any opening in plan.canal.openings() { needs_keeper(plan, opening, minute) }
+      == any opening in plan.openings() { needs_keeper(plan, opening, minute) }
   }
 
   claim are_apart(result)
 
   // The canal can't go over its banks in a minute that's left out.
-  claim every opening in plan.canal.openings() {
+  claim every opening in plan.openings() {
     every minute: Int, liters: Int {
       if could_lift_to(plan, opening, minute, liters) and not is_listed(result, minute) {
         liters <= plan.cooperative.canal.capacity
@@ -90,7 +98,7 @@ pub fn holds(plan: Plan) -> List<Hold> {
   }
 
   var found = List<Hold>()
-  openings = plan.canal.openings()
+  openings = plan.openings()
   for at, opening in openings {
     invariant every minute: Int {
       is_listed(found, minute) == any done in 0..at { needs_keeper(plan, openings[done], minute) }
@@ -98,21 +106,22 @@ pub fn holds(plan: Plan) -> List<Hold> {
 
     invariant every hold in found { at > 0 and hold.end <= 60 * openings[at - 1].end }
 
-    found.append(holds_during(plan, opening))
+    add_holds(edit found, plan, opening)
   }
 
   found
 }
 
-fn holds_during(plan: Plan, opening: Opening) -> List<Hold> {
+// A hold runs on from the row before, if that one closes just as this one opens.
+fn add_holds(edit found: List<Hold>, plan: Plan, opening: Opening) {
+  proved require are_apart(found) and every hold in found { hold.end <= 60 * opening.first }
+  proved require opening.first < opening.end
   claim every minute: Int {
-    is_listed(result, minute) == needs_keeper(plan, opening, minute)
+    is_listed(found, minute)
+      == (is_listed(old found, minute) or needs_keeper(plan, opening, minute))
   }
 
-  claim are_apart(result)
-  claim every hold in result {
-    60 * opening.first <= hold.start and hold.end <= 60 * opening.end
-  }
+  claim are_apart(found) and every hold in found { hold.end <= 60 * opening.end }
 
   canal = plan.cooperative.canal
   river = plan.forecast.readings
@@ -121,13 +130,14 @@ fn holds_during(plan: Plan, opening: Opening) -> List<Hold> {
   room = canal.capacity - plan.canal.hours[opening.first].stored
   overfull_from = 60 * opening.first + room / canal.gate_rate
 
-  var found = List<Hold>()
   for hour in opening.first..opening.end {
     invariant every minute: Int {
-      is_listed(found, minute) == (minute < 60 * hour and needs_keeper(plan, opening, minute))
+      is_listed(found, minute)
+        == (is_listed(old found, minute)
+          or (minute < 60 * hour and needs_keeper(plan, opening, minute)))
     }
 
-    invariant every hold in found { 60 * opening.first <= hold.start and hold.end <= 60 * hour }
+    invariant every hold in found { hold.end <= 60 * hour }
 
     start = max(60 * hour, overfull_from)
     end = 60 * (hour + 1)
@@ -138,6 +148,4 @@ fn holds_during(plan: Plan, opening: Opening) -> List<Hold> {
       found.push(Hold { start, end })
     }
   }
-
-  found
 }

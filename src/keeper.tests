@@ -91,6 +91,38 @@ test "a row ends where the river falls below a canal that the open gate has fill
     == ["00:00-02:00 301,000 0.50", "02:00-06:00 504,000 1.00"]
 }
 
+test "a row goes on through a falling tide while the gate has passed its whole rate" {
+  setup = Setup { ..low_canal, gate_rate: 2000, canal_loss: 0 }
+  expect gate_times_for(setup, [90, 85, 80, 70, 60, 90, 90])
+    == ["00:00-04:00 400,000 0.60", "05:00-06:00 120,000 0.72"]
+}
+
+test "a row goes on while the river falls no lower than the full mark" {
+  expect gate_times_for(low_canal, [40, 120, 100, 110, 40]) == ["00:00-03:00 802,000 1.00"]
+  expect holds_for(low_canal, [40, 120, 100, 110, 40]).ends_with("00:40  2027-02-01 03:00")
+}
+
+test "a row that opens as another closes counts its hold from its own Open" {
+  setup = Setup { ..low_canal, gate_rate: 10_000 }
+  tide: List<Int> = [40, 70, 50, 120, 120, 90]
+  expect gate_times_for(setup, tide) == ["00:00-02:00 301,000 0.50", "02:00-04:00 502,000 1.00"]
+  expect holds_for(setup, tide) == """
+    HOLD THE CANAL AT 1.00 m
+    From              Until
+    2027-02-01 02:50  2027-02-01 04:00
+    """
+}
+
+test "a hold that runs on from one row into the next is still one hold" {
+  tide: List<Int> = [120, 99, 120, 120, 20]
+  expect gate_times_for(low_canal, tide) == ["00:00-01:00 790,000 0.99", "01:00-03:00 12,000 1.00"]
+  expect holds_for(low_canal, tide) == """
+    HOLD THE CANAL AT 1.00 m
+    From              Until
+    2027-02-01 00:40  2027-02-01 03:00
+    """
+}
+
 // Returns each row of the gate times, with what the canal holds at its Open if the plan is
 // followed.
 fn openings_in(season: Season, printed: Str) -> List<(Printed, Int)> {
@@ -123,7 +155,8 @@ test "a gate that's left wide open outside the holds never overflows the canal" 
   }
 }
 
-test "the holds are just the unbroken runs of minutes that need the keeper" (season: Season) {
+test "the holds are just the unbroken runs of minutes that need the keeper" (drawn: Season) {
+  season = each(drawn, drawn.with_quick_tides())
   setup = season.setup()
   river = season.river()
   printed = season.print(setup)

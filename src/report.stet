@@ -37,7 +37,7 @@ fn first_shortage(plan: Plan) -> Text {
 fn gate_times(plan: Plan) -> Text {
   hours = plan.canal.hours
   var rows: List<List<Text>> = [["Open", "Close", "Liters", "Canal at close"]]
-  for opening in plan.canal.openings() {
+  for opening in plan.openings() {
     // The gate is shut in the forecast's last hour, so an hour follows every opening.
     level = plan.cooperative.canal.level_with(hours[opening.end].stored)
     rows.push([

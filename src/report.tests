@@ -10,6 +10,10 @@ test "the printed plan can be carried out, and does what it says" (drawn: Season
   expect_true_plan(drawn.with_and_without_limits(), no_min_turns)
 }
 
+test "so can a plan for a river that often turns while the gate is open" (drawn: Season) {
+  expect_true_plan(drawn.with_quick_tides(), no_min_turns)
+}
+
 test "so can a plan whose turns were lengthened" (drawn: Season, min_turns: MinTurns) {
   expect_true_plan(each(drawn, drawn.with_weak_tides()).with_and_without_limits(), min_turns)
 }
@@ -63,6 +67,7 @@ fn expect_first_shortage(season: Season, printed: Str, fields: [FollowedField]) 
 
 fn expect_gate_times(season: Season, printed: Str, canal: FollowedCanal) {
   setup = season.setup()
+  river = season.river()
   gates = gate_times_in(season, printed)
   for at, inflow in canal.inflows {
     expect gates.any(gate => gate.from <= 60 * (season.first_hour + at) < gate.to) == (inflow > 0)
@@ -72,8 +77,16 @@ fn expect_gate_times(season: Season, printed: Str, canal: FollowedCanal) {
   for at, gate in gates {
     (first, end) = (gate.from / 60 - season.first_hour, gate.to / 60 - season.first_hour)
     expect gate.from % 60 == 0 and gate.to % 60 == 0
-    expect gates[..at].all(earlier => earlier.to < gate.from)
+    expect gates[..at].all(earlier => earlier.to <= gate.from)
     expect gate.liters == canal.inflows[first..end].sum()
+
+    // Where water is planned for the next hour, a row ends only if the canal could drain back.
+    for next in first + 1..=end {
+      could_drain = river[next].0 < river[next - 1].0
+        and river[next].0 < setup.full_cm
+        and canal.inflows[first..next].sum() < 60 * (next - first) * setup.gate_rate
+      expect (next == end) == (could_drain or canal.inflows[next] == 0)
+    }
 
     // The level at closing is right to within half a centimeter.
     error = (levels_cm[at] - setup.empty_cm) * setup.capacity
