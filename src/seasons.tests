@@ -231,3 +231,9 @@ pub fn Season.with_quick_tides(take self) -> Season {
   for edit tide in @stretches { tide = Stretch { ..tide, length: tide.length / 4, salt: 0 } }
   self
 }
+
+// Makes a season in which all the fields compete for one pump's time.
+pub fn Season.on_one_pump(take self) -> Season {
+  for edit grower in @growers { grower.pump = false }
+  self
+}
