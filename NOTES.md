@@ -7,6 +7,10 @@
   and 10 allow, since even a few can save a later walk, and none if its field would go shorter for it.
   That's common in fresh spells, when the top-up keeps a field at `max_mm`. Topping such a field up less
   often would make room, but the ticket says to plan as today.
+- **Should a field's later turns shrink, to make room for a neighbor's spare minutes?** The ticket gives
+  them only "within its `max_mm`", and takes nothing off that field's own turns. So a short field gets none
+  if a later turn already fills it to `max_mm`, unless it dries out in between. That left a field shorter
+  than it could have been in 27 of 12,000 drawn seasons.
 
 ## Rules that must always hold
 
@@ -26,10 +30,12 @@
 7. The first day that a field runs short is reported, and no earlier one is hidden.
 8. No plan's shortfall is worse than from giving stored water out only as it's needed, or than from
    simply filling the fields as early and as full as the rules allow, sensitive fields first. Those
-   plans keep the same limits on the pumps.
+   plans keep the same limits on the pumps. This outranks serving the driest field first.
 9. HOLD THE CANAL lists no minute that doesn't need the keeper, by the three conditions in README.md.
 10. No pump runs outside its hours, in an outage, or beyond its daily limit.
 11. Every figure that's printed follows from the turns that are printed.
+12. Before turns are lengthened, no field keeps minutes that it can spare, if they'd lessen the shortfall
+    of another field on its pump, within that field's `max_mm`.
 
 ## Other rules
 
@@ -45,6 +51,9 @@
 - No field is short while its pump could still run that day on spare water, before turns are lengthened.
   Time or water that lengthening frees isn't given out again, except to lengthen another turn.
 - A sensitive field that will dry out whatever it's given doesn't stop pumping ahead for the rest.
+- Spare minutes go to the sensitive fields for the whole forecast before any go to the others, as rule 6
+  needs. On each day, all that a pump's fields can spare is offered together, to the driest field first.
+  They come from the fields that aren't sensitive first, and then as listed. The pump runs no longer.
 - Turns are lengthened a day at a time, with sensitive fields first and then as listed. No other field's
   turn loses a minute for it, and no field's shortfall grows. But if the other fields' turns keep a
   sensitive field from a longer one that would leave it less short, they're planned afresh after it.
@@ -74,8 +83,8 @@
   is short only if it's still below at the end of the day.
 - A part of a day has its share of the day's loss. A dry field or an empty canal loses nothing.
 - A field may get water on a day that it ends dry anyway.
-- Among fields of the same priority, earlier days are served before later ones, and on each day the
-  field that's furthest below `min_mm` goes first. A tie goes to the one that's listed first.
+- In rationing among fields of the same priority, earlier days are served before later ones, and on each
+  day the field that's furthest below `min_mm` goes first. A tie goes to the one that's listed first.
 - Plans are compared by shortfall alone: the liters below `min_mm`, added up over fields and days. The
   sensitive fields' is compared first, and then the others'. A later first shortage counts for nothing.
 - Stored water is pumped into the fields early, to lower the canal for a fresh tide, only in a plan

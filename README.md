@@ -123,6 +123,18 @@ same files would be, with all three names taken from every pump:
 | Without these limits, no field would run short. | More pump time |
 | Even without these limits, a field would run short. | More water, or faster pumps. More time may still lessen the shortage |
 
+## Sharing a pump
+
+A field can *spare* minutes of a day's turn if, without them, it would still end that day and every later
+one at or above `min_mm`. Where such minutes would lessen the shortfall of another field on the same pump,
+and wouldn't take it above its `max_mm` then or later, that field gets them. It gets them on the earliest
+days, and no more than help it. Sensitive fields have the first call on them, looking ahead. This comes
+before turns are lengthened.
+
+**Where not every field can be kept, a plan may give one up, and the order of the list may decide which.**
+Plans are compared by [shortfall](#how-sure-it-is), and that outranks serving the driest field first. A
+dry field's shortfall stops growing, so letting one dry out can beat leaving several short.
+
 ## Longer turns
 
 Where a few minutes aren't worth the walk, a pump may have a least length for its turns. It's a whole
@@ -181,6 +193,7 @@ fields' shortfall comes first, and the others' only breaks a tie.
 - The final plan's shortfall is no worse than that of any draft.
 - Sensitive fields are served first. The proved part is that their total shortfall is no more than in a
   draft that rations the water among them alone, or simply fills them alone, and lengthens no turns.
+- Handing spare minutes to another field adds to no field's shortfall.
 - Lengthening turns never adds to the sensitive fields' total shortfall. It can add to the others' total
   only where it lessens the sensitive fields'.
 - Each pump's `Allowed` is just what's described above, for the limits as they were read.
@@ -220,6 +233,7 @@ And on such seasons without `min_turn_minutes`:
 - Where limits take time from a pump, no field is short while a spare minute, with spare water, on an
   earlier day would have helped it.
 - No other field has a minute of the same pump that would have helped a sensitive one.
+- The minutes that a pump's fields can spare on a day wouldn't lessen any other's shortfall.
 - Limits that hold nothing back change nothing but PUMP TIME.
 - In a plan with no shortage, no turn waits for a later hour of its day while there's time and water
   for it.

@@ -174,6 +174,77 @@ pub fn Bookings.top_up(edit self) {
   @follow(:everyone, :fill(with_surplus))
 }
 
+// Gives the minutes that a field can spare to the others on its pump that are short. Each pump runs
+// just when it did. The sensitive fields have the first call on them for the whole forecast, since
+// a field that spares minutes on one day has fewer to spare on the rest.
+pub fn Bookings.share_spare_minutes(edit self) {
+  claim @has_files_of(old self)
+  claim leaves_none_shorter(old @paddies, @paddies)
+  claim every group: Group {
+    @liter_days_short(group) <= (old self).liter_days_short(group)
+  }
+
+  // A field that's been helped may have minutes to spare, or no longer dry out.
+  while @share_with(:sensitive) or @share_with(:others) {}
+}
+
+// Goes through the days once, and returns whether any of the group's fields gained.
+fn Bookings.share_with(edit self, group: Group) -> Bool {
+  claim leaves_none_shorter(old @paddies, @paddies)
+
+  short = @members(group).filter(field => @paddies[field].total_shortfall() > 0)
+  if short.is_empty() { return false }
+
+  var has_gained = false
+  for day in 0..@forecast.days.size {
+    var spare = List.filled(@cooperative.pumps.size, 0)
+    for field, paddy in @paddies {
+      spare[@cooperative.pump_of_field[field]] += paddy.spare(day) / @cooperative.rate_for(field)
+    }
+
+    for field in @neediest_first(
+      short.filter(at => spare[@cooperative.pump_of_field[at]] > 0),
+      day,
+    ) {
+      pump = @cooperative.pump_of_field[field]
+      minutes = @paddies[field].minutes_that_help(day, spare[pump], @cooperative.rate_for(field))
+      if minutes == 0 { continue }
+      @hand_over(field, day, minutes)
+      spare[pump] -= minutes
+      has_gained = true
+    }
+  }
+
+  has_gained
+}
+
+// Gives the field this many of the minutes that its pump's other fields can spare on this day. The
+// sensitive ones are the last to give theirs up.
+fn Bookings.hand_over(edit self, field: Size, day: Size, minutes: Size) {
+  claim leaves_none_shorter(old @paddies, @paddies)
+
+  pump = @cooperative.pump_of_field[field]
+  rate = @cooperative.rate_for(field)
+  neighbors = @members(:everyone).filter(at => @cooperative.pump_of_field[at] == pump)
+  var left = minutes
+  for giver in neighbors.sorted_by(at => @paddies[at].stage.is_sensitive) {
+    left -= @paddies[giver].give_up(day, left, rate)
+  }
+
+  if left > 0 { panic("a field is only offered minutes that are spare") }
+  @paddies[field].add(day, minutes * rate)
+
+  // As in the timetable, the sensitive fields' minutes are the day's first.
+  var sensitive = neighbors.sum(at => {
+    if @paddies[at].stage.is_sensitive { @paddies[at].booked[day] / rate } else { 0 }
+  })
+
+  for hour in @forecast.days[day].first..@forecast.days[day].end {
+    @sensitive_minutes[pump][hour] = min(sensitive, @pump_minutes[pump][hour])
+    sensitive -= @sensitive_minutes[pump][hour]
+  }
+}
+
 // Moves each day's pumping into the first hours that have water for it. A surplus is booked for
 // after its tide, to leave the stored water to the fields that book later, so this has to follow
 // them all.

@@ -168,8 +168,6 @@ test "no other field keeps water that a sensitive field's longer turn would need
   expect plan.short_days(0) == [3, 4] and plan.fields[0].pumped() == 105_000
 }
 
-fn Season.days(self) -> Size { (@first_hour + @river().size).ceil_div(24) }
-
 // Returns each field's minutes on each day.
 fn minutes_in(season: Season, rows: [Printed]) -> List<List<Int>> {
   var minutes = List.filled(4, List.filled(season.days(), 0))

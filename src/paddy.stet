@@ -64,6 +64,65 @@ pub fn Paddy.add(edit self, day: Size, liters: Liters) {
   prove every at in 0..@held.size { @held[at] >= (old @held)[at] }
 }
 
+// Returns how much of this day's water the field could do without, and still end that day and every
+// later one at its least depth.
+pub fn Paddy.spare(self, day: Size) -> Liters {
+  claim result <= @booked[day]
+  claim result == 0 or every at in day..@booked.size { @held[at + 1] - result >= @min }
+
+  var spare = @booked[day]
+  for at in day..@booked.size {
+    if spare == 0 { break }
+    spare = min(spare, max(@held[at + 1] - @min, 0))
+  }
+
+  spare
+}
+
+// Takes up to this many minutes of pumping off this day, and returns how many it could spare.
+pub fn Paddy.give_up(edit self, day: Size, wanted: Size, rate: LitersPerMinute) -> Size {
+  claim self == Paddy { ..old self, booked: @booked, held: @held } and @held[0] == (old @held)[0]
+  claim every at, before in old @booked {
+    @booked[at] == before - if at == day { result * rate } else { 0 }
+  }
+
+  // The field is no shorter for it.
+  claim @liter_days_short() == (old self).liter_days_short()
+
+  minutes = min(wanted, @spare(day) / rate)
+  if minutes == 0 { return 0 }
+  @booked[day] -= minutes * rate
+  project_from(day, edit @held, @booked, @losses)
+  prove every at in 0..@held.size {
+    @held[at] == (old @held)[at] - if at > day { minutes * rate } else { 0 }
+  }
+
+  prove every at in 1..@held.size { max(@min - @held[at], 0) == max(@min - (old @held)[at], 0) }
+  minutes
+}
+
+// Returns the fewest of the minutes that are offered on this day that do the field the most good,
+// without overfilling it then or later.
+pub fn Paddy.minutes_that_help(self, day: Size, offered: Size, rate: LitersPerMinute) -> Size {
+  // Here the balance may go below 0, since water that's added first makes up for a dry day's loss.
+  var balance: Int = @held[day], most = offered
+  for at in day..@booked.size {
+    most = min(most, max(@max - balance - @booked[at], 0) / rate)
+    balance += @booked[at] - @losses[at]
+  }
+
+  balance = @held[day]
+  var wanted = 0
+  for at in day..@booked.size {
+    balance += @booked[at] - @losses[at]
+    if @shortfall(at) > 0 and balance + most * rate > @held[at + 1] {
+      wanted = max(wanted, @min - balance)
+    }
+  }
+
+  min(most, wanted.ceil_div(rate))
+}
+
 // Adds this many minutes of pumping on this day, and takes as many as it can off the later days,
 // the earliest first. None of those that still has water is then any fuller than it was.
 pub fn Paddy.lengthen(edit self, day: Size, minutes: Size, rate: LitersPerMinute) {

@@ -181,3 +181,42 @@ pub fn shortfalls(season: Season, setup: Setup, turns: [Printed]) -> (Int, Int) 
 
   (sensitive, others)
 }
+
+pub fn liters_by_day(season: Season, turns: [Printed], field: Int) -> List<Int> {
+  var given = List.filled(season.days(), 0)
+  for turn in turns.filter(turn => turn.field == field) { given[turn.from / 1440] += turn.liters }
+  given
+}
+
+// Returns how far the field would end each day below its least depth, with `more` liters on this
+// day, or none if that would ever overfill it.
+pub fn shortfalls_with(
+  season: Season,
+  plot: Plot,
+  given: [Int],
+  day: Int,
+  more: Int,
+) -> List<Int>? {
+  end_hour = season.first_hour + season.river().size
+  var held = plot.depth * plot.area, by_day = List<Int>()
+  for at, planned in given {
+    liters = planned + if at == day { more } else { 0 }
+    if liters > 0 and held + liters > plot.max * plot.area { return none }
+    hours = min(end_hour, 24 * at + 24) - max(season.first_hour, 24 * at)
+    held = max(held + liters - loss_of(plot, hours), 0)
+    by_day.push(max(plot.min * plot.area - held, 0))
+  }
+
+  by_day
+}
+
+// Whether the field would be less short with as many of these minutes as fit in it on this day.
+pub fn would_gain(season: Season, plot: Plot, given: [Int], day: Int, minutes: Int) -> Bool {
+  rate = season.setup().pump_rates[plot.pump]
+  fitting = minutes.partition_point(minute => {
+    shortfalls_with(season, plot, given, day, (minute + 1) * rate) is not none
+  })
+
+  shortfalls_with(season, plot, given, day, fitting * rate)
+    != shortfalls_with(season, plot, given, day, 0)
+}

@@ -1,7 +1,8 @@
 // These tests generate seasons, and check each printed plan against a replay of its turns.
 import ./replay {
   FollowedCanal, FollowedField, Printed, body_of, could_run_longer, follow_canal, follow_fields,
-  gate_times_in, has_free_minute, is_sensitive, minutes_run, number, shortfalls, turns_in,
+  gate_times_in, has_free_minute, is_sensitive, liters_by_day, minutes_run, number, shortfalls,
+  turns_in, would_gain,
 }
 import ./samples { Plot, Setup, river_of, salty }
 import ./seasons { MinTurns, Season, no_min_turns }
@@ -205,20 +206,20 @@ test "a field isn't short while its pump stands idle beside water that's spare" 
   season = drawn.with_and_without_limits()
   setup = season.setup()
   turns = turns_in(season, season.print(setup))
+  others = turns.filter(turn => not is_sensitive(setup.plots[turn.field]))
   for at, field in follow_fields(season, setup, turns) {
     plot = setup.plots[at]
     for hour in season.first_hour..season.first_hour + season.river().size {
       if field.shortfalls[hour / 24] == 0 { continue }
-
-      // In a shortage, a sensitive field would have had any minute that another kind was given.
-      on_pump = turns.filter(
-        turn => turn.pump == plot.pump and turn.minutes_in(60 * hour, 60 * hour + 60) > 0
-      )
-      if is_sensitive(plot) {
-        expect on_pump.all(turn => is_sensitive(setup.plots[turn.field]))
-      }
-
       expect not could_run_longer(season, turns, plot.pump, hour)
+    }
+
+    // A short sensitive field would have had the minutes that another kind was given that day,
+    // unless they were spare ones that it couldn't use.
+    for day, shortfall in field.shortfalls {
+      if shortfall == 0 or not is_sensitive(plot) { continue }
+      theirs = minutes_run(others, plot.pump, 24 * day, 24 * day + 24)
+      expect not would_gain(season, plot, liters_by_day(season, turns, at), day, theirs)
     }
   }
 }

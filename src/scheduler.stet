@@ -97,6 +97,7 @@ fn finished(take bookings: Bookings) -> Bookings {
   claim result.has_files_of(old bookings) and is_no_worse(result, old bookings)
 
   bookings.top_up()
+  bookings.share_spare_minutes()
   bookings.start_early()
   bookings
 }

@@ -194,6 +194,8 @@ pub fn Season.river(self) -> List<(Int, Int)> {
   })
 }
 
+pub fn Season.days(self) -> Size { (@first_hour + @river().size).ceil_div(24) }
+
 pub fn Season.print(self, setup: Setup) -> Text {
   report(schedule(setup.cooperative(), river_of(@river(), @first_hour, @first_day())))
 }

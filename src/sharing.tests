@@ -1,21 +1,24 @@
 // Checks that the minutes which one field can spare go to another that's short.
+import ./bookings { Bookings, Filling }
 import ./plan { Plan }
-import ./replay { loss_of, turns_in }
-import ./samples { Plot, Setup, river_of, salty }
+import ./replay { liters_by_day, shortfalls_with, turns_in, would_gain }
+import ./samples { Plot, Setup, fresh, river_of, salty }
 import ./scheduler { schedule }
 import ./seasons { Season }
 
 // The pump gives a hectare a millimeter in five minutes, and the canal has plenty.
-fn run(minutes_a_day: Int, plots: [Plot], days: Size) -> Plan {
-  setup = Setup {
+fn limited_to(minutes_a_day: Int, plots: [Plot]) -> Setup {
+  Setup {
     capacity: 5_000_000,
     level_cm: 100,
     pump_rates: [2000],
     pump_limits: ["\"max_minutes_per_day\": {minutes_a_day}"],
     plots,
   }
+}
 
-  schedule(setup.cooperative(), river_of(salty(days)))
+fn run(minutes_a_day: Int, plots: [Plot], days: Size) -> Plan {
+  schedule(limited_to(minutes_a_day, plots).cooperative(), river_of(salty(days)))
 }
 
 // Returns each field's minutes on each day.
@@ -38,52 +41,87 @@ test "a field spares only what leaves it at its least depth" {
   expect minutes_given(run(50, plots, 3)) == [[30, 50, 50], [20, 0, 0]]
 }
 
-// Returns how far the field ends each day below its least depth, or none if it's ever overfilled.
-fn shortfalls_with(season: Season, plot: Plot, given: [Int]) -> List<Int>? {
-  end_hour = season.first_hour + season.river().size
-  var held = plot.depth * plot.area, shortfalls = List<Int>()
-  for day, liters in given {
-    if liters > 0 and held + liters > plot.max * plot.area { return none }
-    hours = min(end_hour, 24 * day + 24) - max(season.first_hour, 24 * day)
-    held = max(held + liters - loss_of(plot, hours), 0)
-    shortfalls.push(max(plot.min * plot.area - held, 0))
-  }
-
-  shortfalls
+// The first field would end both days dry even with every spare minute.
+test "minutes that a short sensitive field can't use go to another kind of field" {
+  plots: List<Plot> = [
+    Plot { ..hectare, area: 20_000, depth: 11, max: 27, loss: 15 },
+    Plot { area: 2000, depth: 31, max: 44, loss: 12 },
+    Plot { ..hectare, area: 2000, depth: 42, min: 50, max: 82 },
+  ]
+  setup = Setup { ..limited_to(60, plots), level_cm: 50 }
+  plan = schedule(setup.cooperative(), river_of(fresh(2)))
+  expect plan.short_days(0) == [0, 1] and plan.fields[1].days[0].pumped > 0
 }
 
-fn plus(take given: List<Int>, day: Size, liters: Int) -> List<Int> {
-  given[day] += liters
-  given
+// Fills the fields as they're listed, then shares, and returns each one's minutes on each day.
+fn filled_and_shared(setup: Setup, days: Size) -> List<List<Int>> {
+  var bookings = Bookings.new(setup.cooperative(), river_of(salty(days)))
+  bookings.follow(:everyone, :fill(Filling { round: :day, order: :as_listed, source: :spare }))
+  bookings.share_spare_minutes()
+  bookings.paddies.map(paddy => paddy.booked.map(liters => liters / 2000))
+}
+
+// This can spare every minute that it's given.
+const deep = Plot { ..hectare, depth: 60, max: 200 }
+
+test "a field gets spare minutes on the earliest days, and no more than help it" {
+  expect filled_and_shared(limited_to(60, [deep, Plot { ..hectare, depth: 26 }]), 3)
+    == [[0, 50, 60], [60, 10, 0]]
+}
+
+test "a field gets no more spare minutes on a day than fit below its greatest depth" {
+  expect filled_and_shared(limited_to(60, [deep, Plot { ..hectare, depth: 18, max: 22 }]), 3)
+    == [[40, 10, 20], [20, 50, 40]]
+}
+
+test "a field isn't given spare minutes that would all dry up" {
+  expect filled_and_shared(limited_to(60, [deep, Plot { ..hectare, depth: 0, loss: 12 }]), 2)
+    == [[60, 60], [0, 0]]
+}
+
+test "a field on another pump gets none" {
+  setup = Setup {
+    ..limited_to(60, [deep, Plot { ..hectare, pump: 1, depth: 10 }]),
+    capacity: 120_000,
+    pump_rates: [2000, 2000],
+  }
+
+  expect filled_and_shared(setup, 1) == [[60], [0]]
+}
+
+test "two fields' spare minutes together help one that neither's would alone" {
+  small = Plot { ..deep, max: 66 }
+  expect filled_and_shared(limited_to(60, [small, small, Plot { ..hectare, depth: 0 }]), 1)
+    == [[0], [0], [60]]
+}
+
+// The first field can spare 20 minutes in all, and the last has no room for any on the first day.
+test "a sensitive field has the first call on spare minutes, even if it needs them later" {
+  plots: List<Plot> = [
+    Plot { ..hectare, depth: 10 },
+    Plot { area: 10_000 },
+    Plot { ..hectare, depth: 21, max: 21 },
+  ]
+  expect filled_and_shared(limited_to(60, plots), 2) == [[60, 40], [0, 0], [0, 20]]
 }
 
 test "no minutes that the fields can spare would lessen another's shortfall" (drawn: Season) {
   season = each(drawn, drawn.on_one_pump()).with_and_without_limits()
   setup = season.setup()
-  days = (season.first_hour + season.river().size).ceil_div(24)
-  var given = List.filled(4, List.filled(days, 0))
-  for turn in turns_in(season, season.print(setup)) {
-    given[turn.field][turn.from / 1440] += turn.liters
-  }
-
-  for day in 0..days {
+  turns = turns_in(season, season.print(setup))
+  given = List.filled_by(4, field => liters_by_day(season, turns, field))
+  for day in 0..season.days() {
     var spare = [0, 0]
     for at, plot in setup.plots {
       rate = setup.pump_rates[plot.pump]
       spare[plot.pump] += (given[at][day] / rate).partition_point(minute => {
-        without = shortfalls_with(season, plot, plus(given[at], day, -(minute + 1) * rate))
+        without = shortfalls_with(season, plot, given[at], day, -(minute + 1) * rate)
         without is some(shortfalls) and shortfalls[day..].sum() == 0
       })
     }
 
     for at, plot in setup.plots {
-      rate = setup.pump_rates[plot.pump]
-      fitting = spare[plot.pump].partition_point(minute => {
-        shortfalls_with(season, plot, plus(given[at], day, (minute + 1) * rate)) is not none
-      })
-
-      expect shortfalls_with(season, plot, plus(given[at], day, fitting * rate))
-        == shortfalls_with(season, plot, given[at])
+      expect not would_gain(season, plot, given[at], day, spare[plot.pump])
     }
   }
 }
