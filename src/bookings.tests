@@ -168,6 +168,26 @@ test "no other field keeps water that a sensitive field's longer turn would need
   expect plan.short_days(0) == [3, 4] and plan.fields[0].pumped() == 105_000
 }
 
+test "flowering fields that longer turns would keep alone aren't short beside a tillering one" {
+  plots: List<Plot> = [
+    Plot { area: 10_000, min: 10, max: 60, loss: 5 },
+    Plot { stage: :flowering, area: 2000, depth: 25, min: 10, max: 40, loss: 6 },
+    Plot { stage: :flowering, area: 5000, depth: 40, min: 20, max: 30, loss: 5 },
+  ]
+  setup = Setup {
+    ..at_least(each(60, 30), plots),
+    capacity: 200_000,
+    level_cm: 100,
+    gate_rate: 10_000,
+    canal_loss: 24_000,
+    pump_rates: [2000],
+  }
+
+  river = List.filled_by(144, hour => (80, if 7 <= hour <= 11 { 0 } else { 3000 }))
+  plan = schedule(setup.cooperative(), river_of(river))
+  expect plan.short_days(1).is_empty() and plan.short_days(2).is_empty()
+}
+
 // Returns each field's minutes on each day.
 fn minutes_in(season: Season, rows: [Printed]) -> List<List<Int>> {
   var minutes = List.filled(4, List.filled(season.days(), 0))
