@@ -92,6 +92,49 @@ pub fn Cooperative.without_limits(self) -> Cooperative {
   Cooperative { ..self, pumps: @pumps.map(pump => Pump { ..pump, limits: none }) }
 }
 
+// Returns what a file that listed only the sensitive fields would hold.
+pub fn Cooperative.only_sensitive(self) -> Cooperative {
+  claim result.is_sensitive_part_of(self)
+
+  var fields = List<Field>(), pump_of_field = List<Size>()
+  for at, field in @fields {
+    invariant fields.size == @sensitive_before(at) and pump_of_field.size == fields.size
+    invariant every done in 0..at {
+      if @fields[done].stage.is_sensitive {
+        kept = @sensitive_before(done)
+        kept < fields.size
+          and fields[kept] == @fields[done]
+          and pump_of_field.get(kept) == @pump_of_field.get(done)
+      }
+    }
+
+    if not field.stage.is_sensitive { continue }
+    fields.push(field)
+    pump_of_field.push(@pump_of_field[at])
+  }
+
+  Cooperative { ..self, fields, pump_of_field }
+}
+
+// This has just the sensitive fields of `whole`, in order and each with its pump.
+pub spec fn Cooperative.is_sensitive_part_of(self, whole: Cooperative) -> Bool {
+  @salt_limit == whole.salt_limit
+    and @canal == whole.canal
+    and @pumps == whole.pumps
+    and @fields == whole.fields.filter(field => field.stage.is_sensitive)
+    and every at, field in whole.fields {
+      if field.stage.is_sensitive {
+        kept = whole.sensitive_before(at)
+        @fields.get(kept) == field and @pump_of_field.get(kept) == whole.pump_of_field.get(at)
+      }
+    }
+}
+
+// How many of the fields that are listed before this position are sensitive.
+pub spec fn Cooperative.sensitive_before(self, at: Int) -> Int {
+  if 0 <= at <= @fields.size { @fields[..at].count(field => field.stage.is_sensitive) } else { 0 }
+}
+
 // Fails unless every name is different. `kind` says what they're the names of.
 fn positions_by_name(kind: Str, names: [Text]) -> Map<Text, Size> {
   claim if succeeds {

@@ -93,6 +93,12 @@ pub fn schedule(cooperative: Cooperative, forecast: Forecast) -> Plan {
   plan_of(with_longer_turns(bookings))
 }
 
+// Rule 6: taking the other fields out of the file never leaves the sensitive ones less short.
+pub proof fn others_cost_sensitive_fields_nothing(cooperative: Cooperative, forecast: Forecast) {
+  claim schedule(cooperative, forecast).liter_days_short(sensitive: true)
+    <= schedule(cooperative.only_sensitive(), forecast).liter_days_short(sensitive: true)
+}
+
 fn finished(take bookings: Bookings) -> Bookings {
   claim result.has_files_of(old bookings) and is_no_worse(result, old bookings)
 
