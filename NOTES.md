@@ -26,7 +26,7 @@
    the canal.
 5. No turn fills a field above its greatest wanted depth.
 6. Fields at sensitive stages, taken together, never go shorter because the others were given pump
-   time or water.
+   time or water. They're never shorter than in the plan for a file that lists only them.
 7. The first day that a field runs short is reported, and no earlier one is hidden.
 8. No plan's shortfall is worse than from giving stored water out only as it's needed, or than from
    simply filling the fields as early and as full as the rules allow, sensitive fields first. Those
@@ -41,6 +41,8 @@
 
 - "Served first" looks ahead. A tillering field may go short today, with water in the canal, because a
   flowering field will need that water before the next fresh tide. So it is with scarce pump time.
+- Where the plan for the sensitive fields alone leaves them less short, before or after its turns are
+  lengthened, the other fields are planned around it, however much shorter that leaves those.
 - A field's stage, wanted depth and loss stay the same for the whole forecast.
 - A field is served only by the pump that it names, and several fields may share one.
 - A day's turns start in the first hours that have allowed minutes and water for them, and pumps with

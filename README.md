@@ -171,7 +171,9 @@ printed from that.
 
 The scheduler makes up to 36 drafts, and keeps the one with the least *shortfall*: the liters by which
 the fields end their days below `min_mm`, all added up. Whenever plans are compared, the sensitive
-fields' shortfall comes first, and the others' only breaks a tie.
+fields' shortfall comes first, and the others' only breaks a tie. If a sensitive field is short, it also
+makes the plan for the sensitive fields alone. Where that does better for them, they keep it, and the other
+fields are planned around it.
 
 **Proved,** for any run that ends in a plan:
 
@@ -191,8 +193,9 @@ fields' shortfall comes first, and the others' only breaks a tie.
 - The first short day is the earliest that any field ends below its least depth, and the fields that
   are picked out for it are just those that are short on that day.
 - The final plan's shortfall is no worse than that of any draft.
-- Sensitive fields are served first. The proved part is that their total shortfall is no more than in a
-  draft that rations the water among them alone, or simply fills them alone, and lengthens no turns.
+- Sensitive fields are served first. Their total shortfall is no more than in the plan for the same files
+  with the other fields left out, with or without `min_turn_minutes`. Nor is it more than in a draft that
+  rations the water among them alone, or simply fills them alone.
 - Handing spare minutes to another field adds to no field's shortfall.
 - Lengthening turns never adds to the sensitive fields' total shortfall. It can add to the others' total
   only where it lessens the sensitive fields'.
@@ -219,8 +222,6 @@ tested.
 - Every figure and date that's printed. The seasons' canals lie above, across and below the datum, and
   they vary in salt limit, losses and starting date. Their pumps are tried with and without limits,
   and with and without `min_turn_minutes`.
-- The plan leaves the sensitive fields no shorter than the plan for a file that lists only them. **With
-  `min_turn_minutes`, this is known to fail in rare cases** ([bug 1](REVIEWS.md)).
 - With plenty of water, each field's minutes on each day are lengthened just as described above. With any
   amount, lengthening gives no field a new day of pumping, less water or a greater shortfall. Both leave
   out plans in which the sensitive fields gain, where the others may have been planned afresh.
@@ -253,4 +254,5 @@ no known limit on how much better another plan could be.
 On four cores, 180 days for 300 fields and 30 pumps take about a second if fresh tides come every two
 weeks. With a pump for each field and months of salty water, they can take 15 seconds and 1 GB. With
 limits and a shortage it takes a few times as long, partly because PUMP TIME's last line needs a second
-plan. Lengthening most of the turns in months of salty water can add 10 seconds.
+plan. Lengthening most of the turns in months of salty water can add 10 seconds. A plan that has a sensitive
+field short can take up to twice as long again.

@@ -89,6 +89,10 @@ pub spec fn Bookings.has_files_of(self, other: Bookings) -> Bool {
   @cooperative == other.cooperative and @forecast == other.forecast
 }
 
+pub spec fn Bookings.is_sensitive_part_of(self, whole: Bookings) -> Bool {
+  @cooperative.is_sensitive_part_of(whole.cooperative) and @forecast == whole.forecast
+}
+
 // Returns new bookings that have just the sensitive fields' part of these.
 pub fn Bookings.only_sensitive(self) -> Bookings {
   var kept = Bookings.new(@cooperative, @forecast)
@@ -100,6 +104,30 @@ pub fn Bookings.only_sensitive(self) -> Bookings {
   }
 
   Bookings { ..kept, pump_minutes: @sensitive_minutes, sensitive_minutes: @sensitive_minutes }
+}
+
+// These bookings are for a file with only the sensitive fields of `whole`. Returns them with its
+// other fields, which have booked nothing.
+pub fn Bookings.within(self, take whole: Cooperative) -> Bookings {
+  proved require @cooperative.is_sensitive_part_of(whole)
+  claim result.cooperative == old whole and result.forecast == @forecast
+  claim result.liter_days_short(:sensitive) == @liter_days_short(:sensitive)
+
+  var paddies = List<Paddy>(), kept = 0
+  for at, field in whole.fields {
+    invariant kept == whole.sensitive_before(at) and kept <= @paddies.size and paddies.size == at
+    invariant liter_days_short_in(paddies, :sensitive)
+      == liter_days_short_in(@paddies[..kept], :sensitive)
+
+    if field.stage.is_sensitive {
+      paddies.push(@paddies[kept])
+      kept += 1
+    } else {
+      paddies.push(Paddy.new(field, @forecast))
+    }
+  }
+
+  Bookings { ..self, cooperative: whole, paddies }
 }
 
 // Keeps the group's fields at their least depth for as long as the water lasts.
@@ -490,7 +518,11 @@ pub fn Bookings.shortfall(self, group: Group) -> Int {
 pub spec fn Bookings.liter_days_short(self, group: Group) -> Int {
   claim result >= 0
 
-  @paddies.sum(paddy => if group.includes(paddy.stage) { paddy.liter_days_short() } else { 0 })
+  liter_days_short_in(@paddies, group)
+}
+
+spec fn liter_days_short_in(paddies: [Paddy], group: Group) -> Int {
+  paddies.sum(paddy => if group.includes(paddy.stage) { paddy.liter_days_short() } else { 0 })
 }
 
 spec fn leaves_none_shorter(before: [Paddy], after: [Paddy]) -> Bool {

@@ -18,6 +18,7 @@ pub type Cooperative {
   pub readonly fields: List<Field>,
   pub readonly pump_of_field: List<Size>,
 }
+  claim @pump_of_field.size == @fields.size
 
 pub type CooperativeError =
   | blank_name(kind: Text)
@@ -92,9 +93,12 @@ pub fn Cooperative.without_limits(self) -> Cooperative {
   Cooperative { ..self, pumps: @pumps.map(pump => Pump { ..pump, limits: none }) }
 }
 
+pub fn Cooperative.is_all_sensitive(self) -> Bool { @fields.all(field => field.stage.is_sensitive) }
+
 // Returns what a file that listed only the sensitive fields would hold.
 pub fn Cooperative.only_sensitive(self) -> Cooperative {
-  claim result.is_sensitive_part_of(self)
+  claim result.is_sensitive_part_of(self) and result.is_all_sensitive()
+  claim if @is_all_sensitive() { result == self }
 
   var fields = List<Field>(), pump_of_field = List<Size>()
   for at, field in @fields {

@@ -89,14 +89,69 @@ pub fn schedule(cooperative: Cooperative, forecast: Forecast) -> Plan {
     }
   }
 
-  bookings = finished(put_sensitive_first(best_bookings(Bookings.new(cooperative, forecast))))
-  plan_of(with_longer_turns(bookings))
+  // These two lead to `others_cost_sensitive_fields_nothing`.
+  claim if with_longer_turns(usual_bookings(cooperative.only_sensitive(), forecast)) returns alone {
+    result.liter_days_short(sensitive: true) <= alone.liter_days_short(:sensitive)
+  }
+
+  claim if cooperative.is_all_sensitive() {
+    with_longer_turns(usual_bookings(cooperative, forecast)) returns _
+      and result.liter_days_short(sensitive: true)
+        == with_longer_turns(usual_bookings(cooperative, forecast)).liter_days_short(:sensitive)
+  }
+
+  usual = usual_bookings(cooperative, forecast)
+  if usual.shortfall(:sensitive) == 0 or cooperative.is_all_sensitive() {
+    return plan_of(with_longer_turns(usual))
+  }
+
+  // The other fields break ties between drafts, and sharing minutes or lengthening turns helps some
+  // drafts more than others. So the sensitive fields may do better in a file of their own.
+  alone = usual_bookings(cooperative.only_sensitive(), forecast)
+  plan_of(with_longer_turns_beside(no_shorter_than_alone(usual, alone), alone))
 }
 
 // Rule 6: taking the other fields out of the file never leaves the sensitive ones less short.
 pub proof fn others_cost_sensitive_fields_nothing(cooperative: Cooperative, forecast: Forecast) {
-  claim schedule(cooperative, forecast).liter_days_short(sensitive: true)
-    <= schedule(cooperative.only_sensitive(), forecast).liter_days_short(sensitive: true)
+  claim if schedule(cooperative, forecast) returns plan {
+    if schedule(cooperative.only_sensitive(), forecast) returns alone {
+      plan.liter_days_short(sensitive: true) <= alone.liter_days_short(sensitive: true)
+    }
+  }
+}
+
+// Books everything but the longer turns.
+fn usual_bookings(cooperative: Cooperative, forecast: Forecast) -> Bookings {
+  claim result.cooperative == cooperative and result.forecast == forecast
+
+  finished(put_sensitive_first(best_bookings(Bookings.new(cooperative, forecast))))
+}
+
+// `alone` is for a file with only the sensitive fields. If they do better there, the others book
+// around them.
+fn no_shorter_than_alone(take bookings: Bookings, alone: Bookings) -> Bookings {
+  proved require alone.is_sensitive_part_of(bookings)
+  claim result.has_files_of(old bookings) and is_no_worse(result, old bookings)
+
+  if alone.shortfall(:sensitive) >= bookings.shortfall(:sensitive) { return bookings }
+  finished(with_others_served(alone.within(bookings.cooperative)))
+}
+
+// Lengthens the turns. If the sensitive fields then do better in `alone`, with its turns lengthened
+// too, the others book around them.
+fn with_longer_turns_beside(take bookings: Bookings, alone: Bookings) -> Bookings {
+  proved require alone.is_sensitive_part_of(bookings)
+  claim result.has_files_of(old bookings) and is_no_worse(result, old bookings)
+  claim if with_longer_turns(alone) returns longer {
+    result.liter_days_short(:sensitive) <= longer.liter_days_short(:sensitive)
+  }
+
+  all = with_longer_turns(bookings)
+  if all.shortfall(:sensitive) == 0 { return all }
+  longer = with_longer_turns(alone)
+  if longer.shortfall(:sensitive) >= all.shortfall(:sensitive) { return all }
+
+  lengthened(finished(with_others_served(longer.within(all.cooperative))))
 }
 
 fn finished(take bookings: Bookings) -> Bookings {
@@ -119,7 +174,7 @@ fn with_longer_turns(take bookings: Bookings) -> Bookings {
   alone = lengthened(bookings.only_sensitive())
   if alone.shortfall(:sensitive) >= all.shortfall(:sensitive) { return all }
 
-  lengthened(finished(best_of(Approach.all.map(approach => served(alone, :others, approach)))))
+  lengthened(finished(with_others_served(alone)))
 }
 
 fn plan_of(bookings: Bookings) -> Plan {
@@ -188,6 +243,13 @@ fn put_sensitive_first(take bookings: Bookings) -> Bookings {
   if bookings.shortfall(:sensitive) == 0 { return bookings }
   alone = served_if_it_helps(bookings.only_sensitive(), :sensitive)
   if alone.shortfall(:sensitive) >= bookings.shortfall(:sensitive) { return bookings }
+
+  with_others_served(alone)
+}
+
+fn with_others_served(alone: Bookings) -> Bookings {
+  claim result.has_files_of(alone)
+  claim result.liter_days_short(:sensitive) == alone.liter_days_short(:sensitive)
 
   best_of(Approach.all.map(approach => served(alone, :others, approach)))
 }

@@ -53,6 +53,20 @@ test "minutes that a short sensitive field can't use go to another kind of field
   expect plan.short_days(0) == [0, 1] and plan.fields[1].days[0].pumped > 0
 }
 
+// The tillering field breaks a tie between drafts, in favor of one that has less to share.
+test "flowering fields that sharing would keep alone aren't short beside a tillering one" {
+  plots: List<Plot> = [
+    Plot { ..hectare, depth: 10, max: 20, loss: 3 },
+    Plot { ..hectare, area: 5000, depth: 0, min: 5, max: 24, loss: 12 },
+    Plot { depth: 0, min: 20, max: 102, loss: 0 },
+  ]
+  leaky = Setup { capacity: 50_000, level_cm: 20, canal_loss: 24_000, pump_rates: [1000] }
+  setup = Setup { ..leaky, plots: plots[..each(2, 3)] }
+  plan = schedule(setup.cooperative(), river_of(fresh(1)[..6] + salty(2)[6..]))
+  expect plan.short_days(0).is_empty() and plan.short_days(1) == [1]
+  if plan.fields.get(2) is some(tillering) { expect tillering.pumped() == 2000 }
+}
+
 // Fills the fields as they're listed, then shares, and returns each one's minutes on each day.
 fn filled_and_shared(setup: Setup, days: Size) -> List<List<Int>> {
   var bookings = Bookings.new(setup.cooperative(), river_of(salty(days)))
