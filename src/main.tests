@@ -108,6 +108,21 @@ test "a mistake in a pump's limits exits with 1, and names the pump" with scenar
   })
 }
 
+test "seedlings that want 0-30 mm are a mistake in the file, and not a field to drain"
+    with scenarios {
+  seedlings = two_fields
+    .replace("flowering", "seedling")
+    .replace(`"min_mm": 50, "max_mm": 80`, `"min_mm": 0, "max_mm": 30`)
+  with_tool(() => {
+    write_file("coop.json", seedlings)
+    expect run_command("coop.json river.csv") == CommandResult {
+      exit_code: 1,
+      stderr: "water-turns: coop.json: field \"Bà Tư\": "
+        + "a min_mm of 0 means draining, and a seedling field can't be drained\n",
+    }
+  })
+}
+
 test "a wrong command line exits with 2" with scenarios {
   (arguments, count) = each(("", "few"), ("coop.json", "few"), ("coop.json river.csv x", "many"))
   with_tool(() => {
