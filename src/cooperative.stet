@@ -20,6 +20,9 @@ pub type Cooperative {
 }
   claim @pump_of_field.size == @fields.size
 
+  // A crop at a sensitive stage is never drained.
+  claim every field in @fields { not field.stage.is_sensitive or field.min_depth > 0 }
+
 pub type CooperativeError =
   | blank_name(kind: Text)
   | repeated_name(kind: Text, name: Text)

@@ -121,6 +121,13 @@ pub fn Plan.first_shortage(self) -> Size? {
     every field in 0..@fields.size { not @is_short(field, day) }
   }
 
+  // No sensitive field dries out before the plan warns of a shortage.
+  claim every day in 0..(result else @forecast.days.size) {
+    every at, field in @cooperative.fields {
+      not field.stage.is_sensitive or @fields[at].days[day].end > 0
+    }
+  }
+
   for day in 0..@forecast.days.size {
     for field in 0..@fields.size {
       if @is_short(field, day) { return day }
