@@ -27,7 +27,8 @@
 5. No turn fills a field above its greatest wanted depth.
 6. Fields at sensitive stages, taken together, never go shorter because the others were given pump
    time or water. They're never shorter than in the plan for a file that lists only them.
-7. The first day that a field runs short is reported, and no earlier one is hidden.
+7. The first day that a field runs short is reported, and no earlier one is hidden. No sensitive field
+   dries out unreported, so one with a `min_mm` of 0 is refused.
 8. No plan's shortfall is worse than from giving stored water out only as it's needed, or than from
    simply filling the fields as early and as full as the rules allow, sensitive fields first. Those
    plans keep the same limits on the pumps. This outranks serving the driest field first.
@@ -79,8 +80,6 @@
 - Turns last whole minutes and end by midnight. Each day, a pump serves its sensitive fields first.
 - A day's pumping has to fit below `max_mm` before that day's loss is taken off.
 - So `max_mm` has to be above `min_mm` by a day's loss and a minute's pumping, or the file is refused.
-- A field whose `min_mm` is 0 is being drained. It gets no water, is never short, and may have any
-  `max_mm`.
 - A field that starts above `max_mm` is left to sink by its losses, and one that starts below `min_mm`
   is short only if it's still below at the end of the day.
 - A part of a day has its share of the day's loss. A dry field or an empty canal loses nothing.

@@ -84,6 +84,10 @@ below is required, and a pump may also have [limits](#the-pumps-limits) and a
 | `fields[].depth_mm`, `min_mm`, `max_mm` | The depth now, and the least and greatest that are wanted |
 | `fields[].loss_mm_per_day` | Evaporation, transpiration and seepage together. Up to 1 decimal place |
 
+**A `min_mm` of 0 means that the field is being drained.** It gets no water, is never short, and may have
+any `max_mm`. That's only for `tillering` and `ripening`. At a sensitive stage it's a mistake in the file,
+and the message names the field. For seedlings that should only be kept wet, write 1.
+
 **The river forecast** is CSV, with a row for every hour, in order and in local time. It may start and
 end at any hour. Heights have up to 2 decimal places, and salt up to 3.
 
@@ -191,7 +195,8 @@ fields are planned around it.
   turn's water leaves the canal in the hours that it runs, and reaches its field on that day. The canal
   and each field take their whole losses, unless they run dry.
 - The first short day is the earliest that any field ends below its least depth, and the fields that
-  are picked out for it are just those that are short on that day.
+  are picked out for it are just those that are short on that day. No sensitive field ends a day dry
+  before then, or at all under NO SHORTAGE.
 - The final plan's shortfall is no worse than that of any draft.
 - Sensitive fields are served first. Their total shortfall is no more than in the plan for the same files
   with the other fields left out, with or without `min_turn_minutes`. Nor is it more than in a draft that
@@ -201,8 +206,8 @@ fields are planned around it.
   only where it lessens the sensitive fields'.
 - Each pump's `Allowed` is just what's described above, for the limits as they were read.
 - A forecast that's accepted has no gaps, and is split into days at midnight. In a cooperative that's
-  accepted, each field has the pump that it names. Unless it's being drained, its wanted range holds a
-  day's loss and a minute's pumping.
+  accepted, each field has the pump that it names, and no sensitive one is being drained. Unless a field is
+  being drained, its wanted range holds a day's loss and a minute's pumping.
 
 **Where the proofs stop.** They begin with the values that were read from the files, and end with the
 plan, before it's put into words. They compare the plan with the scheduler's own drafts, and don't

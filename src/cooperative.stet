@@ -2,7 +2,7 @@
 import json { Json }
 import unicode
 import ./canal { Canal }
-import ./field { Field }
+import ./field { Field, Stage }
 import ./pump { Pump, PumpEntry, PumpMistake }
 import ./units { LitersPerMinute, Salt }
 
@@ -28,6 +28,7 @@ pub type CooperativeError =
   | repeated_name(kind: Text, name: Text)
   | unknown_pump(field: Text, pump: Text)
   | narrow_range(field: Text, needed_mm: Int)
+  | drained_when_sensitive(field: Text, stage: Stage)
   | bad_pump(pump: Text, mistake: PumpMistake)
 
 CooperativeError is Shown {
@@ -39,6 +40,8 @@ CooperativeError is Shown {
       :narrow_range(field, needed_mm) =>
         "field \"{field}\": max_mm must be at least {needed_mm} above min_mm, "
           + "to hold a day's loss and a minute's pumping"
+      :drained_when_sensitive(field, stage) =>
+        "field \"{field}\": a min_mm of 0 means draining, and a {stage.name} field can't be drained"
       :bad_pump(pump, mistake) => "pump \"{pump}\": {mistake}"
     }
   }
@@ -63,6 +66,10 @@ pub fn Cooperative.parse(text: Str) -> Cooperative {
   for field in file.fields {
     pump = pump_positions.get(unicode.name_key(field.pump))
       else fail CooperativeError.unknown_pump(field: field.name, pump: field.pump)
+    if field.stage.is_sensitive and field.min_depth == 0 {
+      fail CooperativeError.drained_when_sensitive(field: field.name, stage: field.stage)
+    }
+
     check_range(field, pumps[pump])
     pump_of_field.push(pump)
   }

@@ -49,6 +49,15 @@ test "a wanted range has to hold a day's loss and a minute's pumping" {
     .starts_with(`field "Bà Tư": max_mm must be at least 8 above min_mm`)
 }
 
+test "only a field that isn't at a sensitive stage may be drained" {
+  expect refusal("ripening", each("ripening", "tillering")) == "accepted"
+  expect refusal(`"min_mm": 30`, `"min_mm": 1`) == "accepted"
+
+  stage = each("seedling", "booting", "flowering")
+  expect refusal("ripening", stage)
+    == "field \"Ông Sáu\": a min_mm of 0 means draining, and a {stage} field can't be drained"
+}
+
 test "a name that the file shouldn't have is refused, even if none is missing" {
   (beside, line, column) = each(
     (`"empty_m"`, `"canal": line 3`, 40),

@@ -78,13 +78,16 @@ pub fn Season.setup(self) -> Setup {
 
 fn Grower.plot(self) -> Plot {
   loss = FineMillimeters.units(30 * @loss + [0, 5, 1, 3, 7, 9][@loss_tenths])
+
+  // A sensitive field can't be drained, so it wants a shallow depth in place of none.
+  least = if @min == 0 and @stage.is_sensitive { 5 } else { 10 * @min }
   Plot {
     stage: @stage,
     pump: if @pump { 1 } else { 0 },
     area: 500 + 333 * @size,
     depth: @depth / 2,
-    min: 10 * @min,
-    max: 10 * @min + loss.units.ceil_div(10) + 1 + 9 * @slack,
+    min: least,
+    max: least + loss.units.ceil_div(10) + 1 + 9 * @slack,
     loss,
   }
 }
