@@ -155,6 +155,14 @@ test "a turn isn't lengthened with water that would dry up before it's needed" {
   expect turns(setup, salty(3)) == ["1 00:00-00:15 F0", "2 00:00-00:02 F1", "3 00:00-00:25 F1"]
 }
 
+// A fifth extra minute would come off the turn on the 4th, and dry up before then.
+test "a turn gets the extra minutes that save a walk, though more would leave its field shorter" {
+  plots: List<Plot> = [Plot { stage: :flowering, area: 2000, depth: 10, min: 10, max: 30, loss: 8 }]
+  setup = Setup { ..at_least(30, plots), capacity: 100_000, level_cm: 20, gate_rate: 10_000 }
+  river = List.filled_by(120, hour => (100, if hour is 74 | 75 { 0 } else { 3000 }))
+  expect turns(setup, river) == ["1 00:00-00:20 F0", "4 03:00-03:36 F0", "5 00:00-00:30 F0"]
+}
+
 // Pumping F0's water sooner saves 1,000 liters from seeping away, and F2's would make that 2,000.
 test "no other field keeps water that a sensitive field's longer turn would need" {
   plots: List<Plot> = [
