@@ -1,5 +1,7 @@
 // Checks how short turns are lengthened.
-import ./replay { Printed, body_of, follow_fields, is_sensitive, minutes_run, shortfalls, turns_in }
+import ./replay {
+  Printed, body_of, follow_fields, is_sensitive, minutes_run, shortfalls, shortfalls_with, turns_in,
+}
 import ./report { report }
 import ./samples { Plot, Setup, fresh, outages, river_of, salty }
 import ./scheduler { schedule }
@@ -268,10 +270,11 @@ fn lengthen_by_hand(season: Season, min_turns: MinTurns, planned: [Printed]) -> 
         if longer[field][day + 1..].find_where(length => length > 0) is some(next) {
           longer[field][day + 1 + next] -= 1
         }
-      }
 
-      now = follow_fields(season, setup, rows_for(setup, longer))[field]
-      if now.shortfalls.sum() <= was.shortfalls.sum() { minutes = longer }
+        given = longer[field].map(length => length * setup.pump_rates[crop.pump])
+        now = shortfalls_with(season, crop, given, day, 0) else panic("the field has the room")
+        if now.sum() <= was.shortfalls.sum() { minutes = longer }
+      }
     }
   }
 
@@ -290,4 +293,28 @@ test "with plenty of water, the turns are lengthened just as they would be by ha
   // Only where the sensitive fields gain may the others be planned afresh.
   if shortfalls(season, setup, printed).0 < shortfalls(season, setup, by_hand).0 { return }
   expect minutes_in(season, printed) == minutes_in(season, by_hand)
+}
+
+// Asking for a minute more either gets them all, or changes nothing. So a turn gets the most that
+// it can, whether it's water, time or the field's shortfall that rules the rest out.
+test "on any amount of water, a turn gets the most extra minutes that it could be given" (
+  drawn: Season,
+  approach: Approach,
+) {
+  season = drawn.with_and_without_limits()
+  forecast = river_of(season.river(), season.first_hour, season.first_day())
+  var planned = Bookings.new(season.setup().cooperative(), forecast)
+  planned.serve(:everyone, approach)
+  for field, paddy in planned.paddies {
+    day = paddy.booked.find_where(liters => liters > 0) else continue
+    var most = 0
+    for wanted in 1..=40 {
+      var longer = copy planned
+      longer.lengthen(field, day, wanted)
+      extra = (longer.paddies[field].booked[day] - paddy.booked[day])
+        / planned.cooperative.rate_for(field)
+      expect extra == wanted or extra == most
+      most = extra
+    }
+  }
 }
