@@ -2,11 +2,6 @@
 
 ## Open questions
 
-- **What should become of a turn that can't reach `min_turn_minutes` without breaking a rule below?**
-  The ticket doesn't say, and the rules outrank it. So the turn gets as many of the minutes as rules 4, 5
-  and 10 allow, since even a few can save a later walk, and none if its field would go shorter for it.
-  That's common in fresh spells, when the top-up keeps a field at `max_mm`. Topping such a field up less
-  often would make room, but the ticket says to plan as today.
 - **Should a field's later turns shrink, to make room for a neighbor's spare minutes?** The ticket gives
   them only "within its `max_mm`", and takes nothing off that field's own turns. So a short field gets none
   if a later turn already fills it to `max_mm`, unless it dries out in between. That left a field shorter

@@ -158,15 +158,15 @@ minutes, in order of time. A plot that would get 5 minutes on each of five days 
 - A field with no turn on a day isn't given one, and no turn is dropped just for being short.
 
 **It's a preference, and not a limit, so some turns stay short.** Alone, it adds no PUMP TIME. A turn gets
-only as many extra minutes as fit:
+the most extra minutes, up to the least length, that fit:
 
 - below the field's `max_mm`. A field that's being kept full, as in a fresh spell, has no room for any.
 - before midnight and within the pump's limits, beside its other turns.
 - in the canal's water, beside what all the other turns need, on that day or later.
+- without leaving its field shorter, as they can if it dries out before the turn that they come off.
 
-It gets none if its field would go shorter, as it can if it dries out before its next turn. And rarely,
-the other fields' turns keep a sensitive field from a longer one that would lessen its shortage. The
-sensitive field then gets it, and the other fields are planned afresh.
+Rarely, the other fields' turns keep a sensitive field from a longer one that would lessen its shortage.
+The sensitive field then gets it, and the other fields are planned afresh.
 
 ## How sure it is
 
@@ -230,6 +230,8 @@ tested.
 - With plenty of water, each field's minutes on each day are lengthened just as described above. With any
   amount, lengthening gives no field a new day of pumping, less water or a greater shortfall. Both leave
   out plans in which the sensitive fields gain, where the others may have been planned afresh.
+- With any amount of water, asking for one more extra minute, up to 40, gets a field's first turn all of
+  them or just what it had.
 
 And on such seasons without `min_turn_minutes`:
 

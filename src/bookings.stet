@@ -356,8 +356,8 @@ pub fn Bookings.lengthen_turns(edit self) {
   @spent.clear()
 }
 
-// Gives the field as many of the wanted minutes as it has room for on this day, and as its pump has
-// the time and the water for. They come off its later turns.
+// Gives the field the most of the wanted minutes that leave it no shorter, that it has room for on
+// this day, and that its pump has the time and the water for. They come off its later turns.
 fn Bookings.lengthen(edit self, field: Size, day: Size, wanted: Size) {
   claim changes_only([field], old @paddies, @paddies)
 
@@ -367,8 +367,13 @@ fn Bookings.lengthen(edit self, field: Size, day: Size, wanted: Size) {
     var longer = copy @paddies[field]
     longer.lengthen(day, extra, rate)
 
-    // A field that dries out before its next turn loses the water that it's given sooner.
-    if longer.total_shortfall() > @paddies[field].total_shortfall() { return }
+    // A field that dries out before its next turn loses the water that it's given sooner. Fewer
+    // minutes may do no harm, and each one fewer saves at most its liters on each later day.
+    harm = longer.total_shortfall() - @paddies[field].total_shortfall()
+    if harm > 0 {
+      extra -= harm.ceil_div(rate * (@forecast.days.size - day))
+      continue
+    }
 
     changes = List.filled_by(longer.booked.size, at => {
       (longer.booked[at] - @paddies[field].booked[at]) / rate
