@@ -67,6 +67,19 @@ test "flowering fields that sharing would keep alone aren't short beside a tille
   if plan.fields.get(2) is some(tillering) { expect tillering.pumped() == 2000 }
 }
 
+// F1 is short, but has no room for F0's spare minutes until it has spared some of its last turn.
+test "another kind of field doesn't keep spare minutes that a sensitive one finds room for" {
+  plots: List<Plot> = [
+    Plot { ..hectare, area: 5000, depth: 4, max: 17, loss: 5 },
+    Plot { ..hectare, area: 1000, depth: 41, min: 50, max: 60, loss: 8 },
+    Plot { ..hectare, area: 2000, depth: 11, max: 52, loss: 20 },
+    Plot { area: 2000, depth: 76, min: 50, max: 100, loss: 8 },
+  ]
+  setup = Setup { capacity: 500_000, level_cm: 100, pump_rates: [30], plots }
+  plan = schedule(setup.cooperative(), river_of(salty(5)))
+  expect plan.fields[1].days[1].pumped > 0 and plan.fields[3].days[1].pumped == 0
+}
+
 // Fills the fields as they're listed, then shares, and returns each one's minutes on each day.
 fn filled_and_shared(setup: Setup, days: Size) -> List<List<Int>> {
   var bookings = Bookings.new(setup.cooperative(), river_of(salty(days)))
