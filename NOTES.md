@@ -52,6 +52,7 @@
 - Spare minutes go to the sensitive fields for the whole forecast before any go to the others, as rule 6
   needs. On each day, all that a pump's fields can spare is offered together, to the driest field first.
   They come from the fields that aren't sensitive first, and then as listed. The pump runs no longer.
+  If a sensitive field could then use another kind's minutes, it gets them, and the others book afresh.
 - Turns are lengthened a day at a time, with sensitive fields first and then as listed. No other field's
   turn loses a minute for it, and no field's shortfall grows. But if the other fields' turns keep a
   sensitive field from a longer one that would leave it less short, they're planned afresh after it.

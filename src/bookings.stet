@@ -273,6 +273,22 @@ fn Bookings.hand_over(edit self, field: Size, day: Size, minutes: Size) {
   }
 }
 
+// Whether another kind of field has a minute that would leave a sensitive one less short.
+pub fn Bookings.withholds_from_sensitive(self) -> Bool {
+  for field in @members(:sensitive) {
+    if @paddies[field].total_shortfall() == 0 { continue }
+    pump = @cooperative.pump_of_field[field]
+    for at, day in @forecast.days {
+      if minutes_on(@pump_minutes[pump], day) > minutes_on(@sensitive_minutes[pump], day)
+          and @paddies[field].minutes_that_help(at, 1, @cooperative.rate_for(field)) > 0 {
+        return true
+      }
+    }
+  }
+
+  false
+}
+
 // Moves each day's pumping into the first hours that have water for it. A surplus is booked for
 // after its tide, to leave the stored water to the fields that book later, so this has to follow
 // them all.

@@ -157,8 +157,18 @@ fn with_longer_turns_beside(take bookings: Bookings, alone: Bookings) -> Booking
 fn finished(take bookings: Bookings) -> Bookings {
   claim result.has_files_of(old bookings) and is_no_worse(result, old bookings)
 
-  bookings.top_up()
-  bookings.share_spare_minutes()
+  loop {
+    bookings.top_up()
+    bookings.share_spare_minutes()
+
+    // Sharing can leave a sensitive field with room for the others' minutes, or wet enough to gain
+    // from them.
+    if not bookings.withholds_from_sensitive() { break }
+    before = bookings.shortfall(:sensitive)
+    bookings = put_sensitive_first(bookings)
+    if bookings.shortfall(:sensitive) == before { break }
+  }
+
   bookings.start_early()
   bookings
 }
