@@ -82,3 +82,38 @@ awk '/^PUMPING TURNS/ { getline; inside = 1; next } !NF { inside = 0 } inside {
   turns++
   if (substr($3, 1, 2) - substr($2, 1, 2) != 2 || substr($3, 4) != substr($2, 4)) strays++
 } END { exit !(turns && !strays) }' plan
+
+# Flowering fields in place of the tillering ones, and the other way round, with too little pump time
+# to keep them all. They're no shorter than in a file that lists only them.
+sed -e 's/60000000/9000000000/; s/"min_mm": 30, "max_mm": 60/"min_mm": 10, "max_mm": 400/' \
+  -e '/"liters_per_minute"/s/}$/, "max_minutes_per_day": 200}/' \
+  -e 's/flowering/ripening/; s/tillering/flowering/' cooperative.json > scarce.json
+grep -v ripening scarce.json | sed 's/^,\({"name": "F1",\)/\1/' > alone.json
+
+# The program prints no shortfall, so this adds it up from the turns, for a loss of 8 mm a day.
+flowering_shortfall() {
+  "$PROGRAM" "$1" river.csv > plan || return
+  tr -d , < plan | awk '
+    BEGIN { split("0 31 59 90 120 151", before) }
+    /^PUMPING TURNS/ { getline; inside = 1; next }
+    !NF { inside = 0 }
+    inside { given[$5, before[substr($1, 6, 2) + 0] + substr($1, 9, 2)] += $6 }
+    END {
+      for (f = 0; f < 300; f++) {
+        if (f % 7 == 0) continue
+        area = 8000 + 17 * f
+        held = 50 * area
+        for (day = 1; day <= 180; day++) {
+          held += given["F" f, day] - 8 * area
+          if (held < 0) held = 0
+          if (held < 10 * area) total += 10 * area - held
+        }
+      }
+      printf "%.0f\n", total
+    }'
+}
+
+together=$(flowering_shortfall scarce.json)
+alone=$(flowering_shortfall alone.json)
+[ "$together" -gt 0 ]
+[ "$together" -le "$alone" ]
