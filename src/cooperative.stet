@@ -113,14 +113,6 @@ pub fn Cooperative.only_sensitive(self) -> Cooperative {
   var fields = List<Field>(), pump_of_field = List<Size>()
   for at, field in @fields {
     invariant fields.size == @sensitive_before(at) and pump_of_field.size == fields.size
-    invariant every done in 0..at {
-      if @fields[done].stage.is_sensitive {
-        kept = @sensitive_before(done)
-        kept < fields.size
-          and fields[kept] == @fields[done]
-          and pump_of_field.get(kept) == @pump_of_field.get(done)
-      }
-    }
 
     if not field.stage.is_sensitive { continue }
     fields.push(field)

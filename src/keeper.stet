@@ -61,10 +61,11 @@ pub proof fn never_drains_back(plan: Plan) {
   } by {
     spec planned = plan.canal.hours[hour]
     spec height = plan.forecast.readings[hour + 1].height
+
+    // In such an hour, the row either ends or has had the gate's whole rate. So the gate can't be
+    // ahead of the plan, which keeps the canal below the river.
     prove plan.canal.let_in_during(opening.first, hour + 1)
       == plan.canal.let_in_during(opening.first, hour) + planned.let_in
-    prove height >= plan.cooperative.canal.full
-      or fullest_in(plan, opening, hour) <= planned.stored + planned.let_in
     prove not plan.cooperative.canal.is_above(planned.stored + planned.let_in, height)
   }
 }

@@ -97,7 +97,6 @@ pub fn Paddy.give_up(edit self, day: Size, wanted: Size, rate: LitersPerMinute) 
     @held[at] == (old @held)[at] - if at > day { minutes * rate } else { 0 }
   }
 
-  prove every at in 1..@held.size { max(@min - @held[at], 0) == max(@min - (old @held)[at], 0) }
   minutes
 }
 
