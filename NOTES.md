@@ -51,7 +51,7 @@
 - A sensitive field that will dry out whatever it's given doesn't stop pumping ahead for the rest.
 - Spare minutes go to the sensitive fields for the whole forecast before any go to the others, as rule 6
   needs. On each day, all that a pump's fields can spare is offered together, to the driest field first.
-  They come from the fields that aren't sensitive first, and then as listed. The pump runs no longer.
+  They come from the fields that aren't sensitive first, and then as listed.
   If a sensitive field could then use another kind's minutes, it gets them, and the others book afresh.
 - Turns are lengthened a day at a time, with sensitive fields first and then as listed. No other field's
   turn loses a minute for it, and no field's shortfall grows. But if the other fields' turns keep a

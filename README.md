@@ -86,7 +86,7 @@ below is required, and a pump may also have [limits](#the-pumps-limits) and a
 
 **A `min_mm` of 0 means that the field is being drained.** It gets no water, is never short, and may have
 any `max_mm`. That's only for `tillering` and `ripening`. At a sensitive stage it's a mistake in the file,
-and the message names the field. For seedlings that should only be kept wet, write 1.
+and the message names the field.
 
 **The river forecast** is CSV, with a row for every hour, in order and in local time. It may start and
 end at any hour. Heights have up to 2 decimal places, and salt up to 3.
@@ -184,10 +184,10 @@ fields are planned around it.
 - The plan lets water in only when the river, at both ends of the hour, is below the salt limit and
   higher than the canal's planned level. That water never lifts the canal above the river or the full
   mark, and it's all that those rules and the gate's rate allow.
-- The rows of GATE TIMES cover just the hours with water, and end just as described above. In an hour of
-  a row in which the river falls below the full mark, a wide-open gate that's shut once the row's liters
-  are in can't have filled the canal above where the river ends. That takes the level at Open, the pumps
-  and the losses to be as planned.
+- The rows of GATE TIMES cover just the hours with water, and end just as described above. If the river falls
+  in an hour of a row, and ends it below the full mark, a wide-open gate that's shut once the row's liters
+  are in can't have filled the canal above that level. That takes the level at Open, the pumps and the
+  losses to be as planned.
 - The keeper is called for just the minutes that meet the three conditions above, in order, and each
   unbroken run of them is one row. From the planned level at Open, a wide-open gate can't lift the canal
   above the full mark in any other minute, if the river stays between its two readings in each hour.
@@ -201,7 +201,8 @@ fields are planned around it.
 - Sensitive fields are served first. Their total shortfall is no more than in the plan for the same files
   with the other fields left out, with or without `min_turn_minutes`. Nor is it more than in a draft that
   rations the water among them alone, or simply fills them alone.
-- Handing spare minutes to another field adds to no field's shortfall.
+- Handing spare minutes from one field to another leaves neither of them shorter. That they go where
+  they'd help is only tested.
 - Lengthening turns never adds to the sensitive fields' total shortfall. It can add to the others' total
   only where it lessens the sensitive fields'.
 - Each pump's `Allowed` is just what's described above, for the limits as they were read.
@@ -261,5 +262,5 @@ no known limit on how much better another plan could be.
 On four cores, 180 days for 300 fields and 30 pumps take about a second if fresh tides come every two
 weeks. With a pump for each field and months of salty water, they can take 15 seconds and 1 GB. With
 limits and a shortage it takes a few times as long, partly because PUMP TIME's last line needs a second
-plan. Lengthening most of the turns in months of salty water can add 10 seconds. A plan that has a sensitive
-field short can take up to twice as long again.
+plan. Lengthening most of the turns in months of salty water can add 10 seconds. Where a sensitive field is
+short, planning those fields alone can double any of these times.

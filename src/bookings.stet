@@ -230,10 +230,8 @@ fn Bookings.share_with(edit self, group: Group) -> Bool {
       spare[@cooperative.pump_of_field[field]] += paddy.spare(day) / @cooperative.rate_for(field)
     }
 
-    for field in @neediest_first(
-      short.filter(at => spare[@cooperative.pump_of_field[at]] > 0),
-      day,
-    ) {
+    offered = short.filter(at => spare[@cooperative.pump_of_field[at]] > 0)
+    for field in @neediest_first(offered, day) {
       pump = @cooperative.pump_of_field[field]
       minutes = @paddies[field].minutes_that_help(day, spare[pump], @cooperative.rate_for(field))
       if minutes == 0 { continue }
