@@ -135,10 +135,6 @@ and wouldn't take it above its `max_mm` then or later, that field gets them. It 
 days, and no more than help it. Sensitive fields have the first call on them, looking ahead. This comes
 before turns are lengthened.
 
-**Where not every field can be kept, a plan may give one up, and the order of the list may decide which.**
-Plans are compared by [shortfall](#how-sure-it-is), and that outranks serving the driest field first. A
-dry field's shortfall stops growing, so letting one dry out can beat leaving several short.
-
 ## Longer turns
 
 Where a few minutes aren't worth the walk, a pump may have a least length for its turns. It's a whole
@@ -167,6 +163,22 @@ the most extra minutes, up to the least length, that fit:
 
 Rarely, the other fields' turns keep a sensitive field from a longer one that would lessen its shortage.
 The sensitive field then gets it, and the other fields are planned afresh.
+
+## Known limits
+
+- **A shortage may be avoidable,** even a deep one, one in a sensitive field, or one that PUMP TIME puts
+  down to the pumps' limits. The plan starts from the best of a few methods, and there's no known bound on
+  how much better another could be.
+- **Where not every field can be kept, one may be given up,** and the order of the list may decide which.
+  A dry field's shortfall stops growing, so letting one dry out can beat leaving several short.
+- **Only a day's end counts.** A field can be below `min_mm` for most of a day under NO SHORTAGE.
+- **A sensitive field that ends the day dry anyway may still get water** that would have kept another field.
+- **The pumps take only what the canal held as the hour began.** So a very small canal can leave a field
+  short beside a high, fresh river.
+- **Water that lengthening frees isn't given to a short field.** And lengthening a turn only part of the
+  way can leave more short turns than there were.
+- **A field's later turns don't shrink to make room for a neighbor's spare minutes.** So a short field
+  gets none if a later turn already fills it to `max_mm`, unless it dries out in between.
 
 ## How sure it is
 
@@ -253,11 +265,6 @@ And on such seasons without `min_turn_minutes`:
 Reading the files and the times in them, the exit codes, which stages are sensitive, the order among
 fields of the same priority, the top-up, the times of lengthened turns and how far they're lengthened on
 scarce water are only tested too, mostly by examples.
-
-**The plan isn't always the best possible.** It starts from the best of the 36 drafts, each of which
-keeps to one method for the whole forecast. A shortage that it reports may have been avoidable, even a
-deep one, one in a sensitive field, or one that PUMP TIME's last line puts down to the limits. There's
-no known limit on how much better another plan could be.
 
 On four cores, 180 days for 300 fields and 30 pumps take about a second if fresh tides come every two
 weeks. With a pump for each field and months of salty water, they can take 15 seconds and 1 GB. With
