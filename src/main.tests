@@ -133,6 +133,240 @@ test "a wrong command line exits with 2" with scenarios {
   })
 }
 
+// The canal runs from 0 to 1 m, and loses `leak` liters a day.
+fn cooperative_file(
+  capacity: Int,
+  level: Str,
+  gate_rate: Int,
+  leak: Int = 0,
+  pumps: Str = "",
+  fields: [Text] = [],
+) -> Text {
+  """
+    \{"salt_limit_g_per_l": 1,
+     "canal": \{"capacity_liters": {capacity}, "empty_m": 0, "full_m": 1, "level_m": {level},
+       "gate_liters_per_minute": {gate_rate}, "loss_liters_per_day": {leak}},
+     "pumps": [{pumps}], "fields": [{fields.join(",")}]}
+    """
+}
+
+// The field wants at least 30 mm, and loses 10 a day.
+fn field_entry(name: Str, stage: Str, area: Int, depth: Int, max: Int, pump: Str = "P") -> Text {
+  """
+    \{"name": "{name}", "pump": "{pump}", "stage": "{stage}", "area_m2": {area},
+     "depth_mm": {depth}, "min_mm": 30, "max_mm": {max}, "loss_mm_per_day": 10}
+    """
+}
+
+const slow_pump = `{"name": "P", "liters_per_minute": 100}`
+
+// Each reading is a height and salt, as they're written in the file.
+fn river_file(readings: [Str]) -> Text {
+  var text = "date,hour,height_m,salt_g_per_l\n"
+  for at, reading in readings { text.add("2027-02-0{1 + at / 24},{at % 24},{reading}\n") }
+  text
+}
+
+fn salty_river_file(hours: Size) -> Text { river_file(List.filled(hours, "0.80,3.000"[..])) }
+
+fn expect_result(cooperative: Str, forecast: Str, expected: CommandResult) {
+  files: [(Str, [u8])] = [("coop.json", cooperative), ("river.csv", forecast)]
+  scenarios.run(main, autostart: false, files: files, () => {
+    expect run_command("coop.json river.csv") == expected
+  })
+}
+
+fn one_hectare_file(name: Str, stage: Str, max: Int) -> Text {
+  pumps = `{"name": "North", "liters_per_minute": 1000}`
+  fields = [field_entry(name, stage, 10_000, 30, max, pump: "north ")]
+  cooperative_file(1_000_000, "1", 10_000, pumps: pumps, fields: fields)
+}
+
+test "a spreadsheet's export is planned, with a pump's name in other capitals" with scenarios {
+  var export = "\u{feff}note,hour,date,salt_g_per_l,height_m\r\n"
+  for hour in 0..24 {
+    note = if hour == 6 { `"dawn, calm"` } else { "" }
+    export.add("{note},{hour},2027-02-01,3,0.8\r\n")
+    if hour % 12 == 11 { export.add(",,,,\r\n") }
+  }
+
+  expect_result(one_hectare_file("Bà Tư", "flowering", 60), export, CommandResult {
+    stdout: """
+      Water plan from 2027-02-01 00:00 to 2027-02-02 00:00
+
+      NO SHORTAGE: no field runs short in this forecast.
+
+      GATE TIMES
+      None.
+
+      PUMPING TURNS
+      Start             Stop   Pump   Field   Liters
+      2027-02-01 00:00  01:40  North  Bà Tư  100,000
+
+      FIELD DEPTHS (mm)
+      Field  Stage      Wanted  Start  Lowest   End  Days short  First short
+      Bà Tư  flowering   30-60   30.0    30.0  30.0           0  -
+
+      WATER ACCOUNT (liters)
+                             Start       In  Pumped out     Lost        End
+      Canal              1,000,000        0     100,000        0    900,000
+      Bà Tư                300,000  100,000           0  100,000    300,000
+      Whole cooperative  1,300,000        0           0  100,000  1,200,000
+
+      """,
+  })
+}
+
+test "the gate is shut on both sides of a reading that's at the salt limit" with scenarios {
+  forecast = river_file(["0.90,0.999", "0.90,0.999", "0.90,1.000", "0.90,0.000", "0.90,0.000"])
+  expect_result(cooperative_file(100_000, "0", 100), forecast, CommandResult {
+    stdout: """
+      Water plan from 2027-02-01 00:00 to 2027-02-01 05:00
+
+      NO SHORTAGE: no field runs short in this forecast.
+
+      GATE TIMES
+      Open              Close             Liters  Canal at close
+      2027-02-01 00:00  2027-02-01 01:00   6,000          0.06 m
+      2027-02-01 03:00  2027-02-01 04:00   6,000          0.12 m
+
+      PUMPING TURNS
+      None.
+
+      FIELD DEPTHS (mm)
+      None.
+
+      WATER ACCOUNT (liters)
+                         Start      In  Pumped out  Lost     End
+      Canal                  0  12,000           0     0  12,000
+      Whole cooperative      0  12,000           0     0  12,000
+
+      """,
+  })
+}
+
+test "two rows of the gate times that touch are printed with one hold" with scenarios {
+  forecast = river_file(["1.20,0.000", "0.99,0.000", "1.20,0.000", "1.20,0.000", "0.20,0.000"])
+  expect_result(cooperative_file(1_000_000, "0.2", 20_000, leak: 24_000), forecast, CommandResult {
+    stdout: """
+      Water plan from 2027-02-01 00:00 to 2027-02-01 05:00
+
+      NO SHORTAGE: no field runs short in this forecast.
+
+      GATE TIMES
+      Open              Close              Liters  Canal at close
+      2027-02-01 00:00  2027-02-01 01:00  790,000          0.99 m
+      2027-02-01 01:00  2027-02-01 03:00   12,000          1.00 m
+
+      HOLD THE CANAL AT 1.00 m
+      From              Until
+      2027-02-01 00:40  2027-02-01 03:00
+
+      PUMPING TURNS
+      None.
+
+      FIELD DEPTHS (mm)
+      None.
+
+      WATER ACCOUNT (liters)
+                           Start       In  Pumped out   Lost      End
+      Canal              200,000  802,000           0  5,000  997,000
+      Whole cooperative  200,000  802,000           0  5,000  997,000
+
+      """,
+  })
+}
+
+test "a field that starts too deep sinks, and one that starts too low isn't short" with scenarios {
+  fields = [
+    field_entry("Deep", "tillering", 1000, 120, 80),
+    field_entry("Low", "booting", 1000, 10, 80),
+  ]
+  cooperative = cooperative_file(100_000, "1", 10_000, pumps: slow_pump, fields: fields)
+  expect_result(cooperative, salty_river_file(48), CommandResult {
+    stdout: """
+      Water plan from 2027-02-01 00:00 to 2027-02-03 00:00
+
+      NO SHORTAGE: no field runs short in this forecast.
+
+      GATE TIMES
+      None.
+
+      PUMPING TURNS
+      Start             Stop   Pump  Field  Liters
+      2027-02-01 00:00  05:00  P     Low    30,000
+      2027-02-02 00:00  01:40  P     Low    10,000
+
+      FIELD DEPTHS (mm)
+      Field  Stage      Wanted  Start  Lowest    End  Days short  First short
+      Deep   tillering   30-80  120.0   100.0  100.0           0  -
+      Low    booting     30-80   10.0    30.0   30.0           0  -
+
+      WATER ACCOUNT (liters)
+                           Start      In  Pumped out    Lost      End
+      Canal              100,000       0      40,000       0   60,000
+      Deep               120,000       0           0  20,000  100,000
+      Low                 10,000  40,000           0  20,000   30,000
+      Whole cooperative  230,000       0           0  40,000  190,000
+
+      """,
+  })
+}
+
+test "the drier field gets its water first, though the turns are as listed" with scenarios {
+  fields = [
+    field_entry("Wide", "tillering", 4000, 30, 80),
+    field_entry("Small", "tillering", 1000, 25, 80),
+  ]
+  cooperative = cooperative_file(100_000, "0.2", 10_000, pumps: slow_pump, fields: fields)
+  expect_result(cooperative, salty_river_file(24), CommandResult {
+    stdout: """
+      Water plan from 2027-02-01 00:00 to 2027-02-02 00:00
+
+      FIRST SHORTAGE: 2027-02-01
+      Field  Stage      Depth (mm)  Wanted
+      Wide   tillering        21.2   30-80
+
+      GATE TIMES
+      None.
+
+      PUMPING TURNS
+      Start             Stop   Pump  Field  Liters
+      2027-02-01 00:00  00:50  P     Wide    5,000
+      2027-02-01 00:50  03:20  P     Small  15,000
+
+      FIELD DEPTHS (mm)
+      Field  Stage      Wanted  Start  Lowest   End  Days short  First short
+      Wide   tillering   30-80   30.0    21.2  21.2           1  2027-02-01
+      Small  tillering   30-80   25.0    30.0  30.0           0  -
+
+      WATER ACCOUNT (liters)
+                           Start      In  Pumped out    Lost      End
+      Canal               20,000       0      20,000       0        0
+      Wide               120,000   5,000           0  40,000   85,000
+      Small               25,000  15,000           0  10,000   30,000
+      Whole cooperative  165,000       0           0  50,000  115,000
+
+      """,
+  })
+}
+
+test "a gap in the forecast exits with 1, and names the line" with scenarios {
+  forecast = salty_river_file(6).replace("2027-02-01,3,0.80,3.000\n", "")
+  expect_result(one_hectare_file("Bà Tư", "flowering", 60), forecast, CommandResult {
+    exit_code: 1,
+    stderr: "water-turns: river.csv: line 5: each reading must be one hour after the one before\n",
+  })
+}
+
+test "a wanted range that's too narrow exits with 1, and names the field" with scenarios {
+  expect_result(one_hectare_file("Narrow", "tillering", 40), salty_river_file(6), CommandResult {
+    exit_code: 1,
+    stderr: "water-turns: coop.json: field \"Narrow\": max_mm must be at least 11 above min_mm, "
+      + "to hold a day's loss and a minute's pumping\n",
+  })
+}
+
 test "the largest and smallest amounts are planned without overflow" {
   (capacity, area, rate) = each(
     ("1000000000000", "10000000", "100000000"),
