@@ -2,9 +2,7 @@
 import ./replay {
   Printed, body_of, follow_fields, is_sensitive, minutes_run, shortfalls, shortfalls_with, turns_in,
 }
-import ./report { report }
 import ./samples { Plot, Setup, fresh, outages, river_of, salty }
-import ./scheduler { schedule }
 import ./seasons { MinTurns, Season }
 
 // This needs five minutes a day from a pump that gives it a millimeter a minute.
@@ -21,18 +19,14 @@ fn at_least(minutes: Int, plots: [Plot] = [plot], limits: Str = "") -> Setup {
   }
 }
 
-fn print(setup: Setup, river: [(Int, Int)], first_hour: Int = 0) -> Text {
-  report(schedule(setup.cooperative(), river_of(river, first_hour)))
-}
-
 // Returns each printed turn's day of the month, times and field.
 fn turns(setup: Setup, river: [(Int, Int)], first_hour: Int = 0) -> List<Text> {
-  body_of(print(setup, river, first_hour), "PUMPING TURNS")
+  body_of(setup.print(river, first_hour), "PUMPING TURNS")
     .map(row => { "{row[0][9..]} {row[1]}-{row[2]} {row[4]}" })
 }
 
 test "five minutes on each of five days become 15 on the first and 15 on the fourth" {
-  expect print(at_least(15), salty(5)) == """
+  expect at_least(15).print(salty(5)) == """
     Water plan from 2027-02-01 00:00 to 2027-02-06 00:00
 
     NO SHORTAGE: no field runs short in this forecast.
@@ -83,7 +77,7 @@ test "a field's rows on one day count as one turn" {
   setup =
     at_least(15, [Plot { area: 3000, loss: 6 }, plot], `"hours": ["06:00-06:10", "07:00-12:00"]`)
   expect turns(setup, salty(1)) == ["1 06:00-06:10 F0", "1 07:00-07:08 F0", "1 07:08-07:23 F1"]
-  expect body_of(print(setup, salty(1)), "PUMP TIME")[0] == ["P0", "310", "33"]
+  expect body_of(setup.print(salty(1)), "PUMP TIME")[0] == ["P0", "310", "33"]
 }
 
 test "a least length of one minute changes nothing" {
@@ -174,7 +168,7 @@ test "no other field keeps water that a sensitive field's longer turn would need
   ]
   leaky = Setup { capacity: 150_000, level_cm: 75, canal_loss: 999, pump_rates: [1000, 5] }
   setup = Setup { ..leaky, pump_limits: [`"min_turn_minutes": 400`], plots: plots[..each(2, 3)] }
-  plan = schedule(setup.cooperative(), river_of(salty(5)[..106], 11))
+  plan = setup.plan(salty(5)[..106], 11)
   expect plan.short_days(0) == [3, 4] and plan.fields[0].pumped() == 105_000
 }
 
@@ -194,7 +188,7 @@ test "flowering fields that longer turns would keep alone aren't short beside a 
   }
 
   river = List.filled_by(144, hour => (80, if 7 <= hour <= 11 { 0 } else { 3000 }))
-  plan = schedule(setup.cooperative(), river_of(river))
+  plan = setup.plan(river)
   expect plan.short_days(1).is_empty() and plan.short_days(2).is_empty()
 }
 
@@ -271,8 +265,8 @@ fn lengthen_by_hand(season: Season, min_turns: MinTurns, planned: [Printed]) -> 
           longer[field][day + 1 + next] -= 1
         }
 
-        given = longer[field].map(length => length * setup.pump_rates[crop.pump])
-        now = shortfalls_with(season, crop, given, day, 0) else panic("the field has the room")
+        liters = longer[field].map(length => length * setup.pump_rates[crop.pump])
+        now = shortfalls_with(season, crop, liters, day, 0) else panic("the field has the room")
         if now.sum() <= was.shortfalls.sum() { minutes = longer }
       }
     }

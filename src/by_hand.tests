@@ -19,7 +19,7 @@ type Notebook {
 
 fn Notebook.new(season: Season) -> Notebook {
   setup = season.setup()
-  days = (season.first_hour + season.river().size).ceil_div(24)
+  days = season.days()
   Notebook {
     given: List.filled(setup.plots.size, List.filled(days, 0)),
     setup,

@@ -2,17 +2,15 @@
 import ./replay {
   Printed, body_of, follow_canal, gate_times_in, holds_in, leak_in, liters_up_to, turns_in,
 }
-import ./report { report }
-import ./samples { Plot, Setup, river_of }
-import ./scheduler { schedule }
+import ./samples { Plot, Setup }
 import ./seasons { Season }
 
 const half_full = Setup { capacity: 1_000_000, level_cm: 50, gate_rate: 10_000, canal_loss: 24_000 }
 
 // Returns all that's printed between the gate times and the pumping turns.
 fn holds_for(setup: Setup, heights_cm: [Int], first_hour: Int = 0, salt_mg: Int = 200) -> Text {
-  river = river_of(heights_cm.map(height => (height, salt_mg)), first_hour)
-  sections = report(schedule(setup.cooperative(), river)).split_text("\n\n").list()
+  river = heights_cm.map(height => (height, salt_mg))
+  sections = setup.print(river, first_hour).split_text("\n\n").list()
   expect sections[2].starts_with("GATE TIMES\n")
   expect sections[sections.size - 3].starts_with("PUMPING TURNS\n")
   sections[3..sections.size - 3].join("\n\n")
@@ -81,8 +79,7 @@ const low_canal = Setup { ..half_full, level_cm: 20, gate_rate: 20_000 }
 
 // Returns each row of the gate times, without its dates.
 fn gate_times_for(setup: Setup, heights_cm: [Int]) -> List<Text> {
-  river = river_of(heights_cm.map(height => (height, 0)))
-  body_of(report(schedule(setup.cooperative(), river)), "GATE TIMES")
+  body_of(setup.print(heights_cm.map(height => (height, 0))), "GATE TIMES")
     .map(row => { "{row[1]}-{row[3]} {row[4]} {row[5]}" })
 }
 

@@ -1,8 +1,5 @@
 // Checks what the plan prints about the pumps' limits.
-import ./report { report }
-import ./samples { Plot, Setup, outages, river_of, salty }
-
-const hectare = Plot { area: 10_000, max: 60 }
+import ./samples { Plot, Setup, hectare, outages, salty }
 
 fn limited(limits: [Text], plots: [Plot] = [hectare]) -> Setup {
   Setup {
@@ -17,7 +14,7 @@ fn limited(limits: [Text], plots: [Plot] = [hectare]) -> Setup {
 
 // Returns all that's printed from the pumping turns to the fields' depths.
 fn pumping(setup: Setup, river: [(Int, Int)], first_hour: Int = 0) -> Text {
-  printed = report(schedule(setup.cooperative(), river_of(river, first_hour)))
+  printed = setup.print(river, first_hour)
   turns_onward = printed[(printed.find_bytes("PUMPING TURNS") else panic("there are no turns"))..]
   turns_onward.cut_text("\n\nFIELD DEPTHS").0
 }

@@ -141,7 +141,7 @@ pub data FollowedField { row: List<Int>, peaks: List<Int>, ends: List<Int>, shor
 fn follow_field(season: Season, plot: Plot, turns: [Printed]) -> FollowedField {
   end_hour = season.first_hour + season.river().size
   var held = plot.depth * plot.area, lost = 0, peaks = List<Int>(), ends = List<Int>()
-  for day in 0..end_hour.ceil_div(24) {
+  for day in 0..season.days() {
     for turn in turns.filter(turn => turn.from / 1440 == day) {
       held += turn.liters
       expect held <= plot.max * plot.area

@@ -122,7 +122,7 @@ fn expect_pump_time(season: Season, min_turns: MinTurns, printed: Str, turns: [P
     return
   }
 
-  days = (season.first_hour + season.river().size).ceil_div(24)
+  days = season.days()
   var rows = List<Text>()
   for pump in 0..2 {
     by_hour = List.filled_by(24 * days, hour => season.allowed_in(pump, hour))

@@ -1,8 +1,11 @@
-// Builds cooperatives and forecasts for the tests.
+// Builds cooperatives, forecasts and their plans for the tests.
 import time
 import ./cooperative { Cooperative }
 import ./field { Stage }
 import ./forecast { Forecast }
+import ./plan { Plan }
+import ./report { report }
+import ./scheduler { schedule }
 import ./units { FineMillimeters }
 
 // A field, with its depths in millimeters. At the usual area, a millimeter is 1,000 liters.
@@ -15,6 +18,9 @@ pub data Plot {
   max: Int = 80,
   loss: FineMillimeters = 10,
 }
+
+// A pump of 1,000 liters a minute gives this a millimeter in ten minutes.
+pub const hectare = Plot { area: 10_000, max: 60 }
 
 // Unless a test says otherwise, the salt limit is 1 g/L, and the canal runs from 0 to 1 m.
 pub data Setup {
@@ -58,6 +64,31 @@ pub fn Setup.cooperative(self) -> Cooperative {
      "pumps": [{pumps.join(",")}], "fields": [{fields.join(",")}]}
     """)
 }
+
+pub fn Setup.plan(
+  self,
+  river: [(Int, Int)],
+  first_hour: Int = 0,
+  first_day: time.Date = february_1,
+) -> Plan {
+  schedule(@cooperative(), river_of(river, first_hour, first_day))
+}
+
+pub fn Setup.print(
+  self,
+  river: [(Int, Int)],
+  first_hour: Int = 0,
+  first_day: time.Date = february_1,
+) -> Text {
+  report(@plan(river, first_hour, first_day))
+}
+
+// Returns what each field is given on each day, in thousands of liters.
+pub fn given(plan: Plan) -> List<List<Int>> {
+  plan.fields.map(account => account.days.map(day => day.pumped / 1000))
+}
+
+pub fn clock(minute: Int) -> Text { "{(minute / 60).zero_pad(2)}:{(minute % 60).zero_pad(2)}" }
 
 // Writes a pump's outages as a member of its JSON.
 pub fn outages(times: [(Str, Str)]) -> Text {

@@ -1,16 +1,9 @@
 import ./field { Stage }
-import ./samples { Plot, Setup, fresh, outages, river_of, salty }
+import ./samples { Plot, Setup, clock, fresh, given, hectare, outages, river_of, salty }
 import ./turns { Turn }
 
-fn run(setup: Setup, river: [(Int, Int)]) -> Plan { schedule(setup.cooperative(), river_of(river)) }
-
-// Returns what each field is given on each day, in thousands of liters.
-fn given(plan: Plan) -> List<List<Int>> {
-  plan.fields.map(account => account.days.map(day => day.pumped / 1000))
-}
-
 test "stored water is given out only as it's needed" {
-  plan = run(Setup { level_cm: 100, plots: [Plot { depth: 45 }] }, salty(3))
+  plan = Setup { level_cm: 100, plots: [Plot { depth: 45 }] }.plan(salty(3))
   expect given(plan) == [[0, 5, 10]]
   expect plan.first_shortage() is none
 }
@@ -18,96 +11,96 @@ test "stored water is given out only as it's needed" {
 test "a sensitive field is served first, wherever it's listed" {
   stage = each(Stage.seedling, Stage.booting, Stage.flowering)
   other = each(Stage.tillering, Stage.ripening)
-  plan = run(Setup { level_cm: 14, plots: [Plot { stage: other }, Plot { stage }] }, salty(1))
+  plan = Setup { level_cm: 14, plots: [Plot { stage: other }, Plot { stage }] }.plan(salty(1))
   expect given(plan) == [[4], [10]]
   expect plan.turns.map(turn => (Int(turn.field), Int(turn.start))) == [(1, 0), (0, 100)]
 }
 
 test "water is held back for a sensitive field that won't need it for days" {
   plots: List<Plot> = [Plot {}, Plot { stage: :flowering, depth: 60 }]
-  plan = run(Setup { level_cm: 30, plots }, salty(5))
+  plan = Setup { level_cm: 30, plots }.plan(salty(5))
   expect given(plan) == [[10, 0, 0, 0, 0], [0, 0, 0, 10, 10]]
   expect plan.first_shortage() == 1
 }
 
 test "water isn't held back for a day after the next fresh tide" {
   plots: List<Plot> = [Plot {}, Plot { stage: :flowering, depth: 60 }]
-  expect run(Setup { level_cm: 20, plots }, salty(2) + fresh(3)).first_shortage() is none
+  expect Setup { level_cm: 20, plots }.plan(salty(2) + fresh(3)).first_shortage() is none
 }
 
 test "a field stores what the canal can't hold through a salty spell" {
-  plan = run(Setup { capacity: 10_000, plots: [Plot {}] }, fresh(1) + salty(5))
+  plan = Setup { capacity: 10_000, plots: [Plot {}] }.plan(fresh(1) + salty(5))
   expect plan.first_shortage() is none
 }
 
 test "a fresh tide's surplus tops the fields up, and leaves the canal full" {
-  plan = run(Setup { plots: [Plot {}, Plot { min: 0, max: 80 }] }, fresh(2))
+  plan = Setup { plots: [Plot {}, Plot { min: 0, max: 80 }] }.plan(fresh(2))
   expect given(plan) == [[50, 10], [0, 0]]
   expect plan.canal.end == 100_000
 }
 
 test "a field is topped up even if it has room for just one minute" {
   plots: List<Plot> = [Plot { depth: 79, loss: 0 }]
-  expect given(run(Setup { pump_rates: [1000], plots }, fresh(1))) == [[1]]
+  expect given(Setup { pump_rates: [1000], plots }.plan(fresh(1))) == [[1]]
 }
 
 test "a slow pump tops up the driest field first" {
   plots: List<Plot> = [Plot { depth: 50, loss: 0 }, Plot { depth: 40, loss: 0 }]
-  expect given(run(Setup { pump_rates: [10], plots }, fresh(1))) == [[0], [12]]
+  expect given(Setup { pump_rates: [10], plots }.plan(fresh(1))) == [[0], [12]]
 }
 
 test "with one fresh tide a day, the evening's surplus tops a field up the next morning" {
   day = salty(1)[..22] + fresh(1)[..2]
-  plan = run(Setup { capacity: 20_000, plots: [Plot { loss: 0 }] }, day + day)
+  plan = Setup { capacity: 20_000, plots: [Plot { loss: 0 }] }.plan(day + day)
   expect given(plan) == [[6, 14]]
   expect plan.canal.end == 20_000
 }
 
 test "a sensitive field is filled before a salty spell, which leaves the canal to the others" {
   plots: List<Plot> = [Plot { max: 41 }, Plot { stage: :flowering }]
-  expect run(Setup { capacity: 40_000, plots }, fresh(2) + salty(4)).first_shortage() is none
+  expect Setup { capacity: 40_000, plots }.plan(fresh(2) + salty(4)).first_shortage() is none
 }
 
 test "the water that's stored for a salty spell isn't kept for topping up after it" {
   plots: List<Plot> = [Plot {}, Plot { stage: :flowering }]
-  expect run(Setup { level_cm: 60, plots }, salty(3) + fresh(2)).first_shortage() is none
+  expect Setup { level_cm: 60, plots }.plan(salty(3) + fresh(2)).first_shortage() is none
 }
 
 test "a slow pump's time goes to the sensitive field" {
   plots: List<Plot> = [Plot {}, Plot { stage: :booting }]
-  plan = run(Setup { level_cm: 100, pump_rates: [10], plots }, salty(2))
+  plan = Setup { level_cm: 100, pump_rates: [10], plots }.plan(salty(2))
   expect plan.short_days(0) == [0, 1] and plan.short_days(1).is_empty()
 }
 
 test "a sensitive field doesn't take a slow pump's time to store water that the canal can hold" {
   plots: List<Plot> = [Plot {}, Plot { stage: :booting }]
-  plan = run(Setup { level_cm: 100, pump_rates: [15], plots }, fresh(3) + salty(3))
+  plan = Setup { level_cm: 100, pump_rates: [15], plots }.plan(fresh(3) + salty(3))
   expect plan.first_shortage() is none
 }
 
 test "among equals, the field that's furthest below its least depth goes first" {
   plots: List<Plot> = [Plot { area: 4000 }, Plot { depth: 25 }]
-  expect given(run(Setup { level_cm: 20, plots }, salty(1))) == [[5], [15]]
+  expect given(Setup { level_cm: 20, plots }.plan(salty(1))) == [[5], [15]]
 }
 
 test "of two fields that are just as dry, the one that's listed first goes first" {
   stage = each(Stage.tillering, Stage.flowering)
   plots: List<Plot> = [Plot { stage }, Plot { stage }]
-  expect given(run(Setup { level_cm: 14, plots }, salty(1))) == [[10], [4]]
+  expect given(Setup { level_cm: 14, plots }.plan(salty(1))) == [[10], [4]]
 }
 
 test "a field that wants just one millimeter isn't being drained" {
   plots: List<Plot> = [Plot { depth: 0, min: 1 }]
-  expect given(run(Setup { level_cm: 100, plots }, salty(1))) == [[11]]
+  expect given(Setup { level_cm: 100, plots }.plan(salty(1))) == [[11]]
 }
 
 test "a dry field is refilled, and one that's too deep is left to drain" {
   plots: List<Plot> = [Plot { depth: 0 }, Plot { depth: 120 }, Plot { min: 0, max: 0 }]
-  expect given(run(Setup { level_cm: 100, plots }, salty(2))) == [[40, 10], [0, 0], [0, 0]]
+  expect given(Setup { level_cm: 100, plots }.plan(salty(2))) == [[40, 10], [0, 0], [0, 0]]
 }
 
 test "a cooperative with no fields only works its gate" {
-  plan = run(Setup { pump_rates: [] }, fresh(1))
+  plan = Setup { pump_rates: [] }.plan(fresh(1))
   expect plan.turns.is_empty() and plan.canal.end == 100_000
 }
 
@@ -122,7 +115,7 @@ fn full_canal(plots: [Plot]) -> Setup {
 const roomy = Plot { stage: :flowering, area: 20_000, depth: 50, min: 50, max: 100 }
 
 test "a field is filled early, so that a weak tide can get into the canal" {
-  plan = run(full_canal([roomy]), weak_tide(24) + salty(7))
+  plan = full_canal([roomy]).plan(weak_tide(24) + salty(7))
   expect plan.first_shortage() is none
   expect given(plan) == [[1000, 0, 0, 0, 0, 200, 200, 200]]
   expect plan.turns.map(turn => turn.start % 1440) == [0, 0, 0, 0]
@@ -130,62 +123,62 @@ test "a field is filled early, so that a weak tide can get into the canal" {
 }
 
 test "a plan that made room for a weak tide still tops the field up when there's a surplus" {
-  plan = run(full_canal([roomy]), weak_tide(24) + salty(7) + fresh(1))
+  plan = full_canal([roomy]).plan(weak_tide(24) + salty(7) + fresh(1))
   expect given(plan) == [[1000, 200, 200, 200, 0, 0, 0, 0, 1000]]
 }
 
 test "a weak tide is used even if that only puts the shortage off" {
-  plan = run(full_canal([roomy]), weak_tide(24) + salty(8))
+  plan = full_canal([roomy]).plan(weak_tide(24) + salty(8))
   expect plan.first_shortage() == 8
   expect given(plan) == [[1000, 0, 0, 0, 0, 200, 200, 200, 0]]
 }
 
 test "the canal is lowered for a weak tide on a later day" {
-  plan = run(full_canal([roomy]), salty(1) + weak_tide(2) + salty(7)[2..])
+  plan = full_canal([roomy]).plan(salty(1) + weak_tide(2) + salty(7)[2..])
   expect given(plan) == [[1000, 0, 0, 0, 0, 200, 200, 200]]
   expect plan.canal.hours[24].let_in == 600_000
 }
 
 test "fields of both kinds are filled for a weak tide" {
   plots: List<Plot> = [Plot { area: 10_000 }, Plot { ..roomy, area: 10_000 }]
-  plan = run(full_canal(plots), weak_tide(24) + salty(7))
+  plan = full_canal(plots).plan(weak_tide(24) + salty(7))
   expect given(plan) == [[500, 0, 0, 0, 0, 100, 100, 100], [500, 0, 0, 0, 0, 100, 100, 100]]
   expect plan.turns[..2].map(turn => (Int(turn.field), Int(turn.start))) == [(1, 0), (0, 250)]
 }
 
 test "the canal isn't lowered for a tide that won't replace what a sensitive field needs" {
   plots: List<Plot> = [Plot { area: 20_000 }, Plot { ..roomy, max: 61 }]
-  plan = run(full_canal(plots), weak_tide(24) + salty(4))
+  plan = full_canal(plots).plan(weak_tide(24) + salty(4))
   expect given(plan) == [[0, 0, 0, 0, 0], [200, 200, 200, 200, 200]]
 }
 
 test "a weak tide goes by if no field would gain from it" {
-  plan = run(full_canal([roomy]), weak_tide(24) + salty(4))
+  plan = full_canal([roomy]).plan(weak_tide(24) + salty(4))
   expect given(plan) == [[200, 200, 200, 200, 200]]
   expect plan.canal.let_in() == 0
 }
 
 test "a sensitive field is filled early so that another field gains" {
   plots: List<Plot> = [Plot { area: 4000, max: 41 }, roomy]
-  plan = run(full_canal(plots), weak_tide(24) + salty(4))
+  plan = full_canal(plots).plan(weak_tide(24) + salty(4))
   expect given(plan) == [[44, 36, 40, 40, 40], [1000, 0, 0, 0, 0]]
 }
 
 test "a roomy field isn't kept full through a salty spell while a shallow one needs the water" {
   plots: List<Plot> = [Plot { ..roomy, area: 10_000 }, Plot { area: 10_000, max: 41 }]
-  plan = run(full_canal(plots), weak_tide(24) + salty(5) + fresh(2))
+  plan = full_canal(plots).plan(weak_tide(24) + salty(5) + fresh(2))
   expect plan.first_shortage() is none
 }
 
 test "after the last fresh tide, a field is filled early only if simply filling it does better" {
   leaky = Setup { level_cm: 50, canal_loss: 12_000, pump_rates: [1000], plots: [Plot {}] }
-  expect given(run(leaky, salty(4))) == [[50, 0, 0, 0]]
-  expect given(run(Setup { ..leaky, canal_loss: 1200 }, salty(4))) == [[10, 10, 10, 10]]
+  expect given(leaky.plan(salty(4))) == [[50, 0, 0, 0]]
+  expect given(Setup { ..leaky, canal_loss: 1200 }.plan(salty(4))) == [[10, 10, 10, 10]]
 }
 
 test "simple filling stops at the last fresh tide if going on would spare no field" {
   plots: List<Plot> = [Plot { depth: 0 }, Plot { depth: 0, loss: 20 }]
-  plan = run(Setup { capacity: 50_000, level_cm: 50, plots }, salty(1) + weak_tide(24))
+  plan = Setup { capacity: 50_000, level_cm: 50, plots }.plan(salty(1) + weak_tide(24))
   expect given(plan) == [[25, 65], [0, 61]]
   expect plan.canal.end == 30_000
 }
@@ -198,7 +191,7 @@ test "when booking together does best, the others give back what a sensitive fie
     dry,
   ]
   setup = Setup { capacity: 20_000, level_cm: 100, pump_rates: [20, 700], plots }
-  plan = run(setup, salty(2) + weak_tide(6) + salty(2)[6..])
+  plan = setup.plan(salty(2) + weak_tide(6) + salty(2)[6..])
   expect given(plan)[0][..2] == [0, 0]
   expect plan.short_days(0) == [0, 1]
 }
@@ -237,7 +230,7 @@ test "no plan is worse than meeting everyone's needs a day at a time, pumping ah
     Plot { stage: :flowering, pump: 1, area: 2000, depth: 50, loss: 20 },
     Plot {},
   ]
-  plan = run(Setup { capacity: 10_000, pump_rates: [20, 100], plots }, fresh(1) + salty(2))
+  plan = Setup { capacity: 10_000, pump_rates: [20, 100], plots }.plan(fresh(1) + salty(2))
   expect shortfalls_in(plan) == (10_000, 4800)
 }
 
@@ -248,7 +241,7 @@ test "no plan is worse than pumping only on the day of need, with water held for
     Plot { stage: :flowering, area: 2000, depth: 20, loss: 0 },
   ]
   setup = Setup { capacity: 20_000, level_cm: 50, pump_rates: [10, 10], plots }
-  expect shortfalls_in(run(setup, fresh(1) + salty(3))) == (64_000, 40_000)
+  expect shortfalls_in(setup.plan(fresh(1) + salty(3))) == (64_000, 40_000)
 }
 
 test "no plan is worse than pumping only on the day of need, with no water held back" {
@@ -257,7 +250,7 @@ test "no plan is worse than pumping only on the day of need, with no water held 
     Plot { stage: :flowering, depth: 50 },
   ]
   setup = Setup { capacity: 20_000, pump_rates: [10], plots }
-  expect shortfalls_in(run(setup, fresh(1) + weak_tide(24) + salty(2))) == (0, 141_800)
+  expect shortfalls_in(setup.plan(fresh(1) + weak_tide(24) + salty(2))) == (0, 141_800)
 }
 
 // The seedlings lose more in a day than their least depth.
@@ -279,7 +272,7 @@ test "pumping ahead for a field that dries out anyway isn't kept at the others' 
 
   hours_and_heights = [(16, 0), (7, 233), (13, 0), (26, 163), (26, 233), (33, 0), (7, 233), (4, 76)]
   river = hours_and_heights.flat_map(((hours, height)) => List.filled(hours, (height, 0)))
-  expect shortfalls_in(schedule(setup.cooperative(), river_of(river, 15))) == (29_980, 233_076)
+  expect shortfalls_in(setup.plan(river, 15)) == (29_980, 233_076)
 }
 
 // The river is low until a fresh tide comes in at 19:00.
@@ -288,9 +281,8 @@ const evening_tide: List<(Int, Int)> = List.filled(19, (0, 0)) + fresh(1)[..3] +
 test "a dry field doesn't wait for the evening's tide while the canal has water for it" {
   plots: List<Plot> = [Plot { stage: :seedling, area: 20_000, depth: 0, min: 10, max: 30 }]
   salty_days = each(0, 9)
-  plan = run(
-    Setup { ..full_canal(plots), level_cm: 90 },
-    evening_tide + evening_tide + salty(salty_days),
+  plan = Setup { ..full_canal(plots), level_cm: 90 }.plan(
+    evening_tide + evening_tide + salty(salty_days)
   )
   expect plan.first_shortage() == if salty_days == 0 { none } else { 8 }
   expect plan.turns[0].start == 0
@@ -298,7 +290,7 @@ test "a dry field doesn't wait for the evening's tide while the canal has water 
 
 test "if the morning's water will start just one pump, that's the one with a sensitive field" {
   plots: List<Plot> = [Plot {}, Plot { stage: :flowering, pump: 1 }]
-  plan = run(Setup { level_cm: 6, pump_rates: [100, 100], plots }, evening_tide + evening_tide)
+  plan = Setup { level_cm: 6, pump_rates: [100, 100], plots }.plan(evening_tide + evening_tide)
   expect plan.turns.filter(turn => turn.start < 19 * 60) == [Turn { field: 1, start: 0, end: 60 }]
 }
 
@@ -306,7 +298,7 @@ test "if the morning's water will start just one pump, that's the one with a sen
 test "a turn isn't brought forward if that would leave water unused beside a short field" {
   plots: List<Plot> = [Plot { area: 100_000, depth: 0 }]
   setup = Setup { empty_cm: -40, gate_rate: 10_000, pump_rates: [3000], plots }
-  plan = run(setup, weak_tide(5))
+  plan = setup.plan(weak_tide(5))
   expect plan.turns.map(turn => (Int(turn.start), Int(turn.end))) == [(60, 83), (180, 203)]
   expect plan.canal.end < 3000
 }
@@ -316,33 +308,29 @@ fn limited(limits: Str, plots: [Plot] = [hectare]) -> Setup {
   Setup { ..full_canal(plots), pump_rates: [1000], pump_limits: [limits] }
 }
 
-const hectare = Plot { area: 10_000, max: 60 }
-
 // Returns each turn's field, and its times in hours and minutes since the forecast began.
 fn times(plan: Plan) -> List<Text> {
   plan.turns.map(turn => "F{turn.field} {clock(turn.start)}-{clock(turn.end)}")
 }
 
-fn clock(minute: Int) -> Text { "{(minute / 60).zero_pad(2)}:{(minute % 60).zero_pad(2)}" }
-
 test "a turn starts with the pump's hours, stops at a break, and goes on after it" {
-  plan = run(limited(`"hours": ["14:00-18:00", "05:30-06:30"]`), salty(1))
+  plan = limited(`"hours": ["14:00-18:00", "05:30-06:30"]`).plan(salty(1))
   expect times(plan) == ["F0 05:30-06:30", "F0 14:00-14:40"]
 }
 
 test "a span that crosses midnight covers the first morning, and spans may overlap" {
   setup = limited(`"hours": ["23:00-00:40", "00:20-01:00"]`, [Plot { ..hectare, loss: 12 }])
-  expect times(run(setup, salty(2)))
+  expect times(setup.plan(salty(2)))
     == ["F0 00:00-01:00", "F0 23:00-24:00", "F0 24:00-25:00", "F0 47:00-48:00"]
 }
 
 test "spans that touch make no break" {
-  expect times(run(limited(`"hours": ["06:20-24:00", "05:30-06:20"]`), salty(1)))
+  expect times(limited(`"hours": ["06:20-24:00", "05:30-06:20"]`).plan(salty(1)))
     == ["F0 05:30-07:10"]
 }
 
 test "a pump with an empty list of hours, or a daily limit of 0, never runs" {
-  expect run(limited(each(`"hours": []`, `"max_minutes_per_day": 0`)), fresh(2)).turns.is_empty()
+  expect limited(each(`"hours": []`, `"max_minutes_per_day": 0`)).plan(fresh(2)).turns.is_empty()
 }
 
 test "a field that's short of pump time doesn't make another wait for the evening's tide" {
@@ -353,7 +341,7 @@ test "a field that's short of pump time doesn't make another wait for the evenin
     pump_limits: [`"hours": ["05:30-24:00"]`, each(`"hours": []`, `"max_minutes_per_day": 5`)],
   }
 
-  expect run(setup, evening_tide + evening_tide).turns.first_where(turn => turn.field == 0)?.start
+  expect setup.plan(evening_tide + evening_tide).turns.first_where(turn => turn.field == 0)?.start
     == 330
 }
 
@@ -361,14 +349,14 @@ test "what an outage would keep from a field is pumped earlier, as far as it has
   (max, pumped) = each((60, 300), (50, 200))
   cuts =
     outages([("2027-02-03 07:30", "2027-02-09 00:00"), ("2027-02-02 00:00", "2027-02-03 12:00")])
-  expect given(run(limited(cuts, [Plot { ..hectare, max }]), salty(3))) == [[pumped, 0, 0]]
+  expect given(limited(cuts, [Plot { ..hectare, max }]).plan(salty(3))) == [[pumped, 0, 0]]
 }
 
 test "outages outside the forecast, even those that touch it, hold nothing back" {
   cuts =
     outages([("1969-02-01 00:00", "2027-02-01 00:00"), ("2027-02-02 00:00", "9999-02-01 00:00")])
   setup = Setup { ..limited(cuts), pump_rates: [10] }
-  expect times(run(setup, salty(1))) == ["F0 00:00-24:00"]
+  expect times(setup.plan(salty(1))) == ["F0 00:00-24:00"]
 }
 
 test "a sensitive field has the first call on the time before an outage" {
@@ -376,23 +364,23 @@ test "a sensitive field has the first call on the time before an outage" {
     outages([("2027-01-31 18:00", "2027-02-01 07:00"), ("2027-02-02 05:00", "2027-02-02 16:30")])
   setup =
     limited(cuts + `, "hours": ["06:00-11:00"]`, [hectare, Plot { ..hectare, stage: :booting }])
-  expect times(run(setup, salty(2))) == ["F1 07:00-10:20", "F0 10:20-11:00"]
+  expect times(setup.plan(salty(2))) == ["F1 07:00-10:20", "F0 10:20-11:00"]
 }
 
 test "a part of a day has the whole limit, and a sensitive field has the first call on it" {
   setup = limited(`"max_minutes_per_day": 75`, [hectare, Plot { ..hectare, stage: :flowering }])
-  plan = schedule(setup.cooperative(), river_of(salty(1)[..12], 12))
+  plan = setup.plan(salty(1)[..12], 12)
   expect times(plan) == ["F1 00:00-00:50", "F0 00:50-01:15"]
 }
 
 test "a daily limit is spent ahead on a sensitive field that will need more than it allows" {
   plots: List<Plot> = [hectare, Plot { ..hectare, stage: :flowering, depth: 40 }]
-  expect given(run(limited(`"max_minutes_per_day": 80`, plots), salty(3)))
+  expect given(limited(`"max_minutes_per_day": 80`, plots).plan(salty(3)))
     == [[40, 0, 0], [40, 80, 80]]
 }
 
 test "topping up keeps to the daily limit" {
-  expect given(run(limited(`"max_minutes_per_day": 130`), fresh(2))) == [[130, 130]]
+  expect given(limited(`"max_minutes_per_day": 130`).plan(fresh(2))) == [[130, 130]]
 }
 
 // On the second day, F0 is the driest, but it would dry out even with all of the pump's time.
@@ -405,7 +393,7 @@ test "a sensitive field that can't be helped doesn't cost another its call on th
   ]
   (limits, rate) = each((`"max_minutes_per_day": 15`, 500), ("", 5))
   setup = Setup { ..limited(limits, plots), pump_rates: [rate] }
-  expect given(run(setup, salty(2))) == [[0, 7], [7, 0], [0, 0]]
+  expect given(setup.plan(salty(2))) == [[0, 7], [7, 0], [0, 0]]
 }
 
 // Six minutes could move to 19:00, but the water that this lets in would then stand in the canal.
@@ -416,6 +404,6 @@ test "a turn isn't brought forward if that would leave water unused before an ou
   ]
   cuts = outages([("2027-02-02 00:00", "2027-02-04 00:00")])
   setup = Setup { level_cm: 20, gate_rate: 10_000, pump_rates: [3000], pump_limits: [cuts], plots }
-  plan = schedule(setup.cooperative(), river_of(weak_tide(5) + salty(2), 19))
+  plan = setup.plan(weak_tide(5) + salty(2), 19)
   expect plan.short_days(1) == [2] and plan.canal.end < 3000
 }

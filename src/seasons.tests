@@ -1,9 +1,7 @@
 // Small seasons for the tests to generate.
 import time
 import ./field { Stage }
-import ./report { report }
-import ./samples { Plot, Setup, date_of, outages, river_of }
-import ./scheduler { schedule }
+import ./samples { Plot, Setup, clock, date_of, outages }
 import ./units { FineMillimeters }
 
 pub type Few = Int where 0 <= it <= 5
@@ -107,8 +105,6 @@ fn Restriction.daily_limit(self) -> Int? {
   @diesel.map(diesel => [135, 480, 60, 7, 0, 1440][diesel])
 }
 
-fn clock(minute: Int) -> Text { "{(minute / 60).zero_pad(2)}:{(minute % 60).zero_pad(2)}" }
-
 fn Season.date_and_time(self, minute: Int) -> Text {
   "{@date_of_day(minute.floor_div(1440))} {clock(minute.floor_mod(1440))}"
 }
@@ -199,9 +195,7 @@ pub fn Season.river(self) -> List<(Int, Int)> {
 
 pub fn Season.days(self) -> Size { (@first_hour + @river().size).ceil_div(24) }
 
-pub fn Season.print(self, setup: Setup) -> Text {
-  report(schedule(setup.cooperative(), river_of(@river(), @first_hour, @first_day())))
-}
+pub fn Season.print(self, setup: Setup) -> Text { setup.print(@river(), @first_hour, @first_day()) }
 
 // Makes a season in which weak tides decide the outcome: well-watered fields with room to spare, a
 // full canal that doesn't leak, fresh tides that are below it, and then a salty spell.

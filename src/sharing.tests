@@ -3,7 +3,6 @@ import ./bookings { Bookings, Filling }
 import ./plan { Plan }
 import ./replay { liters_by_day, shortfalls_with, turns_in, would_gain }
 import ./samples { Plot, Setup, fresh, river_of, salty }
-import ./scheduler { schedule }
 import ./seasons { Season }
 
 // The pump gives a hectare a millimeter in five minutes, and the canal has plenty.
@@ -17,52 +16,51 @@ fn limited_to(minutes_a_day: Int, plots: [Plot]) -> Setup {
   }
 }
 
-fn run(minutes_a_day: Int, plots: [Plot], days: Size) -> Plan {
-  schedule(limited_to(minutes_a_day, plots).cooperative(), river_of(salty(days)))
-}
-
 // Returns each field's minutes on each day.
 fn minutes_given(plan: Plan) -> List<List<Int>> {
   plan.fields.map(account => account.days.map(day => day.pumped / 2000))
 }
 
-const hectare = Plot { stage: :flowering, area: 10_000, min: 10, max: 100 }
+const flowering = Plot { stage: :flowering, area: 10_000, min: 10, max: 100 }
 
 test "a field isn't given water that it doesn't need while its neighbor dries out" {
   depths = each([30, 20], [20, 30])
-  expect run(60, depths.map(depth => Plot { ..hectare, depth }), 10).first_shortage() == 3
+  expect limited_to(60, depths.map(depth => Plot { ..flowering, depth }))
+      .plan(salty(10))
+      .first_shortage()
+    == 3
 }
 
 test "a field spares only what leaves it at its least depth" {
   plots: List<Plot> = [
-    Plot { ..hectare, depth: 14, max: 60 },
-    Plot { ..hectare, depth: 12, loss: 12 },
+    Plot { ..flowering, depth: 14, max: 60 },
+    Plot { ..flowering, depth: 12, loss: 12 },
   ]
-  expect minutes_given(run(50, plots, 3)) == [[30, 50, 50], [20, 0, 0]]
+  expect minutes_given(limited_to(50, plots).plan(salty(3))) == [[30, 50, 50], [20, 0, 0]]
 }
 
 // The first field would end both days dry even with every spare minute.
 test "minutes that a short sensitive field can't use go to another kind of field" {
   plots: List<Plot> = [
-    Plot { ..hectare, area: 20_000, depth: 11, max: 27, loss: 15 },
+    Plot { ..flowering, area: 20_000, depth: 11, max: 27, loss: 15 },
     Plot { area: 2000, depth: 31, max: 44, loss: 12 },
-    Plot { ..hectare, area: 2000, depth: 42, min: 50, max: 82 },
+    Plot { ..flowering, area: 2000, depth: 42, min: 50, max: 82 },
   ]
   setup = Setup { ..limited_to(60, plots), level_cm: 50 }
-  plan = schedule(setup.cooperative(), river_of(fresh(2)))
+  plan = setup.plan(fresh(2))
   expect plan.short_days(0) == [0, 1] and plan.fields[1].days[0].pumped > 0
 }
 
 // The tillering field breaks a tie between drafts, in favor of one that has less to share.
 test "flowering fields that sharing would keep alone aren't short beside a tillering one" {
   plots: List<Plot> = [
-    Plot { ..hectare, depth: 10, max: 20, loss: 3 },
-    Plot { ..hectare, area: 5000, depth: 0, min: 5, max: 24, loss: 12 },
+    Plot { ..flowering, depth: 10, max: 20, loss: 3 },
+    Plot { ..flowering, area: 5000, depth: 0, min: 5, max: 24, loss: 12 },
     Plot { depth: 0, min: 20, max: 102, loss: 0 },
   ]
   leaky = Setup { capacity: 50_000, level_cm: 20, canal_loss: 24_000, pump_rates: [1000] }
   setup = Setup { ..leaky, plots: plots[..each(2, 3)] }
-  plan = schedule(setup.cooperative(), river_of(fresh(1)[..6] + salty(2)[6..]))
+  plan = setup.plan(fresh(1)[..6] + salty(2)[6..])
   expect plan.short_days(0).is_empty() and plan.short_days(1) == [1]
   if plan.fields.get(2) is some(tillering) { expect tillering.pumped() == 2000 }
 }
@@ -70,13 +68,13 @@ test "flowering fields that sharing would keep alone aren't short beside a tille
 // F1 is short, but has no room for F0's spare minutes until it has spared some of its last turn.
 test "another kind of field doesn't keep spare minutes that a sensitive one finds room for" {
   plots: List<Plot> = [
-    Plot { ..hectare, area: 5000, depth: 4, max: 17, loss: 5 },
-    Plot { ..hectare, area: 1000, depth: 41, min: 50, max: 60, loss: 8 },
-    Plot { ..hectare, area: 2000, depth: 11, max: 52, loss: 20 },
+    Plot { ..flowering, area: 5000, depth: 4, max: 17, loss: 5 },
+    Plot { ..flowering, area: 1000, depth: 41, min: 50, max: 60, loss: 8 },
+    Plot { ..flowering, area: 2000, depth: 11, max: 52, loss: 20 },
     Plot { area: 2000, depth: 76, min: 50, max: 100, loss: 8 },
   ]
   setup = Setup { capacity: 500_000, level_cm: 100, pump_rates: [30], plots }
-  plan = schedule(setup.cooperative(), river_of(salty(5)))
+  plan = setup.plan(salty(5))
   expect plan.fields[1].days[1].pumped > 0 and plan.fields[3].days[1].pumped == 0
 }
 
@@ -89,26 +87,26 @@ fn filled_and_shared(setup: Setup, days: Size) -> List<List<Int>> {
 }
 
 // This can spare every minute that it's given.
-const deep = Plot { ..hectare, depth: 60, max: 200 }
+const deep = Plot { ..flowering, depth: 60, max: 200 }
 
 test "a field gets spare minutes on the earliest days, and no more than help it" {
-  expect filled_and_shared(limited_to(60, [deep, Plot { ..hectare, depth: 26 }]), 3)
+  expect filled_and_shared(limited_to(60, [deep, Plot { ..flowering, depth: 26 }]), 3)
     == [[0, 50, 60], [60, 10, 0]]
 }
 
 test "a field gets no more spare minutes on a day than fit below its greatest depth" {
-  expect filled_and_shared(limited_to(60, [deep, Plot { ..hectare, depth: 18, max: 22 }]), 3)
+  expect filled_and_shared(limited_to(60, [deep, Plot { ..flowering, depth: 18, max: 22 }]), 3)
     == [[40, 10, 20], [20, 50, 40]]
 }
 
 test "a field isn't given spare minutes that would all dry up" {
-  expect filled_and_shared(limited_to(60, [deep, Plot { ..hectare, depth: 0, loss: 12 }]), 2)
+  expect filled_and_shared(limited_to(60, [deep, Plot { ..flowering, depth: 0, loss: 12 }]), 2)
     == [[60, 60], [0, 0]]
 }
 
 test "a field on another pump gets none" {
   setup = Setup {
-    ..limited_to(60, [deep, Plot { ..hectare, pump: 1, depth: 10 }]),
+    ..limited_to(60, [deep, Plot { ..flowering, pump: 1, depth: 10 }]),
     capacity: 120_000,
     pump_rates: [2000, 2000],
   }
@@ -118,16 +116,16 @@ test "a field on another pump gets none" {
 
 test "two fields' spare minutes together help one that neither's would alone" {
   small = Plot { ..deep, max: 66 }
-  expect filled_and_shared(limited_to(60, [small, small, Plot { ..hectare, depth: 0 }]), 1)
+  expect filled_and_shared(limited_to(60, [small, small, Plot { ..flowering, depth: 0 }]), 1)
     == [[0], [0], [60]]
 }
 
 // The first field can spare 20 minutes in all, and the last has no room for any on the first day.
 test "a sensitive field has the first call on spare minutes, even if it needs them later" {
   plots: List<Plot> = [
-    Plot { ..hectare, depth: 10 },
+    Plot { ..flowering, depth: 10 },
     Plot { area: 10_000 },
-    Plot { ..hectare, depth: 21, max: 21 },
+    Plot { ..flowering, depth: 21, max: 21 },
   ]
   expect filled_and_shared(limited_to(60, plots), 2) == [[60, 40], [0, 0], [0, 20]]
 }
