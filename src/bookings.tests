@@ -2,22 +2,21 @@
 import ./replay {
   Printed, body_of, follow_fields, is_sensitive, minutes_run, shortfalls, shortfalls_with, turns_in,
 }
-import ./samples { Plot, Setup, fresh, outages, river_of, salty }
+import ./samples { Plot, PumpOption, Setup, fresh, river_of, salty }
 import ./seasons { MinTurns, Season }
 
 // This needs five minutes a day from a pump that gives it a millimeter a minute.
 const plot = Plot { loss: 5 }
 
-fn at_least(minutes: Int, plots: [Plot] = [plot], limits: Str = "") -> Setup {
-  Setup {
-    capacity: 1_000_000,
-    level_cm: 90,
-    gate_rate: 5000,
-    pump_rates: [1000, 1000],
-    pump_limits: ["\"min_turn_minutes\": {minutes}" + if limits == "" { "" } else { ", {limits}" }],
-    plots,
-  }
+const ample = Setup {
+  capacity: 1_000_000,
+  level_cm: 90,
+  gate_rate: 5000,
+  pump_rates: [1000, 1000],
+  plots: [plot],
 }
+
+const quarter_hours = ample.with_options([:min_turn(15)])
 
 // Returns each printed turn's day of the month, times and field.
 fn turns(setup: Setup, river: [(Int, Int)], first_hour: Int = 0) -> List<Text> {
@@ -26,7 +25,7 @@ fn turns(setup: Setup, river: [(Int, Int)], first_hour: Int = 0) -> List<Text> {
 }
 
 test "five minutes on each of five days become 15 on the first and 15 on the fourth" {
-  expect at_least(15).print(salty(5)) == """
+  expect quarter_hours.print(salty(5)) == """
     Water plan from 2027-02-01 00:00 to 2027-02-06 00:00
 
     NO SHORTAGE: no field runs short in this forecast.
@@ -53,13 +52,13 @@ test "five minutes on each of five days become 15 on the first and 15 on the fou
 }
 
 test "a day with no turn isn't given one, and a turn that's left too short is lengthened" {
-  expect turns(at_least(20, [Plot { depth: 38, loss: 8 }]), salty(5))
-    == ["2 00:00-00:20 F0", "4 00:00-00:20 F0"]
+  setup = ample.with_plots([Plot { depth: 38, loss: 8 }]).with_options([:min_turn(20)])
+  expect turns(setup, salty(5)) == ["2 00:00-00:20 F0", "4 00:00-00:20 F0"]
 }
 
 test "the extra minutes come off the next turn" {
-  expect turns(at_least(15, [Plot { area: 5000, depth: 37, loss: 8 }]), salty(3))
-    == ["1 00:00-00:15 F0", "2 00:00-00:30 F0", "3 00:00-00:40 F0"]
+  setup = quarter_hours.with_plots([Plot { area: 5000, depth: 37, loss: 8 }])
+  expect turns(setup, salty(3)) == ["1 00:00-00:15 F0", "2 00:00-00:30 F0", "3 00:00-00:40 F0"]
 }
 
 test "the pump's later turns are put off, and another pump's are left alone" {
@@ -69,74 +68,76 @@ test "the pump's later turns are put off, and another pump's are left alone" {
     Plot { area: 2000, loss: 7 },
     Plot { pump: 1, loss: 4 },
   ]
-  expect turns(at_least(15, plots), salty(1))
+  expect turns(quarter_hours.with_plots(plots), salty(1))
     == ["1 00:00-00:15 F0", "1 00:00-00:04 F3", "1 00:15-00:30 F1", "1 00:30-00:45 F2"]
 }
 
 test "a field's rows on one day count as one turn" {
-  setup =
-    at_least(15, [Plot { area: 3000, loss: 6 }, plot], `"hours": ["06:00-06:10", "07:00-12:00"]`)
+  setup = quarter_hours.with_plots([Plot { area: 3000, loss: 6 }, plot])
+    .with_options([:hours(["06:00-06:10", "07:00-12:00"])])
   expect turns(setup, salty(1)) == ["1 06:00-06:10 F0", "1 07:00-07:08 F0", "1 07:08-07:23 F1"]
   expect body_of(setup.print(salty(1)), "PUMP TIME")[0] == ["P0", "310", "33"]
 }
 
 test "a least length of one minute changes nothing" {
-  expect turns(at_least(1, [Plot { ..plot, depth: 34 }]), salty(2))
-    == ["1 00:00-00:01 F0", "2 00:00-00:05 F0"]
+  setup = ample.with_plots([Plot { ..plot, depth: 34 }]).with_options([:min_turn(1)])
+  expect turns(setup, salty(2)) == ["1 00:00-00:01 F0", "2 00:00-00:05 F0"]
 }
 
 test "where a turn goes, the pump's later turns move up" {
   plots: List<Plot> = [Plot { ..plot, stage: each(:tillering, :booting) }, Plot { area: 10_000 }]
-  expect turns(at_least(15, plots), salty(2))
+  expect turns(quarter_hours.with_plots(plots), salty(2))
     == ["1 00:00-00:15 F0", "1 00:15-01:55 F1", "2 00:00-01:40 F1"]
 }
 
 test "a turn isn't lengthened past the field's greatest depth" {
-  expect turns(at_least(15, [Plot { ..plot, max: 40 }]), salty(4))
+  expect turns(quarter_hours.with_plots([Plot { ..plot, max: 40 }]), salty(4))
     == ["1 00:00-00:10 F0", "3 00:00-00:10 F0"]
 }
 
 test "a field that's topped up to its greatest depth keeps its short turns" {
-  expect turns(at_least(15), fresh(2)) == turns(at_least(1), fresh(2))
+  expect turns(quarter_hours, fresh(2)) == turns(ample.with_options([:min_turn(1)]), fresh(2))
 }
 
 test "a turn isn't lengthened with water that the canal doesn't have" {
-  expect turns(Setup { ..at_least(15), capacity: 25_000, level_cm: 100 }, salty(5))
+  expect turns(Setup { ..quarter_hours, capacity: 25_000, level_cm: 100 }, salty(5))
     == ["1 00:00-00:15 F0", "4 00:00-00:10 F0"]
 }
 
 test "a turn isn't lengthened with water that another field will need" {
   later = Plot { stage: each(:tillering, :flowering), pump: 1, depth: 40 }
-  setup = Setup { ..at_least(15, [plot, later]), capacity: 22_000, level_cm: 100 }
+  setup = Setup { ..quarter_hours, capacity: 22_000, level_cm: 100, plots: [plot, later] }
   expect turns(setup, salty(2)) == ["1 00:00-00:12 F0", "2 00:00-00:10 F1"]
 }
 
 test "a turn's extra minutes go on after a break, or after a tide" {
-  setup = at_least(15, limits: outages([("2027-02-01 00:08", "2027-02-01 09:00")]))
+  setup = quarter_hours.with_options([:outages([("2027-02-01 00:08", "2027-02-01 09:00")])])
   expect turns(setup, salty(3)) == ["1 00:00-00:08 F0", "1 09:00-09:07 F0"]
 
   river = salty(1)[..8] + fresh(1)[..2] + salty(3)[10..]
-  expect turns(Setup { ..at_least(15), capacity: 800_000, level_cm: 1 }, river)
+  expect turns(Setup { ..quarter_hours, capacity: 800_000, level_cm: 1 }, river)
     == ["1 00:00-00:08 F0", "1 09:00-09:07 F0"]
 }
 
 test "a turn isn't lengthened past its pump's limits, or with another turn's time" {
-  limits = each(Text(`"hours": ["00:00-00:32"]`), `"max_minutes_per_day": 32`, outages([
-    ("2027-02-01 00:32", "2027-02-02 00:00"),
-  ]))
-  expect turns(at_least(15, [plot, Plot { area: 2000 }], limits), salty(1))
-    == ["1 00:00-00:12 F0", "1 00:12-00:32 F1"]
+  limit = each(
+    PumpOption.hours(["00:00-00:32"]),
+    :daily_limit(32),
+    :outages([("2027-02-01 00:32", "2027-02-02 00:00")]),
+  )
+  setup = quarter_hours.with_plots([plot, Plot { area: 2000 }]).with_options([limit])
+  expect turns(setup, salty(1)) == ["1 00:00-00:12 F0", "1 00:12-00:32 F1"]
 }
 
 test "no turn is put off past midnight" {
   plots: List<Plot> = [Plot { area: 12_000 }, Plot { area: 24_000, depth: 29 }]
-  expect turns(at_least(1440, plots), salty(1)[..1], first_hour: 23)
-    == ["1 23:00-23:26 F0", "1 23:26-24:00 F1"]
+  setup = ample.with_plots(plots).with_options([:min_turn(1440)])
+  expect turns(setup, salty(1)[..1], first_hour: 23) == ["1 23:00-23:26 F0", "1 23:26-24:00 F1"]
 }
 
 test "a sensitive field has the first call on the time for longer turns" {
   plots: List<Plot> = [plot, Plot { ..plot, stage: :seedling }]
-  expect turns(at_least(15, plots, `"max_minutes_per_day": 22`), salty(1))
+  expect turns(quarter_hours.with_plots(plots).with_options([:daily_limit(22)]), salty(1))
     == ["1 00:00-00:15 F1", "1 00:15-00:22 F0"]
 }
 
@@ -147,14 +148,16 @@ test "a turn isn't lengthened with water that would dry up before it's needed" {
     Plot { ..plot, stage: :seedling },
     Plot { depth: 26, min: 5, max: 26, loss: 20 },
   ]
-  setup = at_least(15, plots, outages([("2027-02-02 00:07", "2027-02-03 00:00")]))
+  setup = quarter_hours.with_plots(plots)
+    .with_options([:outages([("2027-02-02 00:07", "2027-02-03 00:00")])])
   expect turns(setup, salty(3)) == ["1 00:00-00:15 F0", "2 00:00-00:02 F1", "3 00:00-00:25 F1"]
 }
 
 // A fifth extra minute would come off the turn on the 4th, and dry up before then.
 test "a turn gets the extra minutes that save a walk, though more would leave its field shorter" {
   plots: List<Plot> = [Plot { stage: :flowering, area: 2000, depth: 10, min: 10, max: 30, loss: 8 }]
-  setup = Setup { ..at_least(30, plots), capacity: 100_000, level_cm: 20, gate_rate: 10_000 }
+  low_canal = Setup { ..ample, capacity: 100_000, level_cm: 20, gate_rate: 10_000, plots }
+  setup = low_canal.with_options([:min_turn(30)])
   river = List.filled_by(120, hour => (100, if hour is 74 | 75 { 0 } else { 3000 }))
   expect turns(setup, river) == ["1 00:00-00:20 F0", "4 03:00-03:36 F0", "5 00:00-00:30 F0"]
 }
@@ -167,7 +170,7 @@ test "no other field keeps water that a sensitive field's longer turn would need
     Plot { pump: 1, area: 500, depth: 5, min: 10, max: 32, loss: 0 },
   ]
   leaky = Setup { capacity: 150_000, level_cm: 75, canal_loss: 999, pump_rates: [1000, 5] }
-  setup = Setup { ..leaky, pump_limits: [`"min_turn_minutes": 400`], plots: plots[..each(2, 3)] }
+  setup = Setup { ..leaky, pump_options: [[:min_turn(400)]], plots: plots[..each(2, 3)] }
   plan = setup.plan(salty(5)[..106], 11)
   expect plan.short_days(0) == [3, 4] and plan.fields[0].pumped() == 105_000
 }
@@ -179,12 +182,13 @@ test "flowering fields that longer turns would keep alone aren't short beside a 
     Plot { stage: :flowering, area: 5000, depth: 40, min: 20, max: 30, loss: 5 },
   ]
   setup = Setup {
-    ..at_least(each(60, 30), plots),
     capacity: 200_000,
     level_cm: 100,
     gate_rate: 10_000,
     canal_loss: 24_000,
     pump_rates: [2000],
+    pump_options: [[:min_turn(each(60, 30))]],
+    plots,
   }
 
   river = List.filled_by(144, hour => (80, if 7 <= hour <= 11 { 0 } else { 3000 }))

@@ -1,4 +1,4 @@
-import ./samples { outages }
+import ./samples { PumpOption }
 
 const sample = `
   {
@@ -91,6 +91,8 @@ test "a depth may be up to a meter" {
 
 fn limit_refusal(members: Str) -> Text { refusal(": 500}", ": 500, {members}}") }
 
+fn outage_refusal(times: [(Text, Text)]) -> Text { limit_refusal(PumpOption.outages(times).json()) }
+
 test "a span may cross midnight, or end there" {
   span = each("22:00-02:00", "22:00-00:00", "00:00-24:00", "23:59-24:00", "00:01-00:00")
   expect limit_refusal("\"hours\": [\"{span}\"]") == "accepted"
@@ -130,11 +132,11 @@ test "hours that aren't a list of spans are refused" {
 }
 
 test "an outage may be a minute long, or lie in any year" {
-  times: [(Str, Str)] = [
+  times: List<(Text, Text)> = [
     ("2028-02-29 23:59", "2028-03-01 00:00"),
     ("0000-01-01 00:00", "9999-12-31 23:59"),
   ]
-  expect limit_refusal(outages(times)) == "accepted"
+  expect outage_refusal(times) == "accepted"
 }
 
 test "a malformed or impossible time in an outage is refused by its pump's name" {
@@ -152,14 +154,14 @@ test "a malformed or impossible time in an outage is refused by its pump's name"
     "2027-02-02 07:60",
     "2027-02-02 24:00",
   )
-  outage = each((written, "2030-01-01 00:00"), ("2020-01-01 00:00", written))
-  expect limit_refusal(outages([outage]))
+  (from, until) = each((written, "2030-01-01 00:00"), ("2020-01-01 00:00", written))
+  expect outage_refusal([(from, until)])
     == "pump \"South\": \"{written}\" isn't a date and time, such as \"2027-02-02 07:30\""
 }
 
 test "an outage has to end after it starts" {
   until = each("2027-02-01 07:30", "2027-02-01 16:30", "2027-01-31 18:00")
-  expect limit_refusal(outages([("2027-02-01 16:30", until)]))
+  expect outage_refusal([("2027-02-01 16:30", until)])
     == `pump "South": the outage from 2027-02-01 16:30 must end after it starts`
 }
 

@@ -1,6 +1,6 @@
 import sim
 import tasks
-import ./samples { Plot, Setup, outages, river_of, salty }
+import ./samples { Plot, PumpOption, Setup, river_of, salty }
 
 fn depths(plan: Plan, field: Size) -> List<Int> {
   plan.fields[field].days.map(day => day.end / 1000)
@@ -71,21 +71,21 @@ test "turns may use the last minute of a day, the last room in a field and the l
   expect plan.canal.end == 0
 }
 
-fn with_limits(limits: Str, turns: [Turn]) -> Plan {
-  setup = Setup { level_cm: 60, pump_limits: [limits], plots: [Plot {}, Plot {}] }
+fn with_limit(limit: PumpOption, turns: [Turn]) -> Plan {
+  setup = Setup { level_cm: 60, pump_options: [[limit]], plots: [Plot {}, Plot {}] }
   Plan.of(setup.cooperative(), river_of(salty(1), 22), copy turns)
 }
 
 test "a turn may fill the time that's allowed, and not a minute more" {
   sim.allow_panics(1)
-  limits = each(
-    Text(`"hours": ["22:10-22:40"]`),
-    outages([("2027-02-01 22:09", "2027-02-01 22:10"), ("2027-02-01 22:40", "2027-02-01 22:41")]),
+  limit = each(
+    PumpOption.hours(["22:10-22:40"]),
+    :outages([("2027-02-01 22:09", "2027-02-01 22:10"), ("2027-02-01 22:40", "2027-02-01 22:41")]),
   )
-  expect with_limits(limits, [Turn { field: 0, start: 10, end: 40 }]).canal.pumped() == 3000
+  expect with_limit(limit, [Turn { field: 0, start: 10, end: 40 }]).canal.pumped() == 3000
 
   longer = each(Turn { field: 0, start: 9, end: 40 }, Turn { field: 0, start: 10, end: 41 })
-  expect tasks.isolated(() => with_limits(limits, [longer]).canal.end) fails tasks.StopReport { .. }
+  expect tasks.isolated(() => with_limit(limit, [longer]).canal.end) fails tasks.StopReport { .. }
 }
 
 test "a daily limit covers all of a pump's fields, and starts afresh at midnight" {
@@ -95,8 +95,8 @@ test "a daily limit covers all of a pump's fields, and starts afresh at midnight
     Turn { field: 1, start: 110, end: 120 },
     Turn { field: 1, start: 120, end: 145 },
   ]
-  expect with_limits(`"max_minutes_per_day": 30`, turns).canal.pumped() == 5500
+  expect with_limit(:daily_limit(30), turns).canal.pumped() == 5500
   expect tasks.isolated(
-    () => with_limits(`"max_minutes_per_day": 29`, turns).canal.end
+    () => with_limit(:daily_limit(29), turns).canal.end
   ) fails tasks.StopReport { .. }
 }

@@ -1,16 +1,5 @@
 // Checks what the plan prints about the pumps' limits.
-import ./samples { Plot, Setup, hectare, outages, salty }
-
-fn limited(limits: [Text], plots: [Plot] = [hectare]) -> Setup {
-  Setup {
-    capacity: 1_000_000,
-    level_cm: 100,
-    gate_rate: 10_000,
-    pump_rates: List.filled(limits.size, 1000),
-    pump_limits: limits,
-    plots,
-  }
-}
+import ./samples { Plot, PumpOption, Setup, hectare, one_hectare, salty }
 
 // Returns all that's printed from the pumping turns to the fields' depths.
 fn pumping(setup: Setup, river: [(Int, Int)], first_hour: Int = 0) -> Text {
@@ -20,7 +9,8 @@ fn pumping(setup: Setup, river: [(Int, Int)], first_hour: Int = 0) -> Text {
 }
 
 test "a plan with no shortage has the pump's time, and no last line" {
-  expect pumping(limited([`"hours": ["14:00-18:00", "05:30-06:30"]`]), salty(1)) == """
+  setup = one_hectare.with_options([:hours(["14:00-18:00", "05:30-06:30"])])
+  expect pumping(setup, salty(1)) == """
     PUMPING TURNS
     Start             Stop   Pump  Field  Liters
     2027-02-01 05:30  06:30  P0    F0     60,000
@@ -33,7 +23,8 @@ test "a plan with no shortage has the pump's time, and no last line" {
 }
 
 test "minutes that two spans share are allowed just once" {
-  setup = limited([`"hours": ["23:00-00:40", "00:20-01:00"]`], [Plot { ..hectare, loss: 12 }])
+  setup = one_hectare.with_plots([Plot { ..hectare, loss: 12 }])
+    .with_options([:hours(["23:00-00:40", "00:20-01:00"])])
   expect pumping(setup, salty(2)) == """
     PUMPING TURNS
     Start             Stop   Pump  Field  Liters
@@ -49,13 +40,23 @@ test "minutes that two spans share are allowed just once" {
 }
 
 test "every pump is listed, even one with no limits or no fields" {
-  limits: List<Text> = [
-    outages([("2027-02-02 00:00", "2027-02-09 00:00")]),
-    outages([("2027-02-02 00:00", "2027-02-03 12:00"), ("2027-02-03 07:30", "2027-02-04 00:00")]),
-    "",
-    `"hours": []`,
+  cuts: List<(Text, Text)> = [
+    ("2027-02-02 00:00", "2027-02-03 12:00"),
+    ("2027-02-03 07:30", "2027-02-04 00:00"),
   ]
-  expect pumping(limited(limits, [hectare, Plot { ..hectare, pump: 1, max: 50 }]), salty(3)) == """
+  setup = Setup {
+    ..one_hectare,
+    pump_rates: [1000, 1000, 1000, 1000],
+    pump_options: [
+      [:outages([("2027-02-02 00:00", "2027-02-09 00:00")])],
+      [:outages(cuts)],
+      [],
+      [:hours([])],
+    ],
+    plots: [hectare, Plot { ..hectare, pump: 1, max: 50 }],
+  }
+
+  expect pumping(setup, salty(3)) == """
     PUMPING TURNS
     Start             Stop   Pump  Field   Liters
     2027-02-01 00:00  05:00  P0    F0     300,000
@@ -72,7 +73,9 @@ test "every pump is listed, even one with no limits or no fields" {
 }
 
 test "a part of a day is allowed the whole daily limit" {
-  setup = limited([`"max_minutes_per_day": 75`], [hectare, Plot { ..hectare, stage: :flowering }])
+  setup = one_hectare.with_plots([hectare, Plot { ..hectare, stage: :flowering }])
+    .with_options([:daily_limit(75)])
+
   expect pumping(setup, salty(1)[..12], first_hour: 12) == """
     PUMPING TURNS
     Start             Stop   Pump  Field  Liters
@@ -87,10 +90,13 @@ test "a part of a day is allowed the whole daily limit" {
 }
 
 test "a daily limit doesn't count where the hours and outages leave less" {
-  cuts =
-    outages([("2027-01-31 18:00", "2027-02-01 07:00"), ("2027-02-02 05:00", "2027-02-02 16:30")])
-  limits = cuts + `, "hours": ["06:00-11:00"], "max_minutes_per_day": 480`
-  setup = limited([limits], [hectare, Plot { ..hectare, stage: :booting }])
+  cuts = PumpOption.outages([
+    ("2027-01-31 18:00", "2027-02-01 07:00"),
+    ("2027-02-02 05:00", "2027-02-02 16:30"),
+  ])
+  setup = one_hectare.with_plots([hectare, Plot { ..hectare, stage: :booting }])
+    .with_options([cuts, :hours(["06:00-11:00"]), :daily_limit(480)])
+
   expect pumping(setup, salty(2)) == """
     PUMPING TURNS
     Start             Stop   Pump  Field   Liters
@@ -105,7 +111,7 @@ test "a daily limit doesn't count where the hours and outages leave less" {
 }
 
 test "a shortage of water isn't put down to the limits, which don't bind the gate" {
-  setup = Setup { ..limited([`"hours": ["06:00-24:00"]`]), level_cm: 0 }
+  setup = Setup { ..one_hectare, level_cm: 0 }.with_options([:hours(["06:00-24:00"])])
   expect pumping(setup, [(50, 4000), (6, 200), (6, 200)] + salty(1)[3..]) == """
     PUMPING TURNS
     Start             Stop   Pump  Field  Liters
@@ -119,8 +125,8 @@ test "a shortage of water isn't put down to the limits, which don't bind the gat
 }
 
 test "any of the names adds the section, even if it holds nothing back" {
-  limits = each(`"hours": ["00:00-24:00"]`, `"outages": []`, `"max_minutes_per_day": 1440`)
-  expect pumping(limited([limits]), salty(1))
-    == pumping(limited([""]), salty(1))
+  limit = each(PumpOption.hours(["00:00-24:00"]), :outages([]), :daily_limit(1440))
+  expect pumping(one_hectare.with_options([limit]), salty(1))
+    == pumping(one_hectare, salty(1))
       + "\n\nPUMP TIME (minutes)\nPump  Allowed  Used\nP0      1,440   100"
 }

@@ -305,11 +305,10 @@ test "with no shortage, no minute of pumping could come in an earlier hour of it
 
 test "limits that hold nothing back leave the rest of the plan as it was" (season: Season) {
   plain = season.without_limits().setup()
-  loose: List<Text> = [
-    `"hours": ["07:20-07:10", "07:10-07:20"]`,
-    `"outages": [], "max_minutes_per_day": 1440`,
-  ]
-  sections = season.print(Setup { ..plain, pump_limits: loose }).split_text("\n\n")
+  loose = plain
+    .with_options([:hours(["07:20-07:10", "07:10-07:20"])])
+    .with_options([:outages([]), :daily_limit(1440)], pump: 1)
+  sections = season.print(loose).split_text("\n\n")
   expect sections.filter(section => not section.starts_with("PUMP TIME")).join("\n\n")
     == season.print(plain)
 }

@@ -22,6 +22,26 @@ pub data Plot {
 // A pump of 1,000 liters a minute gives this a millimeter in ten minutes.
 pub const hectare = Plot { area: 10_000, max: 60 }
 
+// One of the names that a pump may have in the file.
+pub type PumpOption =
+  | hours(List<Text>)
+  | outages(List<(Text, Text)>)
+  | daily_limit(Int)
+  | min_turn(Int)
+
+// Writes it as a member of the pump's JSON.
+pub fn PumpOption.json(self) -> Text {
+  match self {
+    :hours(spans) => "\"hours\": [{spans.map(span => "\"{span}\"").join(", ")}]"
+    :outages(times) => {
+      entries = times.map(((from, until)) => "\{\"from\": \"{from}\", \"until\": \"{until}\"}")
+      "\"outages\": [{entries.join(", ")}]"
+    }
+    :daily_limit(minutes) => "\"max_minutes_per_day\": {minutes}"
+    :min_turn(minutes) => "\"min_turn_minutes\": {minutes}"
+  }
+}
+
 // Unless a test says otherwise, the salt limit is 1 g/L, and the canal runs from 0 to 1 m.
 pub data Setup {
   salt_limit_mg: Int = 1000,
@@ -32,20 +52,31 @@ pub data Setup {
   gate_rate: Int = 1000,
   canal_loss: Int = 0,
   pump_rates: List<Int> = [100],
-  pump_limits: List<Text> = [],  // The further members of the first pumps' JSON.
+  pump_options: List<List<PumpOption>> = [],  // Any pumps beyond these have none.
   plots: List<Plot> = [],
 }
+
+pub fn Setup.with_plots(self, plots: [Plot]) -> Setup { Setup { ..self, plots } }
+
+// Adds these to the options that the pump already has.
+pub fn Setup.with_options(take self, options: [PumpOption], pump: Size = 0) -> Setup {
+  @pump_options.grow_to(pump + 1, [])
+  @pump_options[pump].extend(options)
+  self
+}
+
+pub fn full_canal(plots: [Plot]) -> Setup {
+  Setup { capacity: 1_000_000, level_cm: 100, gate_rate: 10_000, pump_rates: [2000], plots }
+}
+
+pub const one_hectare = Setup { ..full_canal([hectare]), pump_rates: [1000] }
 
 pub fn Setup.cooperative(self) -> Cooperative {
   var pumps = List<Text>(), fields = List<Text>()
   for at, rate in @pump_rates {
-    limits = if @pump_limits.get(at) is some(members) and members != "" {
-      ", {members}"
-    } else {
-      ""
-    }
-
-    pumps.push("\{\"name\": \"P{at}\", \"liters_per_minute\": {rate}{limits}}")
+    var members: List<Text> = ["\"name\": \"P{at}\"", "\"liters_per_minute\": {rate}"]
+    if @pump_options.get(at) is some(options) { members += options.map(option => option.json()) }
+    pumps.push("\{{members.join(", ")}}")
   }
 
   for at, plot in @plots {
@@ -89,12 +120,6 @@ pub fn given(plan: Plan) -> List<List<Int>> {
 }
 
 pub fn clock(minute: Int) -> Text { "{(minute / 60).zero_pad(2)}:{(minute % 60).zero_pad(2)}" }
-
-// Writes a pump's outages as a member of its JSON.
-pub fn outages(times: [(Str, Str)]) -> Text {
-  entries = times.map(((from, until)) => "\{\"from\": \"{from}\", \"until\": \"{until}\"}")
-  "\"outages\": [{entries.join(", ")}]"
-}
 
 pub fn fresh(days: Size) -> List<(Int, Int)> { List.filled(24 * days, (150, 200)) }
 

@@ -1,5 +1,7 @@
 import ./field { Stage }
-import ./samples { Plot, Setup, clock, fresh, given, hectare, outages, river_of, salty }
+import ./samples {
+  Plot, PumpOption, Setup, clock, fresh, full_canal, given, hectare, one_hectare, river_of, salty,
+}
 import ./turns { Turn }
 
 test "stored water is given out only as it's needed" {
@@ -106,10 +108,6 @@ test "a cooperative with no fields only works its gate" {
 
 // The river is fresh, but lower than a full canal.
 fn weak_tide(hours: Size) -> List<(Int, Int)> { List.filled(hours, (60, 200)) }
-
-fn full_canal(plots: [Plot]) -> Setup {
-  Setup { capacity: 1_000_000, level_cm: 100, gate_rate: 10_000, pump_rates: [2000], plots }
-}
 
 // This has room for the whole canal, and loses a fifth of that in a day.
 const roomy = Plot { stage: :flowering, area: 20_000, depth: 50, min: 50, max: 100 }
@@ -303,34 +301,31 @@ test "a turn isn't brought forward if that would leave water unused beside a sho
   expect plan.canal.end < 3000
 }
 
-// A full canal, and a pump that gives a hectare a millimeter in ten minutes.
-fn limited(limits: Str, plots: [Plot] = [hectare]) -> Setup {
-  Setup { ..full_canal(plots), pump_rates: [1000], pump_limits: [limits] }
-}
-
 // Returns each turn's field, and its times in hours and minutes since the forecast began.
 fn times(plan: Plan) -> List<Text> {
   plan.turns.map(turn => "F{turn.field} {clock(turn.start)}-{clock(turn.end)}")
 }
 
 test "a turn starts with the pump's hours, stops at a break, and goes on after it" {
-  plan = limited(`"hours": ["14:00-18:00", "05:30-06:30"]`).plan(salty(1))
+  plan = one_hectare.with_options([:hours(["14:00-18:00", "05:30-06:30"])]).plan(salty(1))
   expect times(plan) == ["F0 05:30-06:30", "F0 14:00-14:40"]
 }
 
 test "a span that crosses midnight covers the first morning, and spans may overlap" {
-  setup = limited(`"hours": ["23:00-00:40", "00:20-01:00"]`, [Plot { ..hectare, loss: 12 }])
+  setup = one_hectare.with_plots([Plot { ..hectare, loss: 12 }])
+    .with_options([:hours(["23:00-00:40", "00:20-01:00"])])
   expect times(setup.plan(salty(2)))
     == ["F0 00:00-01:00", "F0 23:00-24:00", "F0 24:00-25:00", "F0 47:00-48:00"]
 }
 
 test "spans that touch make no break" {
-  expect times(limited(`"hours": ["06:20-24:00", "05:30-06:20"]`).plan(salty(1)))
+  expect times(one_hectare.with_options([:hours(["06:20-24:00", "05:30-06:20"])]).plan(salty(1)))
     == ["F0 05:30-07:10"]
 }
 
 test "a pump with an empty list of hours, or a daily limit of 0, never runs" {
-  expect limited(each(`"hours": []`, `"max_minutes_per_day": 0`)).plan(fresh(2)).turns.is_empty()
+  setup = one_hectare.with_options([each(PumpOption.hours([]), :daily_limit(0))])
+  expect setup.plan(fresh(2)).turns.is_empty()
 }
 
 test "a field that's short of pump time doesn't make another wait for the evening's tide" {
@@ -338,7 +333,7 @@ test "a field that's short of pump time doesn't make another wait for the evenin
     ..full_canal([Plot { area: 20_000, depth: 0, min: 10, max: 30 }, Plot { pump: 1 }]),
     level_cm: 90,
     pump_rates: [2000, 100],
-    pump_limits: [`"hours": ["05:30-24:00"]`, each(`"hours": []`, `"max_minutes_per_day": 5`)],
+    pump_options: [[:hours(["05:30-24:00"])], [each(PumpOption.hours([]), :daily_limit(5))]],
   }
 
   expect setup.plan(evening_tide + evening_tide).turns.first_where(turn => turn.field == 0)?.start
@@ -347,40 +342,50 @@ test "a field that's short of pump time doesn't make another wait for the evenin
 
 test "what an outage would keep from a field is pumped earlier, as far as it has room" {
   (max, pumped) = each((60, 300), (50, 200))
-  cuts =
-    outages([("2027-02-03 07:30", "2027-02-09 00:00"), ("2027-02-02 00:00", "2027-02-03 12:00")])
-  expect given(limited(cuts, [Plot { ..hectare, max }]).plan(salty(3))) == [[pumped, 0, 0]]
+  cuts = PumpOption.outages([
+    ("2027-02-03 07:30", "2027-02-09 00:00"),
+    ("2027-02-02 00:00", "2027-02-03 12:00"),
+  ])
+  setup = one_hectare.with_plots([Plot { ..hectare, max }]).with_options([cuts])
+  expect given(setup.plan(salty(3))) == [[pumped, 0, 0]]
 }
 
 test "outages outside the forecast, even those that touch it, hold nothing back" {
-  cuts =
-    outages([("1969-02-01 00:00", "2027-02-01 00:00"), ("2027-02-02 00:00", "9999-02-01 00:00")])
-  setup = Setup { ..limited(cuts), pump_rates: [10] }
+  cuts = PumpOption.outages([
+    ("1969-02-01 00:00", "2027-02-01 00:00"),
+    ("2027-02-02 00:00", "9999-02-01 00:00"),
+  ])
+  setup = Setup { ..one_hectare, pump_rates: [10] }.with_options([cuts])
   expect times(setup.plan(salty(1))) == ["F0 00:00-24:00"]
 }
 
 test "a sensitive field has the first call on the time before an outage" {
-  cuts =
-    outages([("2027-01-31 18:00", "2027-02-01 07:00"), ("2027-02-02 05:00", "2027-02-02 16:30")])
-  setup =
-    limited(cuts + `, "hours": ["06:00-11:00"]`, [hectare, Plot { ..hectare, stage: :booting }])
+  cuts = PumpOption.outages([
+    ("2027-01-31 18:00", "2027-02-01 07:00"),
+    ("2027-02-02 05:00", "2027-02-02 16:30"),
+  ])
+  setup = one_hectare.with_plots([hectare, Plot { ..hectare, stage: :booting }])
+    .with_options([cuts, :hours(["06:00-11:00"])])
+
   expect times(setup.plan(salty(2))) == ["F1 07:00-10:20", "F0 10:20-11:00"]
 }
 
 test "a part of a day has the whole limit, and a sensitive field has the first call on it" {
-  setup = limited(`"max_minutes_per_day": 75`, [hectare, Plot { ..hectare, stage: :flowering }])
+  setup = one_hectare.with_plots([hectare, Plot { ..hectare, stage: :flowering }])
+    .with_options([:daily_limit(75)])
+
   plan = setup.plan(salty(1)[..12], 12)
   expect times(plan) == ["F1 00:00-00:50", "F0 00:50-01:15"]
 }
 
 test "a daily limit is spent ahead on a sensitive field that will need more than it allows" {
   plots: List<Plot> = [hectare, Plot { ..hectare, stage: :flowering, depth: 40 }]
-  expect given(limited(`"max_minutes_per_day": 80`, plots).plan(salty(3)))
+  expect given(one_hectare.with_plots(plots).with_options([:daily_limit(80)]).plan(salty(3)))
     == [[40, 0, 0], [40, 80, 80]]
 }
 
 test "topping up keeps to the daily limit" {
-  expect given(limited(`"max_minutes_per_day": 130`).plan(fresh(2))) == [[130, 130]]
+  expect given(one_hectare.with_options([:daily_limit(130)]).plan(fresh(2))) == [[130, 130]]
 }
 
 // On the second day, F0 is the driest, but it would dry out even with all of the pump's time.
@@ -391,8 +396,10 @@ test "a sensitive field that can't be helped doesn't cost another its call on th
     Plot { ..flowering, depth: 33, min: 10, loss: 14 },
     Plot { area: 3000, depth: 22, loss: 8 },
   ]
-  (limits, rate) = each((`"max_minutes_per_day": 15`, 500), ("", 5))
-  setup = Setup { ..limited(limits, plots), pump_rates: [rate] }
+  setup = each(
+    Setup { ..one_hectare, pump_rates: [500], plots }.with_options([:daily_limit(15)]),
+    Setup { ..one_hectare, pump_rates: [5], plots },
+  )
   expect given(setup.plan(salty(2))) == [[0, 7], [7, 0], [0, 0]]
 }
 
@@ -402,8 +409,15 @@ test "a turn isn't brought forward if that would leave water unused before an ou
     Plot { stage: :flowering, area: 10_000, min: 10, loss: 20 },
     Plot { stage: :flowering, area: 2000, min: 10 },
   ]
-  cuts = outages([("2027-02-02 00:00", "2027-02-04 00:00")])
-  setup = Setup { level_cm: 20, gate_rate: 10_000, pump_rates: [3000], pump_limits: [cuts], plots }
+  cuts = PumpOption.outages([("2027-02-02 00:00", "2027-02-04 00:00")])
+  setup = Setup {
+    level_cm: 20,
+    gate_rate: 10_000,
+    pump_rates: [3000],
+    pump_options: [[cuts]],
+    plots,
+  }
+
   plan = setup.plan(weak_tide(5) + salty(2), 19)
   expect plan.short_days(1) == [2] and plan.canal.end < 3000
 }

@@ -1,7 +1,7 @@
 // Small seasons for the tests to generate.
 import time
 import ./field { Stage }
-import ./samples { Plot, Setup, clock, date_of, outages }
+import ./samples { Plot, PumpOption, Setup, clock, date_of }
 import ./units { FineMillimeters }
 
 pub type Few = Int where 0 <= it <= 5
@@ -69,7 +69,7 @@ pub fn Season.setup(self) -> Setup {
     gate_rate: [3, 17, 60, 200, 1000, 9000][@gate],
     canal_loss: [0, 1, 100, 999, 5000, 40_000][@leak],
     pump_rates: @pumps.map(pump => [3, 11, 30, 70, 200, 500][pump]),
-    pump_limits: @restrictions.map(restriction => @json_of(restriction)),
+    pump_options: @restrictions.map(restriction => @options_for(restriction)),
     plots: @growers.map(grower => grower.plot()),
   }
 }
@@ -109,23 +109,23 @@ fn Season.date_and_time(self, minute: Int) -> Text {
   "{@date_of_day(minute.floor_div(1440))} {clock(minute.floor_mod(1440))}"
 }
 
-fn Season.json_of(self, restriction: Restriction) -> Text {
-  var members = List<Text>()
+fn Season.options_for(self, restriction: Restriction) -> List<PumpOption> {
+  var options = List<PumpOption>()
   if restriction.shifts is some(shifts) {
     spans = shifts.map(shift => {
-      "\"{clock(shift.start())}-{clock((shift.start() + shift.minutes() - 1) % 1440 + 1)}\""
+      "{clock(shift.start())}-{clock((shift.start() + shift.minutes() - 1) % 1440 + 1)}"
     })
 
-    members.push("\"hours\": [{spans.join(", ")}]")
+    options.push(:hours(spans))
   }
 
   if restriction.cuts is some(cuts) {
     times = cuts.map(cut => (@date_and_time(cut.start()), @date_and_time(cut.end())))
-    members.push(outages(times.map(((from, until)) => (from[..], until[..]))))
+    options.push(:outages(times))
   }
 
-  if restriction.daily_limit() is some(limit) { members.push("\"max_minutes_per_day\": {limit}") }
-  members.join(", ")
+  if restriction.daily_limit() is some(limit) { options.push(:daily_limit(limit)) }
+  options
 }
 
 // Whether this minute, counted from when the first day began, is within the forecast and the
@@ -170,10 +170,8 @@ pub fn MinTurns.of(self, pump: Int) -> Int? { [none, 15, 40, 150, 400, 1440][@le
 pub const no_min_turns = MinTurns { lengths: [0, 0] }
 
 pub fn MinTurns.added_to(self, take setup: Setup) -> Setup {
-  for pump, edit members in setup.pump_limits {
-    minutes = @of(pump) else continue
-    if members != "" { members.add(", ") }
-    members.add("\"min_turn_minutes\": {minutes}")
+  for pump in 0..@lengths.size {
+    if @of(pump) is some(minutes) { setup = setup.with_options([:min_turn(minutes)], pump) }
   }
 
   setup
