@@ -220,3 +220,21 @@ pub fn would_gain(season: Season, plot: Plot, given: [Int], day: Int, minutes: I
   shortfalls_with(season, plot, given, day, fitting * rate)
     != shortfalls_with(season, plot, given, day, 0)
 }
+
+// Returns the hours in which a minute more would fit in the field, and leave it less short on this
+// day.
+pub fn hours_that_would_help(
+  season: Season,
+  at: Size,
+  field: FollowedField,
+  day: Size,
+) -> List<Int> {
+  setup = season.setup()
+  plot = setup.plots[at]
+  if field.shortfalls[day] == 0 { return [] }
+  List.filled_by(24 * (day + 1), hour => Int(hour)).filter(hour => {
+    field.ends[hour / 24..day + 1].all(end => end > 0) and field.peaks[hour / 24..].all(peak => {
+      peak + setup.pump_rates[plot.pump] <= plot.max * plot.area
+    })
+  })
+}

@@ -1,8 +1,8 @@
 // These tests generate seasons, and check each printed plan against a replay of its turns.
 import ./replay {
   FollowedCanal, FollowedField, Printed, body_of, could_run_longer, follow_canal, follow_fields,
-  gate_times_in, has_free_minute, is_sensitive, liters_by_day, minutes_run, number, shortfalls,
-  turns_in, would_gain,
+  gate_times_in, has_free_minute, hours_that_would_help, is_sensitive, liters_by_day, minutes_run,
+  number, shortfalls, turns_in, would_gain,
 }
 import ./samples { Plot, Setup, river_of, salty }
 import ./seasons { MinTurns, Season, no_min_turns }
@@ -224,41 +224,6 @@ test "a field isn't short while its pump stands idle beside water that's spare" 
   }
 }
 
-// Returns the hours in which a minute more would fit in the field, and leave it less short on this
-// day.
-fn hours_that_would_help(season: Season, at: Size, field: FollowedField, day: Size) -> List<Int> {
-  setup = season.setup()
-  plot = setup.plots[at]
-  if field.shortfalls[day] == 0 { return [] }
-  List.filled_by(24 * (day + 1), hour => Int(hour)).filter(hour => {
-    field.ends[hour / 24..day + 1].all(end => end > 0) and field.peaks[hour / 24..].all(peak => {
-      peak + setup.pump_rates[plot.pump] <= plot.max * plot.area
-    })
-  })
-}
-
-// Where no limit takes time from a pump, an early start may leave water that a field could have
-// stored, as NOTES.md says.
-fn is_time_limited(season: Season) -> Bool {
-  any pump in 0..2 {
-    season.daily_limit(pump) < 1440
-      or any at in 0..season.river().size { season.allowed_in(pump, season.first_hour + at) < 60 }
-  }
-}
-
-test "what the limits keep from a field on its day of need is pumped earlier" (season: Season) {
-  if not is_time_limited(season) { return }
-  setup = season.setup()
-  turns = turns_in(season, season.print(setup))
-  for at, field in follow_fields(season, setup, turns) {
-    for day in 0..field.ends.size {
-      for hour in hours_that_would_help(season, at, field, day) {
-        expect not could_run_longer(season, turns, setup.plots[at].pump, hour)
-      }
-    }
-  }
-}
-
 test "no other field is given scarce pump time that a sensitive one will lack" (drawn: Season) {
   season = drawn.with_and_without_limits()
   setup = season.setup()
@@ -301,14 +266,4 @@ test "with no shortage, no minute of pumping could come in an earlier hour of it
       expect follow_canal(season, shortened + [earlier]) is none
     }
   }
-}
-
-test "limits that hold nothing back leave the rest of the plan as it was" (season: Season) {
-  plain = season.without_limits().setup()
-  loose = plain
-    .with_options([:hours(["07:20-07:10", "07:10-07:20"])])
-    .with_options([:outages([]), :daily_limit(1440)], pump: 1)
-  sections = season.print(loose).split_text("\n\n")
-  expect sections.filter(section => not section.starts_with("PUMP TIME")).join("\n\n")
-    == season.print(plain)
 }

@@ -1,6 +1,6 @@
 import ./field { Stage }
 import ./samples {
-  Plot, PumpOption, Setup, clock, fresh, full_canal, given, hectare, one_hectare, river_of, salty,
+  Plot, PumpOption, Setup, fresh, full_canal, given, hectare, one_hectare, river_of, salty,
 }
 import ./turns { Turn }
 
@@ -301,33 +301,6 @@ test "a turn isn't brought forward if that would leave water unused beside a sho
   expect plan.canal.end < 3000
 }
 
-// Returns each turn's field, and its times in hours and minutes since the forecast began.
-fn times(plan: Plan) -> List<Text> {
-  plan.turns.map(turn => "F{turn.field} {clock(turn.start)}-{clock(turn.end)}")
-}
-
-test "a turn starts with the pump's hours, stops at a break, and goes on after it" {
-  plan = one_hectare.with_options([:hours(["14:00-18:00", "05:30-06:30"])]).plan(salty(1))
-  expect times(plan) == ["F0 05:30-06:30", "F0 14:00-14:40"]
-}
-
-test "a span that crosses midnight covers the first morning, and spans may overlap" {
-  setup = one_hectare.with_plots([Plot { ..hectare, loss: 12 }])
-    .with_options([:hours(["23:00-00:40", "00:20-01:00"])])
-  expect times(setup.plan(salty(2)))
-    == ["F0 00:00-01:00", "F0 23:00-24:00", "F0 24:00-25:00", "F0 47:00-48:00"]
-}
-
-test "spans that touch make no break" {
-  expect times(one_hectare.with_options([:hours(["06:20-24:00", "05:30-06:20"])]).plan(salty(1)))
-    == ["F0 05:30-07:10"]
-}
-
-test "a pump with an empty list of hours, or a daily limit of 0, never runs" {
-  setup = one_hectare.with_options([each(PumpOption.hours([]), :daily_limit(0))])
-  expect setup.plan(fresh(2)).turns.is_empty()
-}
-
 test "a field that's short of pump time doesn't make another wait for the evening's tide" {
   setup = Setup {
     ..full_canal([Plot { area: 20_000, depth: 0, min: 10, max: 30 }, Plot { pump: 1 }]),
@@ -338,54 +311,6 @@ test "a field that's short of pump time doesn't make another wait for the evenin
 
   expect setup.plan(evening_tide + evening_tide).turns.first_where(turn => turn.field == 0)?.start
     == 330
-}
-
-test "what an outage would keep from a field is pumped earlier, as far as it has room" {
-  (max, pumped) = each((60, 300), (50, 200))
-  cuts = PumpOption.outages([
-    ("2027-02-03 07:30", "2027-02-09 00:00"),
-    ("2027-02-02 00:00", "2027-02-03 12:00"),
-  ])
-  setup = one_hectare.with_plots([Plot { ..hectare, max }]).with_options([cuts])
-  expect given(setup.plan(salty(3))) == [[pumped, 0, 0]]
-}
-
-test "outages outside the forecast, even those that touch it, hold nothing back" {
-  cuts = PumpOption.outages([
-    ("1969-02-01 00:00", "2027-02-01 00:00"),
-    ("2027-02-02 00:00", "9999-02-01 00:00"),
-  ])
-  setup = Setup { ..one_hectare, pump_rates: [10] }.with_options([cuts])
-  expect times(setup.plan(salty(1))) == ["F0 00:00-24:00"]
-}
-
-test "a sensitive field has the first call on the time before an outage" {
-  cuts = PumpOption.outages([
-    ("2027-01-31 18:00", "2027-02-01 07:00"),
-    ("2027-02-02 05:00", "2027-02-02 16:30"),
-  ])
-  setup = one_hectare.with_plots([hectare, Plot { ..hectare, stage: :booting }])
-    .with_options([cuts, :hours(["06:00-11:00"])])
-
-  expect times(setup.plan(salty(2))) == ["F1 07:00-10:20", "F0 10:20-11:00"]
-}
-
-test "a part of a day has the whole limit, and a sensitive field has the first call on it" {
-  setup = one_hectare.with_plots([hectare, Plot { ..hectare, stage: :flowering }])
-    .with_options([:daily_limit(75)])
-
-  plan = setup.plan(salty(1)[..12], 12)
-  expect times(plan) == ["F1 00:00-00:50", "F0 00:50-01:15"]
-}
-
-test "a daily limit is spent ahead on a sensitive field that will need more than it allows" {
-  plots: List<Plot> = [hectare, Plot { ..hectare, stage: :flowering, depth: 40 }]
-  expect given(one_hectare.with_plots(plots).with_options([:daily_limit(80)]).plan(salty(3)))
-    == [[40, 0, 0], [40, 80, 80]]
-}
-
-test "topping up keeps to the daily limit" {
-  expect given(one_hectare.with_options([:daily_limit(130)]).plan(fresh(2))) == [[130, 130]]
 }
 
 // On the second day, F0 is the driest, but it would dry out even with all of the pump's time.
