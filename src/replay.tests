@@ -138,6 +138,8 @@ pub fn loss_of(plot: Plot, hours: Int) -> Int {
 // `peaks` is what the field holds before that day's loss.
 pub data FollowedField { row: List<Int>, peaks: List<Int>, ends: List<Int>, shortfalls: List<Int> }
 
+pub fn FollowedField.first_short(self) -> Size? { @shortfalls.find_where(liters => liters > 0) }
+
 fn follow_field(season: Season, plot: Plot, turns: [Printed]) -> FollowedField {
   end_hour = season.first_hour + season.river().size
   var held = plot.depth * plot.area, lost = 0, peaks = List<Int>(), ends = List<Int>()

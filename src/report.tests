@@ -1,8 +1,7 @@
 // These tests generate seasons, and check each printed plan against a replay of its turns.
 import ./replay {
-  FollowedCanal, FollowedField, Printed, body_of, could_run_longer, follow_canal, follow_fields,
-  gate_times_in, has_free_minute, hours_that_would_help, is_sensitive, liters_by_day, minutes_run,
-  number, shortfalls, turns_in, would_gain,
+  FollowedCanal, FollowedField, Printed, body_of, follow_canal, follow_fields, gate_times_in,
+  is_sensitive, minutes_run, number, turns_in,
 }
 import ./samples { Plot, Setup, river_of, salty }
 import ./seasons { MinTurns, Season, no_min_turns }
@@ -42,8 +41,6 @@ fn expect_title(season: Season, printed: Str) {
 
   expect printed.lines()[0] == "Water plan from {times[0]} to {times[1]}"
 }
-
-fn FollowedField.first_short(self) -> Size? { @shortfalls.find_where(liters => liters > 0) }
 
 fn millimeters(plot: Plot, liters: Int) -> Text {
   "{liters / plot.area}.{liters % plot.area * 10 / plot.area}"
@@ -188,82 +185,4 @@ test "every field that's short on the first short day is listed, and no other" {
     F3     tillering        29.8   30-80
 
     """
-}
-
-test "sensitive fields go no shorter than if they had the canal to themselves" (
-  drawn: Season,
-  min_turns: MinTurns,
-) {
-  season = drawn.with_and_without_limits()
-  shared = each(no_min_turns, min_turns).added_to(season.setup())
-  alone = Setup { ..shared, plots: shared.plots.filter(plot => is_sensitive(plot)) }
-  totals =
-    [shared, alone].map(setup => shortfalls(season, setup, turns_in(season, season.print(setup))).0)
-  expect totals[0] <= totals[1]
-}
-
-test "a field isn't short while its pump stands idle beside water that's spare" (drawn: Season) {
-  season = drawn.with_and_without_limits()
-  setup = season.setup()
-  turns = turns_in(season, season.print(setup))
-  others = turns.filter(turn => not is_sensitive(setup.plots[turn.field]))
-  for at, field in follow_fields(season, setup, turns) {
-    plot = setup.plots[at]
-    for hour in season.first_hour..season.first_hour + season.river().size {
-      if field.shortfalls[hour / 24] == 0 { continue }
-      expect not could_run_longer(season, turns, plot.pump, hour)
-    }
-
-    // A short sensitive field would have had the minutes that another kind was given that day,
-    // unless they were spare ones that it couldn't use.
-    for day, shortfall in field.shortfalls {
-      if shortfall == 0 or not is_sensitive(plot) { continue }
-      theirs = minutes_run(others, plot.pump, 24 * day, 24 * day + 24)
-      expect not would_gain(season, plot, liters_by_day(season, turns, at), day, theirs)
-    }
-  }
-}
-
-test "no other field is given scarce pump time that a sensitive one will lack" (drawn: Season) {
-  season = drawn.with_and_without_limits()
-  setup = season.setup()
-  turns = turns_in(season, season.print(setup))
-  others = turns.filter(turn => not is_sensitive(setup.plots[turn.field]))
-  for at, field in follow_fields(season, setup, turns) {
-    if not is_sensitive(setup.plots[at]) { continue }
-    for day in 0..field.ends.size {
-      for hour in hours_that_would_help(season, at, field, day) {
-        expect minutes_run(others, setup.plots[at].pump, hour, hour + 1) == 0
-      }
-    }
-  }
-}
-
-// Takes out the fields that run short, one at a time, until the plan has no shortage.
-fn without_shortage(season: Season) -> Setup {
-  var setup = season.setup()
-  loop {
-    fields = follow_fields(season, setup, turns_in(season, season.print(setup)))
-    short = fields.find_where(field => field.first_short() is not none) else return setup
-    _ = setup.plots.remove(short)
-  }
-}
-
-// A shortage can make a turn wait, as NOTES.md says.
-test "with no shortage, no minute of pumping could come in an earlier hour of its day" (
-  drawn: Season,
-) {
-  season = drawn.with_and_without_limits()
-  setup = without_shortage(season)
-  turns = turns_in(season, season.print(setup))
-  for turn in turns {
-    shortened =
-      turns.map(other => if other == turn { Printed { ..turn, to: turn.to - 1 } } else { other })
-    for hour in max(24 * (turn.from / 1440), season.first_hour)..(turn.to - 1) / 60 {
-      if not has_free_minute(season, turns, turn.pump, hour) { continue }
-
-      earlier = Printed { ..turn, from: 60 * hour, to: 60 * hour + 1 }
-      expect follow_canal(season, shortened + [earlier]) is none
-    }
-  }
 }

@@ -125,6 +125,9 @@ pub fn fresh(days: Size) -> List<(Int, Int)> { List.filled(24 * days, (150, 200)
 
 pub fn salty(days: Size) -> List<(Int, Int)> { List.filled(24 * days, (150, 4000)) }
 
+// The river is fresh, but lower than a full canal.
+pub fn weak_tide(hours: Size) -> List<(Int, Int)> { List.filled(hours, (60, 200)) }
+
 pub fn date_of(text: Str) -> time.Date { time.Date.parse(text) else panic("{text} isn't a date") }
 
 const february_1 = date_of("2027-02-01")

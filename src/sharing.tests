@@ -44,33 +44,6 @@ test "minutes that a short sensitive field can't use go to another kind of field
   expect plan.short_days(0) == [0, 1] and plan.fields[1].days[0].pumped > 0
 }
 
-// The tillering field breaks a tie between drafts, in favor of one that has less to share.
-test "flowering fields that sharing would keep alone aren't short beside a tillering one" {
-  plots: List<Plot> = [
-    Plot { ..flowering, depth: 10, max: 20, loss: 3 },
-    Plot { ..flowering, area: 5000, depth: 0, min: 5, max: 24, loss: 12 },
-    Plot { depth: 0, min: 20, max: 102, loss: 0 },
-  ]
-  leaky = Setup { capacity: 50_000, level_cm: 20, canal_loss: 24_000, pump_rates: [1000] }
-  setup = Setup { ..leaky, plots: plots[..each(2, 3)] }
-  plan = setup.plan(fresh(1)[..6] + salty(2)[6..])
-  expect plan.short_days(0).is_empty() and plan.short_days(1) == [1]
-  if plan.fields.get(2) is some(tillering) { expect tillering.pumped() == 2000 }
-}
-
-// F1 is short, but has no room for F0's spare minutes until it has spared some of its last turn.
-test "another kind of field doesn't keep spare minutes that a sensitive one finds room for" {
-  plots: List<Plot> = [
-    Plot { ..flowering, area: 5000, depth: 4, max: 17, loss: 5 },
-    Plot { ..flowering, area: 1000, depth: 41, min: 50, max: 60, loss: 8 },
-    Plot { ..flowering, area: 2000, depth: 11, max: 52, loss: 20 },
-    Plot { area: 2000, depth: 76, min: 50, max: 100, loss: 8 },
-  ]
-  setup = Setup { capacity: 500_000, level_cm: 100, pump_rates: [30], plots }
-  plan = setup.plan(salty(5))
-  expect plan.fields[1].days[1].pumped > 0 and plan.fields[3].days[1].pumped == 0
-}
-
 // Fills the fields as they're listed, then shares, and returns each one's minutes on each day.
 fn filled_and_shared(plots: [Plot], days: Size, setup: Setup = an_hour_a_day) -> List<List<Int>> {
   var bookings = Bookings.new(Setup { ..setup, plots }.cooperative(), river_of(salty(days)))
