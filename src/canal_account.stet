@@ -1,5 +1,4 @@
 // Follows the canal's water through the forecast, an hour at a time.
-import ./canal { Canal }
 import ./cooperative { Cooperative }
 import ./forecast { Forecast }
 import ./gate
@@ -85,79 +84,4 @@ pub spec fn CanalAccount.takes_its_losses(
       hour.stored + hour.let_in - hour.pumped,
     )
   }
-}
-
-// A row of the gate times: the gate is open for the hours `first..end`, or until their water is in.
-pub data Opening { first: Size, end: Size }
-
-// The owner's two conditions for ending, after this hour, a row that opened in the hour `first`. A
-// wide-open gate could by then be ahead of the plan, and the falling river would take that back.
-pub spec fn CanalAccount.must_close(
-  self,
-  canal: Canal,
-  forecast: Forecast,
-  first: Int,
-  hour: Int,
-) -> Bool {
-  forecast.readings.get(hour) is some(start)
-    and forecast.readings.get(hour + 1) is some(end)
-    and end.height < start.height
-    and end.height < canal.full
-    and @let_in_during(first, hour + 1) < 60 * (hour + 1 - first) * canal.gate_rate
-}
-
-pub fn CanalAccount.openings(self, canal: Canal, forecast: Forecast) -> List<Opening> {
-  // The gate is open in exactly the hours in which water is let in.
-  claim every opening in result {
-    opening.first < opening.end <= @hours.size
-      and every at in opening.first..opening.end { @hours[at].let_in > 0 }
-  }
-
-  claim every at, hour in @hours {
-    if hour.let_in > 0 { result.any(opening => opening.first <= at < opening.end) }
-  }
-
-  // They're in order, and don't overlap.
-  claim every at, opening in result {
-    every earlier in 0..at { result[earlier].end <= opening.first }
-  }
-
-  // A row ends as soon as it must, and otherwise only when its water stops.
-  claim every opening in result {
-    every hour in opening.first..opening.end - 1 {
-      not @must_close(canal, forecast, opening.first, hour)
-    }
-  }
-
-  claim every opening in result {
-    (@hours.get(opening.end)?.let_in else 0) == 0
-      or @must_close(canal, forecast, opening.first, opening.end - 1)
-  }
-
-  river = forecast.readings
-  var openings = List<Opening>(), first: Size = 0, liters = 0
-  for at, hour in @hours {
-    invariant first <= at and liters == @let_in_during(first, at)
-    invariant first == at or (at < @hours.size and @hours[at].let_in > 0)
-    invariant every done in 0..first {
-      if @hours[done].let_in > 0 { openings.any(opening => opening.first <= done < opening.end) }
-    }
-
-    if hour.let_in == 0 {
-      first = at + 1
-      continue
-    }
-
-    liters += hour.let_in
-    is_last = (@hours.get(at + 1)?.let_in else 0) == 0
-    could_drain = river[at + 1].height < min(river[at].height, canal.full)
-      and liters < 60 * (at + 1 - first) * canal.gate_rate
-    if is_last or could_drain {
-      openings.push(Opening { first, end: at + 1 })
-      first = at + 1
-      liters = 0
-    }
-  }
-
-  openings
 }

@@ -8,14 +8,9 @@ fn inflows(setup: Setup, readings: [(Int, Int)]) -> List<Int> {
   idle(setup, readings).hours.map(hour => Int(hour.let_in))
 }
 
-fn openings(setup: Setup, readings: [(Int, Int)]) -> List<Opening> {
-  idle(setup, readings).openings(setup.cooperative().canal, river_of(readings))
-}
-
 test "the canal follows the river up, and keeps its water as the river falls" {
   tide: List<(Int, Int)> = [(-20, 0), (10, 0), (40, 0), (70, 0), (60, 0), (20, 0), (-30, 0)]
   expect inflows(Setup {}, tide) == [0, 10_000, 30_000, 20_000, 0, 0, 0]
-  expect openings(Setup {}, tide) == [Opening { first: 1, end: 4 }]
 }
 
 test "the gate passes no more than its rate, and stops at the full mark" {
@@ -25,8 +20,6 @@ test "the gate passes no more than its rate, and stops at the full mark" {
 test "salt at the limit shuts the gate for the hours on both sides of it" {
   river: List<(Int, Int)> = [(90, 999), (90, 999), (90, 1000), (90, 0), (90, 0)]
   expect inflows(Setup { gate_rate: 100 }, river) == [6000, 0, 0, 6000, 0]
-  expect openings(Setup { gate_rate: 100 }, river)
-    == [Opening { first: 0, end: 1 }, Opening { first: 3, end: 4 }]
 }
 
 test "a river that's level with the canal leaves the gate shut" {

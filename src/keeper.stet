@@ -1,6 +1,6 @@
 // When the gate's keeper has to be there. The plan stops the inflow at the full mark, but a gate
 // that's left wide open wouldn't.
-import ./canal_account { Opening }
+import ./gate_times { Opening }
 import ./plan { Plan }
 
 // The keeper holds the canal at its full mark for the minutes `start..end`, counted from the start
@@ -13,7 +13,8 @@ spec fn wide_open_liters(plan: Plan, opening: Opening, minute: Int) -> Int {
     + (minute + 1 - 60 * opening.first) * plan.cooperative.canal.gate_rate
 }
 
-// The owner's three conditions.
+// The keeper is needed in a minute of a row if the river tops the full mark at either end of that
+// hour, and a wide-open gate could have overfilled the canal by then.
 spec fn needs_keeper(plan: Plan, opening: Opening, minute: Int) -> Bool {
   60 * opening.first <= minute < 60 * opening.end
     and (is_above_mark(plan, minute / 60) or is_above_mark(plan, minute / 60 + 1))
@@ -35,41 +36,6 @@ spec fn could_lift_to(plan: Plan, opening: Opening, minute: Int, liters: Int) ->
     }
 }
 
-// The most that the canal could hold in this hour of a row, if the pumps and the losses are as
-// planned. The gate passes no more than its rate, and is shut once the row's liters are in.
-spec fn fullest_in(plan: Plan, opening: Opening, hour: Int) -> Int {
-  passed = min(
-    plan.canal.let_in_during(opening.first, opening.end),
-    60 * (hour + 1 - opening.first) * plan.cooperative.canal.gate_rate,
-  )
-  (plan.canal.hours.get(hour)?.stored else 0)
-    + passed
-    - plan.canal.let_in_during(opening.first, hour)
-}
-
-// An open gate never lifts the canal above the river, so only a falling river can get below it.
-// That river stays at or above the full mark, or else above all that the canal could hold by then.
-pub proof fn never_drains_back(plan: Plan) {
-  claim every opening in plan.openings() {
-    every hour in opening.first..opening.end {
-      if plan.forecast.readings.get(hour + 1) is some(river)
-          and river.height < plan.forecast.readings[hour].height {
-        river.height >= plan.cooperative.canal.full
-          or not plan.cooperative.canal.is_above(fullest_in(plan, opening, hour), river.height)
-      }
-    }
-  } by {
-    spec planned = plan.canal.hours[hour]
-    spec height = plan.forecast.readings[hour + 1].height
-
-    // In such an hour, the row either ends or has had the gate's whole rate. So the gate can't be
-    // ahead of the plan, which keeps the canal below the river.
-    prove plan.canal.let_in_during(opening.first, hour + 1)
-      == plan.canal.let_in_during(opening.first, hour) + planned.let_in
-    prove not plan.cooperative.canal.is_above(planned.stored + planned.let_in, height)
-  }
-}
-
 spec fn is_listed(holds: [Hold], minute: Int) -> Bool {
   any hold in holds { hold.start <= minute < hold.end }
 }
@@ -84,13 +50,13 @@ spec fn are_apart(holds: [Hold]) -> Bool {
 pub fn holds(plan: Plan) -> List<Hold> {
   claim every minute: Int {
     is_listed(result, minute)
-      == any opening in plan.openings() { needs_keeper(plan, opening, minute) }
+      == any opening in gate_times.openings(plan) { needs_keeper(plan, opening, minute) }
   }
 
   claim are_apart(result)
 
   // The canal can't go over its banks in a minute that's left out.
-  claim every opening in plan.openings() {
+  claim every opening in gate_times.openings(plan) {
     every minute: Int, liters: Int {
       if could_lift_to(plan, opening, minute, liters) and not is_listed(result, minute) {
         liters <= plan.cooperative.canal.capacity
@@ -99,7 +65,7 @@ pub fn holds(plan: Plan) -> List<Hold> {
   }
 
   var found = List<Hold>()
-  openings = plan.openings()
+  openings = gate_times.openings(plan)
   for at, opening in openings {
     invariant every minute: Int {
       is_listed(found, minute) == any done in 0..at { needs_keeper(plan, openings[done], minute) }

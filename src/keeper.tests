@@ -1,7 +1,6 @@
 // Checks when the printed plan calls for the gate's keeper.
-import ./replay {
-  Printed, body_of, follow_canal, gate_times_in, holds_in, leak_in, liters_up_to, turns_in,
-}
+import ./gate_times { gate_times_for, low_canal }
+import ./replay { Printed, follow_canal, gate_times_in, holds_in, leak_in, liters_up_to, turns_in }
 import ./samples { Plot, Setup }
 import ./seasons { Season }
 
@@ -73,25 +72,6 @@ test "each opening counts from its own room, and doesn't rely on a pump" {
     2027-02-01 00:50  2027-02-01 01:00
     2027-02-01 12:24  2027-02-01 13:00
     """
-}
-
-const low_canal = Setup { ..half_full, level_cm: 20, gate_rate: 20_000 }
-
-// Returns each row of the gate times, without its dates.
-fn gate_times_for(setup: Setup, heights_cm: [Int]) -> List<Text> {
-  body_of(setup.print(heights_cm.map(height => (height, 0))), "GATE TIMES")
-    .map(row => { "{row[1]}-{row[3]} {row[4]} {row[5]}" })
-}
-
-test "a row ends where the river falls below a canal that the open gate has filled early" {
-  expect gate_times_for(low_canal, [40, 70, 50, 50, 80, 100, 100])
-    == ["00:00-02:00 301,000 0.50", "02:00-06:00 504,000 1.00"]
-}
-
-test "a row goes on through a falling tide while the gate has passed its whole rate" {
-  setup = Setup { ..low_canal, gate_rate: 2000, canal_loss: 0 }
-  expect gate_times_for(setup, [90, 85, 80, 70, 60, 90, 90])
-    == ["00:00-04:00 400,000 0.60", "05:00-06:00 120,000 0.72"]
 }
 
 test "a row goes on while the river falls no lower than the full mark" {

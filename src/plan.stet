@@ -1,5 +1,5 @@
 // A plan, with the accounts of where its water goes. Everything that's printed comes from here.
-import ./canal_account { CanalAccount, Opening }
+import ./canal_account { CanalAccount }
 import ./cooperative { Cooperative }
 import ./field_account { FieldAccount }
 import ./forecast { Forecast }
@@ -71,8 +71,6 @@ pub fn Plan.of(
 
   Plan { cooperative, forecast, turns, canal, fields }
 }
-
-pub fn Plan.openings(self) -> List<Opening> { @canal.openings(@cooperative.canal, @forecast) }
 
 // The shortfall of the sensitive fields, or of the others.
 pub spec fn Plan.liter_days_short(self, sensitive: Bool) -> Int {

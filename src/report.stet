@@ -2,6 +2,7 @@
 import unicode
 import zone
 import ./field { Field }
+import ./gate_times { openings }
 import ./keeper
 import ./plan { Plan }
 import ./pump_time
@@ -12,7 +13,7 @@ pub fn report(plan: Plan) -> Text {
   sections: List<Text?> = [
     "Water plan from {date_and_time(forecast.start())} to {date_and_time(forecast.end())}\n",
     first_shortage(plan),
-    gate_times(plan),
+    gate_rows(plan),
     keeper_times(plan),
     pumping_turns(plan),
     pump_times(plan),
@@ -34,10 +35,10 @@ fn first_shortage(plan: Plan) -> Text {
   section("FIRST SHORTAGE: {plan.forecast.days[day].date}", rows, [:left, :left, :right, :right])
 }
 
-fn gate_times(plan: Plan) -> Text {
+fn gate_rows(plan: Plan) -> Text {
   hours = plan.canal.hours
   var rows: List<List<Text>> = [["Open", "Close", "Liters", "Canal at close"]]
-  for opening in plan.openings() {
+  for opening in openings(plan) {
     // The gate is shut in the forecast's last hour, so an hour follows every opening.
     level = plan.cooperative.canal.level_with(hours[opening.end].stored)
     rows.push([
