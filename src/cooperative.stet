@@ -91,6 +91,8 @@ pub fn Cooperative.rate_for(self, field: Size) -> LitersPerMinute {
   @pumps[@pump_of_field[field]].rate
 }
 
+pub fn Cooperative.has_limits(self) -> Bool { @pumps.any(pump => pump.limits is not none) }
+
 pub fn Cooperative.without_limits(self) -> Cooperative {
   claim result == Cooperative { ..self, pumps: result.pumps } and result.pumps.size == @pumps.size
   claim every at, pump in result.pumps {

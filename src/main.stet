@@ -3,6 +3,7 @@ import cli
 import io
 import system
 import ./cooperative { Cooperative }
+import ./diagnosis { diagnose }
 import ./forecast { Forecast }
 import ./report { report }
 import ./scheduler { schedule }
@@ -34,7 +35,8 @@ fn run(options: Options) {
   }
 
   plan = schedule(cooperative, forecast)
-  io.with_stdout(print => print(report(plan))) catch e {
+  diagnosis = diagnose(plan)
+  io.with_stdout(print => print(report(plan, diagnosis))) catch e {
     fail Failure.write_failed("the plan is incomplete: {e}")
   }
 }

@@ -382,7 +382,7 @@ test "the largest and smallest amounts are planned without overflow" {
     .replace(`_per_minute": 100}`, "_per_minute\": {rate}}")
     .replace(`"max_mm": 80, "loss_mm_per_day": 10`, `"max_mm": 1000, "loss_mm_per_day": 900`)
   plan = schedule(Cooperative.parse(text), Forecast.parse(river().replace("0.60", "100")))
-  expect report(plan).contains("Whole cooperative")
+  expect report(plan, diagnose(plan)).contains("Whole cooperative")
 }
 
 // Changes one byte of a file, or cuts the file off there.

@@ -1,4 +1,4 @@
-// A plan, with the accounts of where its water goes. Everything that's printed comes from here.
+// A plan, with the accounts of where its water goes. Every figure that's printed comes from here.
 import ./canal_account { CanalAccount }
 import ./cooperative { Cooperative }
 import ./field_account { FieldAccount }

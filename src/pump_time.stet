@@ -1,10 +1,8 @@
-// How much time the pumps' limits leave them, and whether those limits are what leaves a field
-// short.
+// How much time the pumps' limits leave them, and how much of it the turns use.
 import ./allowance { Allowance }
 import ./forecast { Day }
 import ./plan { Plan }
 import ./pump { Pump }
-import ./scheduler { schedule }
 
 // The day's minutes that are within the hours and outside the outages, or the limit if that's less.
 spec fn allowed_on(pump: Pump, first_minute: Int, day: Day) -> Int {
@@ -47,9 +45,4 @@ pub fn used(plan: Plan, pump: Size) -> Int {
   plan.turns.sum(turn => {
     if plan.cooperative.pump_of_field[turn.field] == pump { turn.end - turn.start } else { 0 }
   })
-}
-
-// This makes a whole second plan, so it takes as long as the first.
-pub fn is_short_without_limits(plan: Plan) -> Bool {
-  schedule(plan.cooperative.without_limits(), plan.forecast).first_shortage() is not none
 }

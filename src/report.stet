@@ -1,6 +1,7 @@
-// Words the plan for the water manager.
+// Words the plan, and any diagnosis of its shortage, for the water manager.
 import unicode
 import zone
+import ./diagnosis { Diagnosis }
 import ./field { Field }
 import ./gate_times { openings }
 import ./keeper
@@ -8,7 +9,7 @@ import ./plan { Plan }
 import ./pump_time
 import ./units { FineMillimeters, Liters }
 
-pub fn report(plan: Plan) -> Text {
+pub fn report(plan: Plan, diagnosis: Diagnosis?) -> Text {
   forecast = plan.forecast
   sections: List<Text?> = [
     "Water plan from {date_and_time(forecast.start())} to {date_and_time(forecast.end())}\n",
@@ -16,7 +17,7 @@ pub fn report(plan: Plan) -> Text {
     gate_rows(plan),
     keeper_times(plan),
     pumping_turns(plan),
-    pump_times(plan),
+    pump_times(plan, diagnosis),
     field_depths(plan),
     water_account(plan),
   ]
@@ -86,12 +87,11 @@ fn pumping_turns(plan: Plan) -> Text {
 }
 
 // Returns none if no pump has limits.
-fn pump_times(plan: Plan) -> Text? {
-  pumps = plan.cooperative.pumps
-  if pumps.all(pump => pump.limits is none) { return none }
+fn pump_times(plan: Plan, diagnosis: Diagnosis?) -> Text? {
+  if not plan.cooperative.has_limits() { return none }
 
   var rows: List<List<Text>> = [["Pump", "Allowed", "Used"]]
-  for at, pump in pumps {
+  for at, pump in plan.cooperative.pumps {
     rows.push([
       pump.name,
       pump_time.allowed(plan, at).with_commas(),
@@ -99,15 +99,14 @@ fn pump_times(plan: Plan) -> Text? {
     ])
   }
 
-  section("PUMP TIME (minutes)", rows, [:left, :right, :right]) + cause_of_shortage(plan)
+  section("PUMP TIME (minutes)", rows, [:left, :right, :right]) + last_line(diagnosis)
 }
 
-fn cause_of_shortage(plan: Plan) -> Str {
-  if plan.first_shortage() is none { return "" }
-  if pump_time.is_short_without_limits(plan) {
-    "Even without these limits, a field would run short.\n"
-  } else {
-    "Without these limits, no field would run short.\n"
+fn last_line(diagnosis: Diagnosis?) -> Str {
+  match diagnosis {
+    none => ""
+    some(:kept_without_limits) => "Without these limits, no field would run short.\n"
+    some(:short_anyway) => "Even without these limits, a field would run short.\n"
   }
 }
 

@@ -1,6 +1,7 @@
 // Builds cooperatives, forecasts and their plans for the tests.
 import time
 import ./cooperative { Cooperative }
+import ./diagnosis { diagnose }
 import ./field { Stage }
 import ./forecast { Forecast }
 import ./plan { Plan }
@@ -111,7 +112,8 @@ pub fn Setup.print(
   first_hour: Int = 0,
   first_day: time.Date = february_1,
 ) -> Text {
-  report(@plan(river, first_hour, first_day))
+  plan = @plan(river, first_hour, first_day)
+  report(plan, diagnose(plan))
 }
 
 // Returns what each field is given on each day, in thousands of liters.
