@@ -17,9 +17,9 @@ pub table Group.includes(self, stage: Stage) -> Bool {
   :everyone  | _ => true
 }
 
-// Whether a booking may take any water that's spare, only what's spare while a fresh tide is still
-// to come, or only what the gate would turn away.
-pub type Source = spare | before_last_tide | surplus
+// Whether a booking may take any water that no other booking needs, only such water while a fresh
+// tide is still to come, or only what the gate would turn away.
+pub type Source = unbooked | before_last_tide | surplus
 
 // The ways to serve a group. Pumping a tide's surplus early saves the canal's water for a salty
 // spell, but takes pump time that another field may need then, so none of these is always the best.
@@ -142,7 +142,7 @@ pub fn Bookings.serve(edit self, group: Group, approach: Approach) {
   for day in 0..@forecast.days.size {
     if approach.prefers_surplus { @meet_needs(members, day, :surplus) }
     if approach.pumps_early { @meet_needs_early(members, day) }
-    @meet_needs(members, day, :spare)
+    @meet_needs(members, day, :unbooked)
     if approach.fills_daily { @fill(members, day, with_surplus) }
   }
 }
@@ -173,7 +173,7 @@ pub fn Bookings.serve_singly(edit self, group: Group) {
     before = @paddies[field].total_shortfall()
     if before == 0 or not @could_give_more(field) { continue }  // This only saves the copy.
     var tried = copy self
-    for day in 0..@forecast.days.size { tried.meet_need(field, day, :spare) }
+    for day in 0..@forecast.days.size { tried.meet_need(field, day, :unbooked) }
     if tried.paddies[field].total_shortfall() < before { self = tried }
   }
 }
@@ -328,7 +328,7 @@ fn Bookings.bring_forward(edit self, day: Day) -> Bool {
   }
 }
 
-// Books the pump's minutes on this day afresh, from any spare water. Returns whether they moved.
+// Books the pump's minutes on this day afresh, from any unbooked water. Returns whether they moved.
 fn Bookings.book_again(edit self, pump: Size, day: Day) -> Bool {
   claim @paddies == old @paddies
 
@@ -342,7 +342,7 @@ fn Bookings.book_again(edit self, pump: Size, day: Day) -> Bool {
   }
 
   for (minutes, is_sensitive) in [(sensitive, true), (others, false)] {
-    if @book_pump(pump, day, minutes, :spare, is_sensitive) < minutes {
+    if @book_pump(pump, day, minutes, :unbooked, is_sensitive) < minutes {
       panic("drawing water sooner never leaves the canal with less afterward")
     }
   }
@@ -421,7 +421,7 @@ fn Bookings.move_minutes(
     if change < 0 { @release(pump, @forecast.days[at], -change, is_sensitive) }
   }
 
-  found = @book_pump(pump, @forecast.days[day], changes[day], :spare, is_sensitive)
+  found = @book_pump(pump, @forecast.days[day], changes[day], :unbooked, is_sensitive)
   if found < changes[day] {
     @restore(pump, before, sensitive_before)
     return found
@@ -470,7 +470,7 @@ fn Bookings.restore(
   @sensitive_minutes[pump] = sensitive_before
 }
 
-// Whether a field ends a day short, though its pump stood idle beside spare water. With limited
+// Whether a field ends a day short, though its pump stood idle beside unbooked water. With limited
 // time, a field lives on what it stored, so the days before count too.
 fn Bookings.leaves_water_unused(self) -> Bool {
   looks_back = @is_time_limited()
@@ -495,7 +495,7 @@ fn Bookings.could_run_longer(self, pump: Size, day: Size) -> Bool {
   if @minutes_left(pump, day) == 0 { return false }
   rate = @cooperative.pumps[pump].rate
   for hour in @forecast.days[day].first..@forecast.days[day].end {
-    if @free_minutes(pump, hour) > 0 and @supply.spare(hour) >= rate { return true }
+    if @free_minutes(pump, hour) > 0 and @supply.unbooked(hour) >= rate { return true }
   }
 
   false
@@ -582,7 +582,7 @@ fn Bookings.meet_daily_needs(edit self, members: [Size], day: Size) {
 
   for field in @neediest_first(members, day) {
     if @paddies[field].shortfall(day) > 0 {
-      _ = @book(field, day, @paddies[field].lack(day), :spare)
+      _ = @book(field, day, @paddies[field].lack(day), :unbooked)
     }
   }
 }
@@ -677,8 +677,8 @@ fn Bookings.book_pump(
 
 fn Bookings.available(self, source: Source, hour: Size) -> Liters {
   match source {
-    :spare => @supply.spare(hour)
-    :before_last_tide => if hour < @supply.last_tide { @supply.spare(hour) } else { 0 }
+    :unbooked => @supply.unbooked(hour)
+    :before_last_tide => if hour < @supply.last_tide { @supply.unbooked(hour) } else { 0 }
 
     // Parts of the delta have just one high tide a day, so this looks a whole day to each side.
     :surplus => {

@@ -71,7 +71,7 @@ test "a cooperative with no fields only works its gate" {
   expect plan.turns.is_empty() and plan.canal.end == 100_000
 }
 
-test "a field isn't short while its pump stands idle beside water that's spare" (drawn: Season) {
+test "a field isn't short while its pump stands idle beside unbooked water" (drawn: Season) {
   season = drawn.with_and_without_limits()
   setup = season.setup()
   turns = turns_in(season, season.print(setup))

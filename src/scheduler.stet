@@ -27,7 +27,7 @@ claim strategies.has(:routine_in_turn(:daily_needs))
   and strategies.has(:routine_together(:daily_needs))
 
 claim every filling: Filling {
-  if filling.source is :spare | :before_last_tide {
+  if filling.source is :unbooked | :before_last_tide {
     strategies.has(:routine_in_turn(:fill(filling)))
       and strategies.has(:routine_together(:fill(filling)))
   }
@@ -46,7 +46,7 @@ fn list_strategies() -> List<Strategy> {
 
   // Rationing can lose to simply filling the fields, since an empty canal or a dry field loses no
   // water. Filling them even after the last fresh tide comes second.
-  for source in [Source.before_last_tide, :spare] {
+  for source in [Source.before_last_tide, :unbooked] {
     for round in Round.all {
       for order in Order.all {
         routine = Routine.fill(Filling { round, order, source })
@@ -285,7 +285,7 @@ fn booked(take bookings: Bookings, strategy: Strategy) -> Bookings {
 
   // Completing one of rule 8's routines never makes it worse.
   claim if strategy is :routine_in_turn(routine)
-      and routine is :daily_needs | :fill(Filling { source: :spare, .. }) {
+      and routine is :daily_needs | :fill(Filling { source: :unbooked, .. }) {
     if followed(followed(old bookings, :sensitive, routine), :others, routine) returns plain {
       is_no_worse(result, plain)
     }
@@ -320,7 +320,7 @@ fn completed(take bookings: Bookings, group: Group, routine: Routine) -> Booking
     :daily_needs => served_if_it_helps(bookings, group)
 
     // On every day, each field is already full or its pump has no more time or water.
-    :fill(filling) if filling.source is :spare => bookings
+    :fill(filling) if filling.source is :unbooked => bookings
     :fill(_) => served(bookings, group, :just_in_time)
   }
 }

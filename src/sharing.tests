@@ -47,7 +47,7 @@ test "minutes that a short sensitive field can't use go to another kind of field
 // Fills the fields as they're listed, then shares, and returns each one's minutes on each day.
 fn filled_and_shared(plots: [Plot], days: Size, setup: Setup = an_hour_a_day) -> List<List<Int>> {
   var bookings = Bookings.new(Setup { ..setup, plots }.cooperative(), river_of(salty(days)))
-  bookings.follow(:everyone, :fill(Filling { round: :day, order: :as_listed, source: :spare }))
+  bookings.follow(:everyone, :fill(Filling { round: :day, order: :as_listed, source: :unbooked }))
   bookings.share_spare_minutes()
   bookings.paddies.map(paddy => paddy.booked.map(liters => liters / 2000))
 }

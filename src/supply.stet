@@ -29,7 +29,7 @@ fn Hour.needed_before(self, canal: Canal, keep: Liters) -> Int {
 }
 
 // Returns the most that can be added to this hour's draw, if it's to end with `keep`.
-fn Hour.spare(self, canal: Canal, stored: Liters, keep: Liters) -> Int {
+fn Hour.unbooked(self, canal: Canal, stored: Liters, keep: Liters) -> Int {
   claim every more: Liters {
     (more <= result) == @can_give(canal, stored, @drawn + more, keep)
   }
@@ -69,11 +69,12 @@ pub fn Supply.new(cooperative: Cooperative, forecast: Forecast) -> Supply {
   Supply { canal, needed: List.filled(stored.size, 0), hours, stored, last_tide }
 }
 
-pub fn Supply.spare(self, hour: Size) -> Liters {
-  @hours[hour].spare(@canal, @stored[hour], @needed[hour + 1])
+// Returns the most that can be drawn in this hour, beside all that's booked then or later.
+pub fn Supply.unbooked(self, hour: Size) -> Liters {
+  @hours[hour].unbooked(@canal, @stored[hour], @needed[hour + 1])
 }
 
-// Returns the part of what's spare that the gate would otherwise turn away, within the hours
+// Returns the part of what's unbooked that the gate would otherwise turn away, within the hours
 // `first..end`. Drawing it takes no water that was stored before those hours, and leaves the canal
 // no lower after them, so it can't use up what a salty spell on either side will need.
 pub fn Supply.surplus(self, hour: Size, first: Size, end: Size) -> Liters {
@@ -85,13 +86,13 @@ pub fn Supply.surplus(self, hour: Size, first: Size, end: Size) -> Liters {
     unchanged_end = @hours[at].needed_before(@canal, unchanged_end)
   }
 
-  just_let_in = @hours[hour].spare(@canal, lowest_start, @needed[hour + 1])
-  soon_replaced = @hours[hour].spare(@canal, @stored[hour], unchanged_end)
+  just_let_in = @hours[hour].unbooked(@canal, lowest_start, @needed[hour + 1])
+  soon_replaced = @hours[hour].unbooked(@canal, @stored[hour], unchanged_end)
   min(just_let_in, soon_replaced)
 }
 
 pub fn Supply.draw(edit self, hour: Size, liters: Liters) {
-  require liters <= @spare(hour)
+  require liters <= @unbooked(hour)
 
   @hours[hour].drawn += liters
   @spread_change(hour)

@@ -1,16 +1,16 @@
 import ./samples { Setup, river_of }
 
-fn spares(supply: Supply) -> List<Int> {
-  List.filled_by(supply.hours.size, at => Int(supply.spare(at)))
+fn unbooked_by_hour(supply: Supply) -> List<Int> {
+  List.filled_by(supply.hours.size, at => Int(supply.unbooked(at)))
 }
 
 test "a booked draw holds its water back from earlier hours, but not across a tide" {
   river: List<(Int, Int)> = [(0, 0), (50, 0), (50, 0), (0, 0), (0, 0)]
   var supply = Supply.new(Setup { level_cm: 20 }.cooperative(), river_of(river))
-  expect spares(supply) == [20_000, 20_000, 50_000, 50_000, 50_000]
+  expect unbooked_by_hour(supply) == [20_000, 20_000, 50_000, 50_000, 50_000]
 
   supply.draw(4, 45_000)
-  expect spares(supply) == [20_000, 5000, 5000, 5000, 5000]
+  expect unbooked_by_hour(supply) == [20_000, 5000, 5000, 5000, 5000]
 }
 
 test "a surplus is only what one tide brings and another replaces" {
@@ -47,7 +47,7 @@ fn can_supply(river: [(Int, Int)], start: Int, hourly_loss: Int, draws: [Int]) -
   true
 }
 
-test "what's spare is just the most that a plain model could still supply" (
+test "what's unbooked is just the most that a plain model could still supply" (
   tides: [Tide; 9],
   start: Small,
   leaks: Bool,
@@ -59,14 +59,14 @@ test "what's spare is just the most that a plain model could still supply" (
   var supply = Supply.new(setup.cooperative(), river_of(river)), draws = List.filled(9, 0)
   for (choice, wanted) in requests {
     hour = Int(choice) % 9
-    spare = supply.spare(hour)
+    unbooked = supply.unbooked(hour)
     var tried = copy draws
-    tried[hour] += spare
+    tried[hour] += unbooked
     expect can_supply(river, start, hourly_loss, tried)
     tried[hour] += 1
     expect not can_supply(river, start, hourly_loss, tried)
 
-    supply.draw(hour, min(wanted, spare))
-    draws[hour] += min(wanted, spare)
+    supply.draw(hour, min(wanted, unbooked))
+    draws[hour] += min(wanted, unbooked)
   }
 }
