@@ -251,7 +251,7 @@ fn Bookings.hand_over(edit self, field: Size, day: Size, minutes: Size) {
 
   pump = @cooperative.pump_of_field[field]
   rate = @cooperative.rate_for(field)
-  neighbors = @members(:everyone).filter(at => @cooperative.pump_of_field[at] == pump)
+  neighbors = @cooperative.fields_on(pump)
   var left = minutes
   for giver in neighbors.sorted_by(at => @paddies[at].stage.is_sensitive) {
     left -= @paddies[giver].give_up(day, left, rate)
@@ -358,7 +358,7 @@ pub fn Bookings.lengthen_turns(edit self) {
     @liter_days_short(group) <= (old self).liter_days_short(group)
   }
 
-  in_order = @members(:everyone).sorted_by(at => not @paddies[at].stage.is_sensitive)
+  in_order = @members(:everyone)
   for day in 0..@forecast.days.size {
     for field in in_order {
       minutes = @paddies[field].booked[day] / @cooperative.rate_for(field)
@@ -561,7 +561,7 @@ fn Bookings.fill(edit self, members: [Size], day: Size, filling: Filling) {
 
   in_order = match filling.order {
     :neediest_first => @neediest_first(members, day)
-    :as_listed => members.sorted_by(at => not @paddies[at].stage.is_sensitive)
+    :as_listed => copy members
   }
 
   whole_day = @forecast.days[day]
@@ -689,19 +689,17 @@ fn Bookings.available(self, source: Source, hour: Size) -> Liters {
   }
 }
 
-// A field with no least depth is being drained, and isn't given water.
+// Returns the group's fields in the order that they're served. A field with no least depth is being
+// drained, and is left out.
 fn Bookings.members(self, group: Group) -> List<Size> {
   claim every at in result { at < @paddies.size and group.includes(@paddies[at].stage) }
   claim every at, field in @cooperative.fields {
     result.has(at) == (group.includes(field.stage) and field.min_depth > 0)
   }
 
-  var members = List<Size>()
-  for at, paddy in @paddies {
-    if group.includes(paddy.stage) and @cooperative.fields[at].min_depth > 0 { members.push(at) }
-  }
-
-  members
+  @cooperative.serving_order().filter(at => {
+    group.includes(@paddies[at].stage) and @cooperative.fields[at].min_depth > 0
+  })
 }
 
 // Sensitive fields come first, and then the driest. That goes by depth and not by liters, so that a

@@ -91,6 +91,20 @@ pub fn Cooperative.rate_for(self, field: Size) -> LitersPerMinute {
   @pumps[@pump_of_field[field]].rate
 }
 
+// Returns all the fields, with the sensitive ones first, and otherwise as they're listed.
+pub fn Cooperative.serving_order(self) -> List<Size> {
+  claim every field in result { field < @fields.size }
+  claim every field in 0..@fields.size { result.count(each => each == field) == 1 }
+
+  fields = List.filled_by(@fields.size, field => Size(field))
+  fields.sorted_by(field => not @fields[field].stage.is_sensitive)
+}
+
+// Returns the fields that this pump serves, as they're listed.
+pub fn Cooperative.fields_on(self, pump: Size) -> List<Size> {
+  List.filled_by(@fields.size, field => Size(field)).filter(field => @pump_of_field[field] == pump)
+}
+
 pub fn Cooperative.has_limits(self) -> Bool { @pumps.any(pump => pump.limits is not none) }
 
 pub fn Cooperative.without_limits(self) -> Cooperative {

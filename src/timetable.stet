@@ -15,7 +15,7 @@ pub fn timetable(bookings: Bookings) -> List<Turn> {
   }
 
   cooperative = bookings.cooperative
-  in_order = sensitive_first(cooperative)
+  in_order = cooperative.serving_order()
   var turns = List<Turn>()
   for today in 0..bookings.forecast.days.size {
     invariant every field, paddy in bookings.paddies {
@@ -36,13 +36,6 @@ pub fn timetable(bookings: Bookings) -> List<Turn> {
 
   turns.sort_by(turn => (turn.start, cooperative.pump_of_field[turn.field]))
   turns
-}
-
-fn sensitive_first(cooperative: Cooperative) -> List<Size> {
-  claim every field in 0..cooperative.fields.size { result.count(each => each == field) == 1 }
-
-  fields = List.filled_by(cooperative.fields.size, field => Size(field))
-  fields.sorted_by(field => not cooperative.fields[field].stage.is_sensitive)
 }
 
 fn turns_on(bookings: Bookings, today: Size, in_order: [Size]) -> List<Turn> {
