@@ -1,11 +1,10 @@
 // Books pump time and canal water for the fields. No booking displaces another, so the fields that
 // book first can't be harmed by those that come later.
-import ./allowance { Allowance, MinutesInHour }
 import ./cooperative { Cooperative }
 import ./field { Stage }
-import ./forecast { Day, Forecast }
+import ./forecast { Forecast }
 import ./paddy { Paddy }
-import ./supply { Supply }
+import ./pump_ledger { PumpLedger, Source, Window }
 import ./turns { flow_to }
 import ./units { Liters }
 
@@ -16,10 +15,6 @@ pub table Group.includes(self, stage: Stage) -> Bool {
   :others    | _ => not stage.is_sensitive
   :everyone  | _ => true
 }
-
-// Whether a booking may take any water that no other booking needs, only such water while a fresh
-// tide is still to come, or only what the gate would turn away.
-pub type Source = unbooked | before_last_tide | surplus
 
 // The ways to serve a group. Pumping a tide's surplus early saves the canal's water for a salty
 // spell, but takes pump time that another field may need then, so none of these is always the best.
@@ -47,19 +42,13 @@ pub type Order = neediest_first | as_listed
 
 const with_surplus = Filling { round: :day, order: :neediest_first, source: :surplus }
 
-// A field books its water by the day, and its pump's minutes by the hour. Which of those minutes go
-// to which field is left to the timetable.
+// A field books its water by the day, in its paddy, and its pump's minutes by the hour, in the
+// ledger.
 pub type Bookings {
   pub readonly cooperative: Cooperative,
   pub readonly forecast: Forecast,
   pub readonly paddies: List<Paddy>,
-  pub readonly allowances: Frozen<List<Allowance>>,
-  pub readonly pump_minutes: List<List<MinutesInHour>>,
-  sensitive_minutes: List<List<MinutesInHour>>,  // The sensitive fields' part of `pump_minutes`.
-  supply: Supply,
-
-  // The days on which a pump was found to have no more time or water, to save asking again.
-  spent: Set<(Size, Size, Source)> = Set(),
+  pub readonly ledger: PumpLedger,
 }
   claim @paddies.size == @cooperative.fields.size
     and every field, paddy in @paddies { paddy.is_for(@cooperative.fields[field], @forecast) }
@@ -73,15 +62,11 @@ pub spec fn are_whole_minutes(booked: [Liters], rate: Int) -> Bool {
 }
 
 pub fn Bookings.new(cooperative: Cooperative, forecast: Forecast) -> Bookings {
-  pumps = cooperative.pumps.size
   Bookings {
     cooperative,
     forecast,
     paddies: cooperative.fields.map(field => Paddy.new(field, forecast)),
-    allowances: Frozen.of(cooperative.pumps.map(pump => Allowance.of(pump, forecast))),
-    pump_minutes: List.filled(pumps, List.filled(forecast.readings.size, 0)),
-    sensitive_minutes: List.filled(pumps, List.filled(forecast.readings.size, 0)),
-    supply: Supply.new(cooperative, forecast),
+    ledger: PumpLedger.new(cooperative, forecast),
   }
 }
 
@@ -97,13 +82,8 @@ pub spec fn Bookings.is_sensitive_part_of(self, whole: Bookings) -> Bool {
 pub fn Bookings.only_sensitive(self) -> Bookings {
   var kept = Bookings.new(@cooperative, @forecast)
   for field in @members(:sensitive) { kept.paddies[field] = @paddies[field] }
-  for pump, by_hour in @sensitive_minutes {
-    for hour, minutes in by_hour {
-      kept.supply.draw(hour, minutes * @cooperative.pumps[pump].rate)
-    }
-  }
-
-  Bookings { ..kept, pump_minutes: @sensitive_minutes, sensitive_minutes: @sensitive_minutes }
+  kept.ledger.book_sensitive_as_in(@ledger)
+  kept
 }
 
 // These bookings are for a file with only the sensitive fields of `whole`. Returns them with its
@@ -182,14 +162,8 @@ pub fn Bookings.serve_singly(edit self, group: Group) {
 fn Bookings.could_give_more(self, field: Size) -> Bool {
   first = @paddies[field].first_day_with_room(@cooperative.rate_for(field))
   any day in first..@forecast.days.size {
-    @could_run_longer(@cooperative.pump_of_field[field], day)
+    @ledger.could_run_longer(@cooperative.pump_of_field[field], day)
   }
-}
-
-// Whether any pump's limits take time from it in this forecast.
-fn Bookings.is_time_limited(self) -> Bool {
-  @cooperative.pumps.any(pump => pump.daily_limit() is some(limit) and limit < 1440)
-    or @allowances.value.any(allowance => allowance.has_gaps())
 }
 
 // Fills the fields with the surplus that's left, in case the forecast is wrong or a salty spell
@@ -260,15 +234,11 @@ fn Bookings.hand_over(edit self, field: Size, day: Size, minutes: Size) {
   if left > 0 { panic("a field is only offered minutes that are spare") }
   @paddies[field].add(day, minutes * rate)
 
-  // As in the timetable, the sensitive fields' minutes are the day's first.
-  var sensitive = neighbors.sum(at => {
+  sensitive = neighbors.sum(at => {
     if @paddies[at].stage.is_sensitive { @paddies[at].booked[day] / rate } else { 0 }
   })
 
-  for hour in @forecast.days[day].first..@forecast.days[day].end {
-    @sensitive_minutes[pump][hour] = min(sensitive, @pump_minutes[pump][hour])
-    sensitive -= @sensitive_minutes[pump][hour]
-  }
+  @ledger.divide(pump, day, sensitive)
 }
 
 // Whether another kind of field has a minute that would leave a sensitive one less short.
@@ -276,9 +246,9 @@ pub fn Bookings.withholds_from_sensitive(self) -> Bool {
   for field in @members(:sensitive) {
     if @paddies[field].total_shortfall() == 0 { continue }
     pump = @cooperative.pump_of_field[field]
-    for at, day in @forecast.days {
-      if minutes_on(@pump_minutes[pump], day) > minutes_on(@sensitive_minutes[pump], day)
-          and @paddies[field].minutes_that_help(at, 1, @cooperative.rate_for(field)) > 0 {
+    for day in 0..@forecast.days.size {
+      if @ledger.other_minutes(pump, day) > 0
+          and @paddies[field].minutes_that_help(day, 1, @cooperative.rate_for(field)) > 0 {
         return true
       }
     }
@@ -296,8 +266,8 @@ pub fn Bookings.start_early(edit self) {
     @liter_days_short(group) == (old self).liter_days_short(group)
   }
 
-  for day in copy @forecast.days {
-    if not any pump in 0..@pump_minutes.size { @waits_on(pump, day) } { continue }
+  for day in 0..@forecast.days.size {
+    if not any pump in 0..@cooperative.pumps.size { @ledger.waits_on(pump, day) } { continue }
 
     // Pumping before a tide can let more in. Giving that out now could break rule 6, since the
     // other fields have already booked. So where a short field could use it, the day is left as it
@@ -308,46 +278,23 @@ pub fn Bookings.start_early(edit self) {
 }
 
 // Returns whether any pumping moved. The pumps that serve a sensitive field on this day go first.
-fn Bookings.bring_forward(edit self, day: Day) -> Bool {
+fn Bookings.bring_forward(edit self, day: Size) -> Bool {
   claim @paddies == old @paddies
 
   pumps = List
-    .filled_by(@pump_minutes.size, pump => Size(pump))
-    .sorted_by(pump => minutes_on(@sensitive_minutes[pump], day) == 0)
+    .filled_by(@cooperative.pumps.size, pump => Size(pump))
+    .sorted_by(pump => @ledger.sensitive_minutes(pump, day) == 0)
   var has_moved = false
   loop {
     // One pump's move can let in water that another was waiting for.
     var moves = 0
     for pump in pumps {
-      if @waits_on(pump, day) and @book_again(pump, day) { moves += 1 }
+      if @ledger.waits_on(pump, day) and @ledger.move_up(pump, day) { moves += 1 }
     }
 
     if moves == 0 { return has_moved }
     has_moved = true
-    @spent.clear()
   }
-}
-
-// Books the pump's minutes on this day afresh, from any unbooked water. Returns whether they moved.
-fn Bookings.book_again(edit self, pump: Size, day: Day) -> Bool {
-  claim @paddies == old @paddies
-
-  before = copy @pump_minutes[pump][day.first..day.end]
-  sensitive = minutes_on(@sensitive_minutes[pump], day)
-  others = minutes_on(@pump_minutes[pump], day) - sensitive
-  for hour in day.first..day.end {
-    @supply.cancel(hour, @pump_minutes[pump][hour] * @cooperative.pumps[pump].rate)
-    @pump_minutes[pump][hour] = 0
-    @sensitive_minutes[pump][hour] = 0
-  }
-
-  for (minutes, is_sensitive) in [(sensitive, true), (others, false)] {
-    if @book_pump(pump, day, minutes, :unbooked, is_sensitive) < minutes {
-      panic("drawing water sooner never leaves the canal with less afterward")
-    }
-  }
-
-  @pump_minutes[pump][day.first..day.end] != before
 }
 
 // Lengthens each turn that's shorter than its pump's `min_turn`, in the timetable's order.
@@ -366,8 +313,6 @@ pub fn Bookings.lengthen_turns(edit self) {
       if 0 < minutes < min_turn { @lengthen(field, day, min_turn - minutes) }
     }
   }
-
-  @spent.clear()
 }
 
 // Gives the field the most of the wanted minutes that leave it no shorter, that it has room for on
@@ -393,8 +338,12 @@ fn Bookings.lengthen(edit self, field: Size, day: Size, wanted: Size) {
       (longer.booked[at] - @paddies[field].booked[at]) / rate
     })
 
-    found =
-      @move_minutes(@cooperative.pump_of_field[field], day, changes, longer.stage.is_sensitive)
+    found = @ledger.move_minutes(
+      @cooperative.pump_of_field[field],
+      day,
+      changes,
+      longer.stage.is_sensitive,
+    )
     if found == extra {
       @paddies[field] = longer
       return
@@ -404,127 +353,24 @@ fn Bookings.lengthen(edit self, field: Size, day: Size, wanted: Size) {
   }
 }
 
-// `changes` has the minutes that the pump is to gain on this day, and to lose on each later one.
-// Returns how many it can gain, and changes nothing unless that's all of them.
-fn Bookings.move_minutes(
-  edit self,
-  pump: Size,
-  day: Size,
-  changes: [Int],
-  is_sensitive: Bool,
-) -> Int {
-  claim @paddies == old @paddies
-
-  before = copy @pump_minutes[pump]
-  sensitive_before = copy @sensitive_minutes[pump]
-  for at, change in changes {
-    if change < 0 { @release(pump, @forecast.days[at], -change, is_sensitive) }
-  }
-
-  found = @book_pump(pump, @forecast.days[day], changes[day], :unbooked, is_sensitive)
-  if found < changes[day] {
-    @restore(pump, before, sensitive_before)
-    return found
-  }
-
-  // The pump's other turns move up to close the gaps.
-  for at, change in changes {
-    if change < 0 { _ = @book_again(pump, @forecast.days[at]) }
-  }
-
-  found
-}
-
-// Gives up the first of this day's minutes that the pump has for sensitive fields, or for the
-// others.
-fn Bookings.release(edit self, pump: Size, day: Day, minutes: Int, is_sensitive: Bool) {
-  var left = minutes
-  for hour in day.first..day.end {
-    sensitive = @sensitive_minutes[pump][hour]
-    released =
-      min(left, if is_sensitive { sensitive } else { @pump_minutes[pump][hour] - sensitive })
-    @supply.cancel(hour, released * @cooperative.pumps[pump].rate)
-    @pump_minutes[pump][hour] -= released
-    if is_sensitive { @sensitive_minutes[pump][hour] -= released }
-    left -= released
-  }
-}
-
-// Books the pump as it was before. What it has gained goes first, to free the water for the rest.
-fn Bookings.restore(
-  edit self,
-  pump: Size,
-  take before: List<MinutesInHour>,
-  take sensitive_before: List<MinutesInHour>,
-) {
-  rate = @cooperative.pumps[pump].rate
-  for hour, minutes in @pump_minutes[pump] {
-    if minutes > before[hour] { @supply.cancel(hour, (minutes - before[hour]) * rate) }
-  }
-
-  for hour, minutes in @pump_minutes[pump] {
-    if minutes < before[hour] { @supply.draw(hour, (before[hour] - minutes) * rate) }
-  }
-
-  @pump_minutes[pump] = before
-  @sensitive_minutes[pump] = sensitive_before
-}
-
 // Whether a field ends a day short, though its pump stood idle beside unbooked water. With limited
 // time, a field lives on what it stored, so the days before count too.
 fn Bookings.leaves_water_unused(self) -> Bool {
-  looks_back = @is_time_limited()
+  looks_back = @ledger.is_time_limited()
   for field, paddy in @paddies {
     pump = @cooperative.pump_of_field[field]
     for day in 0..@forecast.days.size {
-      if paddy.shortfall(day) > 0 and @could_run_longer(pump, day) { return true }
+      if paddy.shortfall(day) > 0 and @ledger.could_run_longer(pump, day) { return true }
     }
 
     if looks_back
         and paddy.days_to_store(@cooperative.rate_for(field))
-          .any(day => @could_run_longer(pump, day)) {
+          .any(day => @ledger.could_run_longer(pump, day)) {
       return true
     }
   }
 
   false
-}
-
-// Whether the pump has the time and the water for a minute more on this day.
-fn Bookings.could_run_longer(self, pump: Size, day: Size) -> Bool {
-  if @minutes_left(pump, day) == 0 { return false }
-  rate = @cooperative.pumps[pump].rate
-  for hour in @forecast.days[day].first..@forecast.days[day].end {
-    if @free_minutes(pump, hour) > 0 and @supply.unbooked(hour) >= rate { return true }
-  }
-
-  false
-}
-
-fn minutes_on(by_hour: [MinutesInHour], day: Day) -> Int {
-  by_hour[day.first..day.end].sum(minutes => Int(minutes))
-}
-
-// Whether the pump runs on this day after an hour in which it had time free.
-fn Bookings.waits_on(self, pump: Size, day: Day) -> Bool {
-  for hour in day.first..day.end {
-    if @free_minutes(pump, hour) > 0 {
-      return @pump_minutes[pump][hour + 1..day.end].any(minutes => minutes > 0)
-    }
-  }
-
-  false
-}
-
-// Returns how many of the minutes that the pump may run in this hour aren't booked yet.
-fn Bookings.free_minutes(self, pump: Size, hour: Size) -> Int {
-  @allowances.value[pump].minutes_in(hour) - @pump_minutes[pump][hour]
-}
-
-// Returns how much of this day's limit isn't booked yet, or none if the pump has no daily limit.
-fn Bookings.minutes_left(self, pump: Size, day: Size) -> Int? {
-  limit = try @cooperative.pumps[pump].daily_limit()
-  limit - minutes_on(@pump_minutes[pump], @forecast.days[day])
 }
 
 // Adds up, over all the days, how many liters the group's fields are below their least depths.
@@ -567,11 +413,11 @@ fn Bookings.fill(edit self, members: [Size], day: Size, filling: Filling) {
   whole_day = @forecast.days[day]
   var rooms = in_order.map(field => Int(@paddies[field].room(day)))
   for first in whole_day.first..whole_day.end by filling.round.hours {
-    hours = Day { ..whole_day, first, end: min(first + filling.round.hours, whole_day.end) }
+    window = Window { day, first, end: min(first + filling.round.hours, whole_day.end) }
     for at, field in in_order {
       rate = @cooperative.rate_for(field)
       if rooms[at] >= rate {
-        rooms[at] -= rate * @book_minutes(field, hours, rooms[at] / rate, filling.source)
+        rooms[at] -= rate * @book_minutes(field, window, rooms[at] / rate, filling.source)
       }
     }
   }
@@ -624,69 +470,30 @@ fn Bookings.meet_needs_early(edit self, members: [Size], day: Size) {
 fn Bookings.book(edit self, field: Size, day: Size, liters: Int, source: Source) -> Bool {
   claim changes_only([field], old @paddies, @paddies)
 
-  if @spent.has((@cooperative.pump_of_field[field], day, source)) { return false }
+  if @ledger.is_spent(@cooperative.pump_of_field[field], day, source) { return false }
 
   rate = @cooperative.rate_for(field)
   wanted = min(liters.ceil_div(rate), @paddies[field].room(day) / rate)
-  @book_minutes(field, @forecast.days[day], wanted, source) == wanted
+  @book_minutes(field, Window.whole_day(@forecast, day), wanted, source) == wanted
 }
 
-// Books the first free minutes in these hours of a day, and returns how many it found.
-fn Bookings.book_minutes(edit self, field: Size, hours: Day, wanted: Int, source: Source) -> Int {
+// Books the first free minutes in the window, and returns how many it found.
+fn Bookings.book_minutes(
+  edit self,
+  field: Size,
+  window: Window,
+  wanted: Int,
+  source: Source,
+) -> Int {
   claim changes_only([field], old @paddies, @paddies)
 
   pump = @cooperative.pump_of_field[field]
-  day = @forecast.day_of(hours.first)
-  if @spent.has((pump, day, source)) { return 0 }
-
-  booked = @book_pump(pump, hours, wanted, source, @paddies[field].stage.is_sensitive)
+  booked = @ledger.book(pump, window, wanted, source, @paddies[field].stage.is_sensitive)
   if booked > 0 {
-    @paddies[field].add(day, booked * @cooperative.rate_for(field))
-  }
-
-  if booked < wanted and hours == @forecast.days[day] { @spent.add((pump, day, source)) }
-  booked
-}
-
-// Books just the pump's time and the canal's water for those minutes.
-fn Bookings.book_pump(
-  edit self,
-  pump: Size,
-  hours: Day,
-  wanted: Int,
-  source: Source,
-  is_sensitive: Bool,
-) -> Int {
-  rate = @cooperative.pumps[pump].rate
-  most = min(wanted, @minutes_left(pump, @forecast.day_of(hours.first)) else wanted)
-  var booked = 0
-  for hour in hours.first..hours.end {
-    if booked == most { break }
-    free = @free_minutes(pump, hour)
-    if free == 0 { continue }
-    minutes = min(min(most - booked, free), @available(source, hour) / rate)
-    if minutes == 0 { continue }
-    @supply.draw(hour, minutes * rate)
-    @pump_minutes[pump][hour] += minutes
-    if is_sensitive { @sensitive_minutes[pump][hour] += minutes }
-    booked += minutes
+    @paddies[field].add(window.day, booked * @cooperative.rate_for(field))
   }
 
   booked
-}
-
-fn Bookings.available(self, source: Source, hour: Size) -> Liters {
-  match source {
-    :unbooked => @supply.unbooked(hour)
-    :before_last_tide => if hour < @supply.last_tide { @supply.unbooked(hour) } else { 0 }
-
-    // Parts of the delta have just one high tide a day, so this looks a whole day to each side.
-    :surplus => {
-      days = @forecast.days
-      today = @forecast.day_of(hour)
-      @supply.surplus(hour, days[max(today - 1, 0)].first, days[min(today + 1, days.size - 1)].end)
-    }
-  }
 }
 
 // Returns the group's fields in the order that they're served. A field with no least depth is being

@@ -1,10 +1,11 @@
 // Decides the order in which the fields book their water, and picks the best outcome.
 import parallel
-import ./bookings { Approach, Bookings, Filling, Group, Order, Round, Routine, Source }
+import ./bookings { Approach, Bookings, Filling, Group, Order, Round, Routine }
 import ./cooperative { Cooperative }
 import ./forecast { Forecast }
 import ./paddy { matches_account }
 import ./plan { Plan }
+import ./pump_ledger { Source }
 import ./timetable { timetable }
 
 // A way to book all the fields' water. In turn, the sensitive fields book the whole forecast before

@@ -55,8 +55,9 @@ fn turns_on(bookings: Bookings, today: Size, in_order: [Size]) -> List<Turn> {
   cooperative = bookings.cooperative
   day = bookings.forecast.days[today]
   var turns = List<Turn>()
-  var spells = List.filled_by(bookings.pump_minutes.size, pump => {
-    running_spells(bookings.pump_minutes[pump], bookings.allowances.value[pump], day)
+  var spells = List.filled_by(cooperative.pumps.size, pump => {
+    minutes = bookings.ledger.minutes_by_hour(pump, today)
+    running_spells(minutes, bookings.ledger.allowances.value[pump], day)
   })
 
   for at, field in in_order {
@@ -114,18 +115,20 @@ spec fn are_within(day: Day, spells: Deque<Spell>) -> Bool {
   every spell in spells.items() { is_within(day, spell.start, spell.end) }
 }
 
-// Each hour's minutes are the first that are allowed. But a start is put off where the pump can
-// then run on into the next hour, which saves stopping it.
+// `minutes` has an item for each of the day's hours. An hour's minutes are the first that are
+// allowed, but a start is put off where the pump can then run on into the next hour, which saves
+// stopping it.
 fn running_spells(minutes: [MinutesInHour], allowance: Allowance, day: Day) -> Deque<Spell> {
   claim are_within(day, result)
 
   var spells = Deque<Spell>()
   for hour in day.first..day.end {
-    if minutes[hour] == 0 { continue }
+    at = hour - day.first
+    if minutes[at] == 0 { continue }
     end = 60 * (hour + 1)
     runs_on =
-      hour + 1 < day.end and minutes[hour + 1] > 0 and allowance.has(end - 1) and allowance.has(end)
-    var left = minutes[hour], delay = if runs_on { allowance.minutes_in(hour) - left } else { 0 }
+      hour + 1 < day.end and minutes[at + 1] > 0 and allowance.has(end - 1) and allowance.has(end)
+    var left = minutes[at], delay = if runs_on { allowance.minutes_in(hour) - left } else { 0 }
     for minute in 60 * hour..end {
       if left == 0 { break }
       if not allowance.has(minute) { continue }
