@@ -1,5 +1,4 @@
-// Books pump time and canal water for the fields. No booking displaces another, so the fields that
-// book first can't be harmed by those that come later.
+// The pump time and canal water that are booked for the fields.
 import ./cooperative { Cooperative }
 import ./field { Stage }
 import ./forecast { Forecast }
@@ -15,32 +14,6 @@ pub table Group.includes(self, stage: Stage) -> Bool {
   :others    | _ => not stage.is_sensitive
   :everyone  | _ => true
 }
-
-// The ways to serve a group. Pumping a tide's surplus early saves the canal's water for a salty
-// spell, but takes pump time that another field may need then, so none of these is always the best.
-// Pumping stored water early lowers the canal for a weak tide, but that may not replace it all.
-pub table Approach | prefers_surplus: Bool | pumps_early: Bool | fills_daily: Bool {
-  keep_full        | true                  | false             | true
-  store_ahead      | true                  | false             | false
-  just_in_time     | false                 | false             | false
-  make_room        | false                 | true              | false
-}
-
-// A way to serve a group a day at a time, without going back to pump on an earlier day.
-pub type Routine = daily_needs | fill(Filling)
-
-// A way to simply fill the fields, whatever they'll need. They take their water in rounds, of a day
-// or of an hour, with sensitive fields first.
-pub data Filling { round: Round, order: Order, source: Source }
-
-pub table Round | hours: Size {
-  day           | 24
-  hour          | 1
-}
-
-pub type Order = neediest_first | as_listed
-
-const with_surplus = Filling { round: :day, order: :neediest_first, source: :surplus }
 
 // A field books its water by the day, in its paddy, and its pump's minutes by the hour, in the
 // ledger.
@@ -108,72 +81,6 @@ pub fn Bookings.within(self, take whole: Cooperative) -> Bookings {
   }
 
   Bookings { ..self, cooperative: whole, paddies }
-}
-
-// Keeps the group's fields at their least depth for as long as the water lasts.
-pub fn Bookings.serve(edit self, group: Group, approach: Approach) {
-  claim leaves_none_shorter(old @paddies, @paddies)
-  claim every at, paddy in old @paddies { group.includes(paddy.stage) or @paddies[at] == paddy }
-  claim if group is :others {
-    @liter_days_short(:sensitive) == (old self).liter_days_short(:sensitive)
-  }
-
-  members = @members(group)
-  for day in 0..@forecast.days.size {
-    if approach.prefers_surplus { @meet_needs(members, day, :surplus) }
-    if approach.pumps_early { @meet_needs_early(members, day) }
-    @meet_needs(members, day, :unbooked)
-    if approach.fills_daily { @fill(members, day, with_surplus) }
-  }
-}
-
-pub fn Bookings.follow(edit self, group: Group, routine: Routine) {
-  claim leaves_none_shorter(old @paddies, @paddies)
-  claim every at, paddy in old @paddies { group.includes(paddy.stage) or @paddies[at] == paddy }
-  claim if group is :others {
-    @liter_days_short(:sensitive) == (old self).liter_days_short(:sensitive)
-  }
-
-  members = @members(group)
-  for day in 0..@forecast.days.size {
-    match routine {
-      :daily_needs => @meet_daily_needs(members, day)
-      :fill(filling) => @fill(members, day, filling)
-    }
-  }
-}
-
-// Meets what needs it can for one field at a time, and keeps the bookings only where they leave
-// that field less short.
-pub fn Bookings.serve_singly(edit self, group: Group) {
-  claim leaves_none_shorter(old @paddies, @paddies)
-  claim every at, paddy in old @paddies { group.includes(paddy.stage) or @paddies[at] == paddy }
-
-  for field in @members(group) {
-    before = @paddies[field].total_shortfall()
-    if before == 0 or not @could_give_more(field) { continue }  // This only saves the copy.
-    var tried = copy self
-    for day in 0..@forecast.days.size { tried.meet_need(field, day, :unbooked) }
-    if tried.paddies[field].total_shortfall() < before { self = tried }
-  }
-}
-
-// Whether there's a day on which the field has room for a minute more, and its pump could run it.
-fn Bookings.could_give_more(self, field: Size) -> Bool {
-  first = @paddies[field].first_day_with_room(@cooperative.rate_for(field))
-  any day in first..@forecast.days.size {
-    @ledger.could_run_longer(@cooperative.pump_of_field[field], day)
-  }
-}
-
-// Fills the fields with the surplus that's left, in case the forecast is wrong or a salty spell
-// follows it. It's the last booking, since a field that's booked full has no room on earlier days.
-pub fn Bookings.top_up(edit self) {
-  claim every group: Group {
-    @liter_days_short(group) <= (old self).liter_days_short(group)
-  }
-
-  @follow(:everyone, :fill(with_surplus))
 }
 
 // Gives the minutes that a field can spare to the others on its pump that are short. Each pump runs
@@ -390,95 +297,20 @@ spec fn liter_days_short_in(paddies: [Paddy], group: Group) -> Int {
   paddies.sum(paddy => if group.includes(paddy.stage) { paddy.liter_days_short() } else { 0 })
 }
 
-spec fn leaves_none_shorter(before: [Paddy], after: [Paddy]) -> Bool {
+pub spec fn leaves_none_shorter(before: [Paddy], after: [Paddy]) -> Bool {
   after.size == before.size and every at, paddy in before {
     after[at].stage == paddy.stage and after[at].liter_days_short() <= paddy.liter_days_short()
   }
 }
 
 // Whether `before` and `after` differ only in these fields' water, and only for the better.
-spec fn changes_only(fields: [Size], before: [Paddy], after: [Paddy]) -> Bool {
+pub spec fn changes_only(fields: [Size], before: [Paddy], after: [Paddy]) -> Bool {
   leaves_none_shorter(before, after)
     and every at, paddy in before { fields.has(at) or after[at] == paddy }
 }
 
-fn Bookings.fill(edit self, members: [Size], day: Size, filling: Filling) {
-  claim changes_only(members, old @paddies, @paddies)
-
-  in_order = match filling.order {
-    :neediest_first => @neediest_first(members, day)
-    :as_listed => copy members
-  }
-
-  whole_day = @forecast.days[day]
-  var rooms = in_order.map(field => Int(@paddies[field].room(day)))
-  for first in whole_day.first..whole_day.end by filling.round.hours {
-    window = Window { day, first, end: min(first + filling.round.hours, whole_day.end) }
-    for at, field in in_order {
-      rate = @cooperative.rate_for(field)
-      if rooms[at] >= rate {
-        rooms[at] -= rate * @book_minutes(field, window, rooms[at] / rate, filling.source)
-      }
-    }
-  }
-}
-
-fn Bookings.meet_daily_needs(edit self, members: [Size], day: Size) {
-  claim changes_only(members, old @paddies, @paddies)
-
-  for field in @neediest_first(members, day) {
-    if @paddies[field].shortfall(day) > 0 {
-      _ = @book(field, day, @paddies[field].lack(day), :unbooked)
-    }
-  }
-}
-
-fn Bookings.meet_needs(edit self, members: [Size], day: Size, source: Source) {
-  claim changes_only(members, old @paddies, @paddies)
-
-  for field in @neediest_first(members, day) { @meet_need(field, day, source) }
-}
-
-// What can't be pumped on the day itself is pumped earlier, and waits in the field.
-fn Bookings.meet_need(edit self, field: Size, day: Size, source: Source) {
-  claim changes_only([field], old @paddies, @paddies)
-
-  for earlier in reverse 0..day + 1 {
-    if @paddies[field].shortfall(day) == 0 { return }
-
-    // If the pump wasn't the limit, the need is met or the field is full, and earlier days can't
-    // help.
-    if @book(field, earlier, @paddies[field].lack(day), source) { return }
-  }
-}
-
-// Pumps what the fields will need on this day as early as they have room for it. That keeps the
-// canal low for the tides, and gives no field water that it won't use.
-fn Bookings.meet_needs_early(edit self, members: [Size], day: Size) {
-  claim changes_only(members, old @paddies, @paddies)
-
-  for field in @neediest_first(members, day) {
-    for earlier in @paddies[field].first_day_with_room(@cooperative.rate_for(field))..day + 1 {
-      if @paddies[field].shortfall(day) == 0 { break }
-      _ = @book(field, earlier, @paddies[field].lack(day), :before_last_tide)
-    }
-  }
-}
-
-// Books the day's first free minutes, for this many liters or as many as the field has room for.
-// Returns false if the pump runs out of time or water first.
-fn Bookings.book(edit self, field: Size, day: Size, liters: Int, source: Source) -> Bool {
-  claim changes_only([field], old @paddies, @paddies)
-
-  if @ledger.is_spent(@cooperative.pump_of_field[field], day, source) { return false }
-
-  rate = @cooperative.rate_for(field)
-  wanted = min(liters.ceil_div(rate), @paddies[field].room(day) / rate)
-  @book_minutes(field, Window.whole_day(@forecast, day), wanted, source) == wanted
-}
-
 // Books the first free minutes in the window, and returns how many it found.
-fn Bookings.book_minutes(
+pub fn Bookings.book_minutes(
   edit self,
   field: Size,
   window: Window,
@@ -498,7 +330,7 @@ fn Bookings.book_minutes(
 
 // Returns the group's fields in the order that they're served. A field with no least depth is being
 // drained, and is left out.
-fn Bookings.members(self, group: Group) -> List<Size> {
+pub fn Bookings.members(self, group: Group) -> List<Size> {
   claim every at in result { at < @paddies.size and group.includes(@paddies[at].stage) }
   claim every at, field in @cooperative.fields {
     result.has(at) == (group.includes(field.stage) and field.min_depth > 0)
@@ -511,7 +343,7 @@ fn Bookings.members(self, group: Group) -> List<Size> {
 
 // Sensitive fields come first, and then the driest. That goes by depth and not by liters, so that a
 // large field doesn't always come before a small one.
-fn Bookings.neediest_first(self, members: [Size], day: Size) -> List<Size> {
+pub fn Bookings.neediest_first(self, members: [Size], day: Size) -> List<Size> {
   claim every at in result { members.has(at) }
 
   members.sorted_by(at => {

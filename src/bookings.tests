@@ -1,3 +1,4 @@
+import ./rationing { Approach, serve }
 import ./samples { river_of }
 import ./seasons { Season }
 
@@ -10,7 +11,7 @@ test "on any amount of water, a turn gets the most extra minutes that it could b
   season = drawn.with_and_without_limits()
   forecast = river_of(season.river(), season.first_hour, season.first_day())
   var planned = Bookings.new(season.setup().cooperative(), forecast)
-  planned.serve(:everyone, approach)
+  serve(edit planned, :everyone, approach)
   for field, paddy in planned.paddies {
     day = paddy.booked.find_where(liters => liters > 0) else continue
     var most = 0

@@ -1,11 +1,12 @@
 // Decides the order in which the fields book their water, and picks the best outcome.
 import parallel
-import ./bookings { Approach, Bookings, Filling, Group, Order, Round, Routine }
+import ./bookings { Bookings, Group }
 import ./cooperative { Cooperative }
 import ./forecast { Forecast }
 import ./paddy { matches_account }
 import ./plan { Plan }
 import ./pump_ledger { Source }
+import ./rationing { Approach, Filling, Order, Round, Routine, follow, serve, serve_singly, top_up }
 import ./timetable { timetable }
 
 // A way to book all the fields' water. In turn, the sensitive fields book the whole forecast before
@@ -159,7 +160,7 @@ fn finished(take bookings: Bookings) -> Bookings {
   claim result.has_files_of(old bookings) and is_no_worse(result, old bookings)
 
   loop {
-    bookings.top_up()
+    top_up(edit bookings)
     bookings.share_spare_minutes()
 
     // Sharing can leave a sensitive field with room for the others' minutes, or wet enough to gain
@@ -342,24 +343,24 @@ fn served_if_it_helps(take bookings: Bookings, group: Group) -> Bookings {
   // Such a field is the driest, so it may have taken all the time that would have helped another.
   if ahead.paddies == bookings.paddies { return bookings }
   var singly = copy bookings
-  singly.serve_singly(group)
+  serve_singly(edit singly, group)
   if singly.shortfall(group) >= bookings.shortfall(group) { return bookings }
 
   // No pump may stand idle on a day that its field is short, even if that field dries out.
   prove singly.liter_days_short(group) < bookings.liter_days_short(group)
   spec before = singly
-  singly.follow(group, :daily_needs)
+  follow(edit singly, group, :daily_needs)
   prove singly.liter_days_short(group) <= before.liter_days_short(group)
   singly
 }
 
 fn served(take bookings: Bookings, group: Group, approach: Approach) -> Bookings {
-  bookings.serve(group, approach)
+  serve(edit bookings, group, approach)
   bookings
 }
 
 fn followed(take bookings: Bookings, group: Group, routine: Routine) -> Bookings {
-  bookings.follow(group, routine)
+  follow(edit bookings, group, routine)
   bookings
 }
 

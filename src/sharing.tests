@@ -1,6 +1,7 @@
 // Checks that the minutes which one field can spare go to another that's short.
-import ./bookings { Bookings, Filling }
+import ./bookings { Bookings }
 import ./plan { Plan }
+import ./rationing { Filling, follow }
 import ./replay { liters_by_day, shortfalls_with, turns_in, would_gain }
 import ./samples { Plot, Setup, fresh, river_of, salty }
 import ./seasons { Season }
@@ -47,7 +48,8 @@ test "minutes that a short sensitive field can't use go to another kind of field
 // Fills the fields as they're listed, then shares, and returns each one's minutes on each day.
 fn filled_and_shared(plots: [Plot], days: Size, setup: Setup = an_hour_a_day) -> List<List<Int>> {
   var bookings = Bookings.new(Setup { ..setup, plots }.cooperative(), river_of(salty(days)))
-  bookings.follow(:everyone, :fill(Filling { round: :day, order: :as_listed, source: :unbooked }))
+  filling = Filling { round: :day, order: :as_listed, source: :unbooked }
+  follow(edit bookings, :everyone, :fill(filling))
   bookings.share_spare_minutes()
   bookings.paddies.map(paddy => paddy.booked.map(liters => liters / 2000))
 }
