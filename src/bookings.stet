@@ -5,7 +5,7 @@ import ./forecast { Forecast }
 import ./paddy { Paddy }
 import ./pump_ledger { PumpLedger, Source, Window }
 import ./turns { flow_to }
-import ./units { Liters }
+import ./units { Liters, LitersPerMinute }
 
 pub type Group = sensitive | others | everyone
 
@@ -83,59 +83,16 @@ pub fn Bookings.within(self, take whole: Cooperative) -> Bookings {
   Bookings { ..self, cooperative: whole, paddies }
 }
 
-// Gives the minutes that a field can spare to the others on its pump that are short. Each pump runs
-// just when it did. The sensitive fields have the first call on them for the whole forecast, since
-// a field that spares minutes on one day has fewer to spare on the rest.
-pub fn Bookings.share_spare_minutes(edit self) {
-  claim @has_files_of(old self)
-  claim leaves_none_shorter(old @paddies, @paddies)
-  claim every group: Group {
-    @liter_days_short(group) <= (old self).liter_days_short(group)
-  }
-
-  // A field that's been helped may have minutes to spare, or no longer dry out.
-  while @share_with(:sensitive) or @share_with(:others) {}
-}
-
-// Goes through the days once, and returns whether any of the group's fields gained.
-fn Bookings.share_with(edit self, group: Group) -> Bool {
-  claim leaves_none_shorter(old @paddies, @paddies)
-
-  short = @members(group).filter(field => @paddies[field].total_shortfall() > 0)
-  if short.is_empty() { return false }
-
-  var has_gained = false
-  for day in 0..@forecast.days.size {
-    var spare = List.filled(@cooperative.pumps.size, 0)
-    for field, paddy in @paddies {
-      spare[@cooperative.pump_of_field[field]] += paddy.spare(day) / @cooperative.rate_for(field)
-    }
-
-    offered = short.filter(at => spare[@cooperative.pump_of_field[at]] > 0)
-    for field in @neediest_first(offered, day) {
-      pump = @cooperative.pump_of_field[field]
-      minutes = @paddies[field].minutes_that_help(day, spare[pump], @cooperative.rate_for(field))
-      if minutes == 0 { continue }
-      @hand_over(field, day, minutes)
-      spare[pump] -= minutes
-      has_gained = true
-    }
-  }
-
-  has_gained
-}
-
-// Gives the field this many of the minutes that its pump's other fields can spare on this day. The
-// sensitive ones are the last to give theirs up.
-fn Bookings.hand_over(edit self, field: Size, day: Size, minutes: Size) {
+// Gives the field this many of the minutes that others can spare on this day. `neighbors` has all
+// the fields on its pump, in the order that they're to give theirs up.
+pub fn Bookings.hand_over(edit self, neighbors: [Size], field: Size, day: Size, minutes: Size) {
   claim leaves_none_shorter(old @paddies, @paddies)
 
   pump = @cooperative.pump_of_field[field]
   rate = @cooperative.rate_for(field)
-  neighbors = @cooperative.fields_on(pump)
   var left = minutes
-  for giver in neighbors.sorted_by(at => @paddies[at].stage.is_sensitive) {
-    left -= @paddies[giver].give_up(day, left, rate)
+  for giver in neighbors {
+    left -= @paddies[giver].give_up(day, left, @cooperative.rate_for(giver))
   }
 
   if left > 0 { panic("a field is only offered minutes that are spare") }
@@ -148,60 +105,12 @@ fn Bookings.hand_over(edit self, field: Size, day: Size, minutes: Size) {
   @ledger.divide(pump, day, sensitive)
 }
 
-// Whether another kind of field has a minute that would leave a sensitive one less short.
-pub fn Bookings.withholds_from_sensitive(self) -> Bool {
-  for field in @members(:sensitive) {
-    if @paddies[field].total_shortfall() == 0 { continue }
-    pump = @cooperative.pump_of_field[field]
-    for day in 0..@forecast.days.size {
-      if @ledger.other_minutes(pump, day) > 0
-          and @paddies[field].minutes_that_help(day, 1, @cooperative.rate_for(field)) > 0 {
-        return true
-      }
-    }
-  }
-
-  false
-}
-
-// Moves each day's pumping into the first hours that have water for it. A surplus is booked for
-// after its tide, to leave the stored water to the fields that book later, so this has to follow
-// them all.
-pub fn Bookings.start_early(edit self) {
-  claim @has_files_of(old self) and @paddies == old @paddies
-  claim every group: Group {
-    @liter_days_short(group) == (old self).liter_days_short(group)
-  }
-
-  for day in 0..@forecast.days.size {
-    if not any pump in 0..@cooperative.pumps.size { @ledger.waits_on(pump, day) } { continue }
-
-    // Pumping before a tide can let more in. Giving that out now could break rule 6, since the
-    // other fields have already booked. So where a short field could use it, the day is left as it
-    // was.
-    var early = copy self
-    if early.bring_forward(day) and not early.leaves_water_unused() { self = early }
-  }
-}
-
-// Returns whether any pumping moved. The pumps that serve a sensitive field on this day go first.
-fn Bookings.bring_forward(edit self, day: Size) -> Bool {
+// Moves the pump's minutes on this day into the first hours that have water for them. Returns
+// whether they moved.
+pub fn Bookings.move_up(edit self, pump: Size, day: Size) -> Bool {
   claim @paddies == old @paddies
 
-  pumps = List
-    .filled_by(@cooperative.pumps.size, pump => Size(pump))
-    .sorted_by(pump => @ledger.sensitive_minutes(pump, day) == 0)
-  var has_moved = false
-  loop {
-    // One pump's move can let in water that another was waiting for.
-    var moves = 0
-    for pump in pumps {
-      if @ledger.waits_on(pump, day) and @ledger.move_up(pump, day) { moves += 1 }
-    }
-
-    if moves == 0 { return has_moved }
-    has_moved = true
-  }
+  @ledger.move_up(pump, day)
 }
 
 // Lengthens each turn that's shorter than its pump's `min_turn`, in the timetable's order.
@@ -260,25 +169,9 @@ fn Bookings.lengthen(edit self, field: Size, day: Size, wanted: Size) {
   }
 }
 
-// Whether a field ends a day short, though its pump stood idle beside unbooked water. With limited
-// time, a field lives on what it stored, so the days before count too.
-fn Bookings.leaves_water_unused(self) -> Bool {
-  looks_back = @ledger.is_time_limited()
-  for field, paddy in @paddies {
-    pump = @cooperative.pump_of_field[field]
-    for day in 0..@forecast.days.size {
-      if paddy.shortfall(day) > 0 and @ledger.could_run_longer(pump, day) { return true }
-    }
+pub fn Bookings.pump_of(self, field: Size) -> Size { @cooperative.pump_of_field[field] }
 
-    if looks_back
-        and paddy.days_to_store(@cooperative.rate_for(field))
-          .any(day => @ledger.could_run_longer(pump, day)) {
-      return true
-    }
-  }
-
-  false
-}
+pub fn Bookings.rate_for(self, field: Size) -> LitersPerMinute { @cooperative.rate_for(field) }
 
 // Adds up, over all the days, how many liters the group's fields are below their least depths.
 pub fn Bookings.shortfall(self, group: Group) -> Int {

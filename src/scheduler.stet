@@ -2,11 +2,13 @@
 import parallel
 import ./bookings { Bookings, Group }
 import ./cooperative { Cooperative }
+import ./early_start { start_early }
 import ./forecast { Forecast }
 import ./paddy { matches_account }
 import ./plan { Plan }
 import ./pump_ledger { Source }
 import ./rationing { Approach, Filling, Order, Round, Routine, follow, serve, serve_singly, top_up }
+import ./sharing { share_spare_minutes, withholds_from_sensitive }
 import ./timetable { timetable }
 
 // A way to book all the fields' water. In turn, the sensitive fields book the whole forecast before
@@ -161,17 +163,17 @@ fn finished(take bookings: Bookings) -> Bookings {
 
   loop {
     top_up(edit bookings)
-    bookings.share_spare_minutes()
+    share_spare_minutes(edit bookings)
 
     // Sharing can leave a sensitive field with room for the others' minutes, or wet enough to gain
     // from them.
-    if not bookings.withholds_from_sensitive() { break }
+    if not withholds_from_sensitive(bookings) { break }
     before = bookings.shortfall(:sensitive)
     bookings = put_sensitive_first(bookings)
     if bookings.shortfall(:sensitive) == before { break }
   }
 
-  bookings.start_early()
+  start_early(edit bookings)
   bookings
 }
 

@@ -1,5 +1,4 @@
 // Checks that the minutes which one field can spare go to another that's short.
-import ./bookings { Bookings }
 import ./plan { Plan }
 import ./rationing { Filling, follow }
 import ./replay { liters_by_day, shortfalls_with, turns_in, would_gain }
@@ -50,7 +49,7 @@ fn filled_and_shared(plots: [Plot], days: Size, setup: Setup = an_hour_a_day) ->
   var bookings = Bookings.new(Setup { ..setup, plots }.cooperative(), river_of(salty(days)))
   filling = Filling { round: :day, order: :as_listed, source: :unbooked }
   follow(edit bookings, :everyone, :fill(filling))
-  bookings.share_spare_minutes()
+  share_spare_minutes(edit bookings)
   bookings.paddies.map(paddy => paddy.booked.map(liters => liters / 2000))
 }
 
