@@ -1,4 +1,5 @@
-// The pump time and canal water that are booked for the fields.
+// The pump time and canal water that are booked for the fields. Other modules decide what to book
+// or move, and the methods here keep each field's paddy in step with its pump's minutes.
 import ./cooperative { Cooperative }
 import ./field { Stage }
 import ./forecast { Forecast }
@@ -83,17 +84,29 @@ pub fn Bookings.within(self, take whole: Cooperative) -> Bookings {
   Bookings { ..self, cooperative: whole, paddies }
 }
 
+// Books the first free minutes in the window, and returns how many it found.
+pub fn Bookings.book_minutes(
+  edit self,
+  field: Size,
+  window: Window,
+  wanted: Int,
+  source: Source,
+) -> Int {
+  claim changes_only([field], old @paddies, @paddies)
+
+  booked = @ledger.book(@pump_of(field), window, wanted, source, @paddies[field].stage.is_sensitive)
+  if booked > 0 { @paddies[field].add(window.day, booked * @rate_for(field)) }
+  booked
+}
+
 // Gives the field this many of the minutes that others can spare on this day. `neighbors` has all
 // the fields on its pump, in the order that they're to give theirs up.
 pub fn Bookings.hand_over(edit self, neighbors: [Size], field: Size, day: Size, minutes: Size) {
   claim leaves_none_shorter(old @paddies, @paddies)
 
-  pump = @cooperative.pump_of_field[field]
-  rate = @cooperative.rate_for(field)
+  rate = @rate_for(field)
   var left = minutes
-  for giver in neighbors {
-    left -= @paddies[giver].give_up(day, left, @cooperative.rate_for(giver))
-  }
+  for giver in neighbors { left -= @paddies[giver].give_up(day, left, @rate_for(giver)) }
 
   if left > 0 { panic("a field is only offered minutes that are spare") }
   @paddies[field].add(day, minutes * rate)
@@ -102,7 +115,7 @@ pub fn Bookings.hand_over(edit self, neighbors: [Size], field: Size, day: Size, 
     if @paddies[at].stage.is_sensitive { @paddies[at].booked[day] / rate } else { 0 }
   })
 
-  @ledger.divide(pump, day, sensitive)
+  @ledger.divide(@pump_of(field), day, sensitive)
 }
 
 // Moves the pump's minutes on this day into the first hours that have water for them. Returns
@@ -113,65 +126,50 @@ pub fn Bookings.move_up(edit self, pump: Size, day: Size) -> Bool {
   @ledger.move_up(pump, day)
 }
 
-// Lengthens each turn that's shorter than its pump's `min_turn`, in the timetable's order.
-pub fn Bookings.lengthen_turns(edit self) {
-  claim @has_files_of(old self)
-  claim leaves_none_shorter(old @paddies, @paddies)
-  claim every group: Group {
-    @liter_days_short(group) <= (old self).liter_days_short(group)
-  }
+// `longer` is the field's paddy with more minutes on this day, and no more on any later one.
+// Returns how many of the extra minutes its pump has the time and the water for, and changes
+// nothing unless that's all of them.
+pub fn Bookings.pump_sooner(edit self, field: Size, day: Size, take longer: Paddy) -> Int {
+  proved require field < @paddies.size and longer.is_for(@cooperative.fields[field], @forecast)
+  proved require are_whole_minutes(longer.booked, flow_to(@cooperative, field))
 
-  in_order = @members(:everyone)
-  for day in 0..@forecast.days.size {
-    for field in in_order {
-      minutes = @paddies[field].booked[day] / @cooperative.rate_for(field)
-      min_turn = @cooperative.pumps[@cooperative.pump_of_field[field]].min_turn
-      if 0 < minutes < min_turn { @lengthen(field, day, min_turn - minutes) }
-    }
-  }
-}
+  rate = @rate_for(field)
+  changes = List.filled_by(longer.booked.size, at => {
+    (longer.booked[at] - @paddies[field].booked[at]) / rate
+  })
 
-// Gives the field the most of the wanted minutes that leave it no shorter, that it has room for on
-// this day, and that its pump has the time and the water for. They come off its later turns.
-fn Bookings.lengthen(edit self, field: Size, day: Size, wanted: Size) {
-  claim changes_only([field], old @paddies, @paddies)
-
-  rate = @cooperative.rate_for(field)
-  var extra = min(wanted, @paddies[field].room_on(day) / rate)
-  while extra > 0 {
-    var longer = copy @paddies[field]
-    longer.lengthen(day, extra, rate)
-
-    // A field that dries out before its next turn loses the water that it's given sooner. Fewer
-    // minutes may do no harm, and each one fewer saves at most its liters on each later day.
-    harm = longer.total_shortfall() - @paddies[field].total_shortfall()
-    if harm > 0 {
-      extra -= harm.ceil_div(rate * (@forecast.days.size - day))
-      continue
-    }
-
-    changes = List.filled_by(longer.booked.size, at => {
-      (longer.booked[at] - @paddies[field].booked[at]) / rate
-    })
-
-    found = @ledger.move_minutes(
-      @cooperative.pump_of_field[field],
-      day,
-      changes,
-      longer.stage.is_sensitive,
-    )
-    if found == extra {
-      @paddies[field] = longer
-      return
-    }
-
-    extra = found
-  }
+  found = @ledger.move_minutes(@pump_of(field), day, changes, longer.stage.is_sensitive)
+  if found == changes[day] { @paddies[field] = longer }
+  found
 }
 
 pub fn Bookings.pump_of(self, field: Size) -> Size { @cooperative.pump_of_field[field] }
 
 pub fn Bookings.rate_for(self, field: Size) -> LitersPerMinute { @cooperative.rate_for(field) }
+
+// Returns the group's fields in the order that they're served. A field with no least depth is being
+// drained, and is left out.
+pub fn Bookings.members(self, group: Group) -> List<Size> {
+  claim every at in result { at < @paddies.size and group.includes(@paddies[at].stage) }
+  claim every at, field in @cooperative.fields {
+    result.has(at) == (group.includes(field.stage) and field.min_depth > 0)
+  }
+
+  @cooperative.serving_order().filter(at => {
+    group.includes(@paddies[at].stage) and @cooperative.fields[at].min_depth > 0
+  })
+}
+
+// Sensitive fields come first, and then the driest. That goes by depth and not by liters, so that a
+// large field doesn't always come before a small one.
+pub fn Bookings.neediest_first(self, members: [Size], day: Size) -> List<Size> {
+  claim every at in result { members.has(at) }
+
+  members.sorted_by(at => {
+    field = @cooperative.fields[at]
+    (not field.stage.is_sensitive, -F64(@paddies[at].lack(day)) / F64(field.area))
+  })
+}
 
 // Adds up, over all the days, how many liters the group's fields are below their least depths.
 pub fn Bookings.shortfall(self, group: Group) -> Int {
@@ -200,47 +198,4 @@ pub spec fn leaves_none_shorter(before: [Paddy], after: [Paddy]) -> Bool {
 pub spec fn changes_only(fields: [Size], before: [Paddy], after: [Paddy]) -> Bool {
   leaves_none_shorter(before, after)
     and every at, paddy in before { fields.has(at) or after[at] == paddy }
-}
-
-// Books the first free minutes in the window, and returns how many it found.
-pub fn Bookings.book_minutes(
-  edit self,
-  field: Size,
-  window: Window,
-  wanted: Int,
-  source: Source,
-) -> Int {
-  claim changes_only([field], old @paddies, @paddies)
-
-  pump = @cooperative.pump_of_field[field]
-  booked = @ledger.book(pump, window, wanted, source, @paddies[field].stage.is_sensitive)
-  if booked > 0 {
-    @paddies[field].add(window.day, booked * @cooperative.rate_for(field))
-  }
-
-  booked
-}
-
-// Returns the group's fields in the order that they're served. A field with no least depth is being
-// drained, and is left out.
-pub fn Bookings.members(self, group: Group) -> List<Size> {
-  claim every at in result { at < @paddies.size and group.includes(@paddies[at].stage) }
-  claim every at, field in @cooperative.fields {
-    result.has(at) == (group.includes(field.stage) and field.min_depth > 0)
-  }
-
-  @cooperative.serving_order().filter(at => {
-    group.includes(@paddies[at].stage) and @cooperative.fields[at].min_depth > 0
-  })
-}
-
-// Sensitive fields come first, and then the driest. That goes by depth and not by liters, so that a
-// large field doesn't always come before a small one.
-pub fn Bookings.neediest_first(self, members: [Size], day: Size) -> List<Size> {
-  claim every at in result { members.has(at) }
-
-  members.sorted_by(at => {
-    field = @cooperative.fields[at]
-    (not field.stage.is_sensitive, -F64(@paddies[at].lack(day)) / F64(field.area))
-  })
 }

@@ -1,8 +1,9 @@
 // Checks how short turns are lengthened.
+import ./rationing { Approach, serve }
 import ./replay {
   Printed, body_of, follow_fields, is_sensitive, minutes_run, shortfalls, shortfalls_with, turns_in,
 }
-import ./samples { Plot, PumpOption, Setup, fresh, salty }
+import ./samples { Plot, PumpOption, Setup, fresh, river_of, salty }
 import ./seasons { MinTurns, Season }
 
 // This needs five minutes a day from a pump that gives it a millimeter a minute.
@@ -212,7 +213,7 @@ fn rows_for(setup: Setup, minutes: [List<Int>]) -> List<Printed> {
   rows
 }
 
-// Lengthens the turns a minute at a time, as the ticket says, for a canal that never runs low.
+// Lengthens the turns a minute at a time, as README.md describes, for a canal that never runs low.
 fn lengthen_by_hand(season: Season, min_turns: MinTurns, planned: [Printed]) -> List<Printed> {
   setup = season.setup()
   var minutes = minutes_in(season, planned)
@@ -257,4 +258,28 @@ test "with plenty of water, the turns are lengthened just as they would be by ha
   // Only where the sensitive fields gain may the others be planned afresh.
   if shortfalls(season, setup, printed).0 < shortfalls(season, setup, by_hand).0 { return }
   expect minutes_in(season, printed) == minutes_in(season, by_hand)
+}
+
+// Asking for a minute more either gets them all, or changes nothing. So a turn gets the most that
+// it can, whether it's water, time or the field's shortfall that rules the rest out.
+test "on any amount of water, a turn gets the most extra minutes that it could be given" (
+  drawn: Season,
+  approach: Approach,
+) {
+  season = drawn.with_and_without_limits()
+  forecast = river_of(season.river(), season.first_hour, season.first_day())
+  var planned = Bookings.new(season.setup().cooperative(), forecast)
+  serve(edit planned, :everyone, approach)
+  for field, paddy in planned.paddies {
+    day = paddy.booked.find_where(liters => liters > 0) else continue
+    var most = 0
+    for wanted in 1..=40 {
+      var longer = copy planned
+      lengthen(edit longer, field, day, wanted)
+      extra = (longer.paddies[field].booked[day] - paddy.booked[day])
+        / planned.cooperative.rate_for(field)
+      expect extra == wanted or extra == most
+      most = extra
+    }
+  }
 }

@@ -99,9 +99,9 @@ pub fn serve_singly(edit bookings: Bookings, group: Group) {
 
 // Whether there's a day on which the field has room for a minute more, and its pump could run it.
 fn could_give_more(bookings: Bookings, field: Size) -> Bool {
-  first = bookings.paddies[field].first_day_with_room(bookings.cooperative.rate_for(field))
+  first = bookings.paddies[field].first_day_with_room(bookings.rate_for(field))
   any day in first..bookings.forecast.days.size {
-    bookings.ledger.could_run_longer(bookings.cooperative.pump_of_field[field], day)
+    bookings.ledger.could_run_longer(bookings.pump_of(field), day)
   }
 }
 
@@ -118,7 +118,7 @@ fn fill(edit bookings: Bookings, members: [Size], day: Size, filling: Filling) {
   for first in whole_day.first..whole_day.end by filling.round.hours {
     window = Window { day, first, end: min(first + filling.round.hours, whole_day.end) }
     for at, field in in_order {
-      rate = bookings.cooperative.rate_for(field)
+      rate = bookings.rate_for(field)
       if rooms[at] >= rate {
         rooms[at] -= rate * bookings.book_minutes(field, window, rooms[at] / rate, filling.source)
       }
@@ -163,8 +163,8 @@ fn meet_needs_early(edit bookings: Bookings, members: [Size], day: Size) {
   claim changes_only(members, old bookings.paddies, bookings.paddies)
 
   for field in bookings.neediest_first(members, day) {
-    for earlier in bookings.paddies[field].first_day_with_room(bookings.cooperative.rate_for(field))
-        ..day + 1 {
+    first = bookings.paddies[field].first_day_with_room(bookings.rate_for(field))
+    for earlier in first..day + 1 {
       if bookings.paddies[field].shortfall(day) == 0 { break }
       _ = book(edit bookings, field, earlier, bookings.paddies[field].lack(day), :before_last_tide)
     }
@@ -176,11 +176,9 @@ fn meet_needs_early(edit bookings: Bookings, members: [Size], day: Size) {
 fn book(edit bookings: Bookings, field: Size, day: Size, liters: Int, source: Source) -> Bool {
   claim changes_only([field], old bookings.paddies, bookings.paddies)
 
-  if bookings.ledger.is_spent(bookings.cooperative.pump_of_field[field], day, source) {
-    return false
-  }
+  if bookings.ledger.is_spent(bookings.pump_of(field), day, source) { return false }
 
-  rate = bookings.cooperative.rate_for(field)
+  rate = bookings.rate_for(field)
   wanted = min(liters.ceil_div(rate), bookings.paddies[field].room(day) / rate)
   bookings.book_minutes(field, Window.whole_day(bookings.forecast, day), wanted, source) == wanted
 }

@@ -4,6 +4,7 @@ import ./bookings { Bookings, Group }
 import ./cooperative { Cooperative }
 import ./early_start { start_early }
 import ./forecast { Forecast }
+import ./lengthening { lengthen_turns }
 import ./paddy { matches_account }
 import ./plan { Plan }
 import ./pump_ledger { Source }
@@ -369,6 +370,6 @@ fn followed(take bookings: Bookings, group: Group, routine: Routine) -> Bookings
 fn lengthened(take bookings: Bookings) -> Bookings {
   claim result.has_files_of(old bookings) and is_no_worse(result, old bookings)
 
-  bookings.lengthen_turns()
+  lengthen_turns(edit bookings)
   bookings
 }

@@ -25,18 +25,14 @@ fn share_with(edit bookings: Bookings, group: Group) -> Bool {
   for day in 0..bookings.forecast.days.size {
     var spare = List.filled(bookings.cooperative.pumps.size, 0)
     for field, paddy in bookings.paddies {
-      spare[bookings.cooperative.pump_of_field[field]] += paddy.spare(day)
-        / bookings.cooperative.rate_for(field)
+      spare[bookings.pump_of(field)] += paddy.spare(day) / bookings.rate_for(field)
     }
 
-    offered = short.filter(at => spare[bookings.cooperative.pump_of_field[at]] > 0)
+    offered = short.filter(at => spare[bookings.pump_of(at)] > 0)
     for field in bookings.neediest_first(offered, day) {
-      pump = bookings.cooperative.pump_of_field[field]
-      minutes = bookings.paddies[field].minutes_that_help(
-        day,
-        spare[pump],
-        bookings.cooperative.rate_for(field),
-      )
+      pump = bookings.pump_of(field)
+      minutes =
+        bookings.paddies[field].minutes_that_help(day, spare[pump], bookings.rate_for(field))
       if minutes == 0 { continue }
       bookings.hand_over(givers_on(bookings, pump), field, day, minutes)
       spare[pump] -= minutes
@@ -56,14 +52,10 @@ fn givers_on(bookings: Bookings, pump: Size) -> List<Size> {
 pub fn withholds_from_sensitive(bookings: Bookings) -> Bool {
   for field in bookings.members(:sensitive) {
     if bookings.paddies[field].total_shortfall() == 0 { continue }
-    pump = bookings.cooperative.pump_of_field[field]
+    pump = bookings.pump_of(field)
     for day in 0..bookings.forecast.days.size {
       if bookings.ledger.other_minutes(pump, day) > 0
-          and bookings.paddies[field].minutes_that_help(
-            day,
-            1,
-            bookings.cooperative.rate_for(field),
-          ) > 0 {
+          and bookings.paddies[field].minutes_that_help(day, 1, bookings.rate_for(field)) > 0 {
         return true
       }
     }
