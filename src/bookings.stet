@@ -199,3 +199,10 @@ pub spec fn changes_only(fields: [Size], before: [Paddy], after: [Paddy]) -> Boo
   leaves_none_shorter(before, after)
     and every at, paddy in before { fields.has(at) or after[at] == paddy }
 }
+
+// No gain for the others makes up for a loss to the sensitive fields.
+pub spec fn is_no_worse(one: Bookings, other: Bookings) -> Bool {
+  one.liter_days_short(:sensitive) < other.liter_days_short(:sensitive)
+    or (one.liter_days_short(:sensitive) == other.liter_days_short(:sensitive)
+      and one.liter_days_short(:others) <= other.liter_days_short(:others))
+}

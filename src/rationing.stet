@@ -78,9 +78,46 @@ pub fn top_up(edit bookings: Bookings) {
   follow(edit bookings, :everyone, :fill(with_surplus))
 }
 
+pub fn served(take bookings: Bookings, group: Group, approach: Approach) -> Bookings {
+  serve(edit bookings, group, approach)
+  bookings
+}
+
+pub fn followed(take bookings: Bookings, group: Group, routine: Routine) -> Bookings {
+  follow(edit bookings, group, routine)
+  bookings
+}
+
+// Pumping ahead is wasted on a field that dries out anyway, and the others may need that water.
+pub fn served_if_it_helps(take bookings: Bookings, group: Group) -> Bookings {
+  claim result.has_files_of(old bookings)
+  claim every any_group: Group {
+    result.liter_days_short(any_group) <= (old bookings).liter_days_short(any_group)
+  }
+
+  claim identical(result, old bookings)
+    or result.liter_days_short(group) < (old bookings).liter_days_short(group)
+
+  ahead = served(bookings, group, :just_in_time)
+  if ahead.shortfall(group) < bookings.shortfall(group) { return ahead }
+
+  // Such a field is the driest, so it may have taken all the time that would have helped another.
+  if ahead.paddies == bookings.paddies { return bookings }
+  var singly = copy bookings
+  serve_singly(edit singly, group)
+  if singly.shortfall(group) >= bookings.shortfall(group) { return bookings }
+
+  // No pump may stand idle on a day that its field is short, even if that field dries out.
+  prove singly.liter_days_short(group) < bookings.liter_days_short(group)
+  spec before = singly
+  follow(edit singly, group, :daily_needs)
+  prove singly.liter_days_short(group) <= before.liter_days_short(group)
+  singly
+}
+
 // Meets what needs it can for one field at a time, and keeps the bookings only where they leave
 // that field less short.
-pub fn serve_singly(edit bookings: Bookings, group: Group) {
+fn serve_singly(edit bookings: Bookings, group: Group) {
   claim leaves_none_shorter(old bookings.paddies, bookings.paddies)
   claim every at, paddy in old bookings.paddies {
     group.includes(paddy.stage) or bookings.paddies[at] == paddy

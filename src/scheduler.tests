@@ -55,7 +55,7 @@ test "sensitive fields may do better beside another field than alone" {
   river = river_of(fresh(1)[..6] + salty(1)[..13] + fresh(1)[..23])
   shortfalls = [3, 2].map(count => {
     setup = Setup { capacity: 5003, gate_rate: 17, pump_rates: [3, 3], plots: plots[..count] }
-    best_bookings(Bookings.new(setup.cooperative(), river)).shortfall(:sensitive)
+    best_draft(Bookings.new(setup.cooperative(), river)).shortfall(:sensitive)
   })
 
   expect shortfalls == [75_456, 76_026]
