@@ -48,12 +48,9 @@ pub spec fn Bookings.has_files_of(self, other: Bookings) -> Bool {
   @cooperative == other.cooperative and @forecast == other.forecast
 }
 
-pub spec fn Bookings.is_sensitive_part_of(self, whole: Bookings) -> Bool {
-  @cooperative.is_sensitive_part_of(whole.cooperative) and @forecast == whole.forecast
-}
-
-// Returns new bookings that have just the sensitive fields' part of these.
-pub fn Bookings.only_sensitive(self) -> Bookings {
+// Returns just the sensitive fields' part of these bookings. The other fields are still listed, and
+// have booked nothing.
+pub fn Bookings.with_others_canceled(self) -> Bookings {
   var kept = Bookings.new(@cooperative, @forecast)
   for field in @members(:sensitive) { kept.paddies[field] = @paddies[field] }
   kept.ledger.book_sensitive_as_in(@ledger)

@@ -2,11 +2,11 @@
 import ./bookings { Bookings, Group, changes_only, leaves_none_shorter }
 
 // The turns have their extra minutes in the timetable's order.
-pub fn lengthen_turns(edit bookings: Bookings) {
-  claim bookings.has_files_of(old bookings)
-  claim leaves_none_shorter(old bookings.paddies, bookings.paddies)
+pub fn with_longer_turns(take bookings: Bookings) -> Bookings {
+  claim result.has_files_of(old bookings)
+  claim leaves_none_shorter(old bookings.paddies, result.paddies)
   claim every group: Group {
-    bookings.liter_days_short(group) <= (old bookings).liter_days_short(group)
+    result.liter_days_short(group) <= (old bookings).liter_days_short(group)
   }
 
   in_order = bookings.members(:everyone)
@@ -17,6 +17,8 @@ pub fn lengthen_turns(edit bookings: Bookings) {
       if 0 < minutes < min_turn { lengthen(edit bookings, field, day, min_turn - minutes) }
     }
   }
+
+  bookings
 }
 
 // Gives the field the most of the wanted minutes that leave it no shorter, that it has room for on

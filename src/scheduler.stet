@@ -1,10 +1,23 @@
-// Decides the order in which the fields book their water, and picks the best draft.
+// Takes a plan through its three stages, in this order:
+//
+// 1. `drafted`: the fields book their water, by whichever method leaves them least short.
+// 2. `settled`: they're topped up, spare minutes are shared, and each day's turns start early.
+// 3. `lengthened`: turns are lengthened, on the pumps that have a least length.
+//
+// At any stage, the other fields may cost the sensitive ones something, which rule 6 forbids. So
+// the bookings are held against a rival, in which only the sensitive fields have booked. If the
+// rival leaves those less short, `rebooked_around` keeps it, and the plan catches up with the
+// stages that it had passed. These checks differ only in their rival:
+//
+// - Within a stage, it's the same bookings with the others' canceled. Stages 1 and 2 offer the
+//   sensitive fields what that frees, and stage 3 lengthens their turns with it.
+// - After stages 2 and 3, it's the plan for a file that lists only them, as of the same stage.
 import ./bookings { Bookings, is_no_worse }
 import ./cooperative { Cooperative }
 import ./drafts { best_draft, draft, methods, with_others_served }
 import ./early_start { start_early }
 import ./forecast { Forecast }
-import ./lengthening { lengthen_turns }
+import ./lengthening { with_longer_turns }
 import ./paddy { matches_account }
 import ./plan { Plan }
 import ./rationing { Approach, followed, served, served_if_it_helps, top_up }
@@ -16,47 +29,57 @@ pub fn schedule(cooperative: Cooperative, forecast: Forecast) -> Plan {
 
   // Rule 6: the sensitive fields go no shorter than if they had booked, and nobody else.
   claim every approach: Approach {
-    if served(Bookings.new(cooperative, forecast), :sensitive, approach) returns alone {
-      result.liter_days_short(sensitive: true) <= alone.liter_days_short(:sensitive)
+    if served(Bookings.new(cooperative, forecast), :sensitive, approach) returns served_first {
+      result.liter_days_short(sensitive: true) <= served_first.liter_days_short(:sensitive)
     }
   }
 
   claim every method in methods {
     if method is :routine_in_turn(routine) {
-      if followed(Bookings.new(cooperative, forecast), :sensitive, routine) returns alone {
-        result.liter_days_short(sensitive: true) <= alone.liter_days_short(:sensitive)
+      if followed(Bookings.new(cooperative, forecast), :sensitive, routine) returns served_first {
+        result.liter_days_short(sensitive: true) <= served_first.liter_days_short(:sensitive)
       }
     }
   }
 
   // Rule 8: the plan is no worse than any of the ways to book.
   claim every method in methods {
-    if draft(Bookings.new(cooperative, forecast), method) returns drafted {
+    if draft(Bookings.new(cooperative, forecast), method) returns other {
       (result.liter_days_short(sensitive: true), result.liter_days_short(sensitive: false))
-        <= (drafted.liter_days_short(:sensitive), drafted.liter_days_short(:others))
+        <= (other.liter_days_short(:sensitive), other.liter_days_short(:others))
     }
   }
 
   // These two lead to `others_cost_sensitive_fields_nothing`.
-  claim if with_longer_turns(usual_bookings(cooperative.only_sensitive(), forecast)) returns alone {
+  claim if lengthened(settled(drafted(cooperative.only_sensitive(), forecast))) returns alone {
     result.liter_days_short(sensitive: true) <= alone.liter_days_short(:sensitive)
   }
 
   claim if cooperative.is_all_sensitive() {
-    with_longer_turns(usual_bookings(cooperative, forecast)) returns _
+    lengthened(settled(drafted(cooperative, forecast))) returns _
       and result.liter_days_short(sensitive: true)
-        == with_longer_turns(usual_bookings(cooperative, forecast)).liter_days_short(:sensitive)
+        == lengthened(settled(drafted(cooperative, forecast))).liter_days_short(:sensitive)
   }
 
-  usual = usual_bookings(cooperative, forecast)
-  if usual.shortfall(:sensitive) == 0 or cooperative.is_all_sensitive() {
-    return plan_of(with_longer_turns(usual))
+  var bookings = settled(drafted(cooperative, forecast))
+  if bookings.shortfall(:sensitive) == 0 or cooperative.is_all_sensitive() {
+    return plan_of(lengthened(bookings))
   }
 
   // The other fields break ties between drafts, and sharing minutes or lengthening turns helps some
   // drafts more than others. So the sensitive fields may do better in a file of their own.
-  alone = usual_bookings(cooperative.only_sensitive(), forecast)
-  plan_of(with_longer_turns_beside(no_shorter_than_alone(usual, alone), alone))
+  alone = settled(drafted(cooperative.only_sensitive(), forecast))
+  if rebooked_around(alone.within(cooperative), bookings) is some(rebooked) {
+    bookings = settled(rebooked)
+  }
+
+  bookings = lengthened(bookings)
+  if bookings.shortfall(:sensitive) > 0
+      and rebooked_around(lengthened(alone).within(cooperative), bookings) is some(rebooked) {
+    bookings = with_longer_turns(settled(rebooked))
+  }
+
+  plan_of(bookings)
 }
 
 // Rule 6: taking the other fields out of the file never leaves the sensitive ones less short.
@@ -68,41 +91,20 @@ pub proof fn others_cost_sensitive_fields_nothing(cooperative: Cooperative, fore
   }
 }
 
-// Books everything but the longer turns.
-fn usual_bookings(cooperative: Cooperative, forecast: Forecast) -> Bookings {
+// When all the fields book together, the others may take water that a sensitive field will lack on
+// a later day.
+fn drafted(cooperative: Cooperative, forecast: Forecast) -> Bookings {
   claim result.cooperative == cooperative and result.forecast == forecast
-
-  finished(put_sensitive_first(best_draft(Bookings.new(cooperative, forecast))))
-}
-
-// `alone` is for a file with only the sensitive fields. If they do better there, the others book
-// around them.
-fn no_shorter_than_alone(take bookings: Bookings, alone: Bookings) -> Bookings {
-  proved require alone.is_sensitive_part_of(bookings)
-  claim result.has_files_of(old bookings) and is_no_worse(result, old bookings)
-
-  if alone.shortfall(:sensitive) >= bookings.shortfall(:sensitive) { return bookings }
-  finished(with_others_served(alone.within(bookings.cooperative)))
-}
-
-// Lengthens the turns. If the sensitive fields then do better in `alone`, with its turns lengthened
-// too, the others book around them.
-fn with_longer_turns_beside(take bookings: Bookings, alone: Bookings) -> Bookings {
-  proved require alone.is_sensitive_part_of(bookings)
-  claim result.has_files_of(old bookings) and is_no_worse(result, old bookings)
-  claim if with_longer_turns(alone) returns longer {
-    result.liter_days_short(:sensitive) <= longer.liter_days_short(:sensitive)
+  claim if best_draft(Bookings.new(cooperative, forecast)) returns best {
+    is_no_worse(result, best)
   }
 
-  all = with_longer_turns(bookings)
-  if all.shortfall(:sensitive) == 0 { return all }
-  longer = with_longer_turns(alone)
-  if longer.shortfall(:sensitive) >= all.shortfall(:sensitive) { return all }
-
-  lengthened(finished(with_others_served(longer.within(all.cooperative))))
+  best = best_draft(Bookings.new(cooperative, forecast))
+  if best.shortfall(:sensitive) == 0 { return best }
+  rebooked_around(given_the_others_share(best), best) else best
 }
 
-fn finished(take bookings: Bookings) -> Bookings {
+fn settled(take bookings: Bookings) -> Bookings {
   claim result.has_files_of(old bookings) and is_no_worse(result, old bookings)
 
   loop {
@@ -112,27 +114,46 @@ fn finished(take bookings: Bookings) -> Bookings {
     // Sharing can leave a sensitive field with room for the others' minutes, or wet enough to gain
     // from them.
     if not withholds_from_sensitive(bookings) { break }
-    before = bookings.shortfall(:sensitive)
-    bookings = put_sensitive_first(bookings)
-    if bookings.shortfall(:sensitive) == before { break }
+    bookings = rebooked_around(given_the_others_share(bookings), bookings) else break
   }
 
   start_early(edit bookings)
   bookings
 }
 
-// Pumping sooner can save water from seeping away, or let more in, so a longer turn may leave a
-// sensitive field less short. If the others' turns kept that from it, they book again.
-fn with_longer_turns(take bookings: Bookings) -> Bookings {
+// This is `with_longer_turns` and then its check of rule 6. Pumping sooner can save water from
+// seeping away, or let more in, so a longer turn may leave a sensitive field less short. The
+// others' turns may be what keeps that from it.
+fn lengthened(take bookings: Bookings) -> Bookings {
   claim result.has_files_of(old bookings) and is_no_worse(result, old bookings)
 
   if bookings.cooperative.pumps.all(pump => pump.min_turn == 1) { return bookings }
-  all = lengthened(bookings)
-  if all.shortfall(:sensitive) == 0 { return all }
-  alone = lengthened(bookings.only_sensitive())
-  if alone.shortfall(:sensitive) >= all.shortfall(:sensitive) { return all }
+  longer = with_longer_turns(bookings)
+  if longer.shortfall(:sensitive) == 0 { return longer }
+  rival = with_longer_turns(bookings.with_others_canceled())
+  rebooked = rebooked_around(rival, longer) else return longer
+  with_longer_turns(settled(rebooked))
+}
 
-  lengthened(finished(with_others_served(alone)))
+// Rule 6. Only the sensitive fields have booked in `rival`. If it leaves them less short than
+// `bookings` does, this returns it with the others booked around them.
+fn rebooked_around(rival: Bookings, bookings: Bookings) -> Bookings? {
+  claim (result is not none)
+    == (rival.liter_days_short(:sensitive) < bookings.liter_days_short(:sensitive))
+  claim if result is some(rebooked) {
+    rebooked.has_files_of(rival)
+      and rebooked.liter_days_short(:sensitive) == rival.liter_days_short(:sensitive)
+  }
+
+  if rival.shortfall(:sensitive) >= bookings.shortfall(:sensitive) { return none }
+  with_others_served(rival)
+}
+
+// The rival in which the sensitive fields may have the time and water that the others had booked.
+fn given_the_others_share(bookings: Bookings) -> Bookings {
+  claim result.has_files_of(bookings)
+
+  served_if_it_helps(bookings.with_others_canceled(), :sensitive)
 }
 
 fn plan_of(bookings: Bookings) -> Plan {
@@ -148,23 +169,4 @@ fn plan_of(bookings: Bookings) -> Plan {
   }
 
   plan
-}
-
-// When all the fields book together, the others may take water that a sensitive field will lack on
-// a later day. If they did, it gets that water, and they book again.
-fn put_sensitive_first(take bookings: Bookings) -> Bookings {
-  claim result.has_files_of(old bookings) and is_no_worse(result, old bookings)
-
-  if bookings.shortfall(:sensitive) == 0 { return bookings }
-  alone = served_if_it_helps(bookings.only_sensitive(), :sensitive)
-  if alone.shortfall(:sensitive) >= bookings.shortfall(:sensitive) { return bookings }
-
-  with_others_served(alone)
-}
-
-fn lengthened(take bookings: Bookings) -> Bookings {
-  claim result.has_files_of(old bookings) and is_no_worse(result, old bookings)
-
-  lengthen_turns(edit bookings)
-  bookings
 }
