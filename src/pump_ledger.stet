@@ -18,8 +18,9 @@ pub fn Window.whole_day(forecast: Forecast, day: Size) -> Window {
   Window { day, first: forecast.days[day].first, end: forecast.days[day].end }
 }
 
-// A pump's minutes in one hour, for the sensitive fields and for the others.
-data Minutes { sensitive: MinutesInHour = 0, others: MinutesInHour = 0 }
+// A pump's minutes in one hour, for the sensitive fields and for the others. These are bytes,
+// since every draft copies one for each pump and hour.
+data Minutes { sensitive: u8 = 0, others: u8 = 0 }
 
 fn Minutes.total(self) -> Int { @sensitive + @others }
 
@@ -29,9 +30,9 @@ fn Minutes.of_kind(self, is_sensitive: Bool) -> Int {
 
 fn Minutes.plus(self, more: Int, is_sensitive: Bool) -> Minutes {
   if is_sensitive {
-    Minutes { ..self, sensitive: @sensitive + more }
+    Minutes { ..self, sensitive: u8(Int(@sensitive) + more) }
   } else {
-    Minutes { ..self, others: @others + more }
+    Minutes { ..self, others: u8(Int(@others) + more) }
   }
 }
 
@@ -132,7 +133,7 @@ pub fn PumpLedger.divide(edit self, pump: Size, day: Size, for_sensitive: Int) {
   for hour in @forecast.days[day].first..@forecast.days[day].end {
     total = @minutes[pump][hour].total()
     sensitive = min(left, total)
-    @set(pump, hour, Minutes { sensitive, others: total - sensitive })
+    @set(pump, hour, Minutes { sensitive: u8(sensitive), others: u8(total - sensitive) })
     left -= sensitive
   }
 }
