@@ -1,16 +1,21 @@
 # water-turns
 
-Schedules a rice cooperative's sluice gate and pumps around tides and salty water. It fills the canal
-on fresh high tides, stores water in the fields ahead of salty spells, and rations what there is,
-with fields at sensitive stages first. Where it lessens a shortage, it pumps early to lower the canal,
-so that a weak tide can get in. It keeps to the pumps' working hours, outages and daily limits. It
-prints the first day that any field runs short, the gate times, when the gate needs its keeper, the
-pumping turns, each field's depths and an account of every liter.
+This command is for the water manager of a rice cooperative whose river is sometimes too salty to let in.
+From a forecast of the river, it plans when to open the sluice gate and when to pump to each field, so that
+the fields stay within their wanted depths. It fills the canal on fresh high tides, stores water in the
+fields ahead of salty spells, and rations what there is, with fields at sensitive stages first.
+
+## Making a plan
+
+Build the program, and give it [two files](#the-two-files): the cooperative and the river forecast.
 
     stet release -o out/water-turns
     out/water-turns example/cooperative.json example/river.csv
 
-That prints [example/plan.txt](example/plan.txt), ten days with a salty spell in the middle:
+That prints [example/plan.txt](example/plan.txt), a plan for ten days with a salty spell in the middle.
+It begins:
+
+    Water plan from 2027-02-01 00:00 to 2027-02-11 00:00
 
     FIRST SHORTAGE: 2027-02-04
     Field    Stage      Depth (mm)  Wanted
@@ -19,25 +24,19 @@ That prints [example/plan.txt](example/plan.txt), ten days with a salty spell in
     GATE TIMES
     Open              Close                Liters  Canal at close
     2027-02-01 01:00  2027-02-01 06:00    905,000          1.04 m
-    ...
-    HOLD THE CANAL AT 1.10 m
-    From              Until
-    2027-02-01 03:30  2027-02-01 06:00
-    ...
-    PUMPING TURNS
-    Start             Stop   Pump   Field     Liters
-    2027-02-01 05:30  09:40  North  Bà Tư    500,000
-    ...
-    PUMP TIME (minutes)
-    Pump   Allowed   Used
-    North    5,580  1,953
-    South    6,600    685
-    Even without these limits, a field would run short.
-    ...
+    2027-02-01 14:00  2027-02-01 17:00    931,000          1.01 m
 
-It exits with 0 when it prints a plan, even one with a shortage, with 1 for a mistake in a file, with
-2 for a wrong command line or a file that can't be read as UTF-8, and with 3 if output was lost. A
-closed pipe, as after `| head`, ends it with the usual 141.
+The plan gives the first day that any field runs short, the gate times, when the gate needs its keeper,
+the pumping turns, the pumps' time if they have limits, each field's depths and an account of every liter.
+
+The command exits with 0 when it prints a plan, even one with a shortage. It exits with 1 for a mistake in
+a file, with 2 for a wrong command line or a file that can't be read as UTF-8, and with 3 if output was
+lost. A closed pipe, as after `| head`, ends it with the usual 141.
+
+On four cores, 180 days for 300 fields and 30 pumps take about a second if fresh tides come every two
+weeks. Months of salty water can make that 15 seconds, and lengthening most of the turns can add 10.
+Limits on the pumps, or a sensitive field that's short, call for further plans and can take a few times
+as long.
 
 ## Keeping the gate
 
@@ -127,13 +126,21 @@ same files would be, with all three names taken from every pump:
 | Without these limits, no field would run short. | More pump time |
 | Even without these limits, a field would run short. | More water, or faster pumps. More time may still lessen the shortage |
 
-## Sharing a pump
+## How the plan is chosen
+
+A field is *short* when it ends a day below `min_mm`. Plans are compared by *shortfall* alone, which is the
+liters by which the fields end their days below `min_mm`, all added up. The sensitive fields' shortfall
+comes first, and the others' only breaks a tie. A later first shortage counts for nothing.
+
+The program makes up to 36 drafts, each by one method for the whole forecast, and keeps the best. Then it
+tops the fields up, shares spare minutes, starts each day's turns early, and lengthens short turns if it's
+asked to. If a sensitive field is short, it also plans for the sensitive fields alone. Where that does
+better for them, they keep that plan, and the other fields are planned around it.
 
 A field can *spare* minutes of a day's turn if, without them, it would still end that day and every later
 one at or above `min_mm`. Where such minutes would lessen the shortfall of another field on the same pump,
 and wouldn't take it above its `max_mm` then or later, that field gets them. It gets them on the earliest
-days, and no more than help it. Sensitive fields have the first call on them, looking ahead. This comes
-before turns are lengthened.
+days, and no more than help it.
 
 ## Longer turns
 
@@ -180,94 +187,40 @@ The sensitive field then gets it, and the other fields are planned afresh.
 - **A field's later turns don't shrink to make room for a neighbor's spare minutes.** So a short field
   gets none if a later turn already fills it to `max_mm`, unless it dries out in between.
 
-## How sure it is
+## What's proved and what's tested
 
-The scheduler only proposes turns. src/plan.stet works out afresh what they do, and the report is
-printed from that.
+The proofs begin with the values that were read from the files, and end with the plan, before it's put
+into words. These things are **proved** of every plan:
 
-The scheduler makes up to 36 drafts, and keeps the one with the least *shortfall*: the liters by which
-the fields end their days below `min_mm`, all added up. Whenever plans are compared, the sensitive
-fields' shortfall comes first, and the others' only breaks a tie. If a sensitive field is short, it also
-makes the plan for the sensitive fields alone. Where that does better for them, they keep it, and the other
-fields are planned around it.
+- Water is let in only when the river, at both ends of the hour, is below the salt limit and above the
+  canal's planned level. As much is let in as the gate can pass without lifting the canal above the river
+  or the full mark.
+- The gate's rows and the keeper's holds are just those described above. If a row opens at the planned
+  level, and the river stays between its readings, a wide-open gate can't overfill the canal outside the
+  holds. If the pumps and losses are as planned too, and the gate is shut once the row's liters are in, a
+  falling river can't drain the canal during that row.
+- Every liter is in the canal, in a field or in a stated loss.
+- The first shortage is the earliest, and lists just the fields that are short that day. No sensitive field
+  ends a day dry before it, or at all under NO SHORTAGE.
+- The sensitive fields' total shortfall is no more than in the plan for a file that lists only them.
+- The plan is no worse than any of the drafts. Handing over spare minutes leaves no field shorter, and
+  lengthening turns never makes the plan worse. That the drafts ration well is only tested.
+- Each pump's `Allowed` is as described above.
+- The forecast has no gaps, each field has the pump that it names, and no sensitive field is being drained.
 
-**Proved,** for any run that ends in a plan:
+Other rules are **checked on every run,** which stops without a plan if one fails. A pump serves one field
+at a time, keeps to its limits and takes only water that's in the canal. A turn ends by midnight, and never
+fills a field above `max_mm`. The checks are proved to let no bad turn through, but that the program's turns
+always pass them is only tested.
 
-- The plan lets water in only when the river, at both ends of the hour, is below the salt limit and
-  higher than the canal's planned level. That water never lifts the canal above the river or the full
-  mark, and it's all that those rules and the gate's rate allow.
-- The rows of GATE TIMES cover just the hours with water, and end just as described above. If the river falls
-  in an hour of a row, and ends it below the full mark, a wide-open gate that's shut once the row's liters
-  are in can't have filled the canal above that level. That takes the level at Open, the pumps and the
-  losses to be as planned.
-- The keeper is called for just the minutes that meet the three conditions above, in order, and each
-  unbroken run of them is one row. From the planned level at Open, a wide-open gate can't lift the canal
-  above the full mark in any other minute, if the river stays between its two readings in each hour.
-- The water at the start and what's let in add up to the water at the end and the stated losses. A
-  turn's water leaves the canal in the hours that it runs, and reaches its field on that day. The canal
-  and each field take their whole losses, unless they run dry.
-- The first short day is the earliest that any field ends below its least depth, and the fields that
-  are picked out for it are just those that are short on that day. No sensitive field ends a day dry
-  before then, or at all under NO SHORTAGE.
-- The final plan's shortfall is no worse than that of any draft.
-- Sensitive fields are served first. Their total shortfall is no more than in the plan for the same files
-  with the other fields left out, with or without `min_turn_minutes`. Nor is it more than in a draft that
-  rations the water among them alone, or simply fills them alone.
-- Handing spare minutes from one field to another leaves neither of them shorter. That they go where
-  they'd help is only tested.
-- Lengthening turns never adds to the sensitive fields' total shortfall. It can add to the others' total
-  only where it lessens the sensitive fields'.
-- Each pump's `Allowed` is just what's described above, for the limits as they were read.
-- A forecast that's accepted has no gaps, and is split into days at midnight. In a cooperative that's
-  accepted, each field has the pump that it names, and no sensitive one is being drained. Unless a field is
-  being drained, its wanted range holds a day's loss and a minute's pumping.
+The rest is **only tested,** by examples and on small generated seasons that are replayed on a separate
+model. That includes:
 
-**Where the proofs stop.** They begin with the values that were read from the files, and end with the
-plan, before it's put into words. They compare the plan with the scheduler's own drafts, and don't
-show that those ration or fill as they should: if none of them pumped anything, the proofs would hold.
-
-What's proved of a wide-open gate is for one row at a time, and only if the canal was at its planned level
-at Open. That a keeper finds it no fuller than that, and gets each row's liters by Close, is only tested.
-
-**Checked on every run,** which stops without a plan if one fails: a pump serves one field at a time,
-it takes only water that's in the canal, a turn ends by midnight, no turn fills a field above its
-greatest depth, and no pump runs outside its hours, in an outage or beyond its daily limit. The
-checks are proved to let no such turn through. That the scheduler's turns always pass them is only
-tested.
-
-**Only tested,** on small generated seasons whose printed plans are replayed on a separate model:
-
-- Every figure and date that's printed. The seasons' canals lie above, across and below the datum, and
-  they vary in salt limit, losses and starting date. Their pumps are tried with and without limits,
-  and with and without `min_turn_minutes`.
-- With plenty of water, each field's minutes on each day are lengthened just as described above. With any
-  amount, lengthening gives no field a new day of pumping, less water or a greater shortfall. Both leave
-  out plans in which the sensitive fields gain, where the others may have been planned afresh.
-- With any amount of water, asking for one more extra minute, up to 40, gets a field's first turn all of
-  them or just what it had.
-
-And on such seasons without `min_turn_minutes`:
-
-- No plan is worse than a separately written one that gives water out only as it's needed, or that
-  simply fills the fields as early and as full as the rules allow, within the same limits.
-- No field is short while its pump could still run that day on spare water.
-- Where limits take time from a pump, no field is short while a spare minute, with spare water, on an
-  earlier day would have helped it.
-- No other field has a minute of the same pump that would have helped a sensitive one.
-- The minutes that a pump's fields can spare on a day wouldn't lessen any other's shortfall.
-- Limits that hold nothing back change nothing but PUMP TIME.
-- In a plan with no shortage, no turn waits for a later hour of its day while there's time and water
-  for it.
-- A keeper who keeps the holds, and shuts the gate once a row's `Liters` are in, gets all of those
-  liters by Close, and never overflows the canal in a whole season. If the river moves evenly between its
-  readings, that keeper never has the gate open with the river below the canal.
-
-Reading the files and the times in them, the exit codes, which stages are sensitive, the order among
-fields of the same priority, the top-up, the times of lengthened turns and how far they're lengthened on
-scarce water are only tested too, mostly by examples.
-
-On four cores, 180 days for 300 fields and 30 pumps take about a second if fresh tides come every two
-weeks. With a pump for each field and months of salty water, they can take 15 seconds and 1 GB. With
-limits and a shortage it takes a few times as long, partly because PUMP TIME's last line needs a second
-plan. Lengthening most of the turns in months of salty water can add 10 seconds. Where a sensitive field is
-short, planning those fields alone can double any of these times.
+- reading the files, the exit codes, which stages are sensitive, and every figure and date as it's printed.
+- that a keeper who follows the plan for a whole season gets each row's liters by Close, and never
+  overflows or drains the canal.
+- that no plan is worse than rationing by hand, or than simply filling the fields.
+- that leftover water and spare minutes reach the short fields, and that with no shortage the turns start
+  as early as they can. The generated seasons try these without `min_turn_minutes`.
+- the order among fields of the same priority, and the top-up.
+- which turns are lengthened, and by how much.

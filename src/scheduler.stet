@@ -4,10 +4,10 @@
 // 2. `settled`: they're topped up, spare minutes are shared, and each day's turns start early.
 // 3. `lengthened`: turns are lengthened, on the pumps that have a least length.
 //
-// At any stage, the other fields may cost the sensitive ones something, which rule 6 forbids. So
-// the bookings are held against a rival, in which only the sensitive fields have booked. If the
-// rival leaves those less short, `rebooked_around` keeps it, and the plan catches up with the
-// stages that it had passed. These checks differ only in their rival:
+// At any stage, the other fields may cost the sensitive ones something, which rule 6 of NOTES.md
+// forbids. So the bookings are held against a rival, in which only the sensitive fields have
+// booked. If the rival leaves those less short, `rebooked_around` keeps it, and the plan catches up
+// with the stages that it had passed. These checks differ only in their rival:
 //
 // - Within a stage, it's the same bookings with the others' canceled. Stages 1 and 2 offer the
 //   sensitive fields what that frees, and stage 3 lengthens their turns with it.

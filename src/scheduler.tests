@@ -1,4 +1,4 @@
-// Checks rule 6: the sensitive fields come first, at every stage of a plan.
+// Checks rule 6 of NOTES.md: the sensitive fields come first, at every stage of a plan.
 import ./field { Stage }
 import ./replay {
   follow_fields, hours_that_would_help, is_sensitive, minutes_run, shortfalls, turns_in,
